@@ -1,0 +1,79 @@
+fn ranges(pairs: [(Size, Size)]) -> List<ByteRange> {
+  pairs.map(((start, end)) => ByteRange { start, end })
+}
+
+const ten_bytes_a_request = Prices { per_request: 30, per_byte: 3 }
+
+test "a gap is fetched only if it costs less than a request" {
+  needed = ranges([(0, 1), (10, 11), (21, 22)])
+  expect plan(needed, [], ten_bytes_a_request) == ranges([(0, 11), (21, 22)])
+}
+
+test "held bytes are left out, unless passing over them is cheaper" {
+  held = ranges([(0, 5), (20, 22), (40, 60), (95, 120)])
+  expect plan(ranges([(0, 100)]), held, ten_bytes_a_request) == ranges([(5, 40), (60, 95)])
+}
+
+test "free requests join only ranges that touch, and free bytes join everything" {
+  needed = ranges([(0, 2), (2, 4), (5, 6)])
+  expect plan(needed, [], Prices { per_request: 0, per_byte: 1 }) == ranges([(0, 4), (5, 6)])
+  expect plan(needed, [], Prices { per_request: 1, per_byte: 0 }) == ranges([(0, 6)])
+}
+
+test "the largest prices and gaps don't overflow" {
+  needed = ranges([(0, 1), (1 << 55, 1 << 56)])
+  most = Int.max_value()
+  expect plan(needed, [], Prices { per_request: most, per_byte: most }) == needed
+  expect plan(needed, [], Prices { per_request: most, per_byte: 1 }) == ranges([(0, 1 << 56)])
+}
+
+// Tries every request that could fetch the last missing byte, and so every plan.
+fn lowest_cost(is_missing: [Bool], prices: Prices) -> Int {
+  var lowest: List<Int> = [0]
+  for last, must_fetch in is_missing {
+    costs = List.filled_by(last + 1, start => {
+      lowest[start] + prices.per_request + (last + 1 - start) * prices.per_byte
+    })
+
+    lowest.push(if must_fetch { costs.min() else panic("there's a start") } else { lowest[last] })
+  }
+
+  lowest[is_missing.size]
+}
+
+// Makes a range for each run of marked bytes, and also cuts a run at each multiple of `cut`.
+fn runs(is_marked: [Bool], cut: Int) -> List<ByteRange> {
+  var found = List<ByteRange>()
+  for at, marked in is_marked {
+    if not marked { continue }
+    start = if at % cut != 0 and is_marked[at - 1] {
+      found.remove(found.size - 1).start
+    } else {
+      at
+    }
+
+    found.push(ByteRange { start, end: at + 1 })
+  }
+
+  found
+}
+
+data Byte { is_needed: Bool, is_held: Bool }
+type SmallPrice = Int where 0 <= it <= 12
+
+test "no plan is cheaper" (bytes: List<Byte>, per_request: SmallPrice, per_byte: SmallPrice) {
+  prices = Prices { per_request, per_byte }
+  is_missing = bytes.map(byte => byte.is_needed and not byte.is_held)
+  needed = runs(bytes.map(byte => byte.is_needed), 5)
+  requests = plan(needed, runs(bytes.map(byte => byte.is_held), 3), prices)
+
+  for at, must_fetch in is_missing {
+    if must_fetch {
+      expect requests.count(range => range.start <= at < range.end) == 1
+    }
+  }
+
+  expect requests.all(range => is_missing[range.start] and is_missing[range.end - 1])
+  cost = requests.sum(range => per_request + range.size() * per_byte)
+  expect cost == lowest_cost(is_missing, prices)
+}
