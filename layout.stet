@@ -1,0 +1,120 @@
+// How an object's bytes are laid out.
+//
+//   level 0   the records, back to back
+//   level 1   index blocks, each of which lists `fanout` records (the last may list fewer)
+//   level 2   index blocks, each of which lists `fanout` blocks of level 1
+//   …         and so on, up to the first level that has only one piece, which is the root
+//   footer    40 bytes, which list the root
+//
+// A piece is a record or an index block, and each level numbers its pieces from 0. An index block:
+//
+//   varint    where its first piece starts. Each of the others follows the one before it
+//   for each piece:
+//     varint  its size
+//     u32     its checksum
+//
+// The footer:
+//
+//   u64       the number of records
+//   u64       where the root starts
+//   u64       where the root ends, which is where the footer starts
+//   u32       the root's checksum
+//   u32       the fanout
+//   u32       the checksum of the 32 bytes above
+//   4 bytes   "BRG1", whose digit is the version of this layout
+//
+// Varints are unsigned LEB128, and other numbers are little-endian. Every piece's checksum is kept
+// by its parent, so bytes from the wrong place or from another object are caught too.
+
+import leb128
+import xxh
+import ./byte_range { ByteRange }
+
+pub const footer_size = 40
+const magic = "BRG1"
+
+// How many pieces an index block lists. The footer has 32 bits for it.
+pub type Fanout = Int where 2 <= it <= 0xffff_ffff
+
+// Where a piece is, and how to recognize it.
+pub data Entry { range: ByteRange, checksum: u32 }
+
+pub data Footer { record_count: Size, fanout: Fanout, root: Entry }
+
+// Why a record can't be read.
+pub type Reason = no_such_record | damaged | wrong_size | unknown_format | malformed_index
+
+pub Reason is Shown {
+  fn text(self) -> Text {
+    match self {
+      :no_such_record => "the object has no record with that number"
+      :damaged => "the bytes that were supplied don't match their checksum"
+      :wrong_size => "the object isn't the size that its footer says"
+      :unknown_format => "the object doesn't end with a footer that this version can read"
+      :malformed_index => "the object's index contradicts itself"
+    }
+  }
+}
+
+// The low half of XXH64. A CRC would be the same for all records that end with their own CRC, as
+// framed data often does, and so couldn't tell one of those from another.
+pub fn checksum(bytes: [u8]) -> u32 { u32.wrap(xxh.xxh64(bytes, 0)) }
+
+pub fn put_block_start(edit block: List<u8>, first_start: Size) {
+  leb128.put(edit block, u64(first_start))
+}
+
+pub fn put_entry(edit block: List<u8>, entry: Entry) {
+  leb128.put(edit block, u64(entry.range.size()))
+  block.put_le32(entry.checksum)
+}
+
+// Reads an index block that starts at `block_start` and should list `count` pieces.
+pub fn decode_block(block: [u8], block_start: Size, count: Size) -> List<Entry> fails Reason {
+  var at = 0, entries = List<Entry>()
+  var start = read_size(block, edit at, block_start)
+  for _ in 0..count {
+    end = start + read_size(block, edit at, block_start - start)
+    sum = block.le32(at) else fail Reason.malformed_index
+    at += 4
+    entries.push(Entry { range: ByteRange { start, end }, checksum: sum })
+    start = end
+  }
+
+  if at != block.size { fail Reason.malformed_index }
+  entries
+}
+
+fn read_size(block: [u8], edit at: Int, limit: Size) -> Size fails Reason {
+  size = leb128.read(block, edit at) else fail Reason.malformed_index
+  if size > u64(limit) { fail Reason.malformed_index }
+  Int(size)
+}
+
+pub fn encode_footer(footer: Footer) -> List<u8> {
+  var bytes = List<u8>()
+  bytes.put_le64(u64(footer.record_count))
+  bytes.put_le64(u64(footer.root.range.start))
+  bytes.put_le64(u64(footer.root.range.end))
+  bytes.put_le32(footer.root.checksum)
+  bytes.put_le32(u32(footer.fanout))
+  bytes.put_le32(checksum(bytes))
+  bytes.extend(magic)
+  bytes
+}
+
+// Reads the last bytes of an object, which start at `footer_start`.
+pub fn decode_footer(bytes: [u8], footer_start: Size) -> Footer fails Reason {
+  if bytes.size != footer_size or not bytes.ends_with(magic) { fail Reason.unknown_format }
+  if bytes.load_le32(32) != checksum(bytes[..32]) { fail Reason.damaged }
+  if bytes.load_le64(16) != u64(footer_start) { fail Reason.wrong_size }
+
+  record_count = Size.of(bytes.load_le64(0)) else fail Reason.malformed_index
+  root_start = bytes.load_le64(8)
+  if root_start > u64(footer_start) { fail Reason.malformed_index }
+  fanout = Fanout.of(bytes.load_le32(28)) else fail Reason.malformed_index
+
+  range = ByteRange { start: Int(root_start), end: footer_start }
+  root = Entry { range, checksum: bytes.load_le32(24) }
+  Footer { record_count, fanout, root }
+}

@@ -1,0 +1,60 @@
+test "an index block reads back" (first_start: u32, pieces: List<(u32, u32)>) {
+  var block = List<u8>(), entries = List<Entry>(), start: Size = first_start
+  put_block_start(edit block, start)
+  for (size, sum) in pieces {
+    entry = Entry { range: ByteRange { start, end: start + size }, checksum: sum }
+    put_entry(edit block, entry)
+    entries.push(entry)
+    start += size
+  }
+
+  expect decode_block(block, start, entries.size) == entries
+  expect decode_block(block, start, entries.size + 1) fails :malformed_index
+  expect decode_block(block + [0], start, entries.size) fails :malformed_index
+
+  // A block can only list pieces that come before it.
+  if start > 0 {
+    expect decode_block(block, start - 1, entries.size) fails :malformed_index
+  }
+}
+
+test "a huge count or size in a short block is refused" {
+  expect decode_block([0, 1, 0, 0, 0, 0], 100, 1 << 56) fails :malformed_index
+
+  var block: List<u8> = [1]
+  leb128.put(edit block, 0xffff_ffff_ffff_ffff)
+  block.put_le32(0)
+  expect decode_block(block, 1 << 56, 1) fails :malformed_index
+}
+
+test "a footer reads back" (footer: Footer) {
+  expect decode_footer(encode_footer(footer), footer.root.range.end) == footer
+}
+
+fn sample_footer() -> List<u8> {
+  root = Entry { range: ByteRange { start: 70, end: 100 }, checksum: 9 }
+  encode_footer(Footer { record_count: 5, fanout: 8, root })
+}
+
+test "a change to any byte of a footer is noticed" {
+  at = each(0..footer_size)
+  var bytes = sample_footer()
+  bytes[at] ^= 0x10
+  if at < 36 {
+    expect decode_footer(bytes, 100) fails :damaged
+  } else {
+    expect decode_footer(bytes, 100) fails :unknown_format
+  }
+}
+
+test "a footer that has moved is refused" {
+  expect decode_footer(sample_footer(), each(99, 101)) fails :wrong_size
+}
+
+test "a forged footer with an impossible count, root or fanout is refused" {
+  (at, value) = each((4, 0xffff_ffff), (8, 101), (28, 1))
+  var bytes = sample_footer()
+  bytes.store_le32(at, u32(value))
+  bytes.store_le32(32, checksum(bytes[..32]))
+  expect decode_footer(bytes, 100) fails :malformed_index
+}
