@@ -4,9 +4,13 @@
 pub module
 
 import ./byte_range
+import ./layout
 import ./planner
+import ./writer
 
 pub type Price = planner.Price
 
 pub type ByteRange = byte_range.ByteRange
 pub type Prices = planner.Prices
+pub type Fanout = layout.Fanout
+pub type Writer = writer.Writer
