@@ -18,3 +18,24 @@ pub fn are_ascending(ranges: [ByteRange]) -> Bool {
 
   true
 }
+
+// Returns the bytes that are needed and aren't held. Both lists have to be ascending.
+pub fn subtract(needed: [ByteRange], held: [ByteRange]) -> List<ByteRange> {
+  var missing = List<ByteRange>(), next = 0
+  for range in needed {
+    var start = range.start
+    while start < range.end {
+      if next == held.size or held[next].start >= range.end {
+        missing.push(ByteRange { start, end: range.end })
+        start = range.end
+      } else if held[next].end <= start {
+        next += 1
+      } else {
+        if start < held[next].start { missing.push(ByteRange { start, end: held[next].start }) }
+        start = min(held[next].end, range.end)
+      }
+    }
+  }
+
+  missing
+}

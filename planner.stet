@@ -1,6 +1,6 @@
 // Chooses the cheapest requests that fetch some bytes.
 
-import ./byte_range { ByteRange, are_ascending }
+import ./byte_range { ByteRange, are_ascending, subtract }
 
 pub type Price = Int where it >= 0
 
@@ -13,26 +13,6 @@ pub fn plan(needed: [ByteRange], held: [ByteRange], prices: Prices) -> List<Byte
   require are_ascending(needed), are_ascending(held)
 
   join(subtract(needed, held), prices)
-}
-
-fn subtract(needed: [ByteRange], held: [ByteRange]) -> List<ByteRange> {
-  var missing = List<ByteRange>(), next = 0
-  for range in needed {
-    var start = range.start
-    while start < range.end {
-      if next == held.size or held[next].start >= range.end {
-        missing.push(ByteRange { start, end: range.end })
-        start = range.end
-      } else if held[next].end <= start {
-        next += 1
-      } else {
-        if start < held[next].start { missing.push(ByteRange { start, end: held[next].start }) }
-        start = min(held[next].end, range.end)
-      }
-    }
-  }
-
-  missing
 }
 
 // Each gap is either fetched or costs one more request, whatever is done about the other gaps. So

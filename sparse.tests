@@ -1,0 +1,33 @@
+type Offset = Int where 0 <= it < 40
+
+// The bytes that a list of spans has, by offset.
+fn flattened(spans: [Span]) -> List<(Int, u8)> {
+  spans.flat_map(span => List.filled_by(span.bytes.size, i => (span.offset + i, span.bytes[i])))
+}
+
+test "it keeps the first value that it's given for each byte" (
+  additions: List<(Offset, List<u8>)>,
+  start: Offset,
+  size: Offset,
+) {
+  var sparse = SparseBytes.new(), model = Map<Int, u8>()
+  for (offset, bytes) in additions {
+    size_before = model.size
+    for i, byte in bytes { _ = model.get_or_insert(offset + i, byte) }
+    expect sparse.add(Span { offset, bytes }) == model.size - size_before
+  }
+
+  held = model.map((offset, byte) => (offset, byte)).sorted()
+  offsets = sparse.ranges().flat_map(range => List.filled_by(range.size(), i => range.start + i))
+  expect offsets == held.map(pair => pair.0)
+
+  range = ByteRange { start, end: start + size }
+  expect flattened(sparse.within(range)) == held.filter(pair => start <= pair.0 < start + size)
+}
+
+test "discarding a range drops the chunks that overlap it, and not those that only touch it" {
+  var sparse = SparseBytes.new()
+  for offset in [0, 4, 8, 12] { sparse.add(Span { offset, bytes: "abcd" }) }
+  sparse.discard(ByteRange { start: 7, end: 12 })
+  expect sparse.ranges() == [ByteRange { start: 0, end: 4 }, ByteRange { start: 12, end: 16 }]
+}
