@@ -41,6 +41,33 @@ pub data Entry { range: ByteRange, checksum: u32 }
 
 pub data Footer { record_count: Size, fanout: Fanout, root: Entry }
 
+// The level that the root is in. It's 0 if there's only one record, which is then the root.
+pub fn Footer.root_level(self) -> Size {
+  var level = 0
+  while @records_per_piece(level) < @record_count { level += 1 }
+  level
+}
+
+// How many records are under each piece of a level, apart from its last, which may have fewer.
+pub fn Footer.records_per_piece(self, level: Size) -> Size {
+  claim result >= 1
+
+  var records: Size = 1
+  for _ in 0..level {
+    if records > @record_count / @fanout { return max(@record_count, 1) }
+    records *= @fanout
+  }
+
+  records
+}
+
+// How many pieces an index block lists, given its level and its number there.
+pub fn Footer.entry_count(self, level: Size, number: Size) -> Size {
+  require level > 0
+
+  min(@fanout, @record_count.ceil_div(@records_per_piece(level - 1)) - number * @fanout)
+}
+
 // Why a record can't be read.
 pub type Reason = no_such_record | damaged | wrong_size | unknown_format | malformed_index
 

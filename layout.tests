@@ -58,3 +58,23 @@ test "a forged footer with an impossible count, root or fanout is refused" {
   bytes.store_le32(32, checksum(bytes[..32]))
   expect decode_footer(bytes, 100) fails :malformed_index
 }
+
+fn shape(record_count: Size, fanout: Fanout) -> Footer {
+  Footer {
+    record_count,
+    fanout,
+    root: Entry { range: ByteRange { start: 0, end: 0 }, checksum: 0 },
+  }
+}
+
+test "the index has just enough levels" {
+  expect [0, 1, 2, 3, 4, 9, 10].map(count => shape(count, 3).root_level()) == [0, 0, 1, 1, 2, 2, 3]
+  expect shape(1 << 56, 2).root_level() == 56
+  expect shape(1 << 56, 0xffff_ffff).root_level() == 2
+}
+
+test "only a level's last block lists fewer pieces than the fanout" {
+  expect [0, 1, 2, 3].map(number => shape(10, 3).entry_count(1, number)) == [3, 3, 3, 1]
+  expect [0, 1].map(number => shape(10, 3).entry_count(2, number)) == [3, 1]
+  expect shape(10, 3).entry_count(3, 0) == 2
+}

@@ -1,0 +1,58 @@
+import byteranges { ByteRange, Fanout, Prices, Reader, Reason, Writer }
+
+// With these, a plan has exactly the bytes that the reader needs.
+pub const free_requests = Prices { per_request: 0, per_byte: 1 }
+
+pub fn object_of(records: [List<u8>], fanout: Fanout) -> List<u8> {
+  var writer = Writer.new(fanout)
+  for record in records { writer.add(record) }
+  writer.finish()
+}
+
+// Returns records of ten bytes each, so that record n starts at byte 10 * n.
+pub fn numbered(count: Size) -> List<List<u8>> {
+  List.filled_by(count, number => copy "record {number.zero_pad(3)}".bytes)
+}
+
+pub fn range(start: Size, end: Size) -> ByteRange { ByteRange { start, end } }
+
+// What a reader has asked for and answered.
+pub data Transcript {
+  rounds: List<List<ByteRange>> = [],
+  records: List<(Int, List<u8>)> = [],
+  refusals: List<(Int, Reason)> = [],
+}
+
+pub fn Transcript.take_answers(edit self, edit reader: Reader) {
+  loop {
+    answer = reader.next() catch problem {
+      @refusals.push((problem.number, problem.reason))
+      continue
+    }
+
+    record = answer else return
+    @records.push((record.number, record.bytes))
+  }
+}
+
+pub fn Transcript.numbers(self) -> List<Int> { @records.map(pair => pair.0).sorted() }
+
+// Wants the numbers, and supplies each round's ranges, last first, until the reader is done.
+pub fn fetch(edit reader: Reader, object: [u8], numbers: [Int]) -> Transcript {
+  var transcript = Transcript {}
+  reader.want(numbers)
+  while not reader.is_done() {
+    ranges = reader.plan()
+    for asked in reverse ranges { reader.supply(asked.start, object[asked.start..asked.end]) }
+    if not ranges.is_empty() { transcript.rounds.push(ranges) }
+    transcript.take_answers(edit reader)
+  }
+
+  transcript
+}
+
+// The same, with a new reader.
+pub fn fetch_anew(object: [u8], numbers: [Int], prices: Prices = free_requests) -> Transcript {
+  var reader = Reader.new(object.size, prices)
+  fetch(edit reader, object, numbers)
+}

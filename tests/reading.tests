@@ -1,0 +1,68 @@
+import byteranges { OutsideObject, Prices, Reader, Reason, Unreadable }
+import ./helpers { fetch, fetch_anew, free_requests, numbered, object_of, range }
+
+test "every record reads back, whatever the index's shape" {
+  records = numbered(each(0..30))
+  numbers = List.filled_by(records.size, number => number)
+  read = fetch_anew(object_of(records, each(2, 3, 5, 1024)), numbers)
+  expect read.records.sorted() == numbers.map(number => (number, records[number]))
+}
+
+test "it asks for the footer, each level of the index and then the data" {
+  object = object_of(numbered(100), 10)
+  rounds = fetch_anew(object, [42, 7, 44, 7], Prices { per_request: 11, per_byte: 1 }).rounds
+  expect rounds == [
+    [range(object.size - 40, object.size)],
+    [range(1518, 1570)],
+    [range(1000, 1051), range(1206, 1258)],
+    [range(70, 80), range(420, 450)],
+  ]
+}
+
+test "it asks for nothing until something is wanted" {
+  var reader = Reader.new(1000, free_requests)
+  expect reader.plan() == [] and reader.is_done() and reader.next() is none
+}
+
+test "an empty record needs no request of its own" {
+  read = fetch_anew(object_of([[1], [], [2]], 4), [1])
+  expect read.records == [(1, [])] and read.rounds.size == 2
+}
+
+test "a number with no record is refused, and the others are still delivered" {
+  read = fetch_anew(object_of(numbered(3), 2), [3, 1, -1, Int.max_value(), 3])
+  expect read.numbers() == [1]
+  expect read.refusals == [3, -1, Int.max_value()].map(number => (number, Reason.no_such_record))
+  expect fetch_anew(object_of([], 2), [0]).refusals == [(0, :no_such_record)]
+}
+
+test "a record that's wanted again after its delivery is delivered again" {
+  object = object_of(numbered(9), 2)
+  var reader = Reader.new(object.size, free_requests)
+  expect fetch(edit reader, object, [4]).numbers() == [4]
+  expect fetch(edit reader, object, [4, 8]).numbers() == [4, 8]
+}
+
+test "a steady flow of new wants doesn't hold up an earlier one" {
+  object = object_of(numbered(100), 10)
+  var reader = Reader.new(object.size, free_requests)
+  for number in [0, 20, 40, 60] {
+    reader.want([number])
+    for asked in reader.plan() { reader.supply(asked.start, object[asked.start..asked.end]) }
+  }
+
+  expect reader.next()?.number == 0
+}
+
+test "a reply outside the object is refused" {
+  var reader = Reader.new(100, free_requests)
+  offset = each(-1, 98, Int.max_value(), Int.min_value())
+  expect reader.supply(offset, "abc") fails OutsideObject { offset, size: 3 }
+  expect reader.supply(97, "abc") succeeds
+}
+
+test "failures say what went wrong" {
+  problem = Unreadable { number: 7, reason: :no_such_record }
+  expect "{problem}" == "can't read record 7: the object has no record with that number"
+  expect "{OutsideObject { offset: 98, size: 3 }}".starts_with("the reply of 3 bytes at 98")
+}
