@@ -7,7 +7,7 @@ import ./byte_range { ByteRange }
 import ./layout { Entry, Footer, Reason }
 import ./planner { Prices }
 import ./round { Arrival, Piece, Round }
-import ./sparse { Span }
+import ./sparse { Span, SparseBytes }
 
 pub data Record { number: Size, bytes: List<u8> }
 
@@ -35,6 +35,8 @@ type Answer = found(Record) | unreadable(Unreadable)
 pub type Reader {
   object_size: Size,
   prices: Prices,
+  cache_bytes: Size,
+  cache: SparseBytes = SparseBytes.new(),
   footer: Footer? = none,  // While this is none, the only round is the one that fetches it.
   owed: Set<Int> = Set(),  // The wanted numbers that `next` hasn't answered yet.
   queued: List<Int> = [],  // The next batch.
@@ -46,7 +48,14 @@ pub type Reader {
 }
 
 // Makes a reader for an object of `object_size` bytes.
-pub fn Reader.new(object_size: Size, prices: Prices) -> Reader { Reader { object_size, prices } }
+//
+// It uses up to `cache_bytes` of memory to hold what it has been given, gaps included, for later
+// rounds. It forgets the lowest offsets first, so data goes before the index, and the root goes
+// last. Unfinished pieces and undelivered records are kept apart from that, and are never
+// forgotten.
+pub fn Reader.new(object_size: Size, prices: Prices, cache_bytes: Size = 64 << 20) -> Reader {
+  Reader { object_size, prices, cache_bytes }
+}
 
 // Asks for records, in any order. A number that's already waiting for its answer is ignored.
 // Numbers that come while earlier ones are being fetched wait for those, and are then fetched
@@ -62,6 +71,7 @@ pub fn Reader.is_done(self) -> Bool { @owed.is_empty() }
 
 // Returns the cheapest ranges that finish the current round, in ascending order. It doesn't know
 // which requests are on their way, so call it again when each has been supplied or has failed.
+// Records that the reader already holds become ready here, so call `next` even if it's empty.
 pub fn Reader.plan(edit self) -> List<ByteRange> {
   while @round.is_finished() {
     if not @located.is_empty() {
@@ -88,7 +98,9 @@ pub fn Reader.supply(edit self, offset: Int, bytes: [u8]) fails OutsideObject {
     fail OutsideObject { offset, size: bytes.size }
   }
 
-  for arrival in take @round.accept(Span { offset, bytes }) { @settle(arrival) }
+  reply = Span { offset, bytes }
+  @cache.add_with_limit(reply, @cache_bytes)
+  for arrival in take @round.accept(reply) { @settle(arrival) }
 }
 
 // Returns a wanted record, or fails for one that can't be read. Returns none if no answer is ready.
@@ -128,10 +140,16 @@ fn Reader.start_round(edit self, take pieces: List<Piece>) {
 
   pieces.retain(piece => piece.entry.range.size() > 0)
   pieces.sort_by_int(piece => piece.number)
-  if Round.of(pieces) is some(started) {
-    @round = started
-  } else {
+  @round = Round.of(pieces) else {
     for piece in pieces { @abandon(piece, :malformed_index) }
+    return
+  }
+
+  // The round gets its own copy of what's cached, as it does of each later reply. So it never asks
+  // for a cached byte, and loses nothing when the cache forgets one.
+  for piece in pieces {
+    arrivals = @cache.within(piece.entry.range).flat_map(span => @round.accept(span))
+    for arrival in take arrivals { @settle(arrival) }
   }
 }
 
@@ -164,6 +182,7 @@ fn Reader.use_piece(edit self, piece: Piece, take bytes: List<u8>) fails Reason 
 
 // Answers every wanted number that depends on a piece that can't be used.
 fn Reader.abandon(edit self, piece: Piece, reason: Reason) {
+  @cache.discard(piece.entry.range)  // Otherwise a retry would get the same bad bytes.
   numbers: List<Int> = if @footer is some(footer) {
     @batch_under(piece, footer).map(number => number)
   } else {

@@ -3,8 +3,14 @@
 import sorted { SortedMap }
 import ./byte_range { ByteRange, subtract }
 
+// A long reply is kept as several chunks, so that it can be forgotten a little at a time.
+const max_chunk_size = 64 << 10
+
+// Roughly what a chunk's allocation and its place in the map take, so that tiny ones count too.
+const chunk_overhead = 64
+
 // The chunks are keyed by their offsets. None is empty, and no two overlap.
-pub type SparseBytes { chunks: SortedMap<Size, List<u8>> = SortedMap.new() }
+pub type SparseBytes { chunks: SortedMap<Size, List<u8>> = SortedMap.new(), footprint: Size = 0 }
 
 // Some of an object's bytes, and the offset of the first.
 pub data Span { offset: Size, bytes: [u8] }
@@ -27,7 +33,12 @@ pub fn SparseBytes.add(edit self, span: Span) -> ignorable Size {
 
   var added = 0
   for gap in subtract([span.range()], @within(span.range()).map(held => held.range())) {
-    _ = @chunks.put(gap.start, copy span.bytes[gap.start - span.offset..gap.end - span.offset])
+    for start in gap.start..gap.end by max_chunk_size {
+      end = min(start + max_chunk_size, gap.end)
+      _ = @chunks.put(start, copy span.bytes[start - span.offset..end - span.offset])
+      @footprint += end - start + chunk_overhead
+    }
+
     added += gap.size()
   }
 
@@ -48,7 +59,23 @@ pub fn SparseBytes.ranges(self) -> List<ByteRange> {
 
 // Forgets the bytes in `range`, and any others that are in the same chunks.
 pub fn SparseBytes.discard(edit self, range: ByteRange) {
-  for offset in @overlapping(range).map(chunk => chunk.offset) { _ = @chunks.remove(offset) }
+  for offset in @overlapping(range).map(chunk => chunk.offset) { @remove_chunk(offset) }
+}
+
+// Keeps the span's bytes too, and then forgets the lowest offsets until the rest take no more than
+// `limit` bytes of memory.
+pub fn SparseBytes.add_with_limit(edit self, span: Span, limit: Size) {
+  // The start of a very long span would only be copied to be forgotten.
+  kept = span.bytes.last_items(limit)
+  @add(Span { offset: span.range().end - kept.size, bytes: kept })
+  while @footprint > limit {
+    @remove_chunk(@chunks.first()?.key else panic("only chunks have a footprint"))
+  }
+}
+
+fn SparseBytes.remove_chunk(edit self, offset: Size) {
+  chunk = @chunks.remove(offset) else panic("the offset is a chunk's")
+  @footprint -= chunk.size + chunk_overhead
 }
 
 fn SparseBytes.overlapping(self, range: ByteRange) -> List<Span> {

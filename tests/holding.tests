@@ -1,0 +1,49 @@
+import byteranges { Prices, Reader }
+import ./helpers { Transcript, fetch, free_requests, numbered, object_of, range }
+
+test "a later read reuses the index" {
+  object = object_of(numbered(100), 10)
+  var reader = Reader.new(object.size, free_requests)
+  _ = fetch(edit reader, object, [42])
+  expect fetch(edit reader, object, [47]).rounds == [[range(470, 480)]]
+}
+
+test "a record that came in a gap, or was delivered before, needs no request" {
+  object = object_of(numbered(100), 10)
+  var reader = Reader.new(object.size, Prices { per_request: 11, per_byte: 1 })
+  _ = fetch(edit reader, object, [42, 44])
+  read = fetch(edit reader, object, [43, 44])
+  expect read.rounds == [] and read.numbers() == [43, 44]
+}
+
+test "supplying the object's end in advance saves the rounds for the index" {
+  object = object_of(numbered(100), 10)
+  var reader = Reader.new(object.size, free_requests)
+  reader.supply(995, object[995..])
+  expect fetch(edit reader, object, [3, 99]).rounds == [[range(30, 40), range(990, 995)]]
+}
+
+test "a full cache forgets data before the index" {
+  object = object_of(numbered(100), 10)
+  var reader = Reader.new(object.size, free_requests, cache_bytes: 1000)
+  _ = fetch(edit reader, object, List.filled_by(100, number => number))
+  expect fetch(edit reader, object, [5]).rounds == [[range(50, 60)]]
+}
+
+test "with no cache, part of a record is still kept, and can be left out of a reply" {
+  object = object_of([copy "0123456789".bytes], 2)
+  var reader = Reader.new(object.size, Prices { per_request: 5, per_byte: 1 }, cache_bytes: 0)
+  reader.want([0])
+  for asked in reader.plan() { reader.supply(asked.start, object[asked.start..asked.end]) }
+  expect reader.plan() == [range(0, 10)]
+
+  reader.supply(0, "01")
+  reader.supply(4, "45")
+  expect reader.plan() == [range(2, 10)]
+
+  reader.supply(6, "6789")
+  reader.supply(2, "23")
+  var read = Transcript {}
+  read.take_answers(edit reader)
+  expect read.records == [(0, copy "0123456789".bytes)] and reader.is_done()
+}
