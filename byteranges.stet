@@ -20,3 +20,14 @@ pub type Record = reader.Record
 pub type Unreadable = reader.Unreadable
 pub type Reason = layout.Reason
 pub type OutsideObject = reader.OutsideObject
+
+// Every object ends with a footer of this many bytes.
+pub const footer_size = layout.footer_size
+
+// Returns how many records an object has, given at least its last `footer_size` bytes. Supply those
+// to a reader too, and it won't ask for them.
+pub fn record_count(object_size: Size, tail: [u8]) -> Size fails Reason {
+  if tail.size > object_size { fail Reason.wrong_size }
+  footer = tail.last_items(footer_size)
+  layout.decode_footer(footer, object_size - footer.size).record_count
+}

@@ -1,4 +1,4 @@
-import byteranges { OutsideObject, Prices, Reader, Reason, Unreadable }
+import byteranges { OutsideObject, Prices, Reader, Reason, Unreadable, footer_size, record_count }
 import ./helpers { fetch, fetch_anew, free_requests, numbered, object_of, range }
 
 test "every record reads back, whatever the index's shape" {
@@ -65,4 +65,12 @@ test "failures say what went wrong" {
   problem = Unreadable { number: 7, reason: :no_such_record }
   expect "{problem}" == "can't read record 7: the object has no record with that number"
   expect "{OutsideObject { offset: 98, size: 3 }}".starts_with("the reply of 3 bytes at 98")
+}
+
+test "an object's end says how many records it has" {
+  count = each(0, 1, 50)
+  object = object_of(numbered(count), 4)
+  expect record_count(object.size, object.last_items(each(footer_size, 1000))) == count
+  expect record_count(object.size, object.last_items(footer_size - 1)) fails :unknown_format
+  expect record_count(object.size + each(-1, 1), object) fails :wrong_size
 }
