@@ -1,0 +1,51 @@
+import byteranges { Reader, Reason }
+import crc
+import ./helpers { fetch, fetch_anew, free_requests, numbered, object_of }
+
+const seven = [0, 1, 2, 3, 4, 5, 6]
+
+test "damage to any byte is reported, and a retry with good bytes gets the record" {
+  records = numbered(7)
+  object = object_of(records, 2)
+  var damaged = copy object
+  damaged[each(0..object.size)] ^= 0x04
+
+  var reader = Reader.new(object.size, free_requests)
+  first = fetch(edit reader, damaged, seven)
+  expect not first.refusals.is_empty()
+  expect first.refusals.all(pair => pair.1 is :damaged | :unknown_format)
+
+  retry = fetch(edit reader, object, first.refusals.map(pair => pair.0))
+  expect (first.records + retry.records).sorted() == seven.map(number => (number, records[number]))
+}
+
+test "damage costs only the records that depend on it" {
+  var object = object_of(numbered(7), 2)
+  object[0] ^= 1   // This is in record 0.
+  object[82] ^= 1  // This is in the block that lists records 2 and 3.
+  read = fetch_anew(object, seven)
+  expect read.numbers() == [1, 4, 5, 6]
+  expect read.refusals == [2, 3, 0].map(number => (number, Reason.damaged))
+}
+
+test "an object that's replaced partway through isn't mixed with the old one" {
+  records = numbered(7)
+  object = object_of(records, 2)
+  var reader = Reader.new(object.size, free_requests)
+  _ = fetch(edit reader, object, [0])
+  read = fetch(edit reader, object_of(records.reversed(), 2), [1, 6])
+  expect read.records == [] and read.refusals.size == 2
+}
+
+test "records that end with their own CRC can't be mistaken for each other" {
+  records = numbered(2).map(record => concat([record, crc.crc32c(0, record).le_bytes()]))
+  var object = object_of(records, 2)
+  object[..28].rotate_left(14)
+  expect fetch_anew(object, [0, 1]).records == []
+}
+
+test "something that isn't a whole object is refused" {
+  object = object_of(numbered(7), 2)
+  expect fetch_anew(object[..each(0, 1, 39, 40, 100)], [0]).refusals == [(0, :unknown_format)]
+  expect fetch_anew(object[1..], [0]).refusals == [(0, :wrong_size)]
+}
