@@ -1,9 +1,29 @@
-// Damaged bytes never get past a checksum, so these objects are forged with the right ones. The
-// tests that need only the public interface are in tests/.
+// The tests that need only the public interface are in tests/.
 
-import ./tests/helpers { fetch_anew, numbered, object_of, range }
+import random
+import ./tests/helpers { fetch_anew, free_requests, numbered, object_of, range }
 
-// Appends a piece, and returns an entry for it that has the right checksum.
+test "a cache that keeps forgetting is never asked for what it still holds" (seed: u32, kept: u8) {
+  var rng = random.new(seed)
+  object = object_of(numbered(30), 3)
+  var reader = Reader.new(object.size, free_requests, 8 * Int(kept))
+  for _ in 0..60 {
+    reader.want([rng.below(30)])
+    plan = reader.plan()
+    for held in reader.cache.ranges() { expect plan.all(asked => asked.overlap(held) is none) }
+
+    // Each reply starts somewhere near its range, and may fall short of it or run past it.
+    for asked in plan {
+      start = max(asked.start - rng.below(20), 0)
+      reader.supply(start, object[start..].first_items(rng.below(60)))
+    }
+
+    _ = reader.next()
+  }
+}
+
+// Damaged bytes never get past a checksum, so the objects below are forged with the right ones.
+// This appends a piece, and returns an entry for it.
 fn append_piece(edit object: List<u8>, piece: [u8]) -> Entry {
   object.extend(piece)
   Entry { range: range(object.size - piece.size, object.size), checksum: layout.checksum(piece) }
