@@ -1,6 +1,8 @@
 // Chooses the cheapest requests that fetch some bytes.
 
-import ./byte_range { ByteRange, are_ascending, subtract }
+part proofs/planner
+
+import ./byte_range { ByteRange, are_ascending, ascend, includes, subtract }
 
 pub type Price = Int where it >= 0
 
@@ -12,14 +14,46 @@ pub data Prices { per_request: Price, per_byte: Price }
 pub fn plan(needed: [ByteRange], held: [ByteRange], prices: Prices) -> List<ByteRange> {
   require are_ascending(needed), are_ascending(held)
 
-  join(subtract(needed, held), prices)
+  claim fetches_missing(result, needed, held)
+
+  // The other plans include those whose requests overlap or are out of order.
+  claim every other: List<ByteRange> {
+    if fetches_missing(other, needed, held) { cost(result, prices) <= cost(other, prices) }
+  }
+
+  // Whatever the prices, no byte is asked for twice, and any that isn't missing is only passed
+  // over.
+  claim ascend(result)
+  claim every range in result {
+    is_missing(range.start, needed, held) and is_missing(range.end - 1, needed, held)
+  }
+
+  missing = subtract(needed, held)
+  prove every other: List<ByteRange> {
+    if fetches_missing(other, needed, held) {
+      least_cost(missing, 1 << 56, prices) <= cost(other, prices)
+    }
+  } by {
+    no_plan_is_cheaper(missing, other, 1 << 56, prices)
+  }
+
+  join(missing, prices)
 }
 
 // Each gap is either fetched or costs one more request, whatever is done about the other gaps. So
 // choosing the cheaper for each gap gives the cheapest plan.
 fn join(missing: [ByteRange], prices: Prices) -> List<ByteRange> {
+  proved require ascend(missing)
+  claim is_joined(result, missing)
+  claim cost(result, prices) == least_cost(missing, 1 << 56, prices)
+
   var requests = List<ByteRange>()
-  for range in missing {
+  for i, range in missing {
+    invariant requests.is_empty() == (i == 0)
+    invariant if i > 0 { requests[requests.size - 1].end == missing[i - 1].end }
+    invariant is_joined(requests, missing[..i])
+    invariant cost(requests, prices) == least_cost(missing[..i], 1 << 56, prices)
+
     if requests.last() is some(last) and is_worth_fetching(range.start - last.end, prices) {
       requests[requests.size - 1] = ByteRange { start: last.start, end: range.end }
     } else {
@@ -32,4 +66,18 @@ fn join(missing: [ByteRange], prices: Prices) -> List<ByteRange> {
 
 fn is_worth_fetching(gap: Size, prices: Prices) -> Bool {
   gap == 0 or i128(gap) * i128(prices.per_byte) < i128(prices.per_request)
+}
+
+pub spec fn cost(requests: [ByteRange], prices: Prices) -> Int {
+  requests.sum(range => prices.per_request + (range.end - range.start) * prices.per_byte)
+}
+
+pub spec fn is_missing(at: Int, needed: [ByteRange], held: [ByteRange]) -> Bool {
+  includes(needed, at) and not includes(held, at)
+}
+
+pub spec fn fetches_missing(requests: [ByteRange], needed: [ByteRange], held: [ByteRange]) -> Bool {
+  every at: Int {
+    if is_missing(at, needed, held) { includes(requests, at) }
+  }
 }
