@@ -98,6 +98,11 @@ pub fn put_entry(edit block: List<u8>, entry: Entry) {
 
 // Reads an index block that starts at `block_start` and should list `count` pieces.
 pub fn decode_block(block: [u8], block_start: Size, count: Size) -> List<Entry> fails Reason {
+  claim never panics
+  claim if succeeds {
+    result.size == count and every entry in result { entry.range.end <= block_start }
+  }
+
   var at = 0, entries = List<Entry>()
   var start = read_size(block, edit at, block_start)
   for _ in 0..count {
@@ -113,6 +118,8 @@ pub fn decode_block(block: [u8], block_start: Size, count: Size) -> List<Entry> 
 }
 
 fn read_size(block: [u8], edit at: Int, limit: Size) -> Size fails Reason {
+  claim if succeeds { result <= limit }
+
   size = leb128.read(block, edit at) else fail Reason.malformed_index
   if size > u64(limit) { fail Reason.malformed_index }
   Int(size)
@@ -132,6 +139,9 @@ pub fn encode_footer(footer: Footer) -> List<u8> {
 
 // Reads the last bytes of an object, which start at `footer_start`.
 pub fn decode_footer(bytes: [u8], footer_start: Size) -> Footer fails Reason {
+  claim never panics
+  claim if succeeds { result.root.range.end == footer_start }
+
   if bytes.size != footer_size or not bytes.ends_with(magic) { fail Reason.unknown_format }
   if bytes.load_le32(32) != checksum(bytes[..32]) { fail Reason.damaged }
   if bytes.load_le64(16) != u64(footer_start) { fail Reason.wrong_size }

@@ -61,6 +61,10 @@ pub fn Reader.new(object_size: Size, prices: Prices, cache_bytes: Size = 64 << 2
 // Numbers that come while earlier ones are being fetched wait for those, and are then fetched
 // together.
 pub fn Reader.want(edit self, numbers: [Int]) {
+  claim every number: Int {
+    @owed.has(number) == ((old @owed).has(number) or numbers.has(number))
+  }
+
   for number in numbers {
     if @owed.add(number) { @queued.push(number) }
   }
@@ -73,6 +77,8 @@ pub fn Reader.is_done(self) -> Bool { @owed.is_empty() }
 // which requests are on their way, so call it again when each has been supplied or has failed.
 // Records that the reader already holds become ready here, so call `next` even if it's empty.
 pub fn Reader.plan(edit self) -> List<ByteRange> {
+  claim @owed == old @owed
+
   while @round.is_finished() {
     if not @located.is_empty() {
       @level -= 1
@@ -94,6 +100,10 @@ pub fn Reader.plan(edit self) -> List<ByteRange> {
 // Gives the reader the object's bytes from `offset` on. They needn't match a planned range: replies
 // may come in any order, in parts, or more than once.
 pub fn Reader.supply(edit self, offset: Int, bytes: [u8]) fails OutsideObject {
+  claim @owed == old @owed
+  claim fails == (offset < 0 or offset + bytes.size > @object_size)
+  claim if fails { identical(self, old self) }
+
   if not (0 <= offset <= @object_size - bytes.size) {
     fail OutsideObject { offset, size: bytes.size }
   }
@@ -105,6 +115,13 @@ pub fn Reader.supply(edit self, offset: Int, bytes: [u8]) fails OutsideObject {
 
 // Returns a wanted record, or fails for one that can't be read. Returns none if no answer is ready.
 pub fn Reader.next(edit self) -> Record? fails Unreadable {
+  // Only a record that's owed is delivered. It's then no longer owed, and all the others still are.
+  claim if succeeds and result is some(record) {
+    (old @owed).has(record.number) and every other: Int {
+      @owed.has(other) == ((old @owed).has(other) and other != record.number)
+    }
+  }
+
   answer = try @answers.pop_front()
   number = match answer {
     :found(record) => record.number

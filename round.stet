@@ -33,6 +33,8 @@ pub fn Round.is_finished(self) -> Bool { @unfinished == 0 }
 // Returns the cheapest requests for the bytes that are still missing.
 pub fn Round.plan(self, prices: Prices) -> List<ByteRange> {
   needed = @slots.filter_map(slot => if slot.missing > 0 { slot.piece.entry.range } else { none })
+
+  // allow(slow-guard): checking the order takes one more pass over lists that were just built.
   planner.plan(needed, @parts.ranges(), prices)
 }
 
