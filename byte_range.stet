@@ -15,8 +15,6 @@ pub fn are_ascending(ranges: [ByteRange]) -> Bool {
   claim result == ascend(ranges)
 
   for i, range in ranges {
-    invariant ascend(ranges[..i])
-
     if range.start == range.end or (i > 0 and ranges[i - 1].end > range.start) { return false }
   }
 
@@ -33,15 +31,9 @@ pub fn subtract(needed: [ByteRange], held: [ByteRange]) -> List<ByteRange> {
 
   spec is_sorted = ascend(needed) and ascend(held)
   var missing = List<ByteRange>(), next = 0
-  for i, range in needed {
-    invariant 0 <= next <= held.size
-    invariant if is_sorted {
-      is_subtracted(missing, needed, held, next, if i == 0 { 0 } else { needed[i - 1].end })
-    }
-
+  for range in needed {
     var start = range.start
     while start < range.end {
-      invariant 0 <= next <= held.size and range.start <= start <= range.end
       invariant if is_sorted { is_subtracted(missing, needed, held, next, start) }
       decreases (held.size - next, range.end - start)
 

@@ -49,9 +49,7 @@ fn join(missing: [ByteRange], prices: Prices) -> List<ByteRange> {
 
   var requests = List<ByteRange>()
   for i, range in missing {
-    invariant requests.is_empty() == (i == 0)
     invariant if i > 0 { requests[requests.size - 1].end == missing[i - 1].end }
-    invariant is_joined(requests, missing[..i])
     invariant cost(requests, prices) == least_cost(missing[..i], 1 << 56, prices)
 
     if requests.last() is some(last) and is_worth_fetching(range.start - last.end, prices) {

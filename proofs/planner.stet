@@ -33,24 +33,6 @@ spec fn least_cost(missing: [ByteRange], end: Int, prices: Prices) -> Int {
   least_cost(earlier, end, prices) + to_reach + (min(end, last.end) - last.start) * prices.per_byte
 }
 
-proof fn only_missing_bytes_are_charged(
-  missing: [ByteRange],
-  start: Int,
-  end: Int,
-  prices: Prices,
-) {
-  require start <= end,
-    every range in missing {
-      range.start < range.end and (range.end <= start or end <= range.start)
-    }
-
-  claim least_cost(missing, end, prices) == least_cost(missing, start, prices)
-}
-
-proof fn nothing_is_charged_before_zero(missing: [ByteRange], prices: Prices) {
-  claim least_cost(missing, 0, prices) == 0
-}
-
 // The request needn't even go past the last missing byte, which makes the induction work.
 proof fn a_request_pays_its_charges(missing: [ByteRange], start: Int, end: Int, prices: Prices) {
   require ascend(missing), start <= end
@@ -65,9 +47,6 @@ proof fn a_request_pays_its_charges(missing: [ByteRange], start: Int, end: Int, 
     a_request_pays_its_charges(earlier, start, end, prices)
   } else if earlier.last() is some(previous) and start < previous.end {
     a_request_pays_its_charges(earlier, start, previous.end, prices)
-    only_missing_bytes_are_charged(earlier, previous.end, end, prices)
-  } else {
-    only_missing_bytes_are_charged(earlier, start, end, prices)
   }
 }
 
@@ -110,17 +89,13 @@ proof fn no_plan_is_cheaper(missing: [ByteRange], other: [ByteRange], end: Size,
   claim least_cost(missing, end, prices) <= cost_before(other, end, prices) <= cost(other, prices)
   decreases end
 
-  if end == 0 {
-    nothing_is_charged_before_zero(missing, prices)
-    cost_before_grows(other, 0, 0, prices)
-  } else if other.first_where(range => range.start < end <= range.end) is some(request) {
+  if end == 0 { return }
+  if other.first_where(range => range.start < end <= range.end) is some(request) {
     no_plan_is_cheaper(missing, other, request.start, prices)
     a_request_pays_its_charges(missing, request.start, end, prices)
     cost_before_grows(other, request.start, end, prices)
   } else {
     prove not includes(missing, end - 1)
     no_plan_is_cheaper(missing, other, end - 1, prices)
-    only_missing_bytes_are_charged(missing, end - 1, end, prices)
-    cost_before_grows(other, end - 1, end, prices)
   }
 }
