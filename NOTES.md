@@ -14,3 +14,11 @@
 ## Other rules that a user would notice
 - A gap that costs exactly as much as a request isn't fetched.
 - Ranges that touch are always joined, even if requests are free.
+- Numbers that are wanted while earlier ones are being fetched wait until those have all come, and then go down the index together. So a round never mixes data with index, and new wants can't hold up old ones.
+- Records are delivered as their bytes come, and not in the order of their numbers or of `want`.
+- `plan` doesn't know which requests are on their way, so calling it early lists them again.
+- A full cache forgets the lowest offsets first: data, then the index from its lowest level up.
+- A gap's bytes are checked only when a record needs them, so damage there is reported by a later read.
+- A number that's negative or too large is reported by `next` once the footer has been read.
+- An object with one record has no index blocks, since the footer lists that record itself.
+- An object can have up to 2^56 bytes.

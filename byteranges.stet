@@ -9,14 +9,18 @@ import ./planner
 import ./reader
 import ./writer
 
-pub type Price = planner.Price
-
-pub type ByteRange = byte_range.ByteRange
-pub type Prices = planner.Prices
-pub type Fanout = layout.Fanout
+// For writing an object.
 pub type Writer = writer.Writer
+pub type Fanout = layout.Fanout
+
+// For reading one.
 pub type Reader = reader.Reader
+pub type Prices = planner.Prices
+pub type Price = planner.Price
+pub type ByteRange = byte_range.ByteRange
 pub type Record = reader.Record
+
+// What can go wrong in a read.
 pub type Unreadable = reader.Unreadable
 pub type Reason = layout.Reason
 pub type OutsideObject = reader.OutsideObject

@@ -3,7 +3,7 @@
 import ./byte_range { ByteRange }
 import ./layout { Entry, Fanout, Footer }
 
-// Until it finishes, a writer keeps the lowest level of the index, which is 5 to 8 bytes a record.
+// Until it finishes, a writer keeps the lowest level of the index, usually 5 to 8 bytes a record.
 pub unique type Writer { output: Output, index: Level }
 
 // The bytes that haven't been drained yet, and the size of the whole object so far.
