@@ -1,3 +1,5 @@
+import random
+
 type Offset = Int where 0 <= it < 40
 
 // The bytes that a list of spans has, by offset.
@@ -23,6 +25,18 @@ test "it keeps the first value that it's given for each byte" (
 
   range = ByteRange { start, end: start + size }
   expect flattened(sparse.within(range)) == held.filter(pair => start <= pair.0 < start + size)
+}
+
+test "a span of several chunks reads back, around what was already held" {
+  var rng = random.new(1), sparse = SparseBytes.new()
+  object = rng.bytes(6 * max_chunk_size)
+  island = 2 * max_chunk_size + each(-1, 0, 1, 1000)
+  sparse.add(Span { offset: island, bytes: object[island..island + 5] })
+  expect sparse.add(Span { offset: 7, bytes: object[7..] }) == object.size - 7 - 5
+
+  held = sparse.within(ByteRange { start: 0, end: object.size })
+  expect held.all(span => span.bytes == object[span.offset..span.range().end])
+  expect concat(held.map(span => span.bytes)) == object[7..]
 }
 
 test "discarding a range drops the chunks that overlap it, and not those that only touch it" {

@@ -1,4 +1,5 @@
 import byteranges { ByteRange, Fanout, Prices, Reader, Reason, Writer }
+import random
 
 // With these, a plan has exactly the bytes that the reader needs.
 pub const free_requests = Prices { per_request: 0, per_byte: 1 }
@@ -12,6 +13,12 @@ pub fn object_of(records: [List<u8>], fanout: Fanout) -> List<u8> {
 // Returns records of ten bytes each, so that record n starts at byte 10 * n.
 pub fn numbered(count: Size) -> List<List<u8>> {
   List.filled_by(count, number => copy "record {number.zero_pad(3)}".bytes)
+}
+
+// Returns records of random bytes, so that no part of one could pass for another part.
+pub fn random_records(sizes: [Size]) -> List<List<u8>> {
+  var rng = random.new(1)
+  sizes.map(size => rng.bytes(size))
 }
 
 pub fn range(start: Size, end: Size) -> ByteRange { ByteRange { start, end } }

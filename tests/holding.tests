@@ -1,5 +1,5 @@
 import byteranges { Prices, Reader }
-import ./helpers { Transcript, fetch, free_requests, numbered, object_of, range }
+import ./helpers { Transcript, fetch, free_requests, numbered, object_of, random_records, range }
 
 test "a later read reuses the index" {
   object = object_of(numbered(100), 10)
@@ -46,4 +46,30 @@ test "with no cache, part of a record is still kept, and can be left out of a re
   var read = Transcript {}
   read.take_answers(edit reader)
   expect read.records == [(0, copy "0123456789".bytes)] and reader.is_done()
+}
+
+test "records are read from any part of a long reply that was held" {
+  records = random_records([10, 200_000, 10, 65_536, 70_000, 10])
+  object = object_of(records, 2)
+  var reader = Reader.new(object.size, free_requests)
+  reader.supply(0, object)
+  read = fetch(edit reader, object, [0, 1, 2, 3, 4, 5])
+  expect read.rounds == [] and read.refusals == []
+  expect read.records.sorted().map(pair => pair.1) == records
+}
+
+test "a long record is put together from long parts, in any order" {
+  records = random_records([500_000])
+  object = object_of(records, 2)
+  var reader = Reader.new(object.size, free_requests, cache_bytes: each(0, 100_000, 1 << 20))
+  reader.want([0])
+  for asked in reader.plan() { reader.supply(asked.start, object[asked.start..asked.end]) }
+  expect reader.plan() == [range(0, 500_000)]
+
+  var parts = [range(0, 150_000), range(140_000, 300_001), range(300_001, 500_000)]
+  parts.rotate_left(each(0..3))
+  for part in parts { reader.supply(part.start, object[part.start..part.end]) }
+  var read = Transcript {}
+  read.take_answers(edit reader)
+  expect read.refusals == [] and read.records == [(0, records[0])]
 }
