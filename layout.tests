@@ -27,6 +27,11 @@ test "a huge count or size in a short block is refused" {
   expect decode_block(block, 1 << 56, 1) fails :malformed_index
 }
 
+// The value is from another implementation of XXH64. Objects that are already stored depend on it.
+test "a long piece's checksum is the XXH64 of all of it" {
+  expect checksum(List.filled_by(3_000_007, at => u8(at % 251))) == 0xdb2c_c174
+}
+
 test "a footer reads back" (footer: Footer) {
   expect decode_footer(encode_footer(footer), footer.root.range.end) == footer
 }

@@ -1,6 +1,6 @@
-import byteranges { Reader, Reason }
+import byteranges { Reader, Reason, footer_size }
 import crc
-import ./helpers { fetch, fetch_anew, free_requests, numbered, object_of }
+import ./helpers { fetch, fetch_anew, free_requests, numbered, object_of, random_records }
 
 const seven = [0, 1, 2, 3, 4, 5, 6]
 
@@ -17,6 +17,27 @@ test "damage to any byte is reported, and a retry with good bytes gets the recor
 
   retry = fetch(edit reader, object, first.refusals.map(pair => pair.0))
   expect (first.records + retry.records).sorted() == seven.map(number => (number, records[number]))
+}
+
+test "damage anywhere in a long record is reported, and a retry gets the record" {
+  records = random_records([300_000, 10])
+  object = object_of(records, 2)
+  var damaged = copy object
+  damaged[each(0, 4095, 4096, 65_535, 65_536, 150_001, 299_968, 299_999)] ^= 0x80
+
+  var reader = Reader.new(object.size, free_requests)
+  first = fetch(edit reader, damaged, [0, 1])
+  expect first.refusals == [(0, :damaged)] and first.records == [(1, records[1])]
+  expect fetch(edit reader, object, [0]).records == [(0, records[0])]
+}
+
+test "damage anywhere in a long index block is reported, even far from the wanted entry" {
+  // The root is the only block, and has five bytes for each record.
+  var object = object_of(List.filled(20_000, [7]), 20_000)
+  edit root = object[20_000..object.size - footer_size]
+  expect root.size == 100_001
+  root[each(4097, 50_000, 65_537, 100_000)] ^= 1
+  expect fetch_anew(object, [0]).refusals == [(0, :damaged)]
 }
 
 test "damage costs only the records that depend on it" {
