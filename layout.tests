@@ -18,6 +18,15 @@ test "an index block reads back" (first_start: u32, pieces: List<(u32, u32)>) {
   }
 }
 
+test "an index block keeps offsets and sizes of more than 32 bits" {
+  start = each(0, 0xffff_ffff, 1 << 32, (1 << 55) - 1)
+  range = ByteRange { start, end: start + each(1, 1 << 32, (1 << 55) + 1) }
+  var block = List<u8>()
+  put_block_start(edit block, start)
+  put_entry(edit block, Entry { range, checksum: 9 })
+  expect decode_block(block, range.end, 1) == [Entry { range, checksum: 9 }]
+}
+
 test "a huge count or size in a short block is refused" {
   expect decode_block([0, 1, 0, 0, 0, 0], 100, 1 << 56) fails :malformed_index
 

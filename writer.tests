@@ -1,4 +1,6 @@
 import codec
+import ./reader { Reader }
+import ./tests/helpers { Transcript, free_requests, numbered }
 
 // These bytes were worked out apart from this package, from the description in layout.stet. Objects
 // that are already stored depend on them, so a change here needs a new version in the footer.
@@ -37,4 +39,26 @@ test "records stream out at once, and draining doesn't change the object" (
   }
 
   expect stored + streaming.finish() == whole.finish()
+}
+
+// The writer starts as if it had drained `base` bytes that no record needs.
+test "records read back from far into a huge object" {
+  base = each((1 << 32) - 25, 1 << 32, 1 << 40, (1 << 56) - 1000)
+  records = numbered(7)
+  var writer = Writer { output: Output { position: base }, index: Level { fanout: 2 } }
+  for record in records { writer.add(record) }
+  tail = writer.finish()
+
+  var reader = Reader.new(base + tail.size, free_requests), read = Transcript {}
+  reader.want([0, 1, 2, 3, 4, 5, 6])
+  while not reader.is_done() {
+    for asked in reader.plan() {
+      expect asked.start >= base
+      reader.supply(asked.start, tail[asked.start - base..asked.end - base])
+    }
+
+    read.take_answers(edit reader)
+  }
+
+  expect read.records.sorted().map(pair => pair.1) == records
 }

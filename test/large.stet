@@ -85,4 +85,8 @@ fn main() {
 
   huge = Object.write(5, scale * 5_000_000)
   huge.read(step: 4, per_request: 10_000)
+
+  // The last records and all of the index are more than 4 GiB into this one, at any scale.
+  long = Object.write(44_000, 100_000)
+  long.read(step: 999, per_request: 10_000)
 }
