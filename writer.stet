@@ -53,11 +53,14 @@ pub fn Writer.finish(take self) -> List<u8> {
 }
 
 fn Output.add(edit self, piece: [u8]) -> Entry {
-  range = ByteRange { start: @position, end: @position + piece.size }
+  end = Size.of(@position + piece.size) else object_is_full()
+  range = ByteRange { start: @position, end }
   @bytes.extend(piece)
-  @position = range.end
+  @position = end
   Entry { range, checksum: layout.checksum(piece) }
 }
+
+fn object_is_full() -> never { panic("an object can have up to 2^56 bytes") }
 
 fn Level.add(edit self, entry: Entry) {
   if @piece_count % @fanout == 0 {
