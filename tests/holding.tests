@@ -30,6 +30,16 @@ test "a full cache forgets data before the index" {
   expect fetch(edit reader, object, [5]).rounds == [[range(50, 60)]]
 }
 
+test "by default the cache holds 64 MiB, less a little for its own use" {
+  mib = 1 << 20
+  object = object_of([[1], List.filled(64 * mib + each(-100_000, 0), u8(2)), [3]], 4)
+  var reader = Reader.new(object.size, free_requests)
+  reader.supply(0, object)
+  read = fetch(edit reader, object, [0, 2])
+  expect read.numbers() == [0, 2]
+  expect read.rounds == if object.size < 64 * mib { [] } else { [[range(0, 1)]] }
+}
+
 test "with no cache, part of a record is still kept, and can be left out of a reply" {
   object = object_of([copy "0123456789".bytes], 2)
   var reader = Reader.new(object.size, Prices { per_request: 5, per_byte: 1 }, cache_bytes: 0)

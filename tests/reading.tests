@@ -19,6 +19,16 @@ test "it asks for the footer, each level of the index and then the data" {
   ]
 }
 
+test "a gap is fetched exactly when it's cheaper than a request, however dear that is" {
+  gap = each(100, 20_000, 1_000_000)
+  per_byte = each(1, 1 << 40)
+  object = object_of([[1], List.filled(gap, u8(2)), [3]], 4)
+  dearer = fetch_anew(object, [0, 2], Prices { per_request: gap * per_byte + 1, per_byte })
+  expect dearer.rounds.last() == [range(0, gap + 2)]
+  equal = fetch_anew(object, [0, 2], Prices { per_request: gap * per_byte, per_byte })
+  expect equal.rounds.last() == [range(0, 1), range(gap + 1, gap + 2)]
+}
+
 test "it asks for nothing until something is wanted" {
   var reader = Reader.new(1000, free_requests)
   expect reader.plan() == [] and reader.is_done() and reader.next() is none
