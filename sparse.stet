@@ -1,7 +1,9 @@
 // Keeps scattered parts of an object, which may arrive in any order and overlap.
 
+part proofs/sparse
+
 import sorted { SortedMap }
-import ./byte_range { ByteRange, subtract }
+import ./byte_range { ByteRange, ascend, includes, subtract }
 
 // A long reply is kept as several chunks, so that it can be forgotten a little at a time.
 const max_chunk_size = 64 << 10
@@ -9,11 +11,14 @@ const max_chunk_size = 64 << 10
 // Roughly what a chunk's allocation and its place in the map take, so that tiny ones count too.
 const chunk_overhead = 64
 
-// The chunks are keyed by their offsets. None is empty, and no two overlap.
-pub type SparseBytes { chunks: SortedMap<Size, List<u8>> = SortedMap.new(), footprint: Size = 0 }
+// The chunks are keyed by their offsets.
+pub type SparseBytes { chunks: SortedMap<Size, List<u8>> = SortedMap.new(), footprint: Int = 0 }
+  claim @chunks.is_valid()
+  claim are_apart(@chunks.entries())
+  claim @footprint == @chunks.entries().sum(chunk => chunk.value.size + chunk_overhead)
 
 // Some of an object's bytes, and the offset of the first.
-pub data Span { offset: Size, bytes: [u8] }
+pub data Span { offset: Size, bytes: [u8] } where bytes.size <= (1 << 56) - offset
 
 pub fn Span.range(self) -> ByteRange { ByteRange { start: @offset, end: @offset + @bytes.size } }
 
@@ -29,16 +34,32 @@ pub fn SparseBytes.new() -> SparseBytes { SparseBytes {} }
 
 // Keeps those of the span's bytes that aren't held yet, and returns how many that was.
 pub fn SparseBytes.add(edit self, span: Span) -> ignorable Size {
+  claim every at: Int { @holds(at) == ((old self).holds(at) or span.includes(at)) }
+  claim @is_made_of(old self, span)
+  claim result == (old self).lacking(span.offset, span.offset + span.bytes.size)
+
   if span.bytes.is_empty() { return 0 }
 
+  held = @within(span.range()).map(part => part.range())
+  prove ascend(held)
+  prove every at: Int { includes(held, at) == (span.includes(at) and @holds(at)) }
+  gaps = subtract([span.range()], held)
+  prove ascend(gaps)
+  prove every at: Int { includes(gaps, at) == (span.includes(at) and not @holds(at)) }
+  proof gaps_add_up(self, gaps, span.offset, span.offset + span.bytes.size)
+
   var added = 0
-  for gap in subtract([span.range()], @within(span.range()).map(held => held.range())) {
-    for start in gap.start..gap.end by max_chunk_size {
-      end = min(start + max_chunk_size, gap.end)
-      _ = @chunks.put(start, copy span.bytes[start - span.offset..end - span.offset])
-      @footprint += end - start + chunk_overhead
+  for i, gap in gaps {
+    invariant every at: Int {
+      @holds(at) == ((old self).holds(at) or includes(gaps[..i], at))
     }
 
+    invariant @is_made_of(old self, span)
+    invariant added == gaps[..i].sum(each => each.end - each.start)
+
+    prove includes(gaps, gap.start) and includes(gaps, gap.end - 1)
+    prove every at in gap.start..gap.end { includes(gaps, at) and not includes(gaps[..i], at) }
+    @fill_gap(gap, span)
     added += gap.size()
   }
 
@@ -48,41 +69,191 @@ pub fn SparseBytes.add(edit self, span: Span) -> ignorable Size {
 // Returns what's held of `range`, in order.
 pub fn SparseBytes.within(self, range: ByteRange) -> List<Span> {
   from self
+  claim are_in_order(result)
+  claim every span in result {
+    range.start <= span.offset and span.offset + span.bytes.size <= range.end
+  }
 
-  @overlapping(range).filter_map(chunk => chunk.clip(range))
+  claim every at in range.start..range.end {
+    if @holds(at) {
+      any span in result { span.includes(at) }
+    }
+  }
+
+  claim every span in result { @has_span(span) }
+
+  chunks = @overlapping(range)
+  parts = chunks.filter_map(chunk => chunk.clip(range))
+  prove every chunk in chunks { chunk.clip(range) is not none }
+  prove parts.size == chunks.size
+  prove every i, part in parts { identical(chunks[i].clip(range), some(part)) }
+  prove every i, part in parts {
+    part.offset == max(chunks[i].offset, range.start)
+      and part.offset + part.bytes.size == min(chunks[i].offset + chunks[i].bytes.size, range.end)
+  }
+
+  parts
 }
 
 // Returns all the ranges that are held, in order.
 pub fn SparseBytes.ranges(self) -> List<ByteRange> {
-  @chunks.iter().map((offset, bytes) => Span { offset, bytes }.range())
+  claim ascend(result)
+  claim every at: Int { includes(result, at) == @holds(at) }
+
+  proof @chunks.is_ascending_when_valid()
+  ranges = @chunks.iter().map((offset, bytes) => Span { offset, bytes }.range())
+  prove ranges.size == @chunks.entries().size
+  prove every i, chunk in @chunks.entries() {
+    ranges[i].start == chunk.key and ranges[i].end == chunk.key + chunk.value.size
+  }
+
+  ranges
 }
 
 // Forgets the bytes in `range`, and any others that are in the same chunks.
 pub fn SparseBytes.discard(edit self, range: ByteRange) {
-  for offset in @overlapping(range).map(chunk => chunk.offset) { @remove_chunk(offset) }
+  claim @is_part_of(old self)
+  claim every at in range.start..range.end { not @holds(at) }
+  claim if (old self).is_cut_at(range.start) and (old self).is_cut_at(range.end) {
+    every at: Int {
+      @holds(at) == ((old self).holds(at) and not (range.start <= at < range.end))
+    }
+  }
+
+  offsets = @overlapping(range).map(chunk => chunk.offset)
+  prove every i in 0..offsets.size {
+    every j in 0..i { offsets[j] < offsets[i] }
+  }
+
+  prove every offset in offsets {
+    any chunk in @chunks.entries() { chunk.key == offset }
+  }
+
+  prove every chunk in @chunks.entries() {
+    offsets.has(chunk.key) == overlaps(chunk.key, chunk.value, range)
+  }
+
+  for i, offset in offsets {
+    invariant every chunk in @chunks.entries() {
+      (old self).has_entry(chunk) and not offsets[..i].has(chunk.key)
+    }
+
+    invariant every chunk in (old self).chunks.entries() {
+      @has_entry(chunk) or offsets[..i].has(chunk.key)
+    }
+
+    @remove_chunk(offset)
+  }
+
+  prove every chunk in @chunks.entries() { not overlaps(chunk.key, chunk.value, range) }
+  prove every chunk in (old self).chunks.entries() {
+    @has_entry(chunk) or overlaps(chunk.key, chunk.value, range)
+  }
 }
 
 // Keeps the span's bytes too, and then forgets the lowest offsets until the rest take no more than
 // `limit` bytes of memory.
 pub fn SparseBytes.add_with_limit(edit self, span: Span, limit: Size) {
+  claim every at: Int {
+    if @holds(at) { (old self).holds(at) or span.includes(at) }
+  }
+
+  claim @footprint <= limit
+  claim never panics except [sorted.SortedMap.count_one_more]
+  claim terminates
+
   // The start of a very long span would only be copied to be forgotten.
   kept = span.bytes.last_items(limit)
   @add(Span { offset: span.range().end - kept.size, bytes: kept })
   while @footprint > limit {
+    decreases @footprint
+
     @remove_chunk(@chunks.first()?.key else panic("only chunks have a footprint"))
   }
 }
 
+fn SparseBytes.fill_gap(edit self, gap: ByteRange, span: Span) {
+  proved require span.offset <= gap.start and gap.end <= span.offset + span.bytes.size
+  proved require every at in gap.start..gap.end { not @holds(at) }
+  claim every at: Int {
+    @holds(at) == ((old self).holds(at) or gap.start <= at < gap.end)
+  }
+
+  claim @is_made_of(old self, span)
+
+  var start = gap.start
+  while start < gap.end {
+    invariant gap.start <= start <= gap.end
+    invariant every at: Int {
+      @holds(at) == ((old self).holds(at) or gap.start <= at < start)
+    }
+
+    invariant @is_made_of(old self, span)
+
+    end = min(start + max_chunk_size, gap.end)
+    @put_chunk(start, span.bytes[start - span.offset..end - span.offset])
+    start = end
+  }
+}
+
+fn SparseBytes.put_chunk(edit self, offset: Size, bytes: [u8]) {
+  proved require 0 < bytes.size <= (1 << 56) - offset
+  proved require every at in offset..offset + bytes.size { not @holds(at) }
+  claim every at: Int {
+    @holds(at) == ((old self).holds(at) or offset <= at < offset + bytes.size)
+  }
+
+  claim @is_made_of(old self, Span { offset, bytes })
+
+  prove every chunk in @chunks.entries() {
+    chunk.key + chunk.value.size <= offset or offset + bytes.size <= chunk.key
+  } by {
+    prove @holds(chunk.key)
+    prove not @holds(offset)
+  }
+
+  proof @chunks.is_ascending_when_valid()
+  proof footprint_is_bounded(@chunks.entries())
+  _ = @chunks.put(offset, copy bytes)
+  @footprint += bytes.size + chunk_overhead
+}
+
 fn SparseBytes.remove_chunk(edit self, offset: Size) {
+  proved require any chunk in @chunks.entries() { chunk.key == offset }
+  claim never panics
+  claim every chunk in @chunks.entries() { (old self).has_entry(chunk) and chunk.key != offset }
+  claim every chunk in (old self).chunks.entries() { @has_entry(chunk) or chunk.key == offset }
+  claim @footprint < old @footprint
+
   chunk = @chunks.remove(offset) else panic("the offset is a chunk's")
   @footprint -= chunk.size + chunk_overhead
 }
 
 fn SparseBytes.overlapping(self, range: ByteRange) -> List<Span> {
   from self
+  claim are_in_order(result)
+  claim every span in result {
+    @has_chunk(span) and overlaps(span.offset, span.bytes, range)
+  }
 
+  claim every chunk in @chunks.entries() {
+    if overlaps(chunk.key, chunk.value, range) {
+      any span in result { span.is_chunk(chunk) }
+    }
+  }
+
+  proof @chunks.is_ascending_when_valid()
+  earlier = @chunks.iter().less_than(range.end)
+  spec chunks = earlier.entries()
+  proof earlier.is_ascending_when_valid()
   var found = List<Span>()
-  for entry in @chunks.iter().less_than(range.end).descending() {
+  for entry in earlier.descending() {
+    invariant found.size <= chunks.size
+      and identical(_rest.entries(), chunks[..chunks.size - found.size])
+    invariant every i, span in found {
+      span.is_chunk(chunks[chunks.size - 1 - i]) and overlaps(span.offset, span.bytes, range)
+    }
+
     chunk = Span { offset: entry.key, bytes: entry.value }
     if chunk.range().overlap(range) is none { break }
     found.push(chunk)
@@ -90,4 +261,62 @@ fn SparseBytes.overlapping(self, range: ByteRange) -> List<Span> {
 
   found.reverse()
   found
+}
+
+pub spec fn Span.includes(self, at: Int) -> Bool { @offset <= at < @offset + @bytes.size }
+
+pub spec fn Span.has_byte(self, at: Int, byte: u8) -> Bool {
+  @includes(at) and @bytes[at - @offset] == byte
+}
+
+// Whether the byte at an offset is held.
+pub spec fn SparseBytes.holds(self, at: Int) -> Bool {
+  any chunk in @chunks.entries() { chunk.key <= at < chunk.key + chunk.value.size }
+}
+
+// Whether it's held, and has this value.
+pub spec fn SparseBytes.has_byte(self, at: Int, byte: u8) -> Bool {
+  any chunk in @chunks.entries() {
+    chunk.key <= at < chunk.key + chunk.value.size and chunk.value[at - chunk.key] == byte
+  }
+}
+
+// How many of the bytes from `start` up to `end` aren't held.
+pub spec fn SparseBytes.lacking(self, start: Int, end: Int) -> Int {
+  claim 0 <= result <= max(end - start, 0)
+  decreases end - start
+
+  if end <= start { return 0 }
+  @lacking(start, end - 1) + if @holds(end - 1) { 0 } else { 1 }
+}
+
+// Whether each chunk is one that `before` had, or a part of the span.
+pub spec fn SparseBytes.is_made_of(self, before: SparseBytes, span: Span) -> Bool {
+  every chunk in @chunks.entries() {
+    before.has_entry(chunk) or appears_at(span.bytes, chunk.value, chunk.key - span.offset)
+  }
+}
+
+// Whether each chunk is one that `whole` has.
+pub spec fn SparseBytes.is_part_of(self, whole: SparseBytes) -> Bool {
+  every chunk in @chunks.entries() { whole.has_entry(chunk) }
+}
+
+// Whether no chunk has bytes on both sides of an offset.
+pub spec fn SparseBytes.is_cut_at(self, at: Int) -> Bool {
+  every chunk in @chunks.entries() { not (chunk.key < at < chunk.key + chunk.value.size) }
+}
+
+// Whether all of the span's bytes are held, with the values that it has.
+pub spec fn SparseBytes.has_span(self, span: Span) -> Bool {
+  every at in span.offset..span.offset + span.bytes.size {
+    @holds(at) and @has_byte(at, span.bytes[at - span.offset])
+  }
+}
+
+// Whether each span has at least one byte, and lies wholly after the ones before it.
+pub spec fn are_in_order(spans: [Span]) -> Bool {
+  (every span in spans { span.bytes.size > 0 }) and every i in 0..spans.size {
+    every j in 0..i { spans[j].offset + spans[j].bytes.size <= spans[i].offset }
+  }
 }
