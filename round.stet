@@ -1,8 +1,11 @@
 // Collects some pieces of an object from replies, which may come in any order and any sizes.
 
-import ./byte_range { ByteRange, are_ascending }
+part proofs/round
+
+import sorted
+import ./byte_range { ByteRange, are_ascending, ascend, includes }
 import ./layout { Entry }
-import ./planner { Prices }
+import ./planner { Prices, cost }
 import ./sparse { Span, SparseBytes }
 
 // A record or an index block, with its number in its level.
@@ -16,36 +19,102 @@ pub type Round {
   unfinished: Size,                        // How many of the slots still miss some bytes.
   parts: SparseBytes = SparseBytes.new(),  // What has come for those slots.
 }
+  claim are_in_order(@slots)
+  claim @unfinished == @slots.count(slot => slot.missing > 0)
+  claim every slot in @slots { slot.agrees_with(@parts) }
 
 type Slot { piece: Piece, missing: Size }
 
 // Returns none unless the pieces are in ascending order, and none of them is empty or overlaps.
 pub fn Round.of(pieces: [Piece]) -> Round? {
+  claim (result is not none) == ascend(pieces.map(piece => piece.entry.range))
+  claim if result is some(round) {
+    every piece: Piece { round.awaiting(piece) == pieces.count_of(piece) }
+  }
+
   if not are_ascending(pieces.map(piece => piece.entry.range)) { return none }
   slots = pieces.map(piece => Slot { piece, missing: piece.entry.range.size() })
-  Round { slots, unfinished: pieces.size }
+  parts = SparseBytes.new()
+  prove every slot in slots { slot.agrees_with(parts) } by {
+    sparse.lacking_counts(parts, slot.piece.entry.range.start, slot.piece.entry.range.end)
+  }
+
+  Round { slots, unfinished: pieces.size, parts }
 }
 
 pub fn Round.empty() -> Round { Round { slots: [], unfinished: 0 } }
 
-pub fn Round.is_finished(self) -> Bool { @unfinished == 0 }
+pub fn Round.is_finished(self) -> Bool {
+  claim result == every piece: Piece { @awaiting(piece) == 0 }
+  claim result == every at: Int { not @lacks(at) }
+
+  @unfinished == 0
+}
 
 // Returns the cheapest requests for the bytes that are still missing.
 pub fn Round.plan(self, prices: Prices) -> List<ByteRange> {
+  claim never panics
+  claim @is_fetched_by(result)
+  claim every other: List<ByteRange> {
+    if @is_fetched_by(other) { cost(result, prices) <= cost(other, prices) }
+  }
+
+  claim ascend(result)
+  claim every range in result { @lacks(range.start) and @lacks(range.end - 1) }
+
   needed = @slots.filter_map(slot => if slot.missing > 0 { slot.piece.entry.range } else { none })
+  held = @parts.ranges()
+  prove ascend(needed)
+  prove every at: Int { planner.is_missing(at, needed, held) == @lacks(at) }
 
   // allow(slow-guard): checking the order takes one more pass over lists that were just built.
-  planner.plan(needed, @parts.ranges(), prices)
+  planner.plan(needed, held, prices)
 }
 
 // Takes what it's missing from a reply, and returns the pieces that this completes.
 pub fn Round.accept(edit self, reply: Span) -> List<Arrival> {
+  claim never panics except [sorted.SortedMap.count_one_more]
+  claim every at: Int {
+    @lacks(at) == ((old self).lacks(at) and not reply.includes(at))
+  }
+
+  claim every piece: Piece {
+    (old self).awaiting(piece) == @awaiting(piece) + result.count(arrival => arrival.piece == piece)
+  }
+
+  // Each byte that it returns or keeps is one that was supplied for that offset.
+  claim every arrival in result { arrival.is_made_of((old self).parts, reply) }
+  claim keeps_only(@parts, (old self).parts, reply)
+
   var arrivals = List<Arrival>()
   first = @slots.partition_point(slot => slot.piece.entry.range.end <= reply.offset)
-  for edit slot in @slots[first..] {
-    part = reply.clip(slot.piece.entry.range) else break
-    if slot.missing > 0 and slot.fill(part, edit @parts) is some(bytes) {
-      arrivals.push(Arrival { piece: slot.piece, bytes })
+  spec before = @slots
+  spec old_parts = @parts
+  prove every k in 0..first { before[k].piece.entry.range.end <= reply.offset }
+  prove every k in first..before.size { before[k].piece.entry.range.end > reply.offset }
+  for i in first..@slots.size {
+    invariant @slots.size == before.size
+    invariant every k, slot in @slots { slot.piece == before[k].piece and slot.agrees_with(@parts) }
+    invariant every k in i..before.size { @slots[k] == before[k] }
+    invariant every k, slot in @slots {
+      every at: Int {
+        slot.lacks(at, @parts)
+          == (before[k].lacks(at, old_parts) and not (k < i and reply.includes(at)))
+      }
+    }
+
+    invariant @unfinished == @slots.count(slot => slot.missing > 0) + arrivals.size
+    invariant every piece: Piece {
+      awaiting(before, piece)
+        == awaiting(@slots, piece) + arrivals.count(arrival => arrival.piece == piece)
+    }
+
+    invariant every arrival in arrivals { arrival.is_made_of(old_parts, reply) }
+    invariant keeps_only(@parts, old_parts, reply)
+
+    part = reply.clip(@slots[i].piece.entry.range) else break
+    if @slots[i].missing > 0 and @slots[i].fill(part, edit @parts) is some(bytes) {
+      arrivals.push(Arrival { piece: @slots[i].piece, bytes })
     }
   }
 
@@ -55,6 +124,19 @@ pub fn Round.accept(edit self, reply: Span) -> List<Arrival> {
 
 // Returns the piece's bytes if `part` was all that it lacked.
 fn Slot.fill(edit self, part: Span, edit parts: SparseBytes) -> List<u8>? {
+  proved require @missing > 0 and @agrees_with(parts)
+  proved require @piece.entry.range.start <= part.offset
+  proved require part.offset + part.bytes.size <= @piece.entry.range.end
+  claim never panics except [sorted.SortedMap.count_one_more]
+  claim @piece == old @piece and @agrees_with(parts) and (result is none) == (@missing > 0)
+  claim every at: Int {
+    @lacks(at, parts) == ((old self).lacks(at, old parts) and not part.includes(at))
+  }
+
+  claim differ_only_in(@piece.entry.range, parts, old parts)
+  claim keeps_only(parts, old parts, part)
+  claim if result is some(bytes) { is_made_of(@piece.entry.range, bytes, old parts, part) }
+
   range = @piece.entry.range
 
   // Most pieces come whole, and needn't be stored on the way.
@@ -63,9 +145,32 @@ fn Slot.fill(edit self, part: Span, edit parts: SparseBytes) -> List<u8>? {
     return copy part.bytes
   }
 
-  @missing -= parts.add(part)
+  spec before = parts
+  added = parts.add(part)
+  proof adding_lacks_fewer(before, parts, range, part.range())
+  prove keeps_only(parts, before, part)
+  prove differ_only_in(range, parts, before)
+  @missing -= added
   if @missing > 0 { return none }
-  bytes = concat(parts.within(range).map(span => span.bytes))
+  proof sparse.lacking_counts(parts, range.start, range.end)
+  bytes = parts.gather(range)
+  spec filled = parts
   parts.discard(range)
+  prove differ_only_in(range, parts, filled)
   bytes
+}
+
+// How many times the round is still waiting for a piece, which is 0 or 1.
+pub spec fn Round.awaiting(self, piece: Piece) -> Int { awaiting(@slots, piece) }
+
+// Whether a byte is in a piece that the round is waiting for, and hasn't come yet.
+pub spec fn Round.lacks(self, at: Int) -> Bool {
+  any slot in @slots { slot.lacks(at, @parts) }
+}
+
+// Whether some requests include every byte that the round lacks.
+pub spec fn Round.is_fetched_by(self, requests: [ByteRange]) -> Bool {
+  every at: Int {
+    if @lacks(at) { includes(requests, at) }
+  }
 }

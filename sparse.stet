@@ -95,6 +95,29 @@ pub fn SparseBytes.within(self, range: ByteRange) -> List<Span> {
   parts
 }
 
+// Returns the bytes of a range that's wholly held.
+pub fn SparseBytes.gather(self, range: ByteRange) -> List<u8> {
+  proved require every at in range.start..range.end { @holds(at) }
+  claim result.size == range.end - range.start
+  claim every i, byte in result { @has_byte(range.start + i, byte) }
+
+  parts = @within(range)
+  var bytes = List<u8>()
+  bytes.reserve(range.size())
+  for i, part in parts {
+    invariant range.start + bytes.size
+      == if i == 0 { range.start } else { parts[i - 1].offset + parts[i - 1].bytes.size }
+    invariant every k, byte in bytes { @has_byte(range.start + k, byte) }
+
+    prove range.start + bytes.size < range.end and @holds(range.start + bytes.size)
+    prove part.offset == range.start + bytes.size
+    bytes.extend(part.bytes)
+  }
+
+  prove if range.start + bytes.size < range.end { @holds(range.start + bytes.size) }
+  bytes
+}
+
 // Returns all the ranges that are held, in order.
 pub fn SparseBytes.ranges(self) -> List<ByteRange> {
   claim ascend(result)
