@@ -26,12 +26,17 @@
 // Varints are unsigned LEB128, and other numbers are little-endian. Every piece's checksum is kept
 // by its parent, so bytes from the wrong place or from another object are caught too.
 
+part proofs/layout
+
 import leb128
 import xxh
 import ./byte_range { ByteRange }
 
 pub const footer_size = 40
 const magic = "BRG1"
+
+// The highest that a root can be, with 2^56 records and a fanout of 2.
+pub const max_level = 56
 
 // How many pieces an index block lists. The footer has 32 bits for it.
 pub type Fanout = Int where 2 <= it <= 0xffff_ffff
@@ -43,18 +48,37 @@ pub data Footer { record_count: Size, fanout: Fanout, root: Entry }
 
 // The level that the root is in. It's 0 if there's only one record, which is then the root.
 pub fn Footer.root_level(self) -> Size {
+  claim never panics
+  claim terminates
+  claim result <= max_level
+  claim every record in 0..@record_count { @piece_over(record, result) == 0 }
+
   var level = 0
-  while @records_per_piece(level) < @record_count { level += 1 }
+  while @records_per_piece(level) < @record_count {
+    invariant level <= max_level
+    decreases max_level - level
+
+    proof widths_double(self, level)
+    level += 1
+  }
+
   level
 }
 
 // How many records are under each piece of a level, apart from its last, which may have fewer.
 pub fn Footer.records_per_piece(self, level: Size) -> Size {
   claim result >= 1
+  claim result == @width(level)
 
   var records: Size = 1
-  for _ in 0..level {
-    if records > @record_count / @fanout { return max(@record_count, 1) }
+  for below in 0..level {
+    invariant records == @width(below)
+
+    if records > @record_count / @fanout {
+      proof widths_stop_growing(self, below + 1, level)
+      return max(@record_count, 1)
+    }
+
     records *= @fanout
   }
 
@@ -65,7 +89,31 @@ pub fn Footer.records_per_piece(self, level: Size) -> Size {
 pub fn Footer.entry_count(self, level: Size, number: Size) -> Size {
   require level > 0
 
-  min(@fanout, @record_count.ceil_div(@records_per_piece(level - 1)) - number * @fanout)
+  // The block has an entry for the way down to each of its records.
+  claim every record in 0..@record_count {
+    if @piece_over(record, level) == number { @piece_over(record, level - 1) % @fanout < result }
+  }
+
+  pieces_below = @record_count.ceil_div(@records_per_piece(level - 1))
+  prove every record in 0..@record_count {
+    @piece_over(record, level - 1) / @fanout == @piece_over(record, level)
+      and 0 <= @piece_over(record, level - 1) < pieces_below
+  } by {
+    pieces_nest(self, record, level)
+  }
+
+  min(@fanout, pieces_below - number * @fanout)
+}
+
+// The number of the piece in `level` that a record is found through. In level 0, that's itself.
+pub spec fn Footer.piece_over(self, record: Int, level: Int) -> Int { record / @width(level) }
+
+// How many records a piece of `level` has room for, or the object has, if that's fewer.
+pub spec fn Footer.width(self, level: Int) -> Int {
+  claim 1 <= result <= max(@record_count, 1)
+  decreases level
+
+  if level <= 0 { 1 } else { min(@width(level - 1) * @fanout, max(@record_count, 1)) }
 }
 
 // Why a record can't be read.
