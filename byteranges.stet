@@ -5,6 +5,7 @@ pub module
 
 import ./byte_range
 import ./layout
+import ./lookup
 import ./planner
 import ./reader
 import ./writer
@@ -18,10 +19,10 @@ pub type Reader = reader.Reader
 pub type Prices = planner.Prices
 pub type Price = planner.Price
 pub type ByteRange = byte_range.ByteRange
-pub type Record = reader.Record
+pub type Record = lookup.Record
 
 // What can go wrong in a read.
-pub type Unreadable = reader.Unreadable
+pub type Unreadable = lookup.Unreadable
 pub type Reason = layout.Reason
 pub type OutsideObject = reader.OutsideObject
 

@@ -1,6 +1,7 @@
 // The tests that need only the public interface are in tests/.
 
 import random
+import ./layout { Entry, Footer }
 import ./tests/helpers { fetch_anew, free_requests, numbered, object_of, range }
 
 test "a cache that keeps forgetting is never asked for what it still holds" (seed: u32, kept: u8) {
