@@ -88,6 +88,8 @@ pub fn Footer.records_per_piece(self, level: Size) -> Size {
 // How many pieces an index block lists, given its level and its number there.
 pub fn Footer.entry_count(self, level: Size, number: Size) -> Size {
   require level > 0
+  proved require any record in 0..@record_count { @piece_over(record, level) == number }
+  claim never panics
 
   // The block has an entry for the way down to each of its records.
   claim every record in 0..@record_count {

@@ -3,6 +3,8 @@
 // Wanted numbers are served in batches. A batch goes down the index from the root, and takes one
 // round for each level, so that all of a level's ranges are planned together.
 
+part proofs/lookup
+
 import ./byte_range { ByteRange }
 import ./layout { Entry, Footer, Reason }
 import ./round { Piece }
@@ -19,8 +21,6 @@ pub Unreadable is Shown {
 
 type Answer = found(Record) | unreadable(Unreadable)
 
-// A wanted number is in `queued`, then under a piece of the round or of `located`, and then in
-// `answers`.
 pub type Lookup {
   pub readonly object_size: Size,
   pub readonly owed: Set<Int> = Set(),  // The wanted numbers that `next` hasn't answered yet.
@@ -30,19 +30,70 @@ pub type Lookup {
   level: Size = 0,  // The level of the round's pieces.
   located: List<Piece> = [],  // The pieces that the batch needs from the level below.
   answers: Deque<Answer> = Deque(),
+
+  // The round's pieces that haven't been used or abandoned yet.
+  pub readonly open: ProofOnly<List<Piece>> = proof_only([]),
 }
+  // An owed number is in exactly one place on the way to its answer, and no other number is in any.
+  claim every number: Int {
+    @places(number) == if @owed.has(number) { 1 } else { 0 }
+  }
+
+  // Every piece is inside the object, and is only fetched for the sake of an owed number.
+  claim every piece in @open { piece.entry.range.end <= @object_size }
+  claim every piece in @located { piece.entry.range.end <= @object_size }
+  claim if @footer is some(footer) {
+    footer.root.range.end <= @object_size
+      and @level <= layout.max_level
+      and is_batch(@batch, footer)
+      and (every piece in @open { leads_to_some(piece, @level, @batch, footer) })
+      and every piece in @located {
+        @level > 0 and leads_to_some(piece, @level - 1, @batch, footer)
+      }
+  } else {
+    @level == 0 and @batch.is_empty() and @located.is_empty() and @open.size <= min(@queued.size, 1)
+  }
+
+  claim every pub method { @object_size == old @object_size }
+  claim every pub method except [want, next] { identical(@owed, old @owed) }
 
 pub fn Lookup.new(object_size: Size) -> Lookup { Lookup { object_size } }
 
 pub fn Lookup.want(edit self, numbers: [Int]) {
-  for number in numbers {
+  claim every number: Int {
+    @owed.has(number) == ((old @owed).has(number) or numbers.has(number))
+  }
+
+  claim @open == old @open
+
+  for i, number in numbers {
+    invariant every other: Int {
+      @owed.has(other) == ((old @owed).has(other) or numbers[..i].has(other))
+    }
+
+    invariant @queued.size >= old @queued.size
+    invariant every other: Int {
+      @queued.count_of(other)
+        == (old @queued).count_of(other)
+          + if @owed.has(other) and not (old @owed).has(other) { 1 } else { 0 }
+    }
+
     if @owed.add(number) { @queued.push(number) }
   }
 }
 
 // Returns a wanted record, or fails for one that can't be read. Returns none if no answer is ready.
 pub fn Lookup.next(edit self) -> Record? fails Unreadable {
+  claim never panics
+  claim if succeeds and result is some(record) { @has_paid(record.number, old self) }
+  claim if fails problem { @has_paid(problem.number, old self) }
+  claim (succeeds and result is none) == ((old self).answer_count() == 0)
+  claim if succeeds and result is none { identical(@owed, old @owed) }
+  claim @answer_count() == max((old self).answer_count() - 1, 0)
+  claim @open == old @open and @rounds_left() == (old self).rounds_left()
+
   answer = try @answers.pop_front()
+  prove (old self).places(answer.number()) >= 1
   if not @owed.swap_remove(answer.number()) { panic("only a number that's owed is answered") }
   match take answer {
     :found(record) => record
@@ -51,13 +102,25 @@ pub fn Lookup.next(edit self) -> Record? fails Unreadable {
 }
 
 // Whether another round has to follow the current one.
-pub fn Lookup.has_next_round(self) -> Bool { not @located.is_empty() or not @queued.is_empty() }
+pub fn Lookup.has_next_round(self) -> Bool {
+  claim if not result and @open.is_empty() {
+    every number in @owed { @is_answered(number) }
+  }
 
-// Returns the next round's pieces. Pass each to `use_piece`, or failing that to `abandon`, before
-// calling this again.
+  not @located.is_empty() or not @queued.is_empty()
+}
+
+// Returns the next round's pieces, each of which then goes to `use_piece` or `abandon`.
 pub fn Lookup.next_round(edit self) -> List<Piece> {
+  proved require @open.is_empty() and @has_next_round()
+  claim never panics
+  claim result == @open
+  claim @rounds_left() < (old self).rounds_left()
+
   if not @located.is_empty() {
+    prove @level > 0
     @level -= 1
+    @open = proof_only(@located)
     return @located.take()
   }
 
@@ -65,12 +128,27 @@ pub fn Lookup.next_round(edit self) -> List<Piece> {
 
   // The footer holds its own checksum.
   range = ByteRange { start: max(@object_size - layout.footer_size, 0), end: @object_size }
-  [Piece { number: 0, entry: Entry { range, checksum: 0 } }]
+  pieces: List<Piece> = [Piece { number: 0, entry: Entry { range, checksum: 0 } }]
+  @open = proof_only(pieces)
+  pieces
 }
 
 fn Lookup.start_batch(edit self, footer: Footer) -> List<Piece> {
+  proved require @footer == footer and @open.is_empty() and @located.is_empty()
+  claim never panics
+  claim result == @open and @queued.is_empty() and @footer == footer
+  claim identical(@owed, old @owed) and @object_size == old @object_size
+
   @batch.clear()
-  for number in @queued.take() {
+  queued = @queued.take()
+  for i, number in queued {
+    invariant every other: Int {
+      count_in(@batch, other) + count_for(@answers.items(), other)
+        == queued[..i].count_of(other) + count_for((old @answers).items(), other)
+    }
+
+    invariant every each in @batch { each < footer.record_count }
+
     if 0 <= number < footer.record_count {
       @batch.push(number)
     } else {
@@ -78,43 +156,144 @@ fn Lookup.start_batch(edit self, footer: Footer) -> List<Piece> {
     }
   }
 
+  spec unsorted = @batch
   @batch.sort_by_int(number => number)
+  prove every other: Int { count_in(@batch, other) == count_in(unsorted, other) }
+  prove every other: Int { count_in(@batch, other) <= (old self).places(other) }
+  prove every j in 0..@batch.size {
+    every i in 0..j { @batch[i] < @batch[j] }
+  } by {
+    prove count_in(@batch, @batch[j]) <= 1
+  }
+
   @level = footer.root_level()
-  if @batch.is_empty() { [] } else { [Piece { number: 0, entry: footer.root }] }
+  prove every number in @batch { footer.piece_over(number, @level) == 0 }
+  prove if @batch.size > 0 { footer.piece_over(@batch[0], @level) == 0 }
+  pieces: List<Piece> = if @batch.is_empty() {
+    []
+  } else {
+    [Piece { number: 0, entry: footer.root }]
+  }
+
+  @open = proof_only(pieces)
+  prove every piece in pieces { leads_to_some(piece, @level, @batch, footer) }
+  prove every other: Int { @places(other) == (old self).places(other) }
+  pieces
 }
 
 // Checks a piece's bytes, and moves the numbers that depend on it one step on.
 pub fn Lookup.use_piece(edit self, piece: Piece, take bytes: List<u8>) fails Reason {
+  proved require @open.has(piece)
+  claim never panics
+  claim if succeeds { @has_closed(piece, old self) } else { identical(self, old self) }
+
   footer = @footer else {
     @footer = layout.decode_footer(bytes, piece.entry.range.start)
+    @open = proof_only([])
     return
   }
 
   if layout.checksum(bytes) != piece.entry.checksum { fail Reason.damaged }
   if @level == 0 {
     @answers.push_back(:found(Record { number: piece.number, bytes }))
+    @open = proof_only(without(@open, piece))
+    prove every other: Int { @places(other) == (old self).places(other) } by {
+      closing_counts_one_fewer(old self, piece, footer, other)
+    }
+
     return
   }
 
-  count = footer.entry_count(@level, piece.number)
-  entries = layout.decode_block(bytes, piece.entry.range.start, count)
-  per_child = footer.records_per_piece(@level - 1)
-  var children = @batch_under(piece, footer).map(number => number / per_child)
-  children.dedup()
-  for number in children {
-    @located.push(Piece { number, entry: entries[number % footer.fanout] })
+  children = @children(piece, bytes, footer)
+  @located.extend(children)
+  @open = proof_only(without(@open, piece))
+  prove every other: Int { @places(other) == (old self).places(other) } by {
+    closing_counts_one_fewer(old self, piece, footer, other)
   }
+}
+
+// Returns the pieces that the batch needs of those that an index block lists.
+fn Lookup.children(self, block: Piece, bytes: [u8], footer: Footer) -> List<Piece> fails Reason {
+  proved require @footer == footer and @open.has(block) and @level > 0
+  claim never panics
+  claim if succeeds {
+    every child in result {
+      child.entry.range.end <= block.entry.range.start
+        and leads_to_some(child, @level - 1, @batch, footer)
+    }
+  }
+
+  claim if succeeds {
+    every number in @batch {
+      count_over(result, number, @level - 1, footer)
+        == if footer.piece_over(number, @level) == block.number { 1 } else { 0 }
+    }
+  }
+
+  count = footer.entry_count(@level, block.number)
+  entries = layout.decode_block(bytes, block.entry.range.start, count)
+  per_child = footer.records_per_piece(@level - 1)
+  under = @batch_under(block, footer)
+  var numbers = under.map(number => number / per_child)
+  prove every i, number in numbers { number == footer.piece_over(under[i], @level - 1) }
+  prove every j in 0..numbers.size {
+    every i in 0..j { numbers[i] <= numbers[j] }
+  } by {
+    division_keeps_order(under[i], under[j], per_child)
+  }
+
+  prove every number in @batch {
+    footer.piece_over(number, @level - 1) / footer.fanout == footer.piece_over(number, @level)
+  } by {
+    layout.pieces_nest(footer, number, @level)
+  }
+
+  numbers.dedup()
+  prove every j in 0..numbers.size {
+    every i in 0..j { numbers[i] < numbers[j] }
+  }
+
+  prove every child in numbers {
+    any number in @batch {
+      footer.piece_over(number, @level) == block.number
+        and footer.piece_over(number, @level - 1) == child
+    }
+  }
+
+  prove every number in @batch {
+    numbers.has(footer.piece_over(number, @level - 1))
+      == (footer.piece_over(number, @level) == block.number)
+  }
+
+  prove every child in numbers { child >= 0 and child % footer.fanout < count }
+  numbers.map(number => Piece { number, entry: entries[number % footer.fanout] })
 }
 
 // Answers every wanted number that depends on a piece that can't be used.
 pub fn Lookup.abandon(edit self, piece: Piece, reason: Reason) {
+  proved require @open.has(piece)
+  claim never panics
+  claim @has_closed(piece, old self)
+
   numbers: List<Int> = if @footer is some(footer) {
     @batch_under(piece, footer).map(number => number)
   } else {
     @queued.take()
   }
 
-  for number in numbers { refuse(edit @answers, number, reason) }
+  for i, number in numbers {
+    invariant every other: Int {
+      count_for(@answers.items(), other)
+        == count_for((old @answers).items(), other) + numbers[..i].count_of(other)
+    }
+
+    refuse(edit @answers, number, reason)
+  }
+
+  @open = proof_only(without(@open, piece))
+  prove every other: Int { @places(other) == (old self).places(other) } by {
+    if @footer is some(footer) { closing_counts_one_fewer(old self, piece, footer, other) }
+  }
 }
 
 fn refuse(edit answers: Deque<Answer>, number: Int, reason: Reason) {
@@ -124,8 +303,24 @@ fn refuse(edit answers: Deque<Answer>, number: Int, reason: Reason) {
 // Returns the batch's numbers that are found through a piece of the current level.
 fn Lookup.batch_under(self, piece: Piece, footer: Footer) -> [Size] {
   from self
+  proved require @footer == footer
+  claim never panics
+  claim is_batch(result, footer)
+  claim every number in result {
+    @batch.has(number) and footer.piece_over(number, @level) == piece.number
+  }
+
+  claim every number in @batch {
+    if footer.piece_over(number, @level) == piece.number { result.has(number) }
+  }
 
   per_piece = footer.records_per_piece(@level)
+  prove every j in 0..@batch.size {
+    every i in 0..j { @batch[i] / per_piece <= @batch[j] / per_piece }
+  } by {
+    division_keeps_order(@batch[i], @batch[j], per_piece)
+  }
+
   first = @batch.partition_point(number => number / per_piece < piece.number)
   @batch[first..@batch.partition_point(number => number / per_piece <= piece.number)]
 }
@@ -135,4 +330,53 @@ fn Answer.number(self) -> Int {
     :found(record) => record.number
     :unreadable(problem) => problem.number
   }
+}
+
+// In how many places a number is: waiting for the next batch, under a piece that's being fetched or
+// is next to be, or answered and ready for `next`.
+spec fn Lookup.places(self, number: Int) -> Int {
+  fetching = if @footer is some(footer) and is_in(@batch, number) {
+    count_over(@open, number, @level, footer) + count_over(@located, number, @level - 1, footer)
+  } else {
+    0
+  }
+
+  @queued.count_of(number) + fetching + count_for(@answers.items(), number)
+}
+
+pub spec fn Lookup.is_answered(self, number: Int) -> Bool {
+  count_for(@answers.items(), number) > 0
+}
+
+// Whether the same numbers are owed as `before`, and they're no further from their answers.
+pub spec fn Lookup.follows(self, before: Lookup) -> Bool {
+  identical(@owed, before.owed)
+    and @object_size == before.object_size
+    and @rounds_left() <= before.rounds_left()
+}
+
+// How many answers are ready.
+pub spec fn Lookup.answer_count(self) -> Int { @answers.items().size }
+
+// Whether a number was owed `before` and no longer is, and all the others still are.
+pub spec fn Lookup.has_paid(self, number: Int, before: Lookup) -> Bool {
+  before.owed.has(number) and every other: Int {
+    @owed.has(other) == (before.owed.has(other) and other != number)
+  }
+}
+
+// Whether one of the pieces that were open `before` has been dealt with.
+pub spec fn Lookup.has_closed(self, piece: Piece, before: Lookup) -> Bool {
+  @rounds_left() <= before.rounds_left() and every other: Piece {
+    @open.count_of(other) == before.open.count_of(other) - if other == piece { 1 } else { 0 }
+  }
+}
+
+// The most rounds that can follow the current one, if nothing more is wanted.
+pub spec fn Lookup.rounds_left(self) -> Int {
+  claim result >= 0
+
+  if @queued.is_empty() { return @level }
+  for_footer = if @footer is none and @open.is_empty() { 1 } else { 0 }
+  @level + for_footer + layout.max_level + 1
 }

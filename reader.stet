@@ -4,7 +4,7 @@ import ./byte_range { ByteRange }
 import ./layout { Reason }
 import ./lookup { Lookup, Record, Unreadable }
 import ./planner { Prices }
-import ./round { Arrival, Piece, Round }
+import ./round { Arrival, Piece, Round, arrivals_of }
 import ./sparse { Span, SparseBytes }
 
 // A reply that starts before the object or ends after it.
@@ -23,6 +23,8 @@ pub type Reader {
   round: Round = Round.empty(),
   cache: SparseBytes = SparseBytes.new(),
 }
+  // The round is waiting for exactly the pieces that the owed numbers are waiting for.
+  claim every piece: Piece { @lookup.open.count_of(piece) == @round.awaiting(piece) }
 
 // Makes a reader for an object of `object_size` bytes.
 //
@@ -52,16 +54,28 @@ pub fn Reader.is_done(self) -> Bool { @lookup.owed.is_empty() }
 // which requests are on their way, so call it again when each has been supplied or has failed.
 // Records that the reader already holds become ready here, so call `next` even if it's empty.
 pub fn Reader.plan(edit self) -> List<ByteRange> {
-  claim @lookup.owed == old @lookup.owed
+  claim @lookup.follows(old @lookup)
+  claim terminates
 
-  while @round.is_finished() and @lookup.has_next_round() { @start_round() }
+  // No owed number is stranded: if there's nothing to fetch, then every one has its answer ready.
+  claim if result.is_empty() {
+    every number in @lookup.owed { @lookup.is_answered(number) }
+  }
+
+  while @round.is_finished() and @lookup.has_next_round() {
+    decreases @lookup.rounds_left()
+
+    @start_round()
+  }
+
+  prove if @round.is_finished() and @lookup.open.size > 0 { @round.awaiting(@lookup.open[0]) > 0 }
   @round.plan(@prices)
 }
 
 // Gives the reader the object's bytes from `offset` on. They needn't match a planned range: replies
 // may come in any order, in parts, or more than once.
 pub fn Reader.supply(edit self, offset: Int, bytes: [u8]) fails OutsideObject {
-  claim @lookup.owed == old @lookup.owed
+  claim @lookup.follows(old @lookup)
   claim fails == (offset < 0 or offset + bytes.size > @lookup.object_size)
   claim if fails { identical(self, old self) }
 
@@ -71,50 +85,89 @@ pub fn Reader.supply(edit self, offset: Int, bytes: [u8]) fails OutsideObject {
 
   reply = Span { offset, bytes }
   @cache.add_with_limit(reply, @cache_bytes)
-  for arrival in take @round.accept(reply) { settle(arrival, edit @lookup, edit @cache) }
+  settle_all(@round.accept(reply), edit @lookup, edit @cache)
 }
 
 // Returns a wanted record, or fails for one that can't be read. Returns none if no answer is ready.
 pub fn Reader.next(edit self) -> Record? fails Unreadable {
-  // Only a record that's owed is delivered. It's then no longer owed, and all the others still are.
-  claim if succeeds and result is some(record) {
-    (old @lookup.owed).has(record.number) and every other: Int {
-      @lookup.owed.has(other) == ((old @lookup.owed).has(other) and other != record.number)
-    }
-  }
+  claim never panics
+
+  // Only a number that's owed is answered. It's then no longer owed, and all the others still are.
+  claim if succeeds and result is some(record) { @lookup.has_paid(record.number, old @lookup) }
+  claim if fails problem { @lookup.has_paid(problem.number, old @lookup) }
+  claim if succeeds and result is none { identical(@lookup.owed, old @lookup.owed) }
+
+  // No answer that's ready is held back.
+  claim (succeeds and result is none) == ((old @lookup).answer_count() == 0)
+  claim @lookup.answer_count() == max((old @lookup).answer_count() - 1, 0)
 
   @lookup.next()
 }
 
 fn Reader.start_round(edit self) {
+  proved require @round.is_finished() and @lookup.has_next_round()
+  claim @lookup.follows(old @lookup) and @lookup.rounds_left() < (old @lookup).rounds_left()
+
+  prove if @lookup.open.size > 0 { @round.awaiting(@lookup.open[0]) > 0 }
   var pieces = @lookup.next_round()
-  for piece in pieces {
-    if piece.entry.range.size() == 0 {
-      settle(Arrival { piece, bytes: [] }, edit @lookup, edit @cache)
-    }
-  }
+  spec started = @lookup
+  empty = pieces.filter(piece => piece.entry.range.size() == 0)
+  arrivals = empty.map(piece => Arrival { piece, bytes: [] })
+  prove every piece: Piece { arrivals_of(arrivals, piece) == empty.count_of(piece) }
+  settle_all(arrivals, edit @lookup, edit @cache)
 
   pieces.retain(piece => piece.entry.range.size() > 0)
+  prove every piece: Piece { @lookup.open.count_of(piece) == pieces.count_of(piece) }
   pieces.sort_by_int(piece => piece.number)
+  prove every piece: Piece { @lookup.open.count_of(piece) == pieces.count_of(piece) }
   @round = Round.of(pieces) else {
-    for piece in pieces { abandon(piece, :malformed_index, edit @lookup, edit @cache) }
+    for i, piece in pieces {
+      invariant every other: Piece { @lookup.open.count_of(other) == pieces[i..].count_of(other) }
+      invariant @lookup.follows(started)
+
+      abandon(piece, :malformed_index, edit @lookup, edit @cache)
+    }
+
     return
   }
 
   // The round gets its own copy of what's cached, as it does of each later reply. So it never asks
   // for a cached byte, and loses nothing when the cache forgets one.
   for piece in pieces {
-    arrivals = @cache.within(piece.entry.range).flat_map(span => @round.accept(span))
-    for arrival in take arrivals { settle(arrival, edit @lookup, edit @cache) }
+    invariant every other: Piece { @lookup.open.count_of(other) == @round.awaiting(other) }
+    invariant @lookup.follows(started)
+
+    settle_all(@round.accept_held(@cache, piece.entry.range), edit @lookup, edit @cache)
   }
 }
 
-fn settle(take arrival: Arrival, edit lookup: Lookup, edit cache: SparseBytes) {
-  Arrival { piece, bytes } = take arrival
-  lookup.use_piece(piece, bytes) catch reason { abandon(piece, reason, edit lookup, edit cache) }
+fn settle_all(take arrivals: List<Arrival>, edit lookup: Lookup, edit cache: SparseBytes) {
+  proved require every piece: Piece { arrivals_of(arrivals, piece) <= lookup.open.count_of(piece) }
+  claim every piece: Piece {
+    lookup.open.count_of(piece)
+      == (old lookup).open.count_of(piece) - arrivals_of(old arrivals, piece)
+  }
+
+  claim lookup.follows(old lookup)
+
+  spec all = arrivals
+  for i, arrival in take arrivals {
+    invariant every other: Piece {
+      lookup.open.count_of(other)
+        == (old lookup).open.count_of(other) - arrivals_of(all[..i], other)
+    }
+
+    invariant lookup.follows(old lookup)
+
+    prove arrivals_of(all[..i], arrival.piece) < arrivals_of(all, arrival.piece)
+    Arrival { piece, bytes } = take arrival
+    lookup.use_piece(piece, bytes) catch reason { abandon(piece, reason, edit lookup, edit cache) }
+  }
 }
 
 fn abandon(piece: Piece, reason: Reason, edit lookup: Lookup, edit cache: SparseBytes) {
+  proved require lookup.open.has(piece)
+
   cache.discard(piece.entry.range)  // Otherwise a retry would get the same bad bytes.
   lookup.abandon(piece, reason)
 }

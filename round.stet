@@ -79,7 +79,7 @@ pub fn Round.accept(edit self, reply: Span) -> List<Arrival> {
   }
 
   claim every piece: Piece {
-    (old self).awaiting(piece) == @awaiting(piece) + result.count(arrival => arrival.piece == piece)
+    (old self).awaiting(piece) == @awaiting(piece) + arrivals_of(result, piece)
   }
 
   // Each byte that it returns or keeps is one that was supplied for that offset.
@@ -105,8 +105,7 @@ pub fn Round.accept(edit self, reply: Span) -> List<Arrival> {
 
     invariant @unfinished == @slots.count(slot => slot.missing > 0) + arrivals.size
     invariant every piece: Piece {
-      awaiting(before, piece)
-        == awaiting(@slots, piece) + arrivals.count(arrival => arrival.piece == piece)
+      awaiting(before, piece) == awaiting(@slots, piece) + arrivals_of(arrivals, piece)
     }
 
     invariant every arrival in arrivals { arrival.is_made_of(old_parts, reply) }
@@ -119,6 +118,33 @@ pub fn Round.accept(edit self, reply: Span) -> List<Arrival> {
   }
 
   @unfinished -= arrivals.size
+  arrivals
+}
+
+// Does the same with what a cache holds of `range`.
+pub fn Round.accept_held(edit self, cache: SparseBytes, range: ByteRange) -> List<Arrival> {
+  claim every piece: Piece {
+    (old self).awaiting(piece) == @awaiting(piece) + arrivals_of(result, piece)
+  }
+
+  claim every at: Int {
+    @lacks(at) == ((old self).lacks(at) and not (range.start <= at < range.end and cache.holds(at)))
+  }
+
+  var arrivals = List<Arrival>()
+  spans = cache.within(range)
+  for i, span in spans {
+    invariant every piece: Piece {
+      (old self).awaiting(piece) == @awaiting(piece) + arrivals_of(arrivals, piece)
+    }
+
+    invariant every at: Int {
+      @lacks(at) == ((old self).lacks(at) and not any done in spans[..i] { done.includes(at) })
+    }
+
+    arrivals.append(@accept(span))
+  }
+
   arrivals
 }
 
@@ -173,4 +199,8 @@ pub spec fn Round.is_fetched_by(self, requests: [ByteRange]) -> Bool {
   every at: Int {
     if @lacks(at) { includes(requests, at) }
   }
+}
+
+pub spec fn arrivals_of(arrivals: [Arrival], piece: Piece) -> Int {
+  arrivals.count(arrival => arrival.piece == piece)
 }

@@ -18,7 +18,8 @@ proof fn widths_stop_growing(footer: Footer, low: Size, high: Size) {
   if low < high { widths_stop_growing(footer, low, high - 1) }
 }
 
-proof fn pieces_nest(footer: Footer, record: Size, level: Size) {
+// Each piece is listed by just one block.
+pub proof fn pieces_nest(footer: Footer, record: Size, level: Size) {
   require record < footer.record_count, level > 0
   claim footer.piece_over(record, level - 1) / footer.fanout == footer.piece_over(record, level)
 

@@ -1,0 +1,44 @@
+// Why no wanted number is lost or answered twice on its way down the index.
+
+part of lookup
+
+spec fn is_batch(numbers: [Size], footer: Footer) -> Bool {
+  (every number in numbers { number < footer.record_count }) and every j in 0..numbers.size {
+    every i in 0..j { numbers[i] < numbers[j] }
+  }
+}
+
+spec fn is_in(batch: [Size], number: Int) -> Bool {
+  any each in batch { each == number }
+}
+
+spec fn count_in(batch: [Size], number: Int) -> Int { batch.count(each => each == number) }
+
+spec fn count_for(answers: [Answer], number: Int) -> Int {
+  answers.count(answer => answer.number() == number)
+}
+
+// How many of a level's pieces a record is found through.
+spec fn count_over(pieces: [Piece], record: Int, level: Int, footer: Footer) -> Int {
+  pieces.count(piece => piece.number == footer.piece_over(record, level))
+}
+
+spec fn leads_to_some(piece: Piece, level: Int, batch: [Size], footer: Footer) -> Bool {
+  any number in batch { footer.piece_over(number, level) == piece.number }
+}
+
+spec fn without(pieces: [Piece], piece: Piece) -> List<Piece> {
+  if pieces.find(piece) is some(at) { pieces.without(at) } else { pieces }
+}
+
+proof fn closing_counts_one_fewer(lookup: Lookup, piece: Piece, footer: Footer, number: Int) {
+  require lookup.open.has(piece)
+  claim count_over(without(lookup.open, piece), number, lookup.level, footer)
+    == count_over(lookup.open, number, lookup.level, footer)
+      - if piece.number == footer.piece_over(number, lookup.level) { 1 } else { 0 }
+}
+
+proof fn division_keeps_order(a: Size, b: Size, divisor: Size) {
+  require a <= b, divisor > 0
+  claim a / divisor <= b / divisor
+}
