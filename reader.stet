@@ -1,9 +1,10 @@
 // Finds wanted records in an object that its caller fetches for it, a few ranges at a time.
 
-import ./byte_range { ByteRange }
+import sorted
+import ./byte_range { ByteRange, ascend, includes }
 import ./layout { Reason }
 import ./lookup { Lookup, Record, Unreadable }
-import ./planner { Prices }
+import ./planner { Prices, cost }
 import ./round { Arrival, Piece, Round, arrivals_of }
 import ./sparse { Span, SparseBytes }
 
@@ -26,6 +27,15 @@ pub type Reader {
   // The round is waiting for exactly the pieces that the owed numbers are waiting for.
   claim every piece: Piece { @lookup.open.count_of(piece) == @round.awaiting(piece) }
 
+  // A byte that it needs is inside the object, and isn't in the cache.
+  claim every at: Int {
+    if @round.lacks(at) { 0 <= at < @lookup.object_size and not @cache.holds(at) }
+  }
+
+  claim every pub method {
+    @prices == old @prices and @lookup.object_size == old @lookup.object_size
+  }
+
 // Makes a reader for an object of `object_size` bytes.
 //
 // It uses up to `cache_bytes` of memory to hold what it has been given, gaps included, for later
@@ -33,6 +43,9 @@ pub type Reader {
 // last. Unfinished pieces and undelivered records are kept apart from that, and are never
 // forgotten.
 pub fn Reader.new(object_size: Size, prices: Prices, cache_bytes: Size = 64 << 20) -> Reader {
+  claim result.prices == prices and result.lookup.object_size == object_size
+  claim result.is_done()
+
   Reader { prices, cache_bytes, lookup: Lookup.new(object_size) }
 }
 
@@ -56,6 +69,26 @@ pub fn Reader.is_done(self) -> Bool { @lookup.owed.is_empty() }
 pub fn Reader.plan(edit self) -> List<ByteRange> {
   claim @lookup.follows(old @lookup)
   claim terminates
+  claim never panics except [sorted.SortedMap.count_one_more]
+
+  // The ranges include every byte that it needs, and no others that do cost less at its prices.
+  claim @is_served_by(result)
+  claim every other: List<ByteRange> {
+    if @is_served_by(other) { cost(result, @prices) <= cost(other, @prices) }
+  }
+
+  // They're inside the object, don't overlap, and start and end on bytes that it doesn't hold.
+  claim ascend(result)
+  claim every range in result {
+    range.end <= @lookup.object_size and @needs(range.start) and @needs(range.end - 1)
+  }
+
+  // A round goes on until it has all its bytes, and each new one is a step towards the last.
+  claim if (old @round).is_finished() {
+    result.is_empty() or @lookup.rounds_left() < (old @lookup).rounds_left()
+  } else {
+    identical(self, old self)
+  }
 
   // No owed number is stranded: if there's nothing to fetch, then every one has its answer ready.
   claim if result.is_empty() {
@@ -63,6 +96,8 @@ pub fn Reader.plan(edit self) -> List<ByteRange> {
   }
 
   while @round.is_finished() and @lookup.has_next_round() {
+    invariant identical(self, old self)
+      or ((old @round).is_finished() and @lookup.rounds_left() < (old @lookup).rounds_left())
     decreases @lookup.rounds_left()
 
     @start_round()
@@ -78,6 +113,15 @@ pub fn Reader.supply(edit self, offset: Int, bytes: [u8]) fails OutsideObject {
   claim @lookup.follows(old @lookup)
   claim fails == (offset < 0 or offset + bytes.size > @lookup.object_size)
   claim if fails { identical(self, old self) }
+  claim never panics except [sorted.SortedMap.count_one_more]
+  claim terminates
+
+  // The round needs none of these bytes again, however little the cache holds.
+  claim if succeeds {
+    every at: Int {
+      @needs(at) == ((old self).needs(at) and not (offset <= at < offset + bytes.size))
+    }
+  }
 
   if not (0 <= offset <= @lookup.object_size - bytes.size) {
     fail OutsideObject { offset, size: bytes.size }
@@ -107,6 +151,8 @@ pub fn Reader.next(edit self) -> Record? fails Unreadable {
 fn Reader.start_round(edit self) {
   proved require @round.is_finished() and @lookup.has_next_round()
   claim @lookup.follows(old @lookup) and @lookup.rounds_left() < (old @lookup).rounds_left()
+  claim @prices == old @prices
+  claim never panics except [sorted.SortedMap.count_one_more]
 
   prove if @lookup.open.size > 0 { @round.awaiting(@lookup.open[0]) > 0 }
   var pieces = @lookup.next_round()
@@ -133,8 +179,17 @@ fn Reader.start_round(edit self) {
 
   // The round gets its own copy of what's cached, as it does of each later reply. So it never asks
   // for a cached byte, and loses nothing when the cache forgets one.
-  for piece in pieces {
+  prove every piece in pieces { @lookup.open.has(piece) }
+  prove every piece in pieces { piece.entry.range.end <= @lookup.object_size }
+  for i, piece in pieces {
     invariant every other: Piece { @lookup.open.count_of(other) == @round.awaiting(other) }
+    invariant every at: Int {
+      if @round.lacks(at) {
+        0 <= at < @lookup.object_size
+          and (not @cache.holds(at) or any later in pieces[i..] { later.includes(at) })
+      }
+    }
+
     invariant @lookup.follows(started)
 
     settle_all(@round.accept_held(@cache, piece.entry.range), edit @lookup, edit @cache)
@@ -148,7 +203,8 @@ fn settle_all(take arrivals: List<Arrival>, edit lookup: Lookup, edit cache: Spa
       == (old lookup).open.count_of(piece) - arrivals_of(old arrivals, piece)
   }
 
-  claim lookup.follows(old lookup)
+  claim lookup.follows(old lookup) and cache.is_part_of(old cache)
+  claim never panics
 
   spec all = arrivals
   for i, arrival in take arrivals {
@@ -157,7 +213,7 @@ fn settle_all(take arrivals: List<Arrival>, edit lookup: Lookup, edit cache: Spa
         == (old lookup).open.count_of(other) - arrivals_of(all[..i], other)
     }
 
-    invariant lookup.follows(old lookup)
+    invariant lookup.follows(old lookup) and cache.is_part_of(old cache)
 
     prove arrivals_of(all[..i], arrival.piece) < arrivals_of(all, arrival.piece)
     Arrival { piece, bytes } = take arrival
@@ -170,4 +226,14 @@ fn abandon(piece: Piece, reason: Reason, edit lookup: Lookup, edit cache: Sparse
 
   cache.discard(piece.entry.range)  // Otherwise a retry would get the same bad bytes.
   lookup.abandon(piece, reason)
+}
+
+// Whether the current round can't finish without the byte at an offset.
+pub spec fn Reader.needs(self, at: Int) -> Bool { @round.lacks(at) }
+
+// Whether some requests include every byte that the reader needs.
+pub spec fn Reader.is_served_by(self, requests: [ByteRange]) -> Bool {
+  every at: Int {
+    if @needs(at) { includes(requests, at) }
+  }
 }

@@ -32,6 +32,12 @@ pub fn Round.of(pieces: [Piece]) -> Round? {
     every piece: Piece { round.awaiting(piece) == pieces.count_of(piece) }
   }
 
+  claim if result is some(round) {
+    every at: Int {
+      round.lacks(at) == any piece in pieces { piece.includes(at) }
+    }
+  }
+
   if not are_ascending(pieces.map(piece => piece.entry.range)) { return none }
   slots = pieces.map(piece => Slot { piece, missing: piece.entry.range.size() })
   parts = SparseBytes.new()
@@ -123,6 +129,7 @@ pub fn Round.accept(edit self, reply: Span) -> List<Arrival> {
 
 // Does the same with what a cache holds of `range`.
 pub fn Round.accept_held(edit self, cache: SparseBytes, range: ByteRange) -> List<Arrival> {
+  claim never panics except [sorted.SortedMap.count_one_more]
   claim every piece: Piece {
     (old self).awaiting(piece) == @awaiting(piece) + arrivals_of(result, piece)
   }
@@ -204,3 +211,5 @@ pub spec fn Round.is_fetched_by(self, requests: [ByteRange]) -> Bool {
 pub spec fn arrivals_of(arrivals: [Arrival], piece: Piece) -> Int {
   arrivals.count(arrival => arrival.piece == piece)
 }
+
+pub spec fn Piece.includes(self, at: Int) -> Bool { @entry.range.start <= at < @entry.range.end }
