@@ -3,6 +3,8 @@
 
 pub module
 
+must only panic explicitly
+
 import ./byte_range
 import ./layout
 import ./lookup
@@ -32,6 +34,9 @@ pub const footer_size = layout.footer_size
 // Returns how many records an object has, given at least its last `footer_size` bytes. Supply those
 // to a reader too, and it won't ask for them.
 pub fn record_count(object_size: Size, tail: [u8]) -> Size fails Reason {
+  claim never panics
+  claim terminates
+
   if tail.size > object_size { fail Reason.wrong_size }
   footer = tail.last_items(footer_size)
   layout.decode_footer(footer, object_size - footer.size).record_count

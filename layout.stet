@@ -53,16 +53,12 @@ pub fn Footer.root_level(self) -> Size {
   claim result <= max_level
   claim every record in 0..@record_count { @piece_over(record, result) == 0 }
 
-  var level = 0
-  while @records_per_piece(level) < @record_count {
-    invariant level <= max_level
-    decreases max_level - level
-
-    proof widths_double(self, level)
-    level += 1
+  for level in 0..max_level {
+    if @records_per_piece(level) >= @record_count { return level }
   }
 
-  level
+  proof widths_double(self, max_level)
+  max_level
 }
 
 // How many records are under each piece of a level, apart from its last, which may have fewer.

@@ -94,7 +94,7 @@ pub fn Lookup.next(edit self) -> Record? fails Unreadable {
 
   answer = try @answers.pop_front()
   prove (old self).places(answer.number()) >= 1
-  if not @owed.swap_remove(answer.number()) { panic("only a number that's owed is answered") }
+  if not @owed.swap_remove(answer.number()) { never }
   match take answer {
     :found(record) => record
     :unreadable(problem) => fail problem

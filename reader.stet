@@ -53,6 +53,7 @@ pub fn Reader.new(object_size: Size, prices: Prices, cache_bytes: Size = 64 << 2
 // Numbers that come while earlier ones are being fetched wait for those, and are then fetched
 // together.
 pub fn Reader.want(edit self, numbers: [Int]) {
+  claim never panics
   claim every number: Int {
     @lookup.owed.has(number) == ((old @lookup.owed).has(number) or numbers.has(number))
   }

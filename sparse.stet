@@ -189,9 +189,10 @@ pub fn SparseBytes.add_with_limit(edit self, span: Span, limit: Size) {
   kept = span.bytes.last_items(limit)
   @add(Span { offset: span.range().end - kept.size, bytes: kept })
   while @footprint > limit {
-    decreases @footprint
+    decreases @chunks.size
 
-    @remove_chunk(@chunks.first()?.key else panic("only chunks have a footprint"))
+    lowest = @chunks.pop_first() else never
+    @footprint -= lowest.value.size + chunk_overhead
   }
 }
 
@@ -246,9 +247,8 @@ fn SparseBytes.remove_chunk(edit self, offset: Size) {
   claim never panics
   claim every chunk in @chunks.entries() { (old self).has_entry(chunk) and chunk.key != offset }
   claim every chunk in (old self).chunks.entries() { @has_entry(chunk) or chunk.key == offset }
-  claim @footprint < old @footprint
 
-  chunk = @chunks.remove(offset) else panic("the offset is a chunk's")
+  chunk = @chunks.remove(offset) else never
   @footprint -= chunk.size + chunk_overhead
 }
 

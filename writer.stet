@@ -16,6 +16,7 @@ type Level {
   piece_count: Size = 0,
   last: Entry? = none,
 }
+  claim @blocks.size == @piece_count.ceil_div(@fanout)
 
 // Each index block lists `fanout` records or blocks. A larger fanout takes a reader fewer rounds,
 // and a smaller one fewer bytes. With the default, a billion records have three levels of index.
@@ -38,11 +39,20 @@ pub fn Writer.drain(edit self) -> List<u8> { @output.bytes.take() }
 
 // Returns the rest of the object: any records that weren't drained, the index and the footer.
 pub fn Writer.finish(take self) -> List<u8> {
+  claim terminates
+
   var output = take @output, level = take @index
   record_count = level.piece_count
   while level.piece_count > 1 {
+    decreases level.piece_count
+
     var above = Level { fanout: level.fanout }
-    for block in level.blocks { above.add(output.add(block)) }
+    for i, block in level.blocks {
+      invariant above.piece_count == i
+
+      above.add(output.add(block))
+    }
+
     level = above
   }
 
@@ -70,6 +80,6 @@ fn Level.add(edit self, entry: Entry) {
   }
 
   layout.put_entry(edit @blocks[@blocks.size - 1], entry)
-  @piece_count += 1
+  @piece_count = Size.of(@piece_count + 1) else object_is_full()
   @last = entry
 }
