@@ -362,6 +362,7 @@ pub spec fn Lookup.answer_count(self) -> Int { @answers.items().size }
 pub spec fn Lookup.has_paid(self, number: Int, before: Lookup) -> Bool {
   before.owed.has(number) and every other: Int {
     @owed.has(other) == (before.owed.has(other) and other != number)
+      and @is_answered(other) == (before.is_answered(other) and other != number)
   }
 }
 

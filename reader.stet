@@ -43,8 +43,8 @@ pub type Reader {
 // last. Unfinished pieces and undelivered records are kept apart from that, and are never
 // forgotten.
 pub fn Reader.new(object_size: Size, prices: Prices, cache_bytes: Size = 64 << 20) -> Reader {
-  claim result.prices == prices and result.lookup.object_size == object_size
-  claim result.is_done()
+  claim result.prices == prices and result.object_size() == object_size
+  claim every number: Int { not result.owes(number) }
 
   Reader { prices, cache_bytes, lookup: Lookup.new(object_size) }
 }
@@ -55,20 +55,24 @@ pub fn Reader.new(object_size: Size, prices: Prices, cache_bytes: Size = 64 << 2
 pub fn Reader.want(edit self, numbers: [Int]) {
   claim never panics
   claim every number: Int {
-    @lookup.owed.has(number) == ((old @lookup.owed).has(number) or numbers.has(number))
+    @owes(number) == ((old self).owes(number) or numbers.has(number))
   }
 
   @lookup.want(numbers)
 }
 
 // Whether `next` has answered every wanted number.
-pub fn Reader.is_done(self) -> Bool { @lookup.owed.is_empty() }
+pub fn Reader.is_done(self) -> Bool {
+  claim result == every number: Int { not @owes(number) }
+
+  @lookup.owed.is_empty()
+}
 
 // Returns the cheapest ranges that finish the current round, in ascending order. It doesn't know
 // which requests are on their way, so call it again when each has been supplied or has failed.
 // Records that the reader already holds become ready here, so call `next` even if it's empty.
 pub fn Reader.plan(edit self) -> List<ByteRange> {
-  claim @lookup.follows(old @lookup)
+  claim @follows(old self)
   claim terminates
   claim never panics except [sorted.SortedMap.count_one_more]
 
@@ -81,7 +85,7 @@ pub fn Reader.plan(edit self) -> List<ByteRange> {
   // They're inside the object, don't overlap, and start and end on bytes that it doesn't hold.
   claim ascend(result)
   claim every range in result {
-    range.end <= @lookup.object_size and @needs(range.start) and @needs(range.end - 1)
+    range.end <= @object_size() and @needs(range.start) and @needs(range.end - 1)
   }
 
   // A round goes on until it has all its bytes, and each new one is a step towards the last.
@@ -93,7 +97,9 @@ pub fn Reader.plan(edit self) -> List<ByteRange> {
 
   // No owed number is stranded: if there's nothing to fetch, then every one has its answer ready.
   claim if result.is_empty() {
-    every number in @lookup.owed { @lookup.is_answered(number) }
+    every number: Int {
+      if @owes(number) { @is_answered(number) }
+    }
   }
 
   while @round.is_finished() and @lookup.has_next_round() {
@@ -111,7 +117,7 @@ pub fn Reader.plan(edit self) -> List<ByteRange> {
 // Gives the reader the object's bytes from `offset` on. They needn't match a planned range: replies
 // may come in any order, in parts, or more than once.
 pub fn Reader.supply(edit self, offset: Int, bytes: [u8]) fails OutsideObject {
-  claim @lookup.follows(old @lookup)
+  claim @follows(old self)
   claim fails == (offset < 0 or offset + bytes.size > @lookup.object_size)
   claim if fails { identical(self, old self) }
   claim never panics except [sorted.SortedMap.count_one_more]
@@ -143,8 +149,8 @@ pub fn Reader.next(edit self) -> Record? fails Unreadable {
   claim if succeeds and result is none { identical(@lookup.owed, old @lookup.owed) }
 
   // No answer that's ready is held back.
-  claim (succeeds and result is none) == ((old @lookup).answer_count() == 0)
-  claim @lookup.answer_count() == max((old @lookup).answer_count() - 1, 0)
+  claim (succeeds and result is none) == ((old self).answer_count() == 0)
+  claim @answer_count() == max((old self).answer_count() - 1, 0)
 
   @lookup.next()
 }
@@ -228,6 +234,24 @@ fn abandon(piece: Piece, reason: Reason, edit lookup: Lookup, edit cache: Sparse
   cache.discard(piece.entry.range)  // Otherwise a retry would get the same bad bytes.
   lookup.abandon(piece, reason)
 }
+
+pub spec fn Reader.object_size(self) -> Size { @lookup.object_size }
+
+// Whether a number was wanted, and `next` hasn't answered it since.
+pub spec fn Reader.owes(self, number: Int) -> Bool { @lookup.owed.has(number) }
+
+// Whether a number's answer is ready for `next`.
+pub spec fn Reader.is_answered(self, number: Int) -> Bool { @lookup.is_answered(number) }
+
+pub spec fn Reader.answer_count(self) -> Int { @lookup.answer_count() }
+
+// The most rounds that it can take to answer every owed number, counting an unfinished one.
+pub spec fn Reader.rounds_left(self) -> Int {
+  @lookup.rounds_left() + if @round.is_finished() { 0 } else { 1 }
+}
+
+// Whether the same numbers are owed as `before`, and no more rounds are to follow than were then.
+pub spec fn Reader.follows(self, before: Reader) -> Bool { @lookup.follows(before.lookup) }
 
 // Whether the current round can't finish without the byte at an offset.
 pub spec fn Reader.needs(self, at: Int) -> Bool { @round.lacks(at) }
