@@ -134,10 +134,14 @@ pub Reason is Shown {
 pub fn checksum(bytes: [u8]) -> u32 { u32.wrap(xxh.xxh64(bytes, 0)) }
 
 pub fn put_block_start(edit block: List<u8>, first_start: Size) {
+  claim block == old block + leb128.encoding(first_start)
+
   leb128.put(edit block, u64(first_start))
 }
 
 pub fn put_entry(edit block: List<u8>, entry: Entry) {
+  claim block == old block + encoded(entry)
+
   leb128.put(edit block, u64(entry.range.size()))
   block.put_le32(entry.checksum)
 }
@@ -149,9 +153,33 @@ pub fn decode_block(block: [u8], block_start: Size, count: Size) -> List<Entry> 
     result.size == count and every entry in result { entry.range.end <= block_start }
   }
 
+  // It undoes `put_block_start` and `put_entry`, for any offsets and sizes.
+  claim every listed: List<Entry> {
+    if lists(block, block_start, count, listed) { succeeds and result == listed }
+  }
+
   var at = 0, entries = List<Entry>()
+  prove every listed: List<Entry> {
+    if lists(block, block_start, count, listed) { has_size_at(block, 0, listed[0].range.start) }
+  }
+
   var start = read_size(block, edit at, block_start)
-  for _ in 0..count {
+  for i in 0..count {
+    invariant 0 <= at <= block.size
+    invariant every listed: List<Entry> {
+      if lists(block, block_start, count, listed) {
+        entries == listed[..i]
+          and block[at..] == encoded_all(listed[i..])
+          and (i == count or start == listed[i].range.start)
+      }
+    }
+
+    prove every listed: List<Entry> {
+      if lists(block, block_start, count, listed) { has_entry_at(block, at, listed[i..]) }
+    } by {
+      entry_is_next(block, at, listed[i..])
+    }
+
     end = start + read_size(block, edit at, block_start - start)
     sum = block.le32(at) else fail Reason.malformed_index
     at += 4
@@ -164,7 +192,21 @@ pub fn decode_block(block: [u8], block_start: Size, count: Size) -> List<Entry> 
 }
 
 fn read_size(block: [u8], edit at: Int, limit: Size) -> Size fails Reason {
-  claim if succeeds { result <= limit }
+  claim if succeeds { result <= limit and 0 <= at <= block.size }
+  claim every size: Size {
+    if size <= limit and has_size_at(block, old at, size) {
+      succeeds and result == size and at == old at + leb128.encoding(size).size
+    }
+  }
+
+  prove every written: Size {
+    if has_size_at(block, at, written) {
+      leb128.end(block[at..], 0) == leb128.encoding(written).size
+        and leb128.first(block[at..]) == u64(written)
+    }
+  } by {
+    leb128.reads_back(block[at..], u64(written))
+  }
 
   size = leb128.read(block, edit at) else fail Reason.malformed_index
   if size > u64(limit) { fail Reason.malformed_index }
@@ -200,4 +242,27 @@ pub fn decode_footer(bytes: [u8], footer_start: Size) -> Footer fails Reason {
   range = ByteRange { start: Int(root_start), end: footer_start }
   root = Entry { range, checksum: bytes.load_le32(24) }
   Footer { record_count, fanout, root }
+}
+
+pub proof fn footer_reads_back(footer: Footer) {
+  claim decode_footer(encode_footer(footer), footer.root.range.end) == footer
+}
+
+// Whether a block at `block_start` is what's written for `count` pieces that lie back to back.
+pub spec fn lists(block: [u8], block_start: Size, count: Size, entries: [Entry]) -> Bool {
+  0 < count
+    and entries.size == count
+    and (every entry in entries { entry.range.end <= block_start })
+    and (every i in 1..count { entries[i - 1].range.end == entries[i].range.start })
+    and block == leb128.encoding(entries[0].range.start) + encoded_all(entries)
+}
+
+spec fn encoded_all(entries: [Entry]) -> List<u8> {
+  if entries.size == 0 { [] } else { encoded(entries[0]) + encoded_all(entries[1..]) }
+}
+
+spec fn encoded(entry: Entry) -> List<u8> {
+  sum = entry.checksum
+  leb128.encoding(entry.range.end - entry.range.start)
+    + [u8.wrap(sum), u8.wrap(sum >> 8), u8.wrap(sum >> 16), u8.wrap(sum >> 24)]
 }

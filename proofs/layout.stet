@@ -40,3 +40,24 @@ proof fn divides_twice(n: Size, a: Size, b: Size) {
   prove n / a % b * a <= (b - 1) * a
   prove quotient * (a * b) <= n < (quotient + 1) * (a * b)
 }
+
+spec fn has_size_at(block: [u8], at: Int, size: Size) -> Bool {
+  end = at + leb128.encoding(size).size
+  0 <= at and end <= block.size and block[at..end] == leb128.encoding(size)
+}
+
+// Whether a block goes on with the first of some entries, and then has the rest.
+spec fn has_entry_at(block: [u8], at: Int, entries: [Entry]) -> Bool {
+  entry = entries.first() else return false
+  size = entry.range.end - entry.range.start
+  sum_at = at + leb128.encoding(size).size
+  has_size_at(block, at, size)
+    and sum_at + 4 <= block.size
+    and block.load_le32(sum_at) == entry.checksum
+    and block[sum_at + 4..] == encoded_all(entries[1..])
+}
+
+proof fn entry_is_next(block: [u8], at: Size, entries: [Entry]) {
+  require entries.size > 0, at <= block.size, block[at..] == encoded_all(entries)
+  claim has_entry_at(block, at, entries)
+}
