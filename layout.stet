@@ -70,10 +70,7 @@ pub fn Footer.records_per_piece(self, level: Size) -> Size {
   for below in 0..level {
     invariant records == @width(below)
 
-    if records > @record_count / @fanout {
-      proof widths_stop_growing(self, below + 1, level)
-      return max(@record_count, 1)
-    }
+    if records > @record_count / @fanout { return max(@record_count, 1) }
 
     records *= @fanout
   }
@@ -159,13 +156,8 @@ pub fn decode_block(block: [u8], block_start: Size, count: Size) -> List<Entry> 
   }
 
   var at = 0, entries = List<Entry>()
-  prove every listed: List<Entry> {
-    if lists(block, block_start, count, listed) { has_size_at(block, 0, listed[0].range.start) }
-  }
-
   var start = read_size(block, edit at, block_start)
   for i in 0..count {
-    invariant 0 <= at <= block.size
     invariant every listed: List<Entry> {
       if lists(block, block_start, count, listed) {
         entries == listed[..i]
@@ -197,15 +189,6 @@ fn read_size(block: [u8], edit at: Int, limit: Size) -> Size fails Reason {
     if size <= limit and has_size_at(block, old at, size) {
       succeeds and result == size and at == old at + leb128.encoding(size).size
     }
-  }
-
-  prove every written: Size {
-    if has_size_at(block, at, written) {
-      leb128.end(block[at..], 0) == leb128.encoding(written).size
-        and leb128.first(block[at..]) == u64(written)
-    }
-  } by {
-    leb128.reads_back(block[at..], u64(written))
   }
 
   size = leb128.read(block, edit at) else fail Reason.malformed_index

@@ -66,12 +66,7 @@ pub fn Lookup.want(edit self, numbers: [Int]) {
 
   claim @open == old @open
 
-  for i, number in numbers {
-    invariant every other: Int {
-      @owed.has(other) == ((old @owed).has(other) or numbers[..i].has(other))
-    }
-
-    invariant @queued.size >= old @queued.size
+  for number in numbers {
     invariant every other: Int {
       @queued.count_of(other)
         == (old @queued).count_of(other)
@@ -93,7 +88,6 @@ pub fn Lookup.next(edit self) -> Record? fails Unreadable {
   claim @open == old @open and @rounds_left() == (old self).rounds_left()
 
   answer = try @answers.pop_front()
-  prove (old self).places(answer.number()) >= 1
   if not @owed.swap_remove(answer.number()) { never }
   match take answer {
     :found(record) => record
@@ -118,7 +112,6 @@ pub fn Lookup.next_round(edit self) -> List<Piece> {
   claim @rounds_left() < (old self).rounds_left()
 
   if not @located.is_empty() {
-    prove @level > 0
     @level -= 1
     @open = proof_only(@located)
     return @located.take()
@@ -147,8 +140,6 @@ fn Lookup.start_batch(edit self, footer: Footer) -> List<Piece> {
         == queued[..i].count_of(other) + count_for((old @answers).items(), other)
     }
 
-    invariant every each in @batch { each < footer.record_count }
-
     if 0 <= number < footer.record_count {
       @batch.push(number)
     } else {
@@ -176,7 +167,6 @@ fn Lookup.start_batch(edit self, footer: Footer) -> List<Piece> {
   }
 
   @open = proof_only(pieces)
-  prove every piece in pieces { leads_to_some(piece, @level, @batch, footer) }
   prove every other: Int { @places(other) == (old self).places(other) }
   pieces
 }
@@ -197,19 +187,12 @@ pub fn Lookup.use_piece(edit self, piece: Piece, take bytes: List<u8>) fails Rea
   if @level == 0 {
     @answers.push_back(:found(Record { number: piece.number, bytes }))
     @open = proof_only(without(@open, piece))
-    prove every other: Int { @places(other) == (old self).places(other) } by {
-      closing_counts_one_fewer(old self, piece, footer, other)
-    }
-
     return
   }
 
   children = @children(piece, bytes, footer)
   @located.extend(children)
   @open = proof_only(without(@open, piece))
-  prove every other: Int { @places(other) == (old self).places(other) } by {
-    closing_counts_one_fewer(old self, piece, footer, other)
-  }
 }
 
 // Returns the pieces that the batch needs of those that an index block lists.
@@ -235,11 +218,8 @@ fn Lookup.children(self, block: Piece, bytes: [u8], footer: Footer) -> List<Piec
   per_child = footer.records_per_piece(@level - 1)
   under = @batch_under(block, footer)
   var numbers = under.map(number => number / per_child)
-  prove every i, number in numbers { number == footer.piece_over(under[i], @level - 1) }
   prove every j in 0..numbers.size {
     every i in 0..j { numbers[i] <= numbers[j] }
-  } by {
-    division_keeps_order(under[i], under[j], per_child)
   }
 
   prove every number in @batch {
@@ -265,7 +245,6 @@ fn Lookup.children(self, block: Piece, bytes: [u8], footer: Footer) -> List<Piec
       == (footer.piece_over(number, @level) == block.number)
   }
 
-  prove every child in numbers { child >= 0 and child % footer.fanout < count }
   numbers.map(number => Piece { number, entry: entries[number % footer.fanout] })
 }
 
@@ -315,12 +294,6 @@ fn Lookup.batch_under(self, piece: Piece, footer: Footer) -> [Size] {
   }
 
   per_piece = footer.records_per_piece(@level)
-  prove every j in 0..@batch.size {
-    every i in 0..j { @batch[i] / per_piece <= @batch[j] / per_piece }
-  } by {
-    division_keeps_order(@batch[i], @batch[j], per_piece)
-  }
-
   first = @batch.partition_point(number => number / per_piece < piece.number)
   @batch[first..@batch.partition_point(number => number / per_piece <= piece.number)]
 }

@@ -19,7 +19,6 @@ pub fn finish_reading(edit reader: Reader, object: [u8]) -> List<Int> {
 
   var answered = List<Int>()
   while not reader.is_done() {
-    invariant reader.object_size() == object.size
     invariant accounts_for(old reader, answered, reader)
     decreases if reader.is_done() { 0 } else { 1 + reader.rounds_left() }
 
@@ -43,7 +42,6 @@ fn fetch_round(edit reader: Reader, object: [u8]) {
   ranges = reader.plan()
   spec planned = reader
   for i, range in ranges {
-    invariant reader.object_size() == object.size
     invariant every number: Int { reader.owes(number) == planned.owes(number) }
     invariant every at: Int {
       reader.needs(at) == (planned.needs(at) and not includes(ranges[..i], at))
@@ -68,13 +66,6 @@ fn take_answers(edit reader: Reader) -> List<Int> {
 
   var answered = List<Int>()
   loop {
-    invariant accounts_for(old reader, answered, reader)
-    invariant every number: Int {
-      if (old reader).is_answered(number) and reader.owes(number) { reader.is_answered(number) }
-    }
-
-    invariant reader.object_size() == (old reader).object_size()
-      and reader.rounds_left() == (old reader).rounds_left()
     decreases reader.answer_count()
 
     answer = reader.next() catch problem {

@@ -184,10 +184,11 @@ fn Reader.start_round(edit self) {
     return
   }
 
-  // The round gets its own copy of what's cached, as it does of each later reply. So it never asks
-  // for a cached byte, and loses nothing when the cache forgets one.
   prove every piece in pieces { @lookup.open.has(piece) }
   prove every piece in pieces { piece.entry.range.end <= @lookup.object_size }
+
+  // The round gets its own copy of what's cached, as it does of each later reply. So it never asks
+  // for a cached byte, and loses nothing when the cache forgets one.
   for i, piece in pieces {
     invariant every other: Piece { @lookup.open.count_of(other) == @round.awaiting(other) }
     invariant every at: Int {
@@ -220,9 +221,6 @@ fn settle_all(take arrivals: List<Arrival>, edit lookup: Lookup, edit cache: Spa
         == (old lookup).open.count_of(other) - arrivals_of(all[..i], other)
     }
 
-    invariant lookup.follows(old lookup) and cache.is_part_of(old cache)
-
-    prove arrivals_of(all[..i], arrival.piece) < arrivals_of(all, arrival.piece)
     Arrival { piece, bytes } = take arrival
     lookup.use_piece(piece, bytes) catch reason { abandon(piece, reason, edit lookup, edit cache) }
   }

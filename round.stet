@@ -40,12 +40,7 @@ pub fn Round.of(pieces: [Piece]) -> Round? {
 
   if not are_ascending(pieces.map(piece => piece.entry.range)) { return none }
   slots = pieces.map(piece => Slot { piece, missing: piece.entry.range.size() })
-  parts = SparseBytes.new()
-  prove every slot in slots { slot.agrees_with(parts) } by {
-    sparse.lacking_counts(parts, slot.piece.entry.range.start, slot.piece.entry.range.end)
-  }
-
-  Round { slots, unfinished: pieces.size, parts }
+  Round { slots, unfinished: pieces.size }
 }
 
 pub fn Round.empty() -> Round { Round { slots: [], unfinished: 0 } }
@@ -71,6 +66,8 @@ pub fn Round.plan(self, prices: Prices) -> List<ByteRange> {
   needed = @slots.filter_map(slot => if slot.missing > 0 { slot.piece.entry.range } else { none })
   held = @parts.ranges()
   prove ascend(needed)
+
+  // This is what carries the planner's claims over to the round.
   prove every at: Int { planner.is_missing(at, needed, held) == @lacks(at) }
 
   // allow(slow-guard): checking the order takes one more pass over lists that were just built.
@@ -141,10 +138,6 @@ pub fn Round.accept_held(edit self, cache: SparseBytes, range: ByteRange) -> Lis
   var arrivals = List<Arrival>()
   spans = cache.within(range)
   for i, span in spans {
-    invariant every piece: Piece {
-      (old self).awaiting(piece) == @awaiting(piece) + arrivals_of(arrivals, piece)
-    }
-
     invariant every at: Int {
       @lacks(at) == ((old self).lacks(at) and not any done in spans[..i] { done.includes(at) })
     }
@@ -187,9 +180,7 @@ fn Slot.fill(edit self, part: Span, edit parts: SparseBytes) -> List<u8>? {
   if @missing > 0 { return none }
   proof sparse.lacking_counts(parts, range.start, range.end)
   bytes = parts.gather(range)
-  spec filled = parts
   parts.discard(range)
-  prove differ_only_in(range, parts, filled)
   bytes
 }
 

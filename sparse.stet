@@ -41,10 +41,7 @@ pub fn SparseBytes.add(edit self, span: Span) -> ignorable Size {
   if span.bytes.is_empty() { return 0 }
 
   held = @within(span.range()).map(part => part.range())
-  prove ascend(held)
-  prove every at: Int { includes(held, at) == (span.includes(at) and @holds(at)) }
   gaps = subtract([span.range()], held)
-  prove ascend(gaps)
   prove every at: Int { includes(gaps, at) == (span.includes(at) and not @holds(at)) }
   proof gaps_add_up(self, gaps, span.offset, span.offset + span.bytes.size)
 
@@ -54,7 +51,6 @@ pub fn SparseBytes.add(edit self, span: Span) -> ignorable Size {
       @holds(at) == ((old self).holds(at) or includes(gaps[..i], at))
     }
 
-    invariant @is_made_of(old self, span)
     invariant added == gaps[..i].sum(each => each.end - each.start)
 
     prove includes(gaps, gap.start) and includes(gaps, gap.end - 1)
@@ -86,12 +82,6 @@ pub fn SparseBytes.within(self, range: ByteRange) -> List<Span> {
   parts = chunks.filter_map(chunk => chunk.clip(range))
   prove every chunk in chunks { chunk.clip(range) is not none }
   prove parts.size == chunks.size
-  prove every i, part in parts { identical(chunks[i].clip(range), some(part)) }
-  prove every i, part in parts {
-    part.offset == max(chunks[i].offset, range.start)
-      and part.offset + part.bytes.size == min(chunks[i].offset + chunks[i].bytes.size, range.end)
-  }
-
   parts
 }
 
@@ -107,14 +97,11 @@ pub fn SparseBytes.gather(self, range: ByteRange) -> List<u8> {
   for i, part in parts {
     invariant range.start + bytes.size
       == if i == 0 { range.start } else { parts[i - 1].offset + parts[i - 1].bytes.size }
-    invariant every k, byte in bytes { @has_byte(range.start + k, byte) }
 
     prove range.start + bytes.size < range.end and @holds(range.start + bytes.size)
-    prove part.offset == range.start + bytes.size
     bytes.extend(part.bytes)
   }
 
-  prove if range.start + bytes.size < range.end { @holds(range.start + bytes.size) }
   bytes
 }
 
@@ -148,10 +135,6 @@ pub fn SparseBytes.discard(edit self, range: ByteRange) {
     every j in 0..i { offsets[j] < offsets[i] }
   }
 
-  prove every offset in offsets {
-    any chunk in @chunks.entries() { chunk.key == offset }
-  }
-
   prove every chunk in @chunks.entries() {
     offsets.has(chunk.key) == overlaps(chunk.key, chunk.value, range)
   }
@@ -166,11 +149,6 @@ pub fn SparseBytes.discard(edit self, range: ByteRange) {
     }
 
     @remove_chunk(offset)
-  }
-
-  prove every chunk in @chunks.entries() { not overlaps(chunk.key, chunk.value, range) }
-  prove every chunk in (old self).chunks.entries() {
-    @has_entry(chunk) or overlaps(chunk.key, chunk.value, range)
   }
 }
 
@@ -208,11 +186,6 @@ fn SparseBytes.fill_gap(edit self, gap: ByteRange, span: Span) {
   var start = gap.start
   while start < gap.end {
     invariant gap.start <= start <= gap.end
-    invariant every at: Int {
-      @holds(at) == ((old self).holds(at) or gap.start <= at < start)
-    }
-
-    invariant @is_made_of(old self, span)
 
     end = min(start + max_chunk_size, gap.end)
     @put_chunk(start, span.bytes[start - span.offset..end - span.offset])
@@ -233,10 +206,8 @@ fn SparseBytes.put_chunk(edit self, offset: Size, bytes: [u8]) {
     chunk.key + chunk.value.size <= offset or offset + bytes.size <= chunk.key
   } by {
     prove @holds(chunk.key)
-    prove not @holds(offset)
   }
 
-  proof @chunks.is_ascending_when_valid()
   proof footprint_is_bounded(@chunks.entries())
   _ = @chunks.put(offset, copy bytes)
   @footprint += bytes.size + chunk_overhead

@@ -10,14 +10,6 @@ proof fn widths_double(footer: Footer, level: Size) {
   if level > 0 { widths_double(footer, level - 1) }
 }
 
-proof fn widths_stop_growing(footer: Footer, low: Size, high: Size) {
-  require low <= high, footer.width(low) == max(footer.record_count, 1)
-  claim footer.width(high) == footer.width(low)
-  decreases high
-
-  if low < high { widths_stop_growing(footer, low, high - 1) }
-}
-
 // Each piece is listed by just one block.
 pub proof fn pieces_nest(footer: Footer, record: Size, level: Size) {
   require record < footer.record_count, level > 0
@@ -25,20 +17,11 @@ pub proof fn pieces_nest(footer: Footer, record: Size, level: Size) {
 
   width = footer.width(level - 1)
   divides_twice(record, width, footer.fanout)
-  if footer.width(level) != width * footer.fanout {
-    prove record < width * footer.fanout and record < footer.width(level)
-    prove record / (width * footer.fanout) == 0 and record / footer.width(level) == 0
-  }
 }
 
 proof fn divides_twice(n: Size, a: Size, b: Size) {
   require a > 0, b > 0
   claim n / a / b == n / (a * b)
-
-  quotient = n / a / b
-  prove n == quotient * (a * b) + (n / a % b * a + n % a)
-  prove n / a % b * a <= (b - 1) * a
-  prove quotient * (a * b) <= n < (quotient + 1) * (a * b)
 }
 
 spec fn has_size_at(block: [u8], at: Int, size: Size) -> Bool {

@@ -37,8 +37,3 @@ proof fn closing_counts_one_fewer(lookup: Lookup, piece: Piece, footer: Footer, 
     == count_over(lookup.open, number, lookup.level, footer)
       - if piece.number == footer.piece_over(number, lookup.level) { 1 } else { 0 }
 }
-
-proof fn division_keeps_order(a: Size, b: Size, divisor: Size) {
-  require a <= b, divisor > 0
-  claim a / divisor <= b / divisor
-}
