@@ -135,12 +135,18 @@ pub fn Round.accept_held(edit self, cache: SparseBytes, range: ByteRange) -> Lis
     @lacks(at) == ((old self).lacks(at) and not (range.start <= at < range.end and cache.holds(at)))
   }
 
+  claim every arrival in result { arrival.is_copied_from((old self).parts, cache) }
+  claim copies_only(@parts, (old self).parts, cache)
+
   var arrivals = List<Arrival>()
   spans = cache.within(range)
   for i, span in spans {
     invariant every at: Int {
       @lacks(at) == ((old self).lacks(at) and not any done in spans[..i] { done.includes(at) })
     }
+
+    invariant every arrival in arrivals { arrival.is_copied_from((old self).parts, cache) }
+    invariant copies_only(@parts, (old self).parts, cache)
 
     arrivals.append(@accept(span))
   }

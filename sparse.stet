@@ -159,6 +159,7 @@ pub fn SparseBytes.add_with_limit(edit self, span: Span, limit: Size) {
     if @holds(at) { (old self).holds(at) or span.includes(at) }
   }
 
+  claim @is_made_of(old self, span)
   claim @footprint <= limit
   claim never panics except [sorted.SortedMap.count_one_more]
   claim terminates

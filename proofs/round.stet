@@ -36,6 +36,7 @@ spec fn differ_only_in(range: ByteRange, now: SparseBytes, before: SparseBytes) 
     }
 }
 
+// Whether each byte that's held now was held before, or is in the reply, with the same value.
 spec fn keeps_only(now: SparseBytes, before: SparseBytes, reply: Span) -> Bool {
   every at: Int {
     every byte: u8 {
@@ -44,6 +45,7 @@ spec fn keeps_only(now: SparseBytes, before: SparseBytes, reply: Span) -> Bool {
   }
 }
 
+// The same, of the bytes that are given for a range.
 spec fn is_made_of(range: ByteRange, bytes: [u8], before: SparseBytes, reply: Span) -> Bool {
   bytes.size == range.end - range.start and every i, byte in bytes {
     before.has_byte(range.start + i, byte) or reply.has_byte(range.start + i, byte)
@@ -52,6 +54,22 @@ spec fn is_made_of(range: ByteRange, bytes: [u8], before: SparseBytes, reply: Sp
 
 spec fn Arrival.is_made_of(self, before: SparseBytes, reply: Span) -> Bool {
   is_made_of(@piece.entry.range, @bytes, before, reply)
+}
+
+// The next two say the same of what's taken from a cache.
+spec fn copies_only(now: SparseBytes, before: SparseBytes, cache: SparseBytes) -> Bool {
+  every at: Int {
+    every byte: u8 {
+      if now.has_byte(at, byte) { before.has_byte(at, byte) or cache.has_byte(at, byte) }
+    }
+  }
+}
+
+spec fn Arrival.is_copied_from(self, before: SparseBytes, cache: SparseBytes) -> Bool {
+  range = @piece.entry.range
+  @bytes.size == range.end - range.start and every i, byte in @bytes {
+    before.has_byte(range.start + i, byte) or cache.has_byte(range.start + i, byte)
+  }
 }
 
 proof fn lacking_is_same(a: SparseBytes, b: SparseBytes, start: Size, end: Size) {
