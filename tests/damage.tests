@@ -1,4 +1,4 @@
-import byteranges { Reader, Reason, footer_size }
+import byteranges { Prices, Reader, Reason, footer_size }
 import crc
 import ./helpers { fetch, fetch_anew, free_requests, numbered, object_of, random_records }
 
@@ -47,6 +47,18 @@ test "damage costs only the records that depend on it" {
   read = fetch_anew(object, seven)
   expect read.numbers() == [1, 4, 5, 6]
   expect read.refusals == [2, 3, 0].map(number => (number, Reason.damaged))
+}
+
+test "damage in a gap is reported when a record needs it, and a retry then gets the record" {
+  records = numbered(7)
+  object = object_of(records, 8)
+  var damaged = copy object
+  damaged[15] ^= 1  // This is in record 1.
+
+  var reader = Reader.new(object.size, Prices { per_request: 11, per_byte: 1 })
+  expect fetch(edit reader, damaged, [0, 2]).numbers() == [0, 2]
+  expect fetch(edit reader, object, [1]).refusals == [(1, :damaged)]
+  expect fetch(edit reader, object, [1]).records == [(1, records[1])]
 }
 
 test "an object that's replaced partway through isn't mixed with the old one" {

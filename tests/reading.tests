@@ -1,4 +1,6 @@
-import byteranges { OutsideObject, Prices, Reader, Reason, Unreadable, footer_size, record_count }
+import byteranges {
+  OutsideObject, Prices, Reader, Reason, Unreadable, Writer, footer_size, record_count,
+}
 import ./helpers { fetch, fetch_anew, free_requests, numbered, object_of, range }
 
 test "every record reads back, whatever the index's shape" {
@@ -17,6 +19,14 @@ test "it asks for the footer, each level of the index and then the data" {
     [range(1000, 1051), range(1206, 1258)],
     [range(70, 80), range(420, 450)],
   ]
+}
+
+test "by default, one index block lists 1,024 records" {
+  (count, rounds) = each((1024, 3), (1025, 4))
+  var writer = Writer.new()
+  for record in numbered(count) { writer.add(record) }
+  read = fetch_anew(writer.finish(), [count - 1])
+  expect read.rounds.size == rounds and read.records == [(count - 1, numbered(count)[count - 1])]
 }
 
 test "a gap is fetched exactly when it's cheaper than a request, however dear that is" {
