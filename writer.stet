@@ -58,7 +58,7 @@ pub fn Writer.finish(take self) -> List<u8> {
 
   // An object without records has an empty root, which no reader looks at.
   root = level.last else output.add([])
-  output.bytes.extend(layout.encode_footer(Footer { record_count, fanout: level.fanout, root }))
+  _ = output.add(layout.encode_footer(Footer { record_count, fanout: level.fanout, root }))
   output.bytes
 }
 
