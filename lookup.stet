@@ -80,8 +80,8 @@ pub fn Lookup.want(edit self, numbers: [Int]) {
 // Returns a wanted record, or fails for one that can't be read. Returns none if no answer is ready.
 pub fn Lookup.next(edit self) -> Record? fails Unreadable {
   claim never panics
-  claim if succeeds and result is some(record) { @has_paid(record.number, old self) }
-  claim if fails problem { @has_paid(problem.number, old self) }
+  claim if succeeds and result is some(record) { @has_answered(record.number, old self) }
+  claim if fails problem { @has_answered(problem.number, old self) }
   claim (succeeds and result is none) == ((old self).answer_count() == 0)
   claim if succeeds and result is none { identical(@owed, old @owed) }
   claim @answer_count() == max((old self).answer_count() - 1, 0)
@@ -332,7 +332,7 @@ pub spec fn Lookup.follows(self, before: Lookup) -> Bool {
 pub spec fn Lookup.answer_count(self) -> Int { @answers.items().size }
 
 // Whether a number was owed `before` and no longer is, and all the others still are.
-pub spec fn Lookup.has_paid(self, number: Int, before: Lookup) -> Bool {
+pub spec fn Lookup.has_answered(self, number: Int, before: Lookup) -> Bool {
   before.owed.has(number) and every other: Int {
     @owed.has(other) == (before.owed.has(other) and other != number)
       and @is_answered(other) == (before.is_answered(other) and other != number)

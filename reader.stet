@@ -36,6 +36,8 @@ pub type Reader {
     @prices == old @prices and @lookup.object_size == old @lookup.object_size
   }
 
+  claim every pub method except [plan, supply] { identical(@round, old @round) }
+
 // Makes a reader for an object of `object_size` bytes.
 //
 // It uses up to `cache_bytes` of memory to hold what it has been given, gaps included, for later
@@ -54,6 +56,7 @@ pub fn Reader.new(object_size: Size, prices: Prices, cache_bytes: Size = 64 << 2
 // together.
 pub fn Reader.want(edit self, numbers: [Int]) {
   claim never panics
+  claim terminates
   claim every number: Int {
     @owes(number) == ((old self).owes(number) or numbers.has(number))
   }
@@ -74,6 +77,8 @@ pub fn Reader.is_done(self) -> Bool {
 pub fn Reader.plan(edit self) -> List<ByteRange> {
   claim @follows(old self)
   claim terminates
+
+  // The exception, here and below, is a map's limit of 2^48 entries.
   claim never panics except [sorted.SortedMap.count_one_more]
 
   // The ranges include every byte that it needs, and no others that do cost less at its prices.
@@ -142,10 +147,11 @@ pub fn Reader.supply(edit self, offset: Int, bytes: [u8]) fails OutsideObject {
 // Returns a wanted record, or fails for one that can't be read. Returns none if no answer is ready.
 pub fn Reader.next(edit self) -> Record? fails Unreadable {
   claim never panics
+  claim terminates
 
   // Only a number that's owed is answered. It's then no longer owed, and all the others still are.
-  claim if succeeds and result is some(record) { @lookup.has_paid(record.number, old @lookup) }
-  claim if fails problem { @lookup.has_paid(problem.number, old @lookup) }
+  claim if succeeds and result is some(record) { @lookup.has_answered(record.number, old @lookup) }
+  claim if fails problem { @lookup.has_answered(problem.number, old @lookup) }
   claim if succeeds and result is none { identical(@lookup.owed, old @lookup.owed) }
 
   // No answer that's ready is held back.
