@@ -21,4 +21,4 @@
 - A gap's bytes are checked only when a record needs them, so damage there is reported by a later read.
 - A number that's negative or too large is reported by `next` once the footer has been read.
 - An object with one record has no index blocks, since the footer lists that record itself.
-- An object can have up to 2^56 bytes.
+- An object can have up to 2^56 bytes, and a writer panics if it's given more.

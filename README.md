@@ -56,16 +56,20 @@ Apart from what you haven't drained, a writer keeps only the index, usually 5 to
 - **Memory.** The reader holds up to `cache_bytes` of what it was given, for later reads. It also holds unfinished pieces, records that `next` hasn't returned, and about 100 bytes for each wanted number. For a huge range, supply the reply in parts, and call `next` after each.
 
 ## What's proved
-- Given the bytes that a round needs and those that it holds, the planner's ranges include every missing byte, and no other list of ranges that does so costs less. The ranges don't overlap, and each starts and ends on a missing byte. Working out what's needed and what's held is only tested.
-- No bytes can make the decoders for an index block or the footer panic, and all that they point to is earlier in the object. That the rest of the reader survives a forged object is only tested.
-- `supply` refuses exactly the replies that are outside the object, and then changes nothing.
+These hold for any object, even a forged one, and for any order of calls and replies. Most of the claims are on `Reader` in reader.stet, and proved.stet has the one about a whole read.
+- **Each wanted number gets exactly one answer,** which is a record or a failure, and no other number gets any. If `plan` returns nothing, every answer is ready. Whatever went before, a caller who then supplies each plan and takes the answers comes to an end. A reader that called every record unreadable would meet these claims too: that a sound record is delivered is only tested.
+- **`plan` is the cheapest.** Its ranges include every byte that the round needs, and no other list of ranges that does so costs less at the prices that you gave to `Reader.new`. They don't overlap, and each starts and ends on a needed byte. A round only fetches the footer, or pieces whose numbers lead to a wanted record. That it reads the right place for each from the index is only tested.
+- **A byte that's held isn't needed.** The round never needs a byte that's in the cache, or one that has been supplied since it began. Which bytes the cache keeps is only tested.
+- **The reader stays inside the object.** No planned range goes outside it, and `supply` refuses exactly the replies that do, and then changes nothing.
+- **Reading can't panic or loop forever,** unless memory runs out or 2^48 separate parts are held. A writer panics only if the object would pass 2^56 bytes. `stet add` doesn't read claims, so it reports that panic, twice, and two loops that are proved to end.
+- **Two steps keep bytes as they were.** The cache and a round store each byte under the offset that it came with, and put a piece together from those, however long the replies are. An index block or a footer decodes to what was encoded, at any offset. The proofs don't join those steps up from `Writer.add` to `next`.
 
 ## What's checked at run time
 - Each record, index block and footer is compared with its checksum before it's used.
-- `next` checks on every call that its record was wanted and hasn't been delivered since.
 
 ## What's only tested
-- That every wanted record arrives, with the bytes that were written, and that the reader never needs a byte that it holds. The reader runs beside a model that tracks each byte, with replies that are lost, cut, repeated and reordered, and with caches of many sizes.
-- That damage to any one byte of an object is reported, and that a retry then works.
-- That the writer follows the format, and that the cache keeps to its limit.
-- Size. test/large.stet has been run with 100 million records in a 5 GB object, and with records of 1 GB. On one core, writing the 100 million took 7 s, reading them all took 51 s, and finding 1,000 of them took 4 ms.
+- That a sound record is delivered, with the bytes that were written under its number. The reader runs beside a model that tracks each byte, with replies that are lost, cut, repeated and reordered. Every plan is compared with the model's, with caches of many sizes and with small and huge prices. Other tests have long records and replies, and offsets of up to 2^56.
+- That damage is reported, and that a retry then works. The tests damage each byte of a small object in turn, and chosen bytes all along a long record and a long index block.
+- That the writer follows the format.
+- That the cache holds as much as it may and no more, 64 MiB by default, and forgets the lowest offsets first.
+- Size. On each run, test/large.stet reads from an object of more than 4 GiB. It has also been run with 100 million records in a 5 GB object, and with records of 1 GB. On one core, writing the 100 million took 7 s, reading them all took 51 s, and finding 1,000 of them took 4 ms.
