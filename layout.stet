@@ -168,8 +168,6 @@ pub fn decode_block(block: [u8], block_start: Size, count: Size) -> List<Entry> 
 
     prove every listed: List<Entry> {
       if lists(block, block_start, count, listed) { has_entry_at(block, at, listed[i..]) }
-    } by {
-      entry_is_next(block, at, listed[i..])
     }
 
     end = start + read_size(block, edit at, block_start - start)

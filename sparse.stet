@@ -54,7 +54,6 @@ pub fn SparseBytes.add(edit self, span: Span) -> ignorable Size {
     invariant added == gaps[..i].sum(each => each.end - each.start)
 
     prove includes(gaps, gap.start) and includes(gaps, gap.end - 1)
-    prove every at in gap.start..gap.end { includes(gaps, at) and not includes(gaps[..i], at) }
     @fill_gap(gap, span)
     added += gap.size()
   }

@@ -39,8 +39,3 @@ spec fn has_entry_at(block: [u8], at: Int, entries: [Entry]) -> Bool {
     and block.load_le32(sum_at) == entry.checksum
     and block[sum_at + 4..] == encoded_all(entries[1..])
 }
-
-proof fn entry_is_next(block: [u8], at: Size, entries: [Entry]) {
-  require entries.size > 0, at <= block.size, block[at..] == encoded_all(entries)
-  claim has_entry_at(block, at, entries)
-}
