@@ -23,6 +23,15 @@ test "supplying the object's end in advance saves the rounds for the index" {
   expect fetch(edit reader, object, [3, 99]).rounds == [[range(30, 40), range(990, 995)]]
 }
 
+test "a cache keeps the index from an end that's too long for it" {
+  // The index and the footer take less than 26,000 bytes.
+  object = object_of(random_records(List.filled(5000, 50)), 1024)
+  (cache_bytes, tail_size) = each((65_536, 65_536), (32_768, 32_768), (70_000, 200_000))
+  var reader = Reader.new(object.size, free_requests, cache_bytes)
+  reader.supply(object.size - tail_size, object.last_items(tail_size))
+  expect fetch(edit reader, object, [7]).rounds == [[range(350, 400)]]
+}
+
 test "a full cache forgets data before the index" {
   object = object_of(numbered(100), 10)
   var reader = Reader.new(object.size, free_requests, cache_bytes: 1000)
