@@ -160,6 +160,14 @@ pub fn SparseBytes.add_with_limit(edit self, span: Span, limit: Size) {
 
   claim @is_made_of(old self, span)
   claim @footprint <= limit
+
+  // It only forgets a byte if it has no room left for one, and every byte that it keeps is higher.
+  claim every at: Int {
+    if ((old self).holds(at) or span.includes(at)) and not @holds(at) {
+      @is_full(limit) and @is_above(at)
+    }
+  }
+
   claim never panics except [sorted.SortedMap.count_one_more]
   claim terminates
 
@@ -273,6 +281,16 @@ pub spec fn SparseBytes.has_byte(self, at: Int, byte: u8) -> Bool {
   any chunk in @chunks.entries() {
     chunk.key <= at < chunk.key + chunk.value.size and chunk.value[at - chunk.key] == byte
   }
+}
+
+// Whether one more byte, in a chunk of its own, would take it past `limit`.
+pub spec fn SparseBytes.is_full(self, limit: Int) -> Bool {
+  @footprint + 1 + chunk_overhead > limit
+}
+
+// Whether every byte that's held has a higher offset than `at`.
+pub spec fn SparseBytes.is_above(self, at: Int) -> Bool {
+  every chunk in @chunks.entries() { chunk.key > at }
 }
 
 // How many of the bytes from `start` up to `end` aren't held.

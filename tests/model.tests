@@ -17,7 +17,7 @@ type Model {
   batch: List<Int> = [],
 }
 
-// Each new run of bytes in a reply counts as 64 more than its size, and is forgotten as a whole.
+// Each new run of bytes in a reply counts as 64 more than its size.
 type Cache { limit: Size, is_held: List<Bool>, runs: List<ByteRange> = [] }
 
 fn Cache.add(edit self, reply: ByteRange) {
@@ -32,7 +32,8 @@ fn Cache.add(edit self, reply: ByteRange) {
   @runs.sort_by(run => run.start)
   while @runs.sum(run => run.size() + 64) > @limit {
     lowest = @runs.remove(0)
-    @is_held[lowest.start..lowest.end].fill(false)
+    @is_held[lowest.start] = false
+    if lowest.size() > 1 { @runs.insert(0, range(lowest.start + 1, lowest.end)) }
   }
 }
 
