@@ -5,7 +5,7 @@ part proofs/sparse
 import sorted { SortedMap }
 import ./byte_range { ByteRange, ascend, includes, subtract }
 
-// A long reply is kept as several chunks, so that it can be forgotten a little at a time.
+// A long reply is kept as several chunks, so that forgetting a part of it copies only a little.
 const max_chunk_size = 64 << 10
 
 // Roughly what a chunk's allocation and its place in the map take, so that tiny ones count too.
@@ -158,7 +158,12 @@ pub fn SparseBytes.add_with_limit(edit self, span: Span, limit: Size) {
     if @holds(at) { (old self).holds(at) or span.includes(at) }
   }
 
-  claim @is_made_of(old self, span)
+  claim every at: Int {
+    every byte: u8 {
+      if @has_byte(at, byte) { (old self).has_byte(at, byte) or span.has_byte(at, byte) }
+    }
+  }
+
   claim @footprint <= limit
 
   // It only forgets a byte if it has no room left for one, and every byte that it keeps is higher.
@@ -172,14 +177,47 @@ pub fn SparseBytes.add_with_limit(edit self, span: Span, limit: Size) {
   claim terminates
 
   // The start of a very long span would only be copied to be forgotten.
-  kept = span.bytes.last_items(limit)
-  @add(Span { offset: span.range().end - kept.size, bytes: kept })
-  while @footprint > limit {
-    decreases @chunks.size
+  last = span.bytes.last_items(limit)
+  kept = Span { offset: span.range().end - last.size, bytes: last }
+  @add(kept)
+  spec whole = self
+  @shrink_to(limit)
 
-    lowest = @chunks.pop_first() else never
-    @footprint -= lowest.value.size + chunk_overhead
+  // If the span was cut, then the cache can't even hold the rest of it.
+  prove if 0 < limit < span.bytes.size { @is_full(limit) and @is_above(kept.offset) } by {
+    proof whole.chunks.is_ascending_when_valid()
+    proof @chunks.is_ascending_when_valid()
+    holding_takes_room(whole.chunks.entries(), kept.offset, kept.offset + limit)
+    if every at in kept.offset..kept.offset + limit { @holds(at) } {
+      holding_takes_room(@chunks.entries(), kept.offset, kept.offset + limit)
+    }
   }
+}
+
+fn SparseBytes.shrink_to(edit self, limit: Size) {
+  claim @is_top_of(old self)
+  claim @footprint <= limit
+  claim if old @footprint > limit { @is_full(limit) } else { identical(self, old self) }
+
+  while @footprint > limit {
+    invariant @is_top_of(old self)
+    invariant identical(self, old self) or (old @footprint > limit and @is_full(limit))
+    decreases @footprint
+
+    @trim_lowest(@footprint - limit)
+  }
+}
+
+// Forgets the first `count` bytes of the lowest chunk, or all of it if it has no more.
+fn SparseBytes.trim_lowest(edit self, count: Int) {
+  proved require 0 < count <= @footprint
+  claim @is_top_of(old self)
+  claim old @footprint - count - chunk_overhead <= @footprint < old @footprint
+
+  proof @chunks.is_ascending_when_valid()
+  lowest = @chunks.pop_first() else never
+  @footprint -= lowest.value.size + chunk_overhead
+  if count < lowest.value.size { @put_chunk(lowest.key + count, lowest.value[count..]) }
 }
 
 fn SparseBytes.fill_gap(edit self, gap: ByteRange, span: Span) {
@@ -291,6 +329,18 @@ pub spec fn SparseBytes.is_full(self, limit: Int) -> Bool {
 // Whether every byte that's held has a higher offset than `at`.
 pub spec fn SparseBytes.is_above(self, at: Int) -> Bool {
   every chunk in @chunks.entries() { chunk.key > at }
+}
+
+// Whether it holds just the bytes that `whole` does from some offset on, with the same values.
+spec fn SparseBytes.is_top_of(self, whole: SparseBytes) -> Bool {
+  (every at: Int {
+    if @holds(at) { whole.holds(at) } else { not whole.holds(at) or @is_above(at) }
+  })
+    and every at: Int {
+      every byte: u8 {
+        if @has_byte(at, byte) { whole.has_byte(at, byte) }
+      }
+    }
 }
 
 // How many of the bytes from `start` up to `end` aren't held.

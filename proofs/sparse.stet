@@ -77,3 +77,21 @@ proof fn footprint_is_bounded(chunks: [Chunk]) {
 
   if chunks.size > 0 { footprint_is_bounded(chunks[..chunks.size - 1]) }
 }
+
+// So a span that's as long as a limit doesn't fit in it.
+proof fn holding_takes_room(chunks: [Chunk], start: Int, end: Int) {
+  require are_apart(chunks), sorted.is_ascending(chunks), start < end
+  require every at in start..end {
+    any chunk in chunks { chunk.key <= at < chunk.key + chunk.value.size }
+  }
+
+  claim chunks.sum(chunk => chunk.value.size + chunk_overhead) > end - start
+  decreases chunks.size
+
+  prove any chunk in chunks { chunk.key <= end - 1 < chunk.key + chunk.value.size }
+
+  last = chunks.last() else return
+  if start < last.key {
+    holding_takes_room(chunks[..chunks.size - 1], start, min(end, last.key))
+  }
+}
