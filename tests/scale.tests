@@ -20,3 +20,29 @@ test "planning again after each short reply doesn't go through every record" {
 
   expect read.records.size == count
 }
+
+// The caller fetches a round in a few streams, a byte at a time, and asks for a plan after each.
+// No plan has more ranges than there are streams, so each should take only a little work.
+test "a short plan is quick, whatever the records, the prices and the order of the replies" {
+  size = 120_000
+  (record_size, step) = each((1, 1), (1, 3), (size / 2, 1))
+  (streams, is_backwards, per_byte) = each((1, false, 1), (4, true, 1), (4, false, 0))
+  count = size / record_size
+  object = object_of(List.filled(count, List.filled(record_size, u8(7))), 1024)
+  var reader = Reader.new(object.size, Prices { per_request: 100, per_byte })
+  reader.supply(size, object[size..])
+  reader.want(List.filled_by(count / step, i => i * step))
+
+  length = size / streams
+  for done in 0..length {
+    for stream in 0..streams {
+      expect reader.plan().size <= streams
+      at = stream * length + if is_backwards { length - 1 - done } else { done }
+      reader.supply(at, object[at..at + 1])
+    }
+  }
+
+  var read = Transcript {}
+  read.take_answers(edit reader)
+  expect read.records.size == count / step and reader.is_done()
+}
