@@ -21,20 +21,23 @@ pub fn are_ascending(ranges: [ByteRange]) -> Bool {
   true
 }
 
-// Returns the bytes that are needed and aren't held. Both lists have to be ascending.
+// Returns the bytes that are needed and aren't held. The held ranges may overlap.
 pub fn subtract(needed: [ByteRange], held: [ByteRange]) -> List<ByteRange> {
-  claim if ascend(needed) and ascend(held) {
-    ascend(result) and every at: Int {
-      includes(result, at) == (includes(needed, at) and not includes(held, at))
-    }
+  proved require ascend(needed) and start_in_order(held)
+  claim ascend(result) and every at: Int {
+    includes(result, at) == (includes(needed, at) and not includes(held, at))
   }
 
-  spec is_sorted = ascend(needed) and ascend(held)
+  claim every range in result { is_cut_by(range, needed, held) }
+
   var missing = List<ByteRange>(), next = 0
   for range in needed {
     var start = range.start
     while start < range.end {
-      invariant if is_sorted { is_subtracted(missing, needed, held, next, start) }
+      invariant is_subtracted(missing, needed, held, next, start)
+      invariant start == range.start
+        or start == range.end
+        or any other in held { other.end == start }
       decreases (held.size - next, range.end - start)
 
       if next == held.size or held[next].start >= range.end {
@@ -61,6 +64,18 @@ pub spec fn ascend(ranges: [ByteRange]) -> Bool {
   (every range in ranges { range.start < range.end }) and every i in 0..ranges.size {
     every j in 0..i { ranges[j].end <= ranges[i].start }
   }
+}
+
+spec fn start_in_order(ranges: [ByteRange]) -> Bool {
+  every i in 0..ranges.size {
+    every j in 0..i { ranges[j].start <= ranges[i].start }
+  }
+}
+
+// Whether each end of a range is that end of a needed one, or touches a held one.
+spec fn is_cut_by(range: ByteRange, needed: [ByteRange], held: [ByteRange]) -> Bool {
+  (needed.any(other => other.start == range.start) or held.any(other => other.end == range.start))
+    and (needed.any(other => other.end == range.end) or held.any(other => other.start == range.end))
 }
 
 // Whether `subtract` has dealt with the bytes before `end`, and has no more use for `held[..next]`.

@@ -2,7 +2,7 @@
 
 part proofs/planner
 
-import ./byte_range { ByteRange, are_ascending, ascend, includes, subtract }
+import ./byte_range { ByteRange, ascend, includes, subtract }
 
 pub type Price = Int where it >= 0
 
@@ -10,41 +10,115 @@ pub type Price = Int where it >= 0
 // use any unit of money or time that's small enough to make both of them whole numbers.
 pub data Prices { per_request: Price, per_byte: Price }
 
-// Returns the cheapest ranges that include every byte that's needed and isn't held.
-pub fn plan(needed: [ByteRange], held: [ByteRange], prices: Prices) -> List<ByteRange> {
-  require are_ascending(needed), are_ascending(held)
+// More would make each reply slower, and fewer would leave more replies for each plan to sort.
+const runs_per_reply = 16
 
-  claim fetches_missing(result, needed, held)
+// Keeps track of which needed bytes are still missing, as a few long runs. So a caller who plans
+// again after each reply doesn't pay each time for every needed range.
+pub type Planner {
+  pub readonly prices: Prices,
+  needed: List<ByteRange>,
+  runs: List<ByteRange>,  // The missing bytes, and gaps between them that are worth fetching.
+  supplied: List<ByteRange> = [],  // What has come, and hasn't been cut out of the runs yet.
+}
+  claim ascend(@needed) and are_runs_of(@runs, @needed, @prices)
+  claim every range in @supplied { lies_between(range, @needed) }
+
+pub fn Planner.new(needed: [ByteRange], prices: Prices) -> Planner {
+  proved require ascend(needed)
+  claim result.prices == prices
+  claim every at: Int { result.lacks(at) == includes(needed, at) }
+
+  // When requests are free, only ranges that touch are joined.
+  merged = join(needed, Prices { per_request: 0, per_byte: 1 })
+  runs = join(merged, prices)
+  Planner { prices, needed: merged, runs }
+}
+
+// Notes that some bytes have come.
+pub fn Planner.supply(edit self, range: ByteRange) {
+  claim never panics
+  claim @prices == old @prices
+  claim every at: Int {
+    @lacks(at) == ((old self).lacks(at) and not (range.start <= at < range.end))
+  }
+
+  if range.size() == 0 { return }
+  @supplied.push(widen(range, @needed))
+
+  // Cutting takes a pass over all the runs, so it waits until several replies can share the work.
+  if @supplied.size > @runs.size / runs_per_reply {
+    @runs = @runs_left()
+    @supplied.clear()
+  }
+}
+
+// Returns the cheapest ranges that include every byte that's missing.
+pub fn Planner.plan(self) -> List<ByteRange> {
+  claim never panics
+  claim @is_served_by(result)
 
   // The other plans include those whose requests overlap or are out of order.
   claim every other: List<ByteRange> {
-    if fetches_missing(other, needed, held) { cost(result, prices) <= cost(other, prices) }
+    if @is_served_by(other) { cost(result, @prices) <= cost(other, @prices) }
   }
 
   // Whatever the prices, no byte is asked for twice, and any that isn't missing is only passed
   // over.
   claim ascend(result)
-  claim every range in result {
-    is_missing(range.start, needed, held) and is_missing(range.end - 1, needed, held)
-  }
+  claim every range in result { @lacks(range.start) and @lacks(range.end - 1) }
 
-  missing = subtract(needed, held)
+  runs = @runs_left()
   prove every other: List<ByteRange> {
-    if fetches_missing(other, needed, held) {
-      least_cost(missing, 1 << 56, prices) <= cost(other, prices)
-    }
+    if @is_served_by(other) { least_cost(runs, 1 << 56, @prices) <= cost(other, @prices) }
   } by {
-    no_plan_is_cheaper(missing, other, 1 << 56, prices)
+    no_plan_is_cheaper(runs, @needed, other, 1 << 56, @prices)
   }
 
-  join(missing, prices)
+  join(runs, @prices)
+}
+
+fn Planner.runs_left(self) -> List<ByteRange> {
+  claim never panics
+  claim are_runs_of(result, @needed, @prices)
+  claim every at: Int {
+    includes(result, at) == (includes(@runs, at) and not includes(@supplied, at))
+  }
+
+  var supplied = copy @supplied
+  supplied.sort_by_int(range => range.start)
+  subtract(@runs, supplied)
+}
+
+// Extends a range as far as the nearest needed byte on each side, so that a run that it's cut out
+// of still starts and ends on needed bytes.
+fn widen(range: ByteRange, needed: [ByteRange]) -> ByteRange {
+  proved require ascend(needed)
+  claim never panics
+  claim lies_between(result, needed)
+  claim every at: Int {
+    if includes(needed, at) {
+      (result.start <= at < result.end) == (range.start <= at < range.end)
+    }
+  }
+
+  before = needed[..needed.partition_point(other => other.start < range.start)]
+  after = needed[needed.partition_point(other => other.end <= range.end)..]
+  ByteRange {
+    start: if before.last() is some(previous) { min(previous.end, range.start) } else { 0 },
+    end: if after.first() is some(next) { max(next.start, range.end) } else { 1 << 56 },
+  }
 }
 
 // Each gap is either fetched or costs one more request, whatever is done about the other gaps. So
 // choosing the cheaper for each gap gives the cheapest plan.
 fn join(missing: [ByteRange], prices: Prices) -> List<ByteRange> {
   proved require ascend(missing)
-  claim is_joined(result, missing)
+  claim are_runs_of(result, missing, prices)
+  claim every at: Int {
+    if includes(missing, at) { includes(result, at) }
+  }
+
   claim cost(result, prices) == least_cost(missing, 1 << 56, prices)
 
   var requests = List<ByteRange>()
@@ -70,12 +144,13 @@ pub spec fn cost(requests: [ByteRange], prices: Prices) -> Int {
   requests.sum(range => prices.per_request + (range.end - range.start) * prices.per_byte)
 }
 
-pub spec fn is_missing(at: Int, needed: [ByteRange], held: [ByteRange]) -> Bool {
-  includes(needed, at) and not includes(held, at)
+// Whether a byte is needed, and hasn't come.
+pub spec fn Planner.lacks(self, at: Int) -> Bool {
+  includes(@needed, at) and includes(@runs, at) and not includes(@supplied, at)
 }
 
-pub spec fn fetches_missing(requests: [ByteRange], needed: [ByteRange], held: [ByteRange]) -> Bool {
+pub spec fn Planner.is_served_by(self, requests: [ByteRange]) -> Bool {
   every at: Int {
-    if is_missing(at, needed, held) { includes(requests, at) }
+    if @lacks(at) { includes(requests, at) }
   }
 }

@@ -2,6 +2,12 @@ fn ranges(pairs: [(Size, Size)]) -> List<ByteRange> {
   pairs.map(((start, end)) => ByteRange { start, end })
 }
 
+fn plan(needed: [ByteRange], held: [ByteRange], prices: Prices) -> List<ByteRange> {
+  var planner = Planner.new(needed, prices)
+  for range in held { planner.supply(range) }
+  planner.plan()
+}
+
 const ten_bytes_a_request = Prices { per_request: 30, per_byte: 3 }
 
 test "a gap is fetched only if it costs less than a request" {
@@ -66,7 +72,28 @@ test "no plan is cheaper" (bytes: List<Byte>, per_request: SmallPrice, per_byte:
   is_missing = bytes.map(byte => byte.is_needed and not byte.is_held)
   needed = runs(bytes.map(byte => byte.is_needed), 5)
   requests = plan(needed, runs(bytes.map(byte => byte.is_held), 3), prices)
+  expect_cheapest(requests, is_missing, prices)
+}
 
+type Offset = Int where 0 <= it <= 40
+
+test "no plan is cheaper after any of some replies, which may overlap or be empty" (
+  is_needed: [Bool; 40],
+  replies: List<(Offset, Offset)>,
+  per_request: SmallPrice,
+  per_byte: SmallPrice,
+) {
+  prices = Prices { per_request, per_byte }
+  var planner = Planner.new(runs(is_needed, 5), prices), is_missing = is_needed
+  for (start, size) in replies {
+    end = min(start + size % 8, 40)
+    planner.supply(ByteRange { start, end })
+    is_missing[start..end].fill(false)
+    expect_cheapest(planner.plan(), is_missing, prices)
+  }
+}
+
+fn expect_cheapest(requests: [ByteRange], is_missing: [Bool], prices: Prices) {
   for at, must_fetch in is_missing {
     if must_fetch {
       expect requests.count(range => range.start <= at < range.end) == 1
@@ -74,6 +101,6 @@ test "no plan is cheaper" (bytes: List<Byte>, per_request: SmallPrice, per_byte:
   }
 
   expect requests.all(range => is_missing[range.start] and is_missing[range.end - 1])
-  cost = requests.sum(range => per_request + range.size() * per_byte)
+  cost = requests.sum(range => prices.per_request + range.size() * prices.per_byte)
   expect cost == lowest_cost(is_missing, prices)
 }

@@ -21,9 +21,11 @@ pub type Reader {
   prices: Prices,
   cache_bytes: Size,
   lookup: Lookup,
-  round: Round = Round.empty(),
+  round: Round,
   cache: SparseBytes = SparseBytes.new(),
 }
+  claim @round.prices() == @prices
+
   // The round is waiting for exactly the pieces that the owed numbers are waiting for.
   claim every piece: Piece { @lookup.open.count_of(piece) == @round.awaiting(piece) }
 
@@ -48,7 +50,7 @@ pub fn Reader.new(object_size: Size, prices: Prices, cache_bytes: Size = 64 << 2
   claim result.prices == prices and result.object_size() == object_size
   claim every number: Int { not result.owes(number) }
 
-  Reader { prices, cache_bytes, lookup: Lookup.new(object_size) }
+  Reader { prices, cache_bytes, lookup: Lookup.new(object_size), round: Round.empty(prices) }
 }
 
 // Asks for records, in any order. A number that's already waiting for its answer is ignored.
@@ -116,7 +118,7 @@ pub fn Reader.plan(edit self) -> List<ByteRange> {
   }
 
   prove if @round.is_finished() and @lookup.open.size > 0 { @round.awaiting(@lookup.open[0]) > 0 }
-  @round.plan(@prices)
+  @round.plan()
 }
 
 // Gives the reader the object's bytes from `offset` on. They needn't match a planned range: replies
@@ -179,7 +181,7 @@ fn Reader.start_round(edit self) {
   prove every piece: Piece { @lookup.open.count_of(piece) == pieces.count_of(piece) }
   pieces.sort_by_int(piece => piece.number)
   prove every piece: Piece { @lookup.open.count_of(piece) == pieces.count_of(piece) }
-  @round = Round.of(pieces) else {
+  @round = Round.of(pieces, @prices) else {
     for i, piece in pieces {
       invariant every other: Piece { @lookup.open.count_of(other) == pieces[i..].count_of(other) }
       invariant @lookup.follows(started)

@@ -5,7 +5,7 @@ part proofs/round
 import sorted
 import ./byte_range { ByteRange, are_ascending, ascend, includes }
 import ./layout { Entry }
-import ./planner { Prices, cost }
+import ./planner { Planner, Prices, cost }
 import ./sparse { Span, SparseBytes }
 
 // A record or an index block, with its number in its level.
@@ -18,16 +18,20 @@ pub type Round {
   slots: List<Slot>,
   unfinished: Size,                        // How many of the slots still miss some bytes.
   parts: SparseBytes = SparseBytes.new(),  // What has come for those slots.
+  planner: Planner,
 }
   claim are_in_order(@slots)
   claim @unfinished == @slots.count(slot => slot.missing > 0)
   claim every slot in @slots { slot.agrees_with(@parts) }
+  claim every at: Int { @planner.lacks(at) == @lacks(at) }
+  claim every pub method { @prices() == (old self).prices() }
 
 type Slot { piece: Piece, missing: Size }
 
 // Returns none unless the pieces are in ascending order, and none of them is empty or overlaps.
-pub fn Round.of(pieces: [Piece]) -> Round? {
+pub fn Round.of(pieces: [Piece], prices: Prices) -> Round? {
   claim (result is not none) == ascend(pieces.map(piece => piece.entry.range))
+  claim if result is some(round) { round.prices() == prices }
   claim if result is some(round) {
     every piece: Piece { round.awaiting(piece) == pieces.count_of(piece) }
   }
@@ -39,11 +43,14 @@ pub fn Round.of(pieces: [Piece]) -> Round? {
   }
 
   if not are_ascending(pieces.map(piece => piece.entry.range)) { return none }
+  planner = Planner.new(pieces.map(piece => piece.entry.range), prices)
   slots = pieces.map(piece => Slot { piece, missing: piece.entry.range.size() })
-  Round { slots, unfinished: pieces.size }
+  Round { slots, unfinished: pieces.size, planner }
 }
 
-pub fn Round.empty() -> Round { Round { slots: [], unfinished: 0 } }
+pub fn Round.empty(prices: Prices) -> Round {
+  Round { slots: [], unfinished: 0, planner: Planner.new([], prices) }
+}
 
 pub fn Round.is_finished(self) -> Bool {
   claim result == every piece: Piece { @awaiting(piece) == 0 }
@@ -53,25 +60,17 @@ pub fn Round.is_finished(self) -> Bool {
 }
 
 // Returns the cheapest requests for the bytes that are still missing.
-pub fn Round.plan(self, prices: Prices) -> List<ByteRange> {
+pub fn Round.plan(self) -> List<ByteRange> {
   claim never panics
   claim @is_fetched_by(result)
   claim every other: List<ByteRange> {
-    if @is_fetched_by(other) { cost(result, prices) <= cost(other, prices) }
+    if @is_fetched_by(other) { cost(result, @prices()) <= cost(other, @prices()) }
   }
 
   claim ascend(result)
   claim every range in result { @lacks(range.start) and @lacks(range.end - 1) }
 
-  needed = @slots.filter_map(slot => if slot.missing > 0 { slot.piece.entry.range } else { none })
-  held = @parts.ranges()
-  prove ascend(needed)
-
-  // This is what carries the planner's claims over to the round.
-  prove every at: Int { planner.is_missing(at, needed, held) == @lacks(at) }
-
-  // allow(slow-guard): checking the order takes one more pass over lists that were just built.
-  planner.plan(needed, held, prices)
+  @planner.plan()
 }
 
 // Takes what it's missing from a reply, and returns the pieces that this completes.
@@ -121,6 +120,7 @@ pub fn Round.accept(edit self, reply: Span) -> List<Arrival> {
   }
 
   @unfinished -= arrivals.size
+  @planner.supply(reply.range())
   arrivals
 }
 
@@ -189,6 +189,8 @@ fn Slot.fill(edit self, part: Span, edit parts: SparseBytes) -> List<u8>? {
   parts.discard(range)
   bytes
 }
+
+pub spec fn Round.prices(self) -> Prices { @planner.prices }
 
 // How many times the round is still waiting for a piece, which is 0 or 1.
 pub spec fn Round.awaiting(self, piece: Piece) -> Int { awaiting(@slots, piece) }

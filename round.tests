@@ -9,16 +9,16 @@ fn pieces(pairs: [(Size, Size)]) -> List<Piece> {
 }
 
 test "pieces that overlap, are out of order or are empty make no round" {
-  expect Round.of(pieces([(0, 4), (3, 6)])) is none
-  expect Round.of(pieces([(4, 6), (0, 4)])) is none
-  expect Round.of(pieces([(4, 4)])) is none
+  expect Round.of(pieces([(0, 4), (3, 6)]), free_requests) is none
+  expect Round.of(pieces([(4, 6), (0, 4)]), free_requests) is none
+  expect Round.of(pieces([(4, 4)]), free_requests) is none
 }
 
 type Offset = Int where 0 <= it <= 20
 
 test "a piece arrives once, when its last byte does" (replies: List<(Offset, Offset)>) {
   wanted: List<(Size, Size)> = [(1, 4), (4, 5), (8, 15), (17, 20)]
-  var round = try Round.of(pieces(wanted))
+  var round = try Round.of(pieces(wanted), free_requests)
   var supplied = [false; 20], arrived = List<Int>()
   for (a, b) in replies + [(0, 20)] {
     (start, end) = (min(a, b), max(a, b))
@@ -33,12 +33,12 @@ test "a piece arrives once, when its last byte does" (replies: List<(Offset, Off
     expect arrived.sorted() == complete
     expect round.is_finished() == (complete.size == 4)
 
-    requests = round.plan(free_requests)
+    requests = round.plan()
     for at, is_supplied in supplied {
       is_missing = not is_supplied and wanted.any(pair => pair.0 <= at < pair.1)
       expect requests.any(range => range.start <= at < range.end) == is_missing
     }
   }
 
-  expect round.parts.ranges() == []
+  expect round.parts.within(ByteRange { start: 0, end: 1 << 56 }).is_empty()
 }

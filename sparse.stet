@@ -104,21 +104,6 @@ pub fn SparseBytes.gather(self, range: ByteRange) -> List<u8> {
   bytes
 }
 
-// Returns all the ranges that are held, in order.
-pub fn SparseBytes.ranges(self) -> List<ByteRange> {
-  claim ascend(result)
-  claim every at: Int { includes(result, at) == @holds(at) }
-
-  proof @chunks.is_ascending_when_valid()
-  ranges = @chunks.iter().map((offset, bytes) => Span { offset, bytes }.range())
-  prove ranges.size == @chunks.entries().size
-  prove every i, chunk in @chunks.entries() {
-    ranges[i].start == chunk.key and ranges[i].end == chunk.key + chunk.value.size
-  }
-
-  ranges
-}
-
 // Forgets the bytes in `range`, and any others that are in the same chunks.
 pub fn SparseBytes.discard(edit self, range: ByteRange) {
   claim @is_part_of(old self)

@@ -2,6 +2,10 @@ import random
 
 type Offset = Int where 0 <= it < 40
 
+fn SparseBytes.ranges(self) -> List<ByteRange> {
+  @within(ByteRange { start: 0, end: 1 << 56 }).map(span => span.range())
+}
+
 // The bytes that a list of spans has, by offset.
 fn flattened(spans: [Span]) -> List<(Int, u8)> {
   spans.flat_map(span => List.filled_by(span.bytes.size, i => (span.offset + i, span.bytes[i])))

@@ -7,15 +7,29 @@
 
 part of planner
 
-// Whether the requests include all the missing bytes, and start and end on them.
-spec fn is_joined(requests: [ByteRange], missing: [ByteRange]) -> Bool {
-  ascend(requests)
-    and (every at: Int {
-      if includes(missing, at) { includes(requests, at) }
+// Whether each run starts and ends on a needed byte, and has only gaps that are worth fetching.
+spec fn are_runs_of(runs: [ByteRange], needed: [ByteRange], prices: Prices) -> Bool {
+  ascend(runs)
+    and (every run in runs {
+      includes(needed, run.start) and includes(needed, run.end - 1)
     })
-    and every range in requests {
-      includes(missing, range.start) and includes(missing, range.end - 1)
+    and every at: Int {
+      if includes(runs, at) and not includes(needed, at) {
+        any i in 1..needed.size {
+          is_in_cheap_gap(at, needed[i - 1].end, needed[i].start, prices)
+        }
+      }
     }
+}
+
+spec fn is_in_cheap_gap(at: Int, start: Int, end: Int, prices: Prices) -> Bool {
+  start <= at < end and (end - start) * prices.per_byte < prices.per_request
+}
+
+// Whether the byte on each side of a range is needed, if there can be a byte there.
+spec fn lies_between(range: ByteRange, needed: [ByteRange]) -> Bool {
+  (range.start == 0 or includes(needed, range.start - 1))
+    and (range.end == 1 << 56 or includes(needed, range.end))
 }
 
 // The charges on the missing bytes before `end`.
@@ -38,6 +52,12 @@ proof fn a_request_pays_its_charges(missing: [ByteRange], start: Int, end: Int, 
   require ascend(missing), start <= end
   claim least_cost(missing, end, prices) - least_cost(missing, start, prices)
     <= prices.per_request + (end - start) * prices.per_byte
+
+  // Going on from a byte that's charged takes no new request.
+  claim if includes(missing, start - 1) {
+    least_cost(missing, end, prices) - least_cost(missing, start, prices)
+      <= (end - start) * prices.per_byte
+  }
 
   decreases missing.size
 
@@ -79,23 +99,48 @@ proof fn cost_before_grows(requests: [ByteRange], start: Int, end: Int, prices: 
   }
 }
 
-// Takes away the request that fetches the last byte, or just that byte if none does.
-proof fn no_plan_is_cheaper(missing: [ByteRange], other: [ByteRange], end: Size, prices: Prices) {
-  require ascend(missing),
-    every at: Int {
-      if includes(missing, at) { includes(other, at) }
-    }
+// Takes away the request that fetches the last byte, or just that byte if none does. A request that
+// starts partway through a run may follow a gap, and its price then covers the gap's charges.
+proof fn no_plan_is_cheaper(
+  runs: [ByteRange],
+  needed: [ByteRange],
+  other: [ByteRange],
+  end: Size,
+  prices: Prices,
+) {
+  require ascend(needed), are_runs_of(runs, needed, prices)
+  require includes(needed, end - 1) or not includes(runs, end - 1)
+  require every at: Int {
+    if includes(runs, at) and includes(needed, at) { includes(other, at) }
+  }
 
-  claim least_cost(missing, end, prices) <= cost_before(other, end, prices) <= cost(other, prices)
+  claim least_cost(runs, end, prices) <= cost_before(other, end, prices) <= cost(other, prices)
   decreases end
 
   if end == 0 { return }
   if other.first_where(range => range.start < end <= range.end) is some(request) {
-    no_plan_is_cheaper(missing, other, request.start, prices)
-    a_request_pays_its_charges(missing, request.start, end, prices)
-    cost_before_grows(other, request.start, end, prices)
+    follows_gap = includes(runs, request.start - 1) and not includes(needed, request.start - 1)
+    start = if follows_gap {
+      gap_start(runs, needed, request.start - 1, prices)
+    } else {
+      request.start
+    }
+
+    no_plan_is_cheaper(runs, needed, other, start, prices)
+    a_request_pays_its_charges(runs, start, end, prices)
+    cost_before_grows(other, start, end, prices)
   } else {
-    prove not includes(missing, end - 1)
-    no_plan_is_cheaper(missing, other, end - 1, prices)
+    prove not includes(runs, end - 1)
+    no_plan_is_cheaper(runs, needed, other, end - 1, prices)
   }
+}
+
+// Where the gap starts that a byte of a run is in.
+spec fn gap_start(runs: [ByteRange], needed: [ByteRange], at: Size, prices: Prices) -> Size {
+  require ascend(needed), are_runs_of(runs, needed, prices)
+  require includes(runs, at), not includes(needed, at)
+  claim includes(runs, result - 1) and includes(needed, result - 1)
+  claim is_in_cheap_gap(at, result, at + 1, prices)
+
+  needed.last_where(range => range.end <= at)?.end else 0
 }
