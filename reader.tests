@@ -44,6 +44,9 @@ test "a forged index that gives two records the same bytes is refused" {
   root = append_piece(edit object, block_of(leaves))
   object.extend(layout.encode_footer(Footer { record_count: 4, fanout: 2, root }))
   expect fetch_anew(object, [0, 2]).refusals == [(0, :malformed_index), (2, :malformed_index)]
+
+  // The rest of the round goes with them.
+  expect fetch_anew(object, [0, 1, 2]).refusals.map(pair => pair.0) == [0, 1, 2]
 }
 
 test "a forged footer can't crash the reader or leave a number unanswered" (

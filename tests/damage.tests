@@ -1,6 +1,9 @@
 import byteranges { Prices, Reader, Reason, footer_size }
 import crc
-import ./helpers { fetch, fetch_anew, free_requests, numbered, object_of, random_records }
+import random
+import ./helpers {
+  Transcript, fetch, fetch_anew, free_requests, numbered, object_of, random_records,
+}
 
 const seven = [0, 1, 2, 3, 4, 5, 6]
 
@@ -59,6 +62,63 @@ test "damage in a gap is reported when a record needs it, and a retry then gets 
   expect fetch(edit reader, damaged, [0, 2]).numbers() == [0, 2]
   expect fetch(edit reader, object, [1]).refusals == [(1, :damaged)]
   expect fetch(edit reader, object, [1]).records == [(1, records[1])]
+}
+
+test "a retry can fail on bad bytes that are still held, once for each piece on its way" {
+  // The footer, the record's block and the record are far apart, and the root is by the footer.
+  records = random_records(List.filled(100_000, 1))
+  object = object_of(records, 1024)
+  var reader = Reader.new(object.size, free_requests)
+  reader.supply(0, List.filled(object.size, u8(0)))
+  for reason in [Reason.unknown_format, :damaged, :damaged] {
+    expect fetch(edit reader, object, [0]).refusals == [(0, reason)]
+  }
+
+  expect fetch(edit reader, object, [0]).records == [(0, records[0])]
+}
+
+test "no mix of good and bad replies delivers wrong bytes, or keeps retries from working" (
+  seed: u32,
+  cache_bytes: u16,
+) {
+  var rng = random.new(seed)
+  records = List.filled_by(1 + rng.below(27), _ => rng.bytes(rng.below(3) * rng.below(9)))
+  object = object_of(records, 3)
+  prices = Prices { per_request: rng.below(30), per_byte: rng.below(3) }
+  var reader = Reader.new(object.size, prices, cache_bytes), read = Transcript {}
+  for _ in 0..200 {
+    start = rng.below(object.size)
+    reply = object[start..].first_items(rng.below(80))
+    match rng.below(6) {
+      0 => reader.want([rng.below(records.size)])
+      1 => { _ = reader.plan() }
+      2 => read.take_answers(edit reader)
+      3 => reader.supply(start, rng.bytes(reply.size))
+      else => reader.supply(start, reply)
+    }
+  }
+
+  read.records.append(fetch(edit reader, object, []).records)
+
+  // A record can fail for the footer, for up to three index blocks, and for itself.
+  var left = List.filled_by(records.size, number => number)
+  for _ in 0..=5 {
+    retry = fetch(edit reader, object, left)
+    read.records.extend(retry.records)
+    left = retry.refusals.map(pair => pair.0)
+  }
+
+  expect left == [] and read.records.all(pair => pair.1 == records[pair.0])
+}
+
+test "a reader keeps to the first sound footer that it reads, even another object's" {
+  records = numbered(7)
+  object = object_of(records, 2)
+  var reader = Reader.new(object.size, free_requests)
+  reader.supply(object.size - footer_size, object_of(records.reversed(), 2).last_items(footer_size))
+  for _ in 0..10 {
+    expect fetch(edit reader, object, [0]).refusals == [(0, :damaged)]
+  }
 }
 
 test "an object that's replaced partway through isn't mixed with the old one" {
