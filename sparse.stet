@@ -53,7 +53,6 @@ pub fn SparseBytes.add(edit self, span: Span) -> ignorable Size {
 
     invariant added == gaps[..i].sum(each => each.end - each.start)
 
-    prove includes(gaps, gap.start) and includes(gaps, gap.end - 1)
     @fill_gap(gap, span)
     added += gap.size()
   }
@@ -165,14 +164,10 @@ pub fn SparseBytes.add_with_limit(edit self, span: Span, limit: Size) {
   last = span.bytes.last_items(limit)
   kept = Span { offset: span.range().end - last.size, bytes: last }
   @add(kept)
-  spec whole = self
   @shrink_to(limit)
 
   // If the span was cut, then the cache can't even hold the rest of it.
   prove if 0 < limit < span.bytes.size { @is_full(limit) and @is_above(kept.offset) } by {
-    proof whole.chunks.is_ascending_when_valid()
-    proof @chunks.is_ascending_when_valid()
-    holding_takes_room(whole.chunks.entries(), kept.offset, kept.offset + limit)
     if every at in kept.offset..kept.offset + limit { @holds(at) } {
       holding_takes_room(@chunks.entries(), kept.offset, kept.offset + limit)
     }
@@ -199,7 +194,6 @@ fn SparseBytes.trim_lowest(edit self, count: Int) {
   claim @is_top_of(old self)
   claim old @footprint - count - chunk_overhead <= @footprint < old @footprint
 
-  proof @chunks.is_ascending_when_valid()
   lowest = @chunks.pop_first() else never
   @footprint -= lowest.value.size + chunk_overhead
   if count < lowest.value.size { @put_chunk(lowest.key + count, lowest.value[count..]) }

@@ -130,7 +130,6 @@ proof fn no_plan_is_cheaper(
     a_request_pays_its_charges(runs, start, end, prices)
     cost_before_grows(other, start, end, prices)
   } else {
-    prove not includes(runs, end - 1)
     no_plan_is_cheaper(runs, needed, other, end - 1, prices)
   }
 }

@@ -94,7 +94,8 @@ proof fn adding_lacks_fewer(
   claim now.lacking(range.start, range.end)
     == before.lacking(range.start, range.end) - before.lacking(added.start, added.end)
 
-  // Cut the range in three. The middle lacks nothing now, and the two ends are as they were.
+  // Cut the range in three, both before and now. The middle lacks nothing now, and the two ends are
+  // as they were.
   sparse.lacking_splits(before, range.start, added.start, range.end)
   sparse.lacking_splits(before, added.start, added.end, range.end)
   sparse.lacking_splits(now, range.start, added.start, range.end)

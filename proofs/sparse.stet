@@ -88,8 +88,6 @@ proof fn holding_takes_room(chunks: [Chunk], start: Int, end: Int) {
   claim chunks.sum(chunk => chunk.value.size + chunk_overhead) > end - start
   decreases chunks.size
 
-  prove any chunk in chunks { chunk.key <= end - 1 < chunk.key + chunk.value.size }
-
   last = chunks.last() else return
   if start < last.key {
     holding_takes_room(chunks[..chunks.size - 1], start, min(end, last.key))
