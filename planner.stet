@@ -10,7 +10,8 @@ pub type Price = Int where it >= 0
 // use any unit of money or time that's small enough to make both of them whole numbers.
 pub data Prices { per_request: Price, per_byte: Price }
 
-// More would make each reply slower, and fewer would leave more replies for each plan to sort.
+// How many runs a planner goes through for each reply, on average. More would make replies slower,
+// and fewer would leave more of them for each plan to sort.
 const runs_per_reply = 16
 
 // Keeps track of which needed bytes are still missing, as a few long runs. So a caller who plans

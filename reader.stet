@@ -42,7 +42,7 @@ pub type Reader {
 
 // Makes a reader for an object of `object_size` bytes.
 //
-// It uses up to `cache_bytes` of memory to hold what it has been given, gaps included, for later
+// It uses about `cache_bytes` of memory to hold what it has been given, gaps included, for later
 // rounds. It forgets the lowest offsets first, so data goes before the index, and the root goes
 // last. Unfinished pieces and undelivered records are kept apart from that, and are never
 // forgotten.

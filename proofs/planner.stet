@@ -1,9 +1,9 @@
 // Why no plan is cheaper than the planner's.
 //
-// `least_cost` charges each missing byte its price, and the start of each run the lesser of a
+// `least_cost` charges each byte of a run its price, and the start of each run the lesser of a
 // request and the gap before it. The planner's requests cost exactly those charges. Any request at
 // all costs at least the charges on the bytes that it fetches, so any plan that fetches them all
-// costs at least as much.
+// costs at least as much. A plan may skip a gap inside a run, but the extra request costs more.
 
 part of planner
 
