@@ -51,8 +51,10 @@ Apart from what you haven't drained, a writer keeps only the index, usually 5 to
 | `record_count(object_size, tail)` | A plain function, which counts the records from the object's last `footer_size` bytes or more. |
 
 - **Rounds.** A new reader takes a round for the footer, one for each level of the index (three, for a billion records) and one for the data. A round's requests can all be sent at once. To save rounds, supply the object's last part before you're asked.
-- **Lost replies.** Call `plan` again, and it asks for what's still missing.
-- **Unreadable records.** The reason is `no_such_record`, `damaged`, `wrong_size`, `unknown_format` or `malformed_index`. The other records are still delivered, and wanting the number again retries it. After a long bad reply that can take several tries: one for the footer, each level of the index and the record. If the object was replaced, make a new reader, since a reader keeps to the first footer that it reads.
+- **Lost replies.** Call `plan` again, and it asks for what's still missing. There's no way to give up on a range, so one that can never be fetched holds up every later want, until you make a new reader.
+- **Held bytes.** A range passes over bytes that the reader holds when that's cheaper than another request. The reply may leave them out.
+- **Wanting a record again.** Before its delivery that changes nothing, and afterwards it's delivered again.
+- **Unreadable records.** The reason is `no_such_record`, `damaged`, `wrong_size`, `unknown_format` or `malformed_index`. The other records are still delivered, and wanting the number again retries it. After a long bad reply that can take several tries: one for the footer, each level of the index and the record. If the object was replaced, make a new reader, since a reader keeps the first sound footer that it reads, even another version's.
 - **Checksums.** They have 32 bits, so about one damaged record in 4 billion gets through. They guard against accidents but not attackers.
 - **Memory.** The reader holds up to `cache_bytes` of what it was given, for later reads. It also holds unfinished pieces, records that `next` hasn't returned, and about 100 bytes for each wanted number. For a huge range, supply the reply in parts, and call `next` after each.
 
