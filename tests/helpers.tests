@@ -63,3 +63,15 @@ pub fn fetch_anew(object: [u8], numbers: [Int], prices: Prices = free_requests) 
   var reader = Reader.new(object.size, prices)
   fetch(edit reader, object, numbers)
 }
+
+pub const usual_prices = Prices { per_request: 1000, per_byte: 1 }
+
+// Returns `count` numbers, from `first` on.
+pub fn series(first: Int, count: Size, step: Int = 1) -> List<Int> {
+  List.filled_by(count, i => first + i * step)
+}
+
+pub fn padded(number: Int) -> List<u8> { copy number.zero_pad(200).bytes }
+
+// Returns an object of 20,601,011 bytes, whose record n is `padded(n)` and starts at byte 200 * n.
+pub fn large_object() -> List<u8> { object_of(List.filled_by(100_000, padded), 1024) }
