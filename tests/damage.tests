@@ -77,7 +77,7 @@ test "a retry can fail on bad bytes that are still held, once for each piece on 
   expect fetch(edit reader, object, [0]).records == [(0, records[0])]
 }
 
-test "no mix of good and bad replies delivers wrong bytes, or keeps retries from working" (
+test "no mix of good and bad replies delivers wrong bytes, or costs a later read a record" (
   seed: u32,
   cache_bytes: u16,
 ) {
@@ -99,16 +99,16 @@ test "no mix of good and bad replies delivers wrong bytes, or keeps retries from
   }
 
   read.records.append(fetch(edit reader, object, []).records)
+  expect read.records.all(pair => pair.1 == records[pair.0])
 
-  // A record can fail for the footer, for up to three index blocks, and for itself.
-  var left = List.filled_by(records.size, number => number)
-  for _ in 0..=5 {
-    retry = fetch(edit reader, object, left)
-    read.records.extend(retry.records)
-    left = retry.refusals.map(pair => pair.0)
+  // The server is healthy now, so each record comes at the first try.
+  var numbers = List.filled_by(records.size, number => number)
+  rng.shuffle(edit numbers)
+  for batch in numbers.chunks(1 + rng.below(records.size)) {
+    later = fetch(edit reader, object, batch)
+    expect later.refusals == []
+    expect later.records.sorted() == batch.sorted().map(number => (number, records[number]))
   }
-
-  expect left == [] and read.records.all(pair => pair.1 == records[pair.0])
 }
 
 test "a reader keeps to the first sound footer that it reads, even another object's" {

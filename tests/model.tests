@@ -1,31 +1,39 @@
 // Runs a reader beside a model that tracks each byte, with a caller who wants records at any time,
-// and loses, cuts, repeats and reorders its replies.
+// and loses, cuts, repeats, reorders and damages its replies.
 
 import byteranges { ByteRange, Prices, Reader }
 import random
-import ./helpers { fetch, object_of, range }
+import ./helpers { object_of, range }
 
 type Model {
   fanout: Int,
   levels: List<List<ByteRange>>,  // Where each piece is. The records come first.
   cache: Cache,
-  missing: List<Bool>,  // Marks the bytes that the current round still has to fetch.
+  missing: List<Bool>,      // Marks the bytes that the current round still has to fetch.
+  is_wrong: List<Bool>,     // Marks the bad ones among those that it has.
+  open: List<Fetch> = [],   // The round's unfinished pieces.
+  again: List<Fetch> = [],  // Those that failed with old bytes, for one extra round.
   has_footer: Bool = false,
   levels_left: Size = 0,  // How many levels the batch has yet to start on.
   owed: Set<Int> = Set(),
   queued: List<Int> = [],
   batch: List<Int> = [],
+  is_sound: Map<Int, Bool> = Map(),  // The answers that are ready.
 }
 
-// Each new run of bytes in a reply counts as 64 more than its size.
-type Cache { limit: Size, is_held: List<Bool>, runs: List<ByteRange> = [] }
+// A piece, and the wanted numbers that are found through it.
+type Fetch { range: ByteRange, numbers: List<Int>, has_old_bytes: Bool = false }
 
-fn Cache.add(edit self, reply: ByteRange) {
+// Each new run of bytes in a reply counts as 64 more than its size.
+type Cache { limit: Size, is_held: List<Bool>, is_wrong: List<Bool>, runs: List<ByteRange> = [] }
+
+fn Cache.add(edit self, reply: ByteRange, wrong: ByteRange) {
   var at = max(reply.start, reply.end - @limit)
   while at < reply.end {
     end = at + (@is_held[at..reply.end].find(true) else (reply.end - at))
     if at < end { @runs.push(range(at, end)) }
     @is_held[at..end].fill(true)
+    for added in at..end { @is_wrong[added] = wrong.start <= added < wrong.end }
     at = end + 1
   }
 
@@ -35,6 +43,14 @@ fn Cache.add(edit self, reply: ByteRange) {
     @is_held[lowest.start] = false
     if lowest.size() > 1 { @runs.insert(0, range(lowest.start + 1, lowest.end)) }
   }
+}
+
+fn Cache.forget(edit self, piece: ByteRange) {
+  for run in @runs {
+    if run.overlap(piece) is not none { @is_held[run.start..run.end].fill(false) }
+  }
+
+  @runs.retain(run => run.overlap(piece) is none)
 }
 
 fn varint_size(n: Int) -> Int {
@@ -53,8 +69,8 @@ fn Model.new(records: [List<u8>], fanout: Int, cache_bytes: Size) -> Model {
     levels.push(level)
     if level.size == 1 {
       unmarked = List.filled(end + 40, false)
-      cache = Cache { limit: cache_bytes, is_held: unmarked }
-      return Model { fanout, levels, cache, missing: unmarked }
+      cache = Cache { limit: cache_bytes, is_held: unmarked, is_wrong: unmarked }
+      return Model { fanout, levels, cache, missing: unmarked, is_wrong: unmarked }
     }
 
     sizes = level.chunks(fanout).map(listed => {
@@ -63,34 +79,70 @@ fn Model.new(records: [List<u8>], fanout: Int, cache_bytes: Size) -> Model {
   }
 }
 
-fn Model.start_round(edit self, pieces: [ByteRange]) {
-  for piece in pieces {
-    for at in piece.start..piece.end { @missing[at] = not @cache.is_held[at] }
+fn Model.start_round(edit self, take pieces: List<Fetch>) {
+  for edit piece in pieces {
+    for at in piece.range.start..piece.range.end {
+      @missing[at] = not @cache.is_held[at]
+      @is_wrong[at] = @cache.is_wrong[at]
+    }
+
+    piece.has_old_bytes = @cache.is_held[piece.range.start..piece.range.end].has(true)
   }
+
+  @open = pieces
+  @check_finished_pieces()
+}
+
+fn Model.check_finished_pieces(edit self) {
+  for piece in @open.take() {
+    if @missing[piece.range.start..piece.range.end].has(true) {
+      @open.push(piece)
+    } else if not @is_wrong[piece.range.start..piece.range.end].has(true) {
+      @has_footer = true
+      if @levels_left == 0 { @answer(piece.numbers, true) }
+    } else if piece.has_old_bytes {
+      @again.push(piece)
+    } else {
+      @cache.forget(piece.range)
+      @answer(if @has_footer { piece.numbers } else { @queued.take() }, false)
+    }
+  }
+}
+
+fn Model.answer(edit self, numbers: [Int], is_sound: Bool) {
+  for number in numbers { @is_sound[number] = is_sound }
+  @batch.retain(number => not numbers.has(number))
 }
 
 // Moves on until a round has something to fetch, or nothing more is wanted.
 fn Model.advance(edit self) {
-  while not @missing.has(true) {
-    if @levels_left > 0 {
+  while @open.is_empty() {
+    if not @again.is_empty() {
+      for piece in @again { @cache.forget(piece.range) }
+      @start_round(@again.take())
+    } else if @levels_left > 0 {
       @levels_left -= 1
       per_piece = @fanout.pow(@levels_left)
-      @start_round(@batch.map(number => @levels[@levels_left][number / per_piece]))
+      groups = @batch.group_by(number => number / per_piece)
+      @start_round(groups.map((i, numbers) => Fetch { range: @levels[@levels_left][i], numbers }))
     } else if @queued.is_empty() {
       break
     } else if @has_footer {
       @batch = @queued.take()
       @levels_left = @levels.size
     } else {
-      @has_footer = true
-      @start_round([range(@missing.size - 40, @missing.size)])
+      @start_round([Fetch { range: range(@missing.size - 40, @missing.size), numbers: [] }])
     }
   }
 }
 
-fn Model.supply(edit self, reply: ByteRange) {
-  @missing[reply.start..reply.end].fill(false)
-  @cache.add(reply)
+fn Model.supply(edit self, reply: ByteRange, wrong: ByteRange) {
+  for at in reply.start..reply.end {
+    if replace(edit @missing[at], false) { @is_wrong[at] = wrong.start <= at < wrong.end }
+  }
+
+  @cache.add(reply, wrong)
+  @check_finished_pieces()
 }
 
 // The lowest cost of the bytes so far, with a request still open and with none.
@@ -104,7 +156,7 @@ fn lowest_cost(must_fetch: [Bool], prices: Prices) -> Int {
   closed
 }
 
-fn run(seed: u32, cache_bytes: Size) {
+fn run(seed: u32, cache_bytes: Size, bad_chance: F64 = 0.0) {
   var rng = random.new(seed)
   records = List.filled_by(1 + rng.below(30), _ => rng.bytes(rng.below(4) * rng.below(8)))
   fanout = 2 + rng.below(4)
@@ -125,30 +177,58 @@ fn run(seed: u32, cache_bytes: Size) {
           if model.owed.add(number) { model.queued.push(number) }
         }
       }
-      1 | 2 => {
-        plan = reader.plan()
-        asked = asked.last_items(2) + plan  // Some replies are to earlier rounds.
-        model.advance()
-        expect_cheapest(plan, model.missing, prices)
-      }
-      3 => if reader.next() is some(record) {
-        expect model.owed.swap_remove(record.number) and record.bytes == records[record.number]
-      }
+      // Some replies are to earlier rounds.
+      1 | 2 => asked = asked.last_items(2) + plan_both(edit reader, edit model, prices)
+      3 => expect_answer(edit reader, edit model, records)
       else => if rng.choice(asked) is some(whole) {
         start = if rng.chance(0.2) { whole.start + rng.below(whole.size()) } else { whole.start }
         end = if rng.chance(0.2) { start + rng.below(whole.end - start) } else { whole.end }
-        reader.supply(start, object[start..end])
-        model.supply(range(start, end))
+        first_wrong = start + rng.below(end - start + 1)
+        wrong_size = if rng.chance(bad_chance) { 1 + rng.below(end - start + 1) } else { 0 }
+        wrong = range(first_wrong, min(first_wrong + wrong_size, end))
+        var reply = copy object[start..end]
+        for at in wrong.start..wrong.end { reply[at - start] ^= 0x55 }
+        reader.supply(start, reply)
+        model.supply(range(start, end), wrong)
       }
     }
 
     expect reader.is_done() == model.owed.is_empty()
   }
 
-  rest = fetch(edit reader, object, [])
-  expect rest.records.sorted()
-    == model.owed.keys().sorted().map(number => (number, records[number]))
-  expect reader.plan() == [] and reader.next() is none
+  while not model.owed.is_empty() {
+    for whole in plan_both(edit reader, edit model, prices) {
+      reader.supply(whole.start, object[whole.start..whole.end])
+      model.supply(whole, range(0, 0))
+    }
+
+    expect_answer(edit reader, edit model, records)
+  }
+
+  expect reader.is_done() and reader.plan() == [] and reader.next() is none
+}
+
+fn plan_both(edit reader: Reader, edit model: Model, prices: Prices) -> List<ByteRange> {
+  plan = reader.plan()
+  model.advance()
+  expect_cheapest(plan, model.missing, prices)
+  plan
+}
+
+fn expect_answer(edit reader: Reader, edit model: Model, records: [List<u8>]) {
+  answer = reader.next() catch problem {
+    expect problem.reason is :damaged | :unknown_format
+    expect model.owed.swap_remove(problem.number)
+    expect model.is_sound.swap_remove(problem.number) == false
+    return
+  }
+
+  if answer is some(record) {
+    expect model.owed.swap_remove(record.number) and record.bytes == records[record.number]
+    expect model.is_sound.swap_remove(record.number) == true
+  } else {
+    expect model.is_sound.is_empty()
+  }
 }
 
 fn expect_cheapest(plan: [ByteRange], must_fetch: [Bool], prices: Prices) {
@@ -169,4 +249,8 @@ test "each round is the cheapest way to get the bytes that were never supplied" 
 
 test "with a small cache, records come once, and only forgotten bytes twice" (seed: u32, kept: u8) {
   run(seed, 4 * Int(kept))
+}
+
+test "a piece is only reported for bad bytes from its own round" (seed: u32, kept: u8) {
+  run(seed, each(4 * Int(kept), 1 << 30), bad_chance: 0.4)
 }

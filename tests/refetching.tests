@@ -1,7 +1,10 @@
 // Bad bytes that a reader holds from before a round are fetched again, and not reported.
 
 import byteranges { Prices, Reader, Reason }
-import ./helpers { Transcript, fetch, large_object, padded, range, series, usual_prices }
+import random
+import ./helpers {
+  Transcript, fetch, large_object, numbered, object_of, padded, range, series, usual_prices,
+}
 
 test "one long bad reply doesn't cost the records in its gaps" {
   object = large_object()
@@ -54,4 +57,50 @@ test "a record that's damaged in the object takes one request, and is then repor
     expect fetch(edit reader, object, [5])
       == Transcript { rounds: [[range(1000, 1200)]], refusals: [(5, :damaged)] }
   }
+}
+
+test "a read ends with one answer for each number, even if every reply is bad" (seed: u32) {
+  var rng = random.new(seed)
+  object = object_of(numbered(27), 3)  // The index has three levels.
+  var reader = Reader.new(object.size, Prices { per_request: rng.below(30), per_byte: 1 })
+
+  // Some of the object's end is held and sound, so that a read can get down to any level.
+  sound_from = rng.below(object.size + 1)
+  reader.supply(sound_from, object[sound_from..])
+  numbers = series(0, 27).filter(_ => rng.chance(0.5))
+  var read = Transcript {}
+  reader.want(numbers)
+  for _ in 0..2 * 5 {
+    // Bad bytes also come unasked, so the cache always has some to offer.
+    reader.supply(0, rng.bytes(rng.below(object.size + 1)))
+    for asked in reader.plan() { reader.supply(asked.start, rng.bytes(asked.size())) }
+  }
+
+  read.take_answers(edit reader)
+  expect reader.is_done()
+    and (read.numbers() + read.refusals.map(pair => pair.0)).sorted() == numbers
+}
+
+test "a held footer is fetched again, whichever way it's wrong" {
+  records = numbered(7)
+  object = object_of(records, 2)
+  footer = range(object.size - 40, object.size)
+  var changed = copy object[footer.start..]
+  changed[0] ^= 1
+  shorter = object_of(numbered(6), 2)
+  (held, reason) = each(
+    (changed, Reason.damaged),
+    (List.filled(40, u8(0)), Reason.unknown_format),
+    (copy shorter.last_items(40), Reason.wrong_size),
+  )
+
+  var reader = Reader.new(object.size, usual_prices)
+  reader.supply(footer.start, held)
+  var other = copy reader
+  read = fetch(edit reader, object, [3])
+  expect read.rounds[0] == [footer] and read.records == [(3, records[3])] and read.refusals == []
+
+  // If the stored one is the same, it's reported after that one request.
+  expect fetch(edit other, concat([object[..footer.start], held]), [3])
+    == Transcript { rounds: [[footer]], refusals: [(3, reason)] }
 }
