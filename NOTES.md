@@ -6,6 +6,8 @@
 3. No other way of fetching a round's missing bytes would cost me less at my prices.
 4. I never have to supply a byte that the reader still holds.
 5. No object, however damaged or forged, crashes the reader or makes it ask for bytes outside the object.
+6. Damaged bytes from an earlier round, or supplied in advance, never cost me a sound record.
+7. A read ends, with one answer for each wanted number, even if every reply is bad.
 
 ## Other rules that a user would notice
 - A planned range may pass over held bytes when that's cheaper, and the reply may leave them out. It never starts or ends on one.
@@ -18,6 +20,8 @@
 - Numbers that are wanted while earlier ones are being fetched wait until those have all come, and then go down the index together. So a round never mixes data with index, and new wants can't hold up old ones.
 - Records are delivered as their bytes come, and not in the order of their numbers or of `want`.
 - `plan` doesn't know which requests are on their way, so calling it early lists them again.
+- A record, index block or footer that fails as `damaged`, `unknown_format` or `wrong_size` is reported only if all its bytes were supplied during the round that needed it. Otherwise it's fetched again whole, once, and reported if it fails again.
+- The pieces of a level that are fetched again share one extra round, straight after that level's own. It asks for all their bytes, even any that have been supplied since they failed. A read with no bad bytes has no extra round.
 - A full cache forgets the lowest offsets first: data, then the index from its lowest level up.
 - When a piece can't be used, the cache forgets it, and up to 64 KiB on each side that came in the same reply.
 - If a forged index gives two of a round's pieces the same bytes, the round's other pieces are refused too.

@@ -54,7 +54,8 @@ Apart from what you haven't drained, a writer keeps only the index, usually 5 to
 - **Lost replies.** Call `plan` again, and it asks for what's still missing. There's no way to give up on a range, so one that can never be fetched holds up every later want, until you make a new reader.
 - **Held bytes.** A range passes over bytes that the reader holds when that's cheaper than another request. The reply may leave them out.
 - **Wanting a record again.** Before its delivery that changes nothing, and afterwards it's delivered again.
-- **Unreadable records.** The reason is `no_such_record`, `damaged`, `wrong_size`, `unknown_format` or `malformed_index`. The other records are still delivered, and wanting the number again retries it. After a long bad reply that can take several tries: one for the footer, each level of the index and the record. If the object was replaced, make a new reader, since a reader keeps the first sound footer that it reads, even another version's.
+- **Unreadable records.** The reason is `no_such_record`, `damaged`, `wrong_size`, `unknown_format` or `malformed_index`. The other records are still delivered, and wanting the number again retries it. If the object was replaced, make a new reader, since a reader keeps the first sound footer that it reads, even another version's.
+- **Old bad bytes.** If a record, index block or footer fails its check with bytes that were held from before its round, nothing is reported yet. `plan` asks for all of it again, once, in one extra round for that level. So `damaged`, `wrong_size` and `unknown_format` are always about bytes that you supplied during that read.
 - **Checksums.** They have 32 bits, so about one damaged record in 4 billion gets through. They guard against accidents but not attackers.
 - **Memory.** The reader holds up to `cache_bytes` of what it was given, for later reads. It also holds unfinished pieces, records that `next` hasn't returned, and about 100 bytes for each wanted number. For a huge range, supply the reply in parts, and call `next` after each.
 

@@ -2,6 +2,9 @@
 //
 // Wanted numbers are served in batches. A batch goes down the index from the root, and takes one
 // round for each level, so that all of a level's ranges are planned together.
+//
+// If a piece fails its check with bytes from before its round, the stored object may still be
+// sound. So a level can take one extra round, which fetches all such pieces afresh.
 
 part proofs/lookup
 
@@ -29,6 +32,9 @@ pub type Lookup {
   batch: List<Size> = [],  // The current batch, in ascending order.
   level: Size = 0,  // The level of the round's pieces.
   located: List<Piece> = [],  // The pieces that the batch needs from the level below.
+  with_old_bytes: Set<Size> = Set(),  // The numbers of the round's pieces that got held bytes.
+  to_refetch: List<Piece> = [],  // Those of them that failed.
+  pub readonly is_refetching: Bool = false,  // Whether this is a level's extra round.
   answers: Deque<Answer> = Deque(),
 
   // The round's pieces that haven't been used or abandoned yet.
@@ -41,18 +47,26 @@ pub type Lookup {
 
   // Every piece is inside the object, and is only fetched for the sake of an owed number.
   claim every piece in @open { piece.entry.range.end <= @object_size }
+  claim every piece in @to_refetch { piece.entry.range.end <= @object_size }
   claim every piece in @located { piece.entry.range.end <= @object_size }
   claim if @footer is some(footer) {
     footer.root.range.end <= @object_size
       and @level <= layout.max_level
       and is_batch(@batch, footer)
       and (every piece in @open { leads_to_some(piece, @level, @batch, footer) })
+      and (every piece in @to_refetch { leads_to_some(piece, @level, @batch, footer) })
       and every piece in @located {
         @level > 0 and leads_to_some(piece, @level - 1, @batch, footer)
       }
   } else {
-    @level == 0 and @batch.is_empty() and @located.is_empty() and @open.size <= min(@queued.size, 1)
+    @level == 0
+      and @batch.is_empty()
+      and @located.is_empty()
+      and @open.size + @to_refetch.size <= min(@queued.size, 1)
   }
+
+  // No piece is fetched a third time.
+  claim if @is_refetching { @with_old_bytes.is_empty() and @to_refetch.is_empty() }
 
   claim every pub method { @object_size == old @object_size }
   claim every pub method except [want, next] { identical(@owed, old @owed) }
@@ -101,15 +115,22 @@ pub fn Lookup.has_next_round(self) -> Bool {
     every number in @owed { @is_answered(number) }
   }
 
-  not @located.is_empty() or not @queued.is_empty()
+  not @to_refetch.is_empty() or not @located.is_empty() or not @queued.is_empty()
 }
 
-// Returns the next round's pieces, each of which then goes to `use_piece` or `abandon`.
+// Returns the next round's pieces, each of which then goes to `use_piece`, `refetch` or `abandon`.
 pub fn Lookup.next_round(edit self) -> List<Piece> {
   proved require @open.is_empty() and @has_next_round()
   claim never panics
   claim result == @open
   claim @rounds_left() < (old self).rounds_left()
+
+  @with_old_bytes = Set()
+  @is_refetching = not @to_refetch.is_empty()
+  if @is_refetching {
+    @open = proof_only(@to_refetch)
+    return @to_refetch.take()
+  }
 
   if not @located.is_empty() {
     @level -= 1
@@ -128,6 +149,7 @@ pub fn Lookup.next_round(edit self) -> List<Piece> {
 
 fn Lookup.start_batch(edit self, footer: Footer) -> List<Piece> {
   proved require @footer == footer and @open.is_empty() and @located.is_empty()
+  proved require @to_refetch.is_empty()
   claim never panics
   claim result == @open and @queued.is_empty() and @footer == footer
   claim identical(@owed, old @owed) and @object_size == old @object_size
@@ -248,6 +270,29 @@ fn Lookup.children(self, block: Piece, bytes: [u8], footer: Footer) -> List<Piec
   numbers.map(number => Piece { number, entry: entries[number % footer.fanout] })
 }
 
+// Notes that some of a piece's bytes come from before this round.
+pub fn Lookup.note_old_bytes(edit self, piece: Piece) {
+  proved require not @is_refetching
+
+  @with_old_bytes.add(piece.number)
+}
+
+// Whether a piece's failure may be the fault of old bytes. An index is only called malformed after
+// it has passed its checksum, so that's never their fault.
+pub fn Lookup.should_refetch(self, piece: Piece, reason: Reason) -> Bool {
+  reason is :damaged | :unknown_format | :wrong_size and @with_old_bytes.has(piece.number)
+}
+
+// Leaves a piece for the level's extra round.
+pub fn Lookup.refetch(edit self, piece: Piece) {
+  proved require @open.has(piece) and not @is_refetching
+  claim never panics
+  claim @has_closed(piece, old self)
+
+  @to_refetch.push(piece)
+  @open = proof_only(without(@open, piece))
+}
+
 // Answers every wanted number that depends on a piece that can't be used.
 pub fn Lookup.abandon(edit self, piece: Piece, reason: Reason) {
   proved require @open.has(piece)
@@ -309,7 +354,9 @@ fn Answer.number(self) -> Int {
 // is next to be, or answered and ready for `next`.
 spec fn Lookup.places(self, number: Int) -> Int {
   fetching = if @footer is some(footer) and is_in(@batch, number) {
-    count_over(@open, number, @level, footer) + count_over(@located, number, @level - 1, footer)
+    count_over(@open, number, @level, footer)
+      + count_over(@to_refetch, number, @level, footer)
+      + count_over(@located, number, @level - 1, footer)
   } else {
     0
   }
@@ -346,11 +393,13 @@ pub spec fn Lookup.has_closed(self, piece: Piece, before: Lookup) -> Bool {
   }
 }
 
-// The most rounds that can follow the current one, if nothing more is wanted.
+// The most rounds that can follow the current one, if nothing more is wanted. The footer and each
+// level can take two.
 pub spec fn Lookup.rounds_left(self) -> Int {
   claim result >= 0
 
-  if @queued.is_empty() { return @level }
-  for_footer = if @footer is none and @open.is_empty() { 1 } else { 0 }
-  @level + for_footer + layout.max_level + 1
+  for_batch = 2 * @level + if @is_refetching { 0 } else { 1 }
+  if @queued.is_empty() { return for_batch }
+  for_footer = if @footer is none and @open.is_empty() and @to_refetch.is_empty() { 2 } else { 0 }
+  for_batch + for_footer + 2 * (layout.max_level + 1)
 }

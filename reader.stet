@@ -208,7 +208,13 @@ fn Reader.start_round(edit self) {
 
     invariant @lookup.follows(started)
 
-    settle_all(@round.accept_held(@cache, piece.entry.range), edit @lookup, edit @cache)
+    if @lookup.is_refetching {
+      // Doing this any sooner would let a late reply put bad bytes back.
+      @cache.discard(piece.entry.range)
+    } else if not @cache.within(piece.entry.range).is_empty() {
+      @lookup.note_old_bytes(piece)
+      settle_all(@round.accept_held(@cache, piece.entry.range), edit @lookup, edit @cache)
+    }
   }
 }
 
@@ -230,7 +236,13 @@ fn settle_all(take arrivals: List<Arrival>, edit lookup: Lookup, edit cache: Spa
     }
 
     Arrival { piece, bytes } = take arrival
-    lookup.use_piece(piece, bytes) catch reason { abandon(piece, reason, edit lookup, edit cache) }
+    lookup.use_piece(piece, bytes) catch reason {
+      if lookup.should_refetch(piece, reason) {
+        lookup.refetch(piece)
+      } else {
+        abandon(piece, reason, edit lookup, edit cache)
+      }
+    }
   }
 }
 

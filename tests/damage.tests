@@ -2,7 +2,7 @@ import byteranges { Prices, Reader, Reason, footer_size }
 import crc
 import random
 import ./helpers {
-  Transcript, fetch, fetch_anew, free_requests, numbered, object_of, random_records,
+  Transcript, fetch, fetch_anew, free_requests, numbered, object_of, random_records, range,
 }
 
 const seven = [0, 1, 2, 3, 4, 5, 6]
@@ -52,7 +52,7 @@ test "damage costs only the records that depend on it" {
   expect read.refusals == [2, 3, 0].map(number => (number, Reason.damaged))
 }
 
-test "damage in a gap is reported when a record needs it, and a retry then gets the record" {
+test "damage in a gap costs the record there one request" {
   records = numbered(7)
   object = object_of(records, 8)
   var damaged = copy object
@@ -60,20 +60,16 @@ test "damage in a gap is reported when a record needs it, and a retry then gets 
 
   var reader = Reader.new(object.size, Prices { per_request: 11, per_byte: 1 })
   expect fetch(edit reader, damaged, [0, 2]).numbers() == [0, 2]
-  expect fetch(edit reader, object, [1]).refusals == [(1, :damaged)]
-  expect fetch(edit reader, object, [1]).records == [(1, records[1])]
+  expect fetch(edit reader, object, [1])
+    == Transcript { rounds: [[range(10, 20)]], records: [(1, records[1])] }
 }
 
-test "a retry can fail on bad bytes that are still held, once for each piece on its way" {
+test "bad bytes that are held for every piece on a record's way don't fail it" {
   // The footer, the record's block and the record are far apart, and the root is by the footer.
   records = random_records(List.filled(100_000, 1))
   object = object_of(records, 1024)
   var reader = Reader.new(object.size, free_requests)
   reader.supply(0, List.filled(object.size, u8(0)))
-  for reason in [Reason.unknown_format, :damaged, :damaged] {
-    expect fetch(edit reader, object, [0]).refusals == [(0, reason)]
-  }
-
   expect fetch(edit reader, object, [0]).records == [(0, records[0])]
 }
 
