@@ -1,7 +1,8 @@
 // A full cache forgets first what has gone longest without being supplied or used.
 
 import byteranges { Reader }
-import ./helpers { fetch, large_object, padded, range, series, usual_prices }
+import random
+import ./helpers { fetch, large_object, object_of, padded, range, series, usual_prices }
 
 const mib = 1 << 20
 
@@ -33,4 +34,34 @@ test "an end that's supplied in advance, and fills the cache, keeps its index" {
   var reader = Reader.new(object.size, usual_prices, cache_bytes: 65_536)
   reader.supply(object.size - 65_536, object.last_items(65_536))
   expect fetch(edit reader, object, [99_999]).rounds == [[range(19_999_800, 20_000_000)]]
+}
+
+// Returns an object of 3,000 records of 1,000 bytes each.
+fn long_records() -> List<u8> { object_of(List.filled(3000, List.filled(1000, u8(7))), 100) }
+
+// Three records and their index take at most ten parts of 64 KiB, which leaves room for each scan.
+test "records that keep being read stay cached, wherever they and the scans are" (seed: u32) {
+  var rng = random.new(seed)
+  object = long_records()
+  var reader = Reader.new(object.size, usual_prices, cache_bytes: mib)
+  _ = fetch(edit reader, object, series(rng.below(1500), rng.below(1500)))
+  favorites = List.filled_by(3, _ => rng.below(3000))
+  _ = fetch(edit reader, object, favorites)
+  for _ in 0..10 {
+    _ = fetch(edit reader, object, series(rng.below(2800), rng.below(200)))
+    expect fetch(edit reader, object, favorites).rounds == []
+  }
+}
+
+// Some of these records are in each part that the scan left, so every part keeps being used. The
+// cache still has to find room for the others, and not just swap them with each other for ever.
+test "a read that fits in the cache soon makes no requests, whatever filled it" (seed: u32) {
+  var rng = random.new(seed)
+  object = long_records()
+  var reader = Reader.new(object.size, usual_prices, cache_bytes: mib)
+  first = rng.below(1800)
+  _ = fetch(edit reader, object, series(first, 1200))
+  favorites = series(first, 30, step: 40) + List.filled_by(rng.below(100), _ => rng.below(3000))
+  for _ in 0..10 { _ = fetch(edit reader, object, favorites) }
+  expect fetch(edit reader, object, favorites).rounds == []
 }

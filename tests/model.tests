@@ -24,33 +24,57 @@ type Model {
 // A piece, and the wanted numbers that are found through it.
 type Fetch { range: ByteRange, numbers: List<Int>, has_old_bytes: Bool = false }
 
-// Each new run of bytes in a reply counts as 64 more than its size.
-type Cache { limit: Size, is_held: List<Bool>, is_wrong: List<Bool>, runs: List<ByteRange> = [] }
+// Each new run of bytes in a reply counts as 64 more than its size, and is used as a whole.
+type Cache {
+  limit: Size,
+  is_held: List<Bool>,
+  is_wrong: List<Bool>,
+  runs: List<Run> = [],
+  now: Int = 0,  // Counts replies and rounds.
+}
+
+type Run { range: ByteRange, used: Int, supplied: Int }
 
 fn Cache.add(edit self, reply: ByteRange, wrong: ByteRange) {
+  @now += 1
+  @runs = @runs.map(run => {
+    if run.range.overlap(reply) is none { run } else { Run { ..run, used: @now, supplied: @now } }
+  })
+
   var at = max(reply.start, reply.end - @limit)
   while at < reply.end {
     end = at + (@is_held[at..reply.end].find(true) else (reply.end - at))
-    if at < end { @runs.push(range(at, end)) }
+    if at < end {
+      @runs.push(Run { range: range(at, end), used: @now, supplied: @now })
+    }
+
     @is_held[at..end].fill(true)
     for added in at..end { @is_wrong[added] = wrong.start <= added < wrong.end }
     at = end + 1
   }
 
-  @runs.sort_by(run => run.start)
-  while @runs.sum(run => run.size() + 64) > @limit {
-    lowest = @runs.remove(0)
-    @is_held[lowest.start] = false
-    if lowest.size() > 1 { @runs.insert(0, range(lowest.start + 1, lowest.end)) }
+  @runs.sort_by(run => (run.used, run.supplied, run.range.start))
+  while @runs.sum(run => run.range.size() + 64) > @limit {
+    oldest = @runs.remove(0)
+    @is_held[oldest.range.start] = false
+    rest = range(oldest.range.start + 1, oldest.range.end)
+    if rest.size() > 0 { @runs.insert(0, Run { ..oldest, range: rest }) }
+  }
+}
+
+fn Cache.use_all(edit self, pieces: [ByteRange]) {
+  @now += 1
+  for edit run in @runs {
+    if pieces.any(piece => run.range.overlap(piece) is not none) { run.used = @now }
   }
 }
 
 fn Cache.forget(edit self, piece: ByteRange) {
   for run in @runs {
-    if run.overlap(piece) is not none { @is_held[run.start..run.end].fill(false) }
+    if run.range.overlap(piece) is not none { @is_held[run.range.start..run.range.end].fill(false) }
   }
 
-  @runs.retain(run => run.overlap(piece) is none)
+  @runs.retain(run => run.range.overlap(piece) is none)
 }
 
 fn varint_size(n: Int) -> Int {
@@ -89,6 +113,7 @@ fn Model.start_round(edit self, take pieces: List<Fetch>) {
     piece.has_old_bytes = @cache.is_held[piece.range.start..piece.range.end].has(true)
   }
 
+  @cache.use_all(pieces.map(piece => piece.range))
   @open = pieces
   @check_finished_pieces()
 }
