@@ -8,6 +8,7 @@
 5. No object, however damaged or forged, crashes the reader or makes it ask for bytes outside the object.
 6. Damaged bytes from an earlier round, or supplied in advance, never cost me a sound record.
 7. A read ends, with one answer for each wanted number, even if every reply is bad.
+8. Records that I keep reading stay in a cache that has room for them, wherever they are in the object.
 
 ## Other rules that a user would notice
 - A planned range may pass over held bytes when that's cheaper, and the reply may leave them out. It never starts or ends on one.
@@ -22,7 +23,9 @@
 - `plan` doesn't know which requests are on their way, so calling it early lists them again.
 - A record, index block or footer that fails as `damaged`, `unknown_format` or `wrong_size` is reported only if all its bytes were supplied during the round that needed it. Otherwise it's fetched again whole, once, and reported if it fails again.
 - The pieces of a level that are fetched again share one extra round, straight after that level's own. It asks for all their bytes, even any that have been supplied since they failed. A read with no bad bytes has no extra round.
-- A full cache forgets the lowest offsets first: data, then the index from its lowest level up.
+- A full cache forgets first what has gone longest without being supplied or used. A held byte is used when a round that needs it starts. A scan that's longer than the cache can push the index out.
+- Use is tracked in parts of up to 64 KiB from one reply. Using a byte, or supplying it again, renews its whole part, so a record can take that much room for each part that it's in.
+- Of the parts that one round used, the one that was supplied first goes first. Of one reply's bytes that are equally old, the lowest offsets go first.
 - When a piece can't be used, the cache forgets it, and up to 64 KiB on each side that came in the same reply.
 - If a forged index gives two of a round's pieces the same bytes, the round's other pieces are refused too.
 - A number that's negative or too large is reported by `next` once the footer has been read and `plan` has started on that number.

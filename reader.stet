@@ -2,11 +2,12 @@
 
 import sorted
 import ./byte_range { ByteRange, ascend, includes }
+import ./cache { Cache, clock_has_run_out }
 import ./layout { Reason }
 import ./lookup { Lookup, Record, Unreadable }
 import ./planner { Prices, cost }
 import ./round { Arrival, Piece, Round, arrivals_of }
-import ./sparse { Span, SparseBytes }
+import ./sparse { Span }
 
 // A reply that starts before the object or ends after it.
 pub data OutsideObject { offset: Int, size: Size }
@@ -22,7 +23,7 @@ pub type Reader {
   cache_bytes: Size,
   lookup: Lookup,
   round: Round,
-  cache: SparseBytes = SparseBytes.new(),
+  cache: Cache = Cache.new(),
 }
   claim @round.prices() == @prices
 
@@ -31,7 +32,7 @@ pub type Reader {
 
   // A byte that it needs is inside the object, and isn't in the cache.
   claim every at: Int {
-    if @round.lacks(at) { 0 <= at < @lookup.object_size and not @cache.holds(at) }
+    if @round.lacks(at) { 0 <= at < @lookup.object_size and not @cache.bytes.holds(at) }
   }
 
   claim every pub method {
@@ -43,9 +44,8 @@ pub type Reader {
 // Makes a reader for an object of `object_size` bytes.
 //
 // It uses about `cache_bytes` of memory to hold what it has been given, gaps included, for later
-// rounds. It forgets the lowest offsets first, so data goes before the index, and the root goes
-// last. Unfinished pieces and undelivered records are kept apart from that, and are never
-// forgotten.
+// rounds. It forgets first what has gone longest without being supplied or used. Unfinished pieces
+// and undelivered records are kept apart from that, and are never forgotten.
 pub fn Reader.new(object_size: Size, prices: Prices, cache_bytes: Size = 64 << 20) -> Reader {
   claim result.prices == prices and result.object_size() == object_size
   claim every number: Int { not result.owes(number) }
@@ -80,8 +80,8 @@ pub fn Reader.plan(edit self) -> List<ByteRange> {
   claim @follows(old self)
   claim terminates
 
-  // The exception, here and below, is a map's limit of 2^48 entries.
-  claim never panics except [sorted.SortedMap.count_one_more]
+  // The exceptions, here and below, are a map's limit of 2^48 entries and the cache's clock.
+  claim never panics except [sorted.SortedMap.count_one_more, clock_has_run_out]
 
   // The ranges include every byte that it needs, and no others that do cost less at its prices.
   claim @is_served_by(result)
@@ -127,7 +127,7 @@ pub fn Reader.supply(edit self, offset: Int, bytes: [u8]) fails OutsideObject {
   claim @follows(old self)
   claim fails == (offset < 0 or offset + bytes.size > @lookup.object_size)
   claim if fails { identical(self, old self) }
-  claim never panics except [sorted.SortedMap.count_one_more]
+  claim never panics except [sorted.SortedMap.count_one_more, clock_has_run_out]
   claim terminates
 
   // The round needs none of these bytes again, however little the cache holds.
@@ -167,7 +167,7 @@ fn Reader.start_round(edit self) {
   proved require @round.is_finished() and @lookup.has_next_round()
   claim @lookup.follows(old @lookup) and @lookup.rounds_left() < (old @lookup).rounds_left()
   claim @prices == old @prices
-  claim never panics except [sorted.SortedMap.count_one_more]
+  claim never panics except [sorted.SortedMap.count_one_more, clock_has_run_out]
 
   prove if @lookup.open.size > 0 { @round.awaiting(@lookup.open[0]) > 0 }
   var pieces = @lookup.next_round()
@@ -195,6 +195,8 @@ fn Reader.start_round(edit self) {
   prove every piece in pieces { @lookup.open.has(piece) }
   prove every piece in pieces { piece.entry.range.end <= @lookup.object_size }
 
+  @cache.tick()
+
   // The round gets its own copy of what's cached, as it does of each later reply. So it never asks
   // for a cached byte, and loses nothing when the cache forgets one.
   for i, piece in pieces {
@@ -202,7 +204,7 @@ fn Reader.start_round(edit self) {
     invariant every at: Int {
       if @round.lacks(at) {
         0 <= at < @lookup.object_size
-          and (not @cache.holds(at) or any later in pieces[i..] { later.includes(at) })
+          and (not @cache.bytes.holds(at) or any later in pieces[i..] { later.includes(at) })
       }
     }
 
@@ -211,21 +213,21 @@ fn Reader.start_round(edit self) {
     if @lookup.is_refetching {
       // Doing this any sooner would let a late reply put bad bytes back.
       @cache.discard(piece.entry.range)
-    } else if not @cache.within(piece.entry.range).is_empty() {
+    } else if @cache.use(piece.entry.range) {
       @lookup.note_old_bytes(piece)
-      settle_all(@round.accept_held(@cache, piece.entry.range), edit @lookup, edit @cache)
+      settle_all(@round.accept_held(@cache.bytes, piece.entry.range), edit @lookup, edit @cache)
     }
   }
 }
 
-fn settle_all(take arrivals: List<Arrival>, edit lookup: Lookup, edit cache: SparseBytes) {
+fn settle_all(take arrivals: List<Arrival>, edit lookup: Lookup, edit cache: Cache) {
   proved require every piece: Piece { arrivals_of(arrivals, piece) <= lookup.open.count_of(piece) }
   claim every piece: Piece {
     lookup.open.count_of(piece)
       == (old lookup).open.count_of(piece) - arrivals_of(old arrivals, piece)
   }
 
-  claim lookup.follows(old lookup) and cache.is_part_of(old cache)
+  claim lookup.follows(old lookup) and cache.bytes.is_part_of((old cache).bytes)
   claim never panics
 
   spec all = arrivals
@@ -246,7 +248,7 @@ fn settle_all(take arrivals: List<Arrival>, edit lookup: Lookup, edit cache: Spa
   }
 }
 
-fn abandon(piece: Piece, reason: Reason, edit lookup: Lookup, edit cache: SparseBytes) {
+fn abandon(piece: Piece, reason: Reason, edit lookup: Lookup, edit cache: Cache) {
   proved require lookup.open.has(piece)
 
   cache.discard(piece.entry.range)  // Otherwise a retry would get the same bad bytes.

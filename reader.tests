@@ -11,7 +11,7 @@ test "a cache that keeps forgetting is never asked for what it still holds" (see
   for _ in 0..60 {
     reader.want([rng.below(30)])
     plan = reader.plan()
-    expect plan.all(asked => reader.cache.within(asked).is_empty())
+    expect plan.all(asked => reader.cache.bytes.within(asked).is_empty())
 
     // Each reply starts somewhere near its range, and may fall short of it or run past it.
     for asked in plan {

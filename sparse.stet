@@ -6,13 +6,16 @@ import sorted { SortedMap }
 import ./byte_range { ByteRange, ascend, includes, subtract }
 
 // A long reply is kept as several chunks, so that forgetting a part of it copies only a little.
-const max_chunk_size = 64 << 10
+pub const max_chunk_size = 64 << 10
 
 // Roughly what a chunk's allocation and its place in the map take, so that tiny ones count too.
-const chunk_overhead = 64
+pub const chunk_overhead = 64
 
 // The chunks are keyed by their offsets.
-pub type SparseBytes { chunks: SortedMap<Size, List<u8>> = SortedMap.new(), footprint: Int = 0 }
+pub type SparseBytes {
+  chunks: SortedMap<Size, List<u8>> = SortedMap.new(),
+  pub readonly footprint: Int = 0,
+}
   claim @chunks.is_valid()
   claim are_apart(@chunks.entries())
   claim @footprint == @chunks.entries().sum(chunk => chunk.value.size + chunk_overhead)
@@ -35,7 +38,7 @@ pub fn SparseBytes.new() -> SparseBytes { SparseBytes {} }
 // Keeps those of the span's bytes that aren't held yet, and returns how many that was.
 pub fn SparseBytes.add(edit self, span: Span) -> ignorable Size {
   claim every at: Int { @holds(at) == ((old self).holds(at) or span.includes(at)) }
-  claim @is_made_of(old self, span)
+  claim @is_made_of(old self, span) and (old self).is_part_of(self)
   claim result == (old self).lacking(span.offset, span.offset + span.bytes.size)
 
   if span.bytes.is_empty() { return 0 }
@@ -113,15 +116,11 @@ pub fn SparseBytes.discard(edit self, range: ByteRange) {
     }
   }
 
-  offsets = @overlapping(range).map(chunk => chunk.offset)
-  prove every i in 0..offsets.size {
-    every j in 0..i { offsets[j] < offsets[i] }
+  claim every chunk in (old self).chunks.entries() {
+    @has_entry(chunk) == not overlaps(chunk.key, chunk.value, range)
   }
 
-  prove every chunk in @chunks.entries() {
-    offsets.has(chunk.key) == overlaps(chunk.key, chunk.value, range)
-  }
-
+  offsets = @chunk_offsets(range)
   for i, offset in offsets {
     invariant every chunk in @chunks.entries() {
       (old self).has_entry(chunk) and not offsets[..i].has(chunk.key)
@@ -135,68 +134,41 @@ pub fn SparseBytes.discard(edit self, range: ByteRange) {
   }
 }
 
-// Keeps the span's bytes too, and then forgets the lowest offsets until the rest take no more than
-// `limit` bytes of memory.
-pub fn SparseBytes.add_with_limit(edit self, span: Span, limit: Size) {
-  claim every at: Int {
-    if @holds(at) { (old self).holds(at) or span.includes(at) }
+// Returns where each chunk that has bytes in `range` starts.
+pub fn SparseBytes.chunk_offsets(self, range: ByteRange) -> List<Size> {
+  claim never panics
+  claim every i in 0..result.size {
+    every j in 0..i { result[j] < result[i] }
   }
 
-  claim every at: Int {
-    every byte: u8 {
-      if @has_byte(at, byte) { (old self).has_byte(at, byte) or span.has_byte(at, byte) }
-    }
+  claim every offset in result { @has_chunk_at(offset) }
+  claim every chunk in @chunks.entries() {
+    result.has(chunk.key) == overlaps(chunk.key, chunk.value, range)
   }
 
-  claim @footprint <= limit
+  @overlapping(range).map(chunk => chunk.offset)
+}
 
-  // It only forgets a byte if it has no room left for one, and every byte that it keeps is higher.
-  claim every at: Int {
-    if ((old self).holds(at) or span.includes(at)) and not @holds(at) {
-      @is_full(limit) and @is_above(at)
-    }
-  }
-
+// Forgets the first `count` bytes of the chunk at `offset`, and returns whether it had any more.
+pub fn SparseBytes.trim_chunk(edit self, offset: Size, count: Int) -> Bool {
+  proved require @has_chunk_at(offset) and count > 0
   claim never panics except [sorted.SortedMap.count_one_more]
-  claim terminates
-
-  // The start of a very long span would only be copied to be forgotten.
-  last = span.bytes.last_items(limit)
-  kept = Span { offset: span.range().end - last.size, bytes: last }
-  @add(kept)
-  @shrink_to(limit)
-
-  // If the span was cut, then the cache can't even hold the rest of it.
-  prove if 0 < limit < span.bytes.size { @is_full(limit) and @is_above(kept.offset) } by {
-    if every at in kept.offset..kept.offset + limit { @holds(at) } {
-      holding_takes_room(@chunks.entries(), kept.offset, kept.offset + limit)
-    }
-  }
-}
-
-fn SparseBytes.shrink_to(edit self, limit: Size) {
-  claim @is_top_of(old self)
-  claim @footprint <= limit
-  claim if old @footprint > limit { @is_full(limit) } else { identical(self, old self) }
-
-  while @footprint > limit {
-    invariant @is_top_of(old self)
-    invariant identical(self, old self) or (old @footprint > limit and @is_full(limit))
-    decreases @footprint
-
-    @trim_lowest(@footprint - limit)
-  }
-}
-
-// Forgets the first `count` bytes of the lowest chunk, or all of it if it has no more.
-fn SparseBytes.trim_lowest(edit self, count: Int) {
-  proved require 0 < count <= @footprint
-  claim @is_top_of(old self)
+  claim @has_values_of(old self)
   claim old @footprint - count - chunk_overhead <= @footprint < old @footprint
+  claim every other: Int {
+    @has_chunk_at(other)
+      == (((old self).has_chunk_at(other) and other != offset)
+        or (result and other == offset + count))
+  }
 
-  lowest = @chunks.pop_first() else never
-  @footprint -= lowest.value.size + chunk_overhead
-  if count < lowest.value.size { @put_chunk(lowest.key + count, lowest.value[count..]) }
+  claim if result {
+    not (old self).has_chunk_at(offset + count) and offset + count <= 1 << 56
+  }
+
+  chunk = @chunks.remove(offset) else never
+  @footprint -= chunk.size + chunk_overhead
+  if count < chunk.size { @put_chunk(offset + count, chunk[count..]) }
+  count < chunk.size
 }
 
 fn SparseBytes.fill_gap(edit self, gap: ByteRange, span: Span) {
@@ -206,7 +178,7 @@ fn SparseBytes.fill_gap(edit self, gap: ByteRange, span: Span) {
     @holds(at) == ((old self).holds(at) or gap.start <= at < gap.end)
   }
 
-  claim @is_made_of(old self, span)
+  claim @is_made_of(old self, span) and (old self).is_part_of(self)
 
   var start = gap.start
   while start < gap.end {
@@ -225,7 +197,7 @@ fn SparseBytes.put_chunk(edit self, offset: Size, bytes: [u8]) {
     @holds(at) == ((old self).holds(at) or offset <= at < offset + bytes.size)
   }
 
-  claim @is_made_of(old self, Span { offset, bytes })
+  claim @is_made_of(old self, Span { offset, bytes }) and (old self).is_part_of(self)
 
   prove every chunk in @chunks.entries() {
     chunk.key + chunk.value.size <= offset or offset + bytes.size <= chunk.key
@@ -305,21 +277,20 @@ pub spec fn SparseBytes.is_full(self, limit: Int) -> Bool {
   @footprint + 1 + chunk_overhead > limit
 }
 
-// Whether every byte that's held has a higher offset than `at`.
-pub spec fn SparseBytes.is_above(self, at: Int) -> Bool {
-  every chunk in @chunks.entries() { chunk.key > at }
-}
-
-// Whether it holds just the bytes that `whole` does from some offset on, with the same values.
-spec fn SparseBytes.is_top_of(self, whole: SparseBytes) -> Bool {
+// Whether each byte that it holds is one that `whole` does, with the same value.
+pub spec fn SparseBytes.has_values_of(self, whole: SparseBytes) -> Bool {
   (every at: Int {
-    if @holds(at) { whole.holds(at) } else { not whole.holds(at) or @is_above(at) }
+    if @holds(at) { whole.holds(at) }
   })
     and every at: Int {
       every byte: u8 {
         if @has_byte(at, byte) { whole.has_byte(at, byte) }
       }
     }
+}
+
+pub spec fn SparseBytes.has_chunk_at(self, offset: Int) -> Bool {
+  any chunk in @chunks.entries() { chunk.key == offset }
 }
 
 // How many of the bytes from `start` up to `end` aren't held.

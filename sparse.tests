@@ -49,26 +49,3 @@ test "discarding a range drops the chunks that overlap it, and not those that on
   sparse.discard(ByteRange { start: 7, end: 12 })
   expect sparse.ranges() == [ByteRange { start: 0, end: 4 }, ByteRange { start: 12, end: 16 }]
 }
-
-test "a limit forgets the lowest offsets, and no more than it has to" {
-  var sparse = SparseBytes.new()
-  limit = 3 * (max_chunk_size + chunk_overhead)
-  sparse.add_with_limit(Span { offset: 0, bytes: List.filled(3 * max_chunk_size, u8(1)) }, limit)
-  expect sparse.footprint == limit
-
-  sparse.add_with_limit(Span { offset: 1 << 30, bytes: "a" }, limit)
-  expect sparse.ranges().map(range => range.start)
-    == [1 + chunk_overhead, max_chunk_size, 2 * max_chunk_size, 1 << 30]
-}
-
-test "what's held never takes more than the limit" (
-  additions: List<(Offset, List<u8>)>,
-  limit: u8,
-) {
-  var sparse = SparseBytes.new()
-  for (offset, bytes) in additions {
-    sparse.add_with_limit(Span { offset, bytes }, limit)
-    expect sparse.ranges().sum(range => range.size() + chunk_overhead) == sparse.footprint
-    expect sparse.footprint <= limit
-  }
-}

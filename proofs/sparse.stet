@@ -78,7 +78,21 @@ proof fn footprint_is_bounded(chunks: [Chunk]) {
   if chunks.size > 0 { footprint_is_bounded(chunks[..chunks.size - 1]) }
 }
 
+pub proof fn some_chunk_takes_room(sparse: SparseBytes) {
+  require sparse.footprint > 0
+  claim any offset: Int { sparse.has_chunk_at(offset) }
+
+  prove sparse.has_chunk_at(sparse.chunks.entries()[0].key)
+}
+
 // So a span that's as long as a limit doesn't fit in it.
+pub proof fn takes_more_room(sparse: SparseBytes, start: Int, end: Int) {
+  require start < end, every at in start..end { sparse.holds(at) }
+  claim sparse.footprint > end - start
+
+  holding_takes_room(sparse.chunks.entries(), start, end)
+}
+
 proof fn holding_takes_room(chunks: [Chunk], start: Int, end: Int) {
   require are_apart(chunks), sorted.is_ascending(chunks), start < end
   require every at in start..end {

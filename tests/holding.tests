@@ -32,11 +32,12 @@ test "a cache keeps the index from an end that's too long for it" {
   expect fetch(edit reader, object, [7]).rounds == [[range(350, 400)]]
 }
 
-test "a full cache forgets data before the index" {
+test "a scan that's longer than the cache pushes the index out" {
   object = object_of(numbered(100), 10)
   var reader = Reader.new(object.size, free_requests, cache_bytes: 1000)
   _ = fetch(edit reader, object, List.filled_by(100, number => number))
-  expect fetch(edit reader, object, [5]).rounds == [[range(50, 60)]]
+  expect fetch(edit reader, object, [5]).rounds
+    == [[range(1518, 1570)], [range(1000, 1051)], [range(50, 60)]]
 }
 
 test "by default the cache holds 64 MiB, less a little for its own use" {
