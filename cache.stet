@@ -4,7 +4,7 @@
 import sorted
 import ./ages { Ages, Stamp }
 import ./byte_range { ByteRange }
-import ./sparse { Span, SparseBytes, chunk_overhead }
+import ./sparse { Span, SparseBytes, chunk_overhead, max_chunk_size }
 
 pub type Cache {
   pub readonly bytes: SparseBytes = SparseBytes.new(),
@@ -12,11 +12,16 @@ pub type Cache {
   now: Int = 0,  // Moves on with each reply and each round.
 }
   claim every offset: Int { @ages.stamps.has(offset) == @bytes.has_chunk_at(offset) }
+  claim every _, stamp in @ages.stamps { stamp.supplied <= stamp.used <= @now }
 
 pub fn Cache.new() -> Cache { Cache {} }
 
 // Makes what's supplied or used from here on newer than all that came before.
-pub fn Cache.tick(edit self) { @now = @now.checked_add(1) else clock_has_run_out() }
+pub fn Cache.tick(edit self) {
+  claim every _, stamp in @ages.stamps { stamp.used < @now }
+
+  @now = @now.checked_add(1) else clock_has_run_out()
+}
 
 pub fn clock_has_run_out() -> never { panic("a reader has had 2^63 replies and rounds") }
 
@@ -42,6 +47,31 @@ pub fn Cache.add_with_limit(edit self, span: Span, limit: Size) {
     }
   }
 
+  // Every byte that it keeps is newer than one that it forgets, or as old and higher.
+  claim every at: Int {
+    every stamp: Stamp {
+      if (old self).has_stamp(at, stamp) and not @bytes.holds(at) { @is_newer_than(stamp, at) }
+    }
+  }
+
+  claim every at: Int {
+    if span.includes(at) and not @bytes.holds(at) { @is_newer_than(@fresh(), at) }
+  }
+
+  // The span's bytes are now the newest, even those that were held. Distant ones are as they were.
+  claim @now > old @now
+  claim every at: Int {
+    every stamp: Stamp {
+      if @has_stamp(at, stamp) {
+        if span.includes(at) {
+          stamp == @fresh()
+        } else {
+          is_near(at, span.range()) or (old self).has_stamp(at, stamp)
+        }
+      }
+    }
+  }
+
   claim never panics except [sorted.SortedMap.count_one_more, clock_has_run_out]
   claim terminates
 
@@ -57,6 +87,12 @@ pub fn Cache.add_with_limit(edit self, span: Span, limit: Size) {
   prove if 0 < limit < span.bytes.size { added.bytes.footprint > limit } by {
     sparse.takes_more_room(added.bytes, kept.offset, kept.offset + limit)
   }
+
+  prove if 0 < limit < span.bytes.size { @is_newer_than(@fresh(), kept.offset) } by {
+    if every at in kept.offset..kept.offset + limit { @bytes.holds(at) } {
+      sparse.takes_more_room(@bytes, kept.offset, kept.offset + limit)
+    }
+  }
 }
 
 // Notes that a round needs a range, and returns whether any of it is held.
@@ -67,8 +103,30 @@ pub fn Cache.use(edit self, range: ByteRange) -> Bool {
     every at in range.start..range.end { not @bytes.holds(at) }
   }
 
+  // The range's held bytes count as used now. Distant ones are as they were.
+  claim every at: Int {
+    every stamp: Stamp {
+      if (old self).has_stamp(at, stamp) {
+        if range.start <= at < range.end {
+          @has_stamp(at, Stamp { ..stamp, used: @now })
+        } else {
+          is_near(at, range) or @has_stamp(at, stamp)
+        }
+      }
+    }
+  }
+
   offsets = @bytes.chunk_offsets(range)
-  for offset in offsets {
+  for i, offset in offsets {
+    invariant every other: Int {
+      @ages.stamps.get(other)
+        == if is_among(other, offsets[..i]) and (old @ages).stamps.get(other) is some(earlier) {
+          some(Stamp { ..earlier, used: @now })
+        } else {
+          (old @ages).stamps.get(other)
+        }
+    }
+
     stamp = @ages.stamps.get(offset) else never
     if stamp.used < @now { @ages.set(offset, Stamp { ..stamp, used: @now }) }
   }
@@ -101,6 +159,28 @@ fn Cache.add(edit self, span: Span) {
   }
 
   claim @bytes.is_made_of(old @bytes, span)
+  claim @now == old @now
+  claim every at: Int {
+    if span.includes(at) { @has_stamp(at, @fresh()) }
+  }
+
+  claim every at: Int {
+    every stamp: Stamp {
+      if (old self).has_stamp(at, stamp) { @has_stamp(at, stamp) or @has_stamp(at, @fresh()) }
+    }
+  }
+
+  claim every at: Int {
+    every stamp: Stamp {
+      if @has_stamp(at, stamp) {
+        if span.includes(at) {
+          stamp == @fresh()
+        } else {
+          is_near(at, span.range()) or (old self).has_stamp(at, stamp)
+        }
+      }
+    }
+  }
 
   @bytes.add(span)
   offsets = @bytes.chunk_offsets(span.range())
@@ -119,7 +199,7 @@ fn Cache.add(edit self, span: Span) {
 }
 
 fn Cache.shrink_to(edit self, limit: Size) {
-  claim @bytes.has_values_of(old @bytes)
+  claim @bytes.has_values_of(old @bytes) and @is_newest_of(old self)
   claim @bytes.footprint <= limit
   claim if (old @bytes).footprint > limit {
     @bytes.is_full(limit)
@@ -128,7 +208,7 @@ fn Cache.shrink_to(edit self, limit: Size) {
   }
 
   while @bytes.footprint > limit {
-    invariant @bytes.has_values_of(old @bytes)
+    invariant @bytes.has_values_of(old @bytes) and @is_newest_of(old self)
     invariant identical(self, old self)
       or ((old @bytes).footprint > limit and @bytes.is_full(limit))
     decreases @bytes.footprint
@@ -140,13 +220,48 @@ fn Cache.shrink_to(edit self, limit: Size) {
 // Forgets the first `count` bytes of the oldest chunk, or all of it if it has no more.
 fn Cache.trim_oldest(edit self, count: Int) {
   proved require 0 < count <= @bytes.footprint
-  claim @bytes.has_values_of(old @bytes)
+  claim @bytes.has_values_of(old @bytes) and @is_newest_of(old self)
   claim (old @bytes).footprint - count - chunk_overhead <= @bytes.footprint < (old @bytes).footprint
 
   proof sparse.some_chunk_takes_room(@bytes)
   (offset, stamp) = @ages.oldest() else never
   @ages.remove(offset)
   if @bytes.trim_chunk(offset, count) { @ages.set(offset + count, stamp) }
+}
+
+// The stamp of what the latest reply supplied.
+pub spec fn Cache.fresh(self) -> Stamp { Stamp { used: @now, supplied: @now } }
+
+// Whether the byte at an offset is held, and has this stamp.
+pub spec fn Cache.has_stamp(self, at: Int, stamp: Stamp) -> Bool {
+  any offset: Int {
+    @bytes.is_in_chunk(at, offset) and @ages.stamps.get(offset) == stamp
+  }
+}
+
+// Whether all that it holds ranks after a byte at `at` with this stamp.
+pub spec fn Cache.is_newer_than(self, stamp: Stamp, at: Int) -> Bool {
+  every offset, other in @ages.stamps {
+    (stamp.used, stamp.supplied, at) < (other.used, other.supplied, offset)
+  }
+}
+
+// Whether a byte could share a chunk with one in `range`.
+pub spec fn is_near(at: Int, range: ByteRange) -> Bool {
+  range.start - max_chunk_size < at < range.end + max_chunk_size - 1
+}
+
+// Whether it holds just the newest of the bytes that `whole` does, with the same stamps.
+spec fn Cache.is_newest_of(self, whole: Cache) -> Bool {
+  @now == whole.now and every at: Int {
+    every stamp: Stamp {
+      if @has_stamp(at, stamp) {
+        whole.has_stamp(at, stamp)
+      } else {
+        not whole.has_stamp(at, stamp) or @is_newer_than(stamp, at)
+      }
+    }
+  }
 }
 
 spec fn is_among(offset: Int, offsets: [Size]) -> Bool {

@@ -18,6 +18,7 @@ pub type SparseBytes {
 }
   claim @chunks.is_valid()
   claim are_apart(@chunks.entries())
+  claim every chunk in @chunks.entries() { chunk.value.size <= max_chunk_size }
   claim @footprint == @chunks.entries().sum(chunk => chunk.value.size + chunk_overhead)
 
 // Some of an object's bytes, and the offset of the first.
@@ -165,6 +166,23 @@ pub fn SparseBytes.trim_chunk(edit self, offset: Size, count: Int) -> Bool {
     not (old self).has_chunk_at(offset + count) and offset + count <= 1 << 56
   }
 
+  claim every at: Int {
+    every start: Int {
+      @is_in_chunk(at, start)
+        == if result and start == offset + count {
+          (old self).is_in_chunk(at, offset) and at >= start
+        } else {
+          (old self).is_in_chunk(at, start) and start != offset
+        }
+    }
+  }
+
+  claim if not result {
+    every at: Int {
+      if (old self).is_in_chunk(at, offset) { at < offset + count }
+    }
+  }
+
   chunk = @chunks.remove(offset) else never
   @footprint -= chunk.size + chunk_overhead
   if count < chunk.size { @put_chunk(offset + count, chunk[count..]) }
@@ -191,7 +209,7 @@ fn SparseBytes.fill_gap(edit self, gap: ByteRange, span: Span) {
 }
 
 fn SparseBytes.put_chunk(edit self, offset: Size, bytes: [u8]) {
-  proved require 0 < bytes.size <= (1 << 56) - offset
+  proved require 0 < bytes.size <= min(max_chunk_size, (1 << 56) - offset)
   proved require every at in offset..offset + bytes.size { not @holds(at) }
   claim every at: Int {
     @holds(at) == ((old self).holds(at) or offset <= at < offset + bytes.size)
@@ -291,6 +309,13 @@ pub spec fn SparseBytes.has_values_of(self, whole: SparseBytes) -> Bool {
 
 pub spec fn SparseBytes.has_chunk_at(self, offset: Int) -> Bool {
   any chunk in @chunks.entries() { chunk.key == offset }
+}
+
+// Whether the byte at `at` is in a chunk that starts at `offset`.
+pub spec fn SparseBytes.is_in_chunk(self, at: Int, offset: Int) -> Bool {
+  any chunk in @chunks.entries() {
+    chunk.key == offset and offset <= at < offset + chunk.value.size
+  }
 }
 
 // How many of the bytes from `start` up to `end` aren't held.
