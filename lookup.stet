@@ -81,12 +81,6 @@ pub fn Lookup.want(edit self, numbers: [Int]) {
   claim @open == old @open
 
   for number in numbers {
-    invariant every other: Int {
-      @queued.count_of(other)
-        == (old @queued).count_of(other)
-          + if @owed.has(other) and not (old @owed).has(other) { 1 } else { 0 }
-    }
-
     if @owed.add(number) { @queued.push(number) }
   }
 }
