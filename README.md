@@ -57,25 +57,29 @@ Apart from what you haven't drained, a writer keeps only the index, usually 5 to
 - **Unreadable records.** The reason is `no_such_record`, `damaged`, `wrong_size`, `unknown_format` or `malformed_index`. The other records are still delivered, and wanting the number again retries it. If the object was replaced, make a new reader, since a reader keeps the first sound footer that it reads, even another version's.
 - **Old bad bytes.** If a record, index block or footer fails its check with bytes that were held from before its round, nothing is reported yet. `plan` asks for all of it again, once, in one extra round for that level. So `damaged`, `wrong_size` and `unknown_format` are always about bytes that you supplied during that read.
 - **Checksums.** They have 32 bits, so about one damaged record in 4 billion gets through. They guard against accidents but not attackers.
-- **Memory.** The reader holds up to `cache_bytes` of what it was given, for later reads. It also holds unfinished pieces, records that `next` hasn't returned, and about 100 bytes for each wanted number. For a huge range, supply the reply in parts, and call `next` after each.
+- **The cache.** The reader holds up to `cache_bytes` of what it was given, for later reads. When that's full, it forgets first what has gone longest without being supplied or used, in parts of up to 64 KiB. So records that you keep reading stay, if there's room for them and for all that's supplied between two reads of them, gaps included. A scan or a range that's longer than the cache pushes out everything else, even the index.
+- **Memory.** The cache counts each part as 64 bytes more than its size, but it really takes about twice that. So a 64 MiB cache takes 65 MiB with long replies, 82 MiB with replies of 200 bytes, and 121 MiB with replies of one. The reader also holds unfinished pieces, records that `next` hasn't returned, and about 100 bytes for each wanted number. For a huge range, supply the reply in parts, and call `next` after each.
 
 ## What's proved
 These hold for any object, even a forged one, and for any order of calls and replies. Most of the claims are on `Reader` in reader.stet, and proved.stet has the one about a whole read.
-- **Each wanted number gets exactly one answer,** which is a record or a failure, and no other number gets any. If `plan` returns nothing, every answer is ready. Whatever went before, a caller who then supplies each plan and takes the answers comes to an end. A reader that called every record unreadable would meet these claims too: that a sound record is delivered is only tested.
+- **Each wanted number gets exactly one answer,** which is a record or a failure, and no other number gets any. If `plan` returns nothing, every answer is ready. Whatever went before, a caller who then supplies each plan and takes the answers comes to an end, even if every reply is bad. A reader that called every record unreadable would meet these claims too: that a sound record is delivered is only tested.
 - **`plan` is the cheapest.** Its ranges include every byte that the round needs, and no other list of ranges that does so costs less at the prices that you gave to `Reader.new`. They don't overlap, and each starts and ends on a needed byte. A round only fetches the footer, or pieces whose numbers lead to a wanted record. That it reads the right place for each from the index is only tested.
 - **A byte that's held isn't needed.** The round never needs a byte that's in the cache, or one that has been supplied since it began.
-- **The cache keeps all that it has room for.** Taking a reply never leaves it over its limit. It forgets a byte to make room only when it's full, and lowest offsets first. That the reader gives it every reply, with the limit that you chose, is only tested.
+- **The cache keeps all that it has room for.** Taking a reply never leaves it over its limit. It forgets a byte to make room only when it's full. Both go by its own count of its memory, as above.
+- **The cache forgets the oldest first.** To make room, it never forgets a byte that's newer than one that it keeps. Of one reply's bytes that are equally old, the lowest go first. A reply or a use renews each held byte that it covers, and none that's 64 KiB away or more. That the reader gives the cache every reply and every use, with the limit that you chose, is only tested.
 - **The reader stays inside the object.** No planned range goes outside it, and `supply` refuses exactly the replies that do, and then changes nothing.
-- **Reading can't panic or loop forever,** unless memory runs out or 2^48 separate parts are held. A writer's only panic is its check that the object doesn't pass 2^56 bytes. `stet add` doesn't read claims, so it reports that panic, twice, and three loops that are proved to end.
+- **Reading can't panic or loop forever,** unless memory runs out, 2^48 separate parts are held, or a reader has had 2^63 replies and rounds. A writer's only panic is its check that the object doesn't pass 2^56 bytes. `stet add` doesn't read claims, so it reports that panic, twice, the one for 2^63 replies and rounds, and three loops that are proved to end.
 - **Two steps keep bytes as they were.** The cache and a round store each byte under the offset that it came with, and put a piece together from those, however long the replies are. An index block or a footer decodes to what was encoded, at any offset. The proofs don't join those steps up from `Writer.add` to `next`.
 
 ## What's checked at run time
 - Each record, index block and footer is compared with its checksum before it's used.
 
 ## What's only tested
-- That a sound record is delivered, with the bytes that were written under its number. The reader runs beside a model that tracks each byte, with replies that are lost, cut, repeated and reordered. Every plan is compared with the model's, with caches of many sizes and with small and huge prices. Other tests have long records and replies, and offsets of up to 2^56.
+- That a sound record is delivered, with the bytes that were written under its number. The reader runs beside a model that tracks each byte, with replies that are lost, cut, repeated, reordered and damaged. Every plan and answer is compared with the model's, with caches of many sizes and with small and huge prices. Other tests have long records and replies, and offsets of up to 2^56.
 - That damage is reported, and that retries then get the record. The tests damage each byte of a small object in turn, and chosen bytes all along a long record and a long index block. They also mix bad replies with good ones at random.
+- That old bad bytes never cost a sound record, that their pieces are fetched again together, and that a read with no bad bytes takes no extra request.
+- That records which keep being read stay in the cache, wherever they are in the object.
 - That the writer follows the format.
 - That the cache's limit is 64 MiB by default.
 - That calling `plan` again after each short reply stays quick, however many records the round has.
-- Size. On each run, test/large.stet reads from an object of more than 4 GiB. It has also been run with 100 million records in a 5 GB object, and with records of 1 GB. On one core, writing the 100 million took 6 s, reading them all took 42 s, and finding 1,000 of them took 4 ms.
+- Size. On each run, test/large.stet reads from an object of more than 4 GiB. It has also been run with 100 million records in a 5 GB object, and with records of 1 GB. On one core, writing the 100 million took 8 s, reading them all took 38 s, and finding 1,000 of them took 6 ms.

@@ -8,7 +8,8 @@ import ./byte_range { ByteRange, ascend, includes, subtract }
 // A long reply is kept as several chunks, so that forgetting a part of it copies only a little.
 pub const max_chunk_size = 64 << 10
 
-// Roughly what a chunk's allocation and its place in the map take, so that tiny ones count too.
+// Roughly what a chunk's allocation and its place in the map take, so that tiny ones count too. A
+// cache takes about as much again to keep the chunk's age, and doesn't count that.
 pub const chunk_overhead = 64
 
 // The chunks are keyed by their offsets.

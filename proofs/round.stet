@@ -100,7 +100,7 @@ proof fn adding_lacks_fewer(
   sparse.lacking_splits(before, added.start, added.end, range.end)
   sparse.lacking_splits(now, range.start, added.start, range.end)
   sparse.lacking_splits(now, added.start, added.end, range.end)  // The second cut.
-  lacking_is_same(before, now, range.start, added.start)  // The part before.
-  lacking_is_same(before, now, added.end, range.end)      // The part after.
+  lacking_is_same(before, now, range.start, added.start)         // The part before.
+  lacking_is_same(before, now, added.end, range.end)             // The part after.
   sparse.lacking_counts(now, added.start, added.end)
 }
