@@ -25,7 +25,7 @@
 - The pieces of a level that are fetched again share one extra round, straight after that level's own. It asks for all their bytes, even any that have been supplied since they failed. A read with no bad bytes has no extra round.
 - A full cache forgets first what has gone longest without being supplied or used. A held byte is used when a round that needs it starts. A scan that's longer than the cache can push the index out.
 - Use is tracked in parts of up to 64 KiB from one reply. Using a byte, or supplying it again, renews its whole part, so a record can take that much room for each part that it's in.
-- A reply's gaps are as new as its records. So in rule 8, "room" is for the records' parts and all that's supplied between two reads of them, gaps included.
+- A reply's gaps are as new as its records. So in rule 8, "room" is for the records' parts and all that's supplied or used between two reads of them, gaps included.
 - Of the parts that one round used, the one that was supplied first goes first. Of one reply's bytes that are equally old, the lowest offsets go first.
 - When a piece can't be used, the cache forgets it, and up to 64 KiB on each side that came in the same reply.
 - If a forged index gives two of a round's pieces the same bytes, the round's other pieces are refused too.
