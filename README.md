@@ -58,7 +58,7 @@ Apart from what you haven't drained, a writer keeps only the index, usually 5 to
 - **Old bad bytes.** If a record, index block or footer fails its check with bytes that were held from before its round, nothing is reported yet. `plan` asks for all of it again, once, in one extra round for that level. So `damaged`, `wrong_size` and `unknown_format` are always about bytes that you supplied during that read.
 - **Checksums.** They have 32 bits, so about one damaged record in 4 billion gets through. They guard against accidents but not attackers.
 - **The cache.** The reader holds up to `cache_bytes` of what it was given, for later reads. When that's full, it forgets first what has gone longest without being supplied or used, in parts of up to 64 KiB. So records that you keep reading stay, if there's room for their parts and for all that's supplied or used between two reads of them, gaps included. A scan or a range that's longer than the cache pushes out everything else, even the index.
-- **Memory.** The cache counts each part as 64 bytes more than its size, but it really takes about twice that. So a 64 MiB cache takes 65 MiB with long replies, 82 MiB with replies of 200 bytes, and 121 MiB with replies of one. The reader also holds unfinished pieces, records that `next` hasn't returned, and about 100 bytes for each wanted number. For a huge range, supply the reply in parts, and call `next` after each.
+- **Memory.** The cache counts each part as 256 bytes more than its size, for its bookkeeping, and adds 0.3% to the limit so that long replies lose no room by that. So a 64 MiB cache takes 65 MiB with long replies, 50 to 60 MiB with replies of 200 bytes, and 30 to 41 MiB with replies of one. The worst that was measured is 78 MiB, with replies of just over 1 KiB, which the allocator rounds up. The reader also holds unfinished pieces, records that `next` hasn't returned, and about 100 bytes for each wanted number. For a huge range, supply the reply in parts, and call `next` after each.
 
 ## What's proved
 These hold for any object, even a forged one, and for any order of calls and replies. Most of the claims are on `Reader` in reader.stet, and proved.stet has the one about a whole read.

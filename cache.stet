@@ -14,7 +14,19 @@ pub type Cache {
   claim every offset: Int { @ages.stamps.has(offset) == @bytes.has_chunk_at(offset) }
   claim every _, stamp in @ages.stamps { stamp.supplied <= stamp.used <= @now }
 
+// The most that a cache's footprint may be.
+pub type Limit = Int where it >= 0
+
 pub fn Cache.new() -> Cache { Cache {} }
+
+// Returns the limit for a cache of about `cache_bytes`. The overhead is set for small chunks, whose
+// memory is mostly that. This gives back all but 64 bytes of it for each whole chunk that fits, so
+// that long replies don't pay for them.
+pub fn limit_for(cache_bytes: Size) -> Limit {
+  claim cache_bytes <= result <= cache_bytes + cache_bytes / 300
+
+  cache_bytes + cache_bytes / max_chunk_size * (chunk_overhead - 64)
+}
 
 // Makes what's supplied or used from here on newer than all that came before.
 pub fn Cache.tick(edit self) {
@@ -27,7 +39,7 @@ pub fn clock_has_run_out() -> never { panic("a reader has had 2^63 replies and r
 
 // Keeps the span's bytes too, and then forgets the oldest until the rest take no more than `limit`
 // bytes of memory.
-pub fn Cache.add_with_limit(edit self, span: Span, limit: Size) {
+pub fn Cache.add_with_limit(edit self, span: Span, limit: Limit) {
   claim every at: Int {
     if @bytes.holds(at) { (old @bytes).holds(at) or span.includes(at) }
   }
@@ -198,7 +210,7 @@ fn Cache.add(edit self, span: Span) {
   }
 }
 
-fn Cache.shrink_to(edit self, limit: Size) {
+fn Cache.shrink_to(edit self, limit: Limit) {
   claim @bytes.has_values_of(old @bytes) and @is_newest_of(old self)
   claim @bytes.footprint <= limit
   claim if (old @bytes).footprint > limit {

@@ -2,7 +2,7 @@
 
 import sorted
 import ./byte_range { ByteRange, ascend, includes }
-import ./cache { Cache, clock_has_run_out }
+import ./cache { Cache, clock_has_run_out, limit_for }
 import ./layout { Reason }
 import ./lookup { Lookup, Record, Unreadable }
 import ./planner { Prices, cost }
@@ -142,7 +142,7 @@ pub fn Reader.supply(edit self, offset: Int, bytes: [u8]) fails OutsideObject {
   }
 
   reply = Span { offset, bytes }
-  @cache.add_with_limit(reply, @cache_bytes)
+  @cache.add_with_limit(reply, limit_for(@cache_bytes))
   settle_all(@round.accept(reply), edit @lookup, edit @cache)
 }
 

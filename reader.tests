@@ -7,7 +7,7 @@ import ./tests/helpers { fetch_anew, free_requests, numbered, object_of, range }
 test "a cache that keeps forgetting is never asked for what it still holds" (seed: u32, kept: u8) {
   var rng = random.new(seed)
   object = object_of(numbered(30), 3)
-  var reader = Reader.new(object.size, free_requests, 8 * Int(kept))
+  var reader = Reader.new(object.size, free_requests, 24 * Int(kept))
   for _ in 0..60 {
     reader.want([rng.below(30)])
     plan = reader.plan()

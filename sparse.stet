@@ -8,9 +8,9 @@ import ./byte_range { ByteRange, ascend, includes, subtract }
 // A long reply is kept as several chunks, so that forgetting a part of it copies only a little.
 pub const max_chunk_size = 64 << 10
 
-// Roughly what a chunk's allocation and its place in the map take, so that tiny ones count too. A
-// cache takes about as much again to keep the chunk's age, and doesn't count that.
-pub const chunk_overhead = 64
+// What a chunk's allocation, its place in the map and its age in a cache take, so that tiny ones
+// count too. That was measured as 130 to 230 bytes, depending on how full the maps are.
+pub const chunk_overhead = 256
 
 // The chunks are keyed by their offsets.
 pub type SparseBytes {
@@ -225,6 +225,7 @@ fn SparseBytes.put_chunk(edit self, offset: Size, bytes: [u8]) {
   }
 
   proof footprint_is_bounded(@chunks.entries())
+  proof @chunks.size_counts_entries()
   _ = @chunks.put(offset, copy bytes)
   @footprint += bytes.size + chunk_overhead
 }

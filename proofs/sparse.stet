@@ -68,12 +68,12 @@ spec fn SparseBytes.has_entry(self, chunk: Chunk) -> Bool {
   any own in @chunks.entries() { identical(own, chunk) }
 }
 
-// So the footprint fits in an Int, even if every byte is a chunk of its own.
+// So the footprint fits in an Int, since a map has at most 2^48 entries.
 proof fn footprint_is_bounded(chunks: [Chunk]) {
   require are_apart(chunks), sorted.is_ascending(chunks)
   claim chunks.sum(chunk => chunk.value.size + chunk_overhead)
-    <= (1 + chunk_overhead)
-      * if chunks.last() is some(last) { last.key + last.value.size } else { 0 }
+    <= chunk_overhead * chunks.size
+      + if chunks.last() is some(last) { last.key + last.value.size } else { 0 }
 
   if chunks.size > 0 { footprint_is_bounded(chunks[..chunks.size - 1]) }
 }

@@ -2,7 +2,9 @@
 
 import byteranges { Reader }
 import random
-import ./helpers { fetch, large_object, object_of, padded, range, series, usual_prices }
+import ./helpers {
+  fetch, free_requests, large_object, object_of, padded, range, series, usual_prices,
+}
 
 const mib = 1 << 20
 
@@ -64,4 +66,18 @@ test "a read that fits in the cache soon makes no requests, whatever filled it" 
   favorites = series(first, 30, step: 40) + List.filled_by(rng.below(100), _ => rng.below(3000))
   for _ in 0..10 { _ = fetch(edit reader, object, favorites) }
   expect fetch(edit reader, object, favorites).rounds == []
+}
+
+// Measured by hand, a part really takes up to 230 bytes more than its size.
+test "a cache holds no more small replies than its memory has room for" {
+  size = each(1, 200)
+  object = object_of(List.filled(20_000, List.filled(size, u8(7))), 1024)
+  var reader = Reader.new(object.size, free_requests, cache_bytes: mib)
+  for number in 0..20_000 {
+    reader.supply(number * size, object[number * size..][..size])
+  }
+
+  [.., missing] = fetch(edit reader, object, series(0, 20_000)).rounds else panic("no rounds")
+  held = 20_000 - missing.sum(asked => asked.size()) / size
+  expect mib * 3 / 4 < held * (size + 230) <= mib
 }

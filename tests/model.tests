@@ -24,7 +24,7 @@ type Model {
 // A piece, and the wanted numbers that are found through it.
 type Fetch { range: ByteRange, numbers: List<Int>, has_old_bytes: Bool = false }
 
-// Each new run of bytes in a reply counts as 64 more than its size, and is used as a whole.
+// Each new run of bytes in a reply counts as 256 more than its size, and is used as a whole.
 type Cache {
   limit: Size,
   is_held: List<Bool>,
@@ -54,7 +54,7 @@ fn Cache.add(edit self, reply: ByteRange, wrong: ByteRange) {
   }
 
   @runs.sort_by(run => (run.used, run.supplied, run.range.start))
-  while @runs.sum(run => run.range.size() + 64) > @limit {
+  while @runs.sum(run => run.range.size() + 256) > @limit {
     oldest = @runs.remove(0)
     @is_held[oldest.range.start] = false
     rest = range(oldest.range.start + 1, oldest.range.end)
@@ -273,9 +273,9 @@ test "each round is the cheapest way to get the bytes that were never supplied" 
 }
 
 test "with a small cache, records come once, and only forgotten bytes twice" (seed: u32, kept: u8) {
-  run(seed, 4 * Int(kept))
+  run(seed, 12 * Int(kept))
 }
 
 test "a piece is only reported for bad bytes from its own round" (seed: u32, kept: u8) {
-  run(seed, each(4 * Int(kept), 1 << 30), bad_chance: 0.4)
+  run(seed, each(12 * Int(kept), 1 << 30), bad_chance: 0.4)
 }
