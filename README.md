@@ -68,7 +68,7 @@ These hold for any object, even a forged one, and for any order of calls and rep
 - **The cache keeps all that it has room for.** Taking a reply never leaves it over its limit. It forgets a byte to make room only when it's full. Both go by its own count of its memory, as above.
 - **The cache forgets the oldest first.** To make room, it never forgets a byte that's newer than one that it keeps. Of one reply's bytes that are equally old, the lowest go first. A reply or a use renews each held byte that it covers, and none that's 64 KiB away or more. That the reader gives the cache every reply and every use, with the limit that you chose, is only tested.
 - **The reader stays inside the object.** No planned range goes outside it, and `supply` refuses exactly the replies that do, and then changes nothing.
-- **Reading can't panic or loop forever,** unless memory runs out, 2^48 separate parts are held, or a reader has had 2^63 replies and rounds. A writer's only panic is its check that the object doesn't pass 2^56 bytes. `stet add` doesn't read claims, so it reports that panic, twice, the one for 2^63 replies and rounds, and three loops that are proved to end.
+- **Reading can't panic or loop forever,** unless memory runs out or 2^48 separate parts are held. A writer's only panic is its check that the object doesn't pass 2^56 bytes. `stet add` doesn't read claims, so it reports that panic, twice, and three loops that are proved to end.
 - **Two steps keep bytes as they were.** The cache and a round store each byte under the offset that it came with, and put a piece together from those, however long the replies are. An index block or a footer decodes to what was encoded, at any offset. The proofs don't join those steps up from `Writer.add` to `next`.
 
 ## What's checked at run time

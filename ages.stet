@@ -52,3 +52,74 @@ pub fn Ages.oldest(self) -> (Int, Stamp)? {
   (used, supplied, offset) = (try @ranks.first()).key
   (offset, Stamp { used, supplied })
 }
+
+// Makes the times in the stamps small, and returns one that's later than them all.
+pub fn Ages.renumber(edit self) -> Int {
+  proved require every _, stamp in @stamps { stamp.supplied <= stamp.used }
+  claim never panics except [sorted.SortedMap.count_one_more]
+  claim @has_order_of(old self)
+  claim every _, stamp in @stamps { stamp.supplied <= stamp.used < result }
+
+  before = copy @stamps
+  var times = List<Int>()
+  for _, stamp in before {
+    invariant every other, its in before {
+      _rest.has(other) or (times.has(its.used) and times.has(its.supplied))
+    }
+
+    times.push(stamp.used)
+    times.push(stamp.supplied)
+  }
+
+  times.sort()
+  prove every _, stamp in before { times.has(stamp.used) and times.has(stamp.supplied) }
+  for offset, stamp in before {
+    invariant every other: Int {
+      @stamps.get(other)
+        == if before.get(other) is some(was) and not _rest.has(other) {
+          some(was.placed_in(times))
+        } else {
+          before.get(other)
+        }
+    }
+
+    @set(offset, stamp.placed_in(times))
+  }
+
+  prove every _, a in before {
+    every _, b in before {
+      (place(a.used, times) < place(b.used, times)) == (a.used < b.used)
+        and (place(a.supplied, times) < place(b.supplied, times)) == (a.supplied < b.supplied)
+    }
+  } by {
+    places_keep_order(a.used, b.used, times)
+    places_keep_order(a.supplied, b.supplied, times)
+  }
+
+  times.size + 1
+}
+
+fn Stamp.placed_in(self, times: [Int]) -> Stamp {
+  Stamp { used: place(@used, times), supplied: place(@supplied, times) }
+}
+
+// Returns how many of some ascending times are before one.
+fn place(time: Int, times: [Int]) -> Int { times.partition_point(other => other < time) }
+
+proof fn places_keep_order(a: Int, b: Int, times: [Int]) {
+  require times.is_sorted(), times.has(a), times.has(b)
+  claim (place(a, times) < place(b, times)) == (a < b)
+}
+
+// Whether it has the same chunks as `before`, and every two of their times compare as they did.
+pub spec fn Ages.has_order_of(self, before: Ages) -> Bool {
+  (every offset: Int { @stamps.has(offset) == before.stamps.has(offset) })
+    and every a, was_a in before.stamps {
+      every b, was_b in before.stamps {
+        @stamps.get(a) is some(is_a)
+          and @stamps.get(b) is some(is_b)
+          and (is_a.used < is_b.used) == (was_a.used < was_b.used)
+          and (is_a.supplied < is_b.supplied) == (was_a.supplied < was_b.supplied)
+      }
+    }
+}

@@ -30,16 +30,17 @@ pub fn limit_for(cache_bytes: Size) -> Limit {
 
 // Makes what's supplied or used from here on newer than all that came before.
 pub fn Cache.tick(edit self) {
-  claim every _, stamp in @ages.stamps { stamp.used < @now }
+  claim never panics except [sorted.SortedMap.count_one_more]
+  claim @has_ticked() and identical(@bytes, old @bytes) and @ages.has_order_of(old @ages)
 
-  @now = @now.checked_add(1) else clock_has_run_out()
+  // Only the order of the stamps matters, so a clock that has run out can start again.
+  @now = @now.checked_add(1) else @ages.renumber()
 }
-
-pub fn clock_has_run_out() -> never { panic("a reader has had 2^63 replies and rounds") }
 
 // Keeps the span's bytes too, and then forgets the oldest until the rest take no more than `limit`
 // bytes of memory.
 pub fn Cache.add_with_limit(edit self, span: Span, limit: Limit) {
+  proved require @has_ticked()
   claim every at: Int {
     if @bytes.holds(at) { (old @bytes).holds(at) or span.includes(at) }
   }
@@ -71,7 +72,7 @@ pub fn Cache.add_with_limit(edit self, span: Span, limit: Limit) {
   }
 
   // The span's bytes are now the newest, even those that were held. Distant ones are as they were.
-  claim @now > old @now
+  claim @now == old @now
   claim every at: Int {
     every stamp: Stamp {
       if @has_stamp(at, stamp) {
@@ -84,13 +85,12 @@ pub fn Cache.add_with_limit(edit self, span: Span, limit: Limit) {
     }
   }
 
-  claim never panics except [sorted.SortedMap.count_one_more, clock_has_run_out]
+  claim never panics except [sorted.SortedMap.count_one_more]
   claim terminates
 
   // The start of a very long span would only be copied to be forgotten.
   last = span.bytes.last_items(limit)
   kept = Span { offset: span.range().end - last.size, bytes: last }
-  @tick()
   @add(kept)
   spec added = self
   @shrink_to(limit)
@@ -239,6 +239,11 @@ fn Cache.trim_oldest(edit self, count: Int) {
   (offset, stamp) = @ages.oldest() else never
   @ages.remove(offset)
   if @bytes.trim_chunk(offset, count) { @ages.set(offset + count, stamp) }
+}
+
+// Whether nothing has been supplied or used since the last tick.
+pub spec fn Cache.has_ticked(self) -> Bool {
+  every _, stamp in @ages.stamps { stamp.used < @now }
 }
 
 // The stamp of what the latest reply supplied.

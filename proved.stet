@@ -2,7 +2,6 @@
 
 import sorted
 import ./byte_range { includes }
-import ./cache { clock_has_run_out }
 import ./reader { Reader }
 
 // Finishes a read, however its earlier replies were lost, cut or reordered, and returns the numbers
@@ -10,7 +9,7 @@ import ./reader { Reader }
 // replies came from.
 pub fn finish_reading(edit reader: Reader, object: [u8]) -> List<Int> {
   proved require reader.object_size() == object.size
-  claim never panics except [sorted.SortedMap.count_one_more, clock_has_run_out]
+  claim never panics except [sorted.SortedMap.count_one_more]
   claim terminates
 
   // Each owed number gets one answer, and no other number gets any.

@@ -2,7 +2,7 @@
 
 import sorted
 import ./byte_range { ByteRange, ascend, includes }
-import ./cache { Cache, clock_has_run_out, limit_for }
+import ./cache { Cache, limit_for }
 import ./layout { Reason }
 import ./lookup { Lookup, Record, Unreadable }
 import ./planner { Prices, cost }
@@ -80,8 +80,8 @@ pub fn Reader.plan(edit self) -> List<ByteRange> {
   claim @follows(old self)
   claim terminates
 
-  // The exceptions, here and below, are a map's limit of 2^48 entries and the cache's clock.
-  claim never panics except [sorted.SortedMap.count_one_more, clock_has_run_out]
+  // The exception, here and below, is a map's limit of 2^48 entries.
+  claim never panics except [sorted.SortedMap.count_one_more]
 
   // The ranges include every byte that it needs, and no others that do cost less at its prices.
   claim @is_served_by(result)
@@ -127,7 +127,7 @@ pub fn Reader.supply(edit self, offset: Int, bytes: [u8]) fails OutsideObject {
   claim @follows(old self)
   claim fails == (offset < 0 or offset + bytes.size > @lookup.object_size)
   claim if fails { identical(self, old self) }
-  claim never panics except [sorted.SortedMap.count_one_more, clock_has_run_out]
+  claim never panics except [sorted.SortedMap.count_one_more]
   claim terminates
 
   // The round needs none of these bytes again, however little the cache holds.
@@ -142,6 +142,7 @@ pub fn Reader.supply(edit self, offset: Int, bytes: [u8]) fails OutsideObject {
   }
 
   reply = Span { offset, bytes }
+  @cache.tick()
   @cache.add_with_limit(reply, limit_for(@cache_bytes))
   settle_all(@round.accept(reply), edit @lookup, edit @cache)
 }
@@ -167,7 +168,7 @@ fn Reader.start_round(edit self) {
   proved require @round.is_finished() and @lookup.has_next_round()
   claim @lookup.follows(old @lookup) and @lookup.rounds_left() < (old @lookup).rounds_left()
   claim @prices == old @prices
-  claim never panics except [sorted.SortedMap.count_one_more, clock_has_run_out]
+  claim never panics except [sorted.SortedMap.count_one_more]
 
   prove if @lookup.open.size > 0 { @round.awaiting(@lookup.open[0]) > 0 }
   var pieces = @lookup.next_round()
