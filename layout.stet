@@ -112,7 +112,13 @@ pub spec fn Footer.width(self, level: Int) -> Int {
 }
 
 // Why a record can't be read.
-pub type Reason = no_such_record | damaged | wrong_size | unknown_format | malformed_index
+pub type Reason =
+  | no_such_record
+  | damaged
+  | wrong_size
+  | unknown_format
+  | malformed_index
+  | unavailable
 
 pub Reason is Shown {
   fn text(self) -> Text {
@@ -122,6 +128,7 @@ pub Reason is Shown {
       :wrong_size => "the object isn't the size that its footer says"
       :unknown_format => "the object doesn't end with a footer that this version can read"
       :malformed_index => "the object's index contradicts itself"
+      :unavailable => "the caller gave up on bytes that it depends on"
     }
   }
 }

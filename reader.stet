@@ -39,7 +39,7 @@ pub type Reader {
     @prices == old @prices and @lookup.object_size == old @lookup.object_size
   }
 
-  claim every pub method except [plan, supply] { identical(@round, old @round) }
+  claim every pub method except [plan, supply, give_up] { identical(@round, old @round) }
 
 // Makes a reader for an object of `object_size` bytes.
 //
@@ -145,6 +145,26 @@ pub fn Reader.supply(edit self, offset: Int, bytes: [u8]) fails OutsideObject {
   @cache.tick()
   @cache.add_with_limit(reply, limit_for(@cache_bytes))
   settle_all(@round.accept(reply), edit @lookup, edit @cache)
+}
+
+// Gives up on a range that can't be fetched. Each record, index block or footer of the current
+// round that still lacks a byte in it fails, and `next` reports the numbers that depend on those as
+// `unavailable`. Everything else goes on.
+pub fn Reader.give_up(edit self, range: ByteRange) {
+  claim @follows(old self) and identical(@cache, old @cache)
+  claim never panics
+  claim terminates
+
+  pieces = @round.give_up(range)
+  for i, piece in pieces {
+    invariant every other: Piece {
+      @lookup.open.count_of(other) == @round.awaiting(other) + pieces[i..].count_of(other)
+    }
+
+    invariant @lookup.follows(old @lookup)
+
+    @lookup.abandon(piece, :unavailable)
+  }
 }
 
 // Returns a wanted record, or fails for one that can't be read. Returns none if no answer is ready.

@@ -154,6 +154,35 @@ pub fn Round.accept_held(edit self, cache: SparseBytes, range: ByteRange) -> Lis
   arrivals
 }
 
+// Stops waiting for each piece that lacks a byte in `range`, and returns those pieces.
+pub fn Round.give_up(edit self, range: ByteRange) -> List<Piece> {
+  claim never panics
+  claim every piece: Piece {
+    (old self).awaiting(piece) == @awaiting(piece) + result.count_of(piece)
+  }
+
+  claim every piece: Piece { result.has(piece) == (old self).awaits_part_of(piece, range) }
+  claim every at: Int {
+    @lacks(at) == ((old self).lacks(at) and not any piece in result { piece.includes(at) })
+  }
+
+  var dropped = List<Piece>()
+  first = @slots.partition_point(slot => slot.piece.entry.range.end <= range.start)
+  for i in first..@slots.size {
+    piece = @slots[i].piece
+    common = piece.entry.range.overlap(range) else break
+    if @slots[i].missing > 0 and not @parts.holds_all(common) {
+      @slots[i].missing = 0
+      @unfinished -= 1
+      @parts.discard(piece.entry.range)
+      @planner.supply(piece.entry.range)
+      dropped.push(piece)
+    }
+  }
+
+  dropped
+}
+
 // Returns the piece's bytes if `part` was all that it lacked.
 fn Slot.fill(edit self, part: Span, edit parts: SparseBytes) -> List<u8>? {
   proved require @missing > 0 and @agrees_with(parts)
@@ -198,6 +227,11 @@ pub spec fn Round.awaiting(self, piece: Piece) -> Int { awaiting(@slots, piece) 
 // Whether a byte is in a piece that the round is waiting for, and hasn't come yet.
 pub spec fn Round.lacks(self, at: Int) -> Bool {
   any slot in @slots { slot.lacks(at, @parts) }
+}
+
+// Whether the round is waiting for a piece, and lacks one of its bytes that's in `range`.
+pub spec fn Round.awaits_part_of(self, piece: Piece, range: ByteRange) -> Bool {
+  @awaiting(piece) > 0 and any at in range.start..range.end { piece.includes(at) and @lacks(at) }
 }
 
 // Whether some requests include every byte that the round lacks.

@@ -88,6 +88,13 @@ pub fn SparseBytes.within(self, range: ByteRange) -> List<Span> {
   parts
 }
 
+pub fn SparseBytes.holds_all(self, range: ByteRange) -> Bool {
+  proved require range.start < range.end
+  claim result == every at in range.start..range.end { @holds(at) }
+
+  subtract([range], @within(range).map(part => part.range())).is_empty()
+}
+
 // Returns the bytes of a range that's wholly held.
 pub fn SparseBytes.gather(self, range: ByteRange) -> List<u8> {
   proved require every at in range.start..range.end { @holds(at) }

@@ -75,3 +75,33 @@ pub fn padded(number: Int) -> List<u8> { copy number.zero_pad(200).bytes }
 
 // Returns an object of 20,601,011 bytes, whose record n is `padded(n)` and starts at byte 200 * n.
 pub fn large_object() -> List<u8> { object_of(List.filled_by(100_000, padded), 1024) }
+
+pub fn answers(edit reader: Reader) -> Transcript {
+  var transcript = Transcript {}
+  transcript.take_answers(edit reader)
+  transcript
+}
+
+pub fn supply(edit reader: Reader, object: [u8], reply: ByteRange) {
+  reader.supply(reply.start, object[reply.start..reply.end])
+}
+
+// Wants the numbers, and supplies each plan until one starts before `offset`, which it returns.
+pub fn plan_before(
+  edit reader: Reader,
+  object: [u8],
+  numbers: [Int],
+  offset: Size,
+) -> List<ByteRange> {
+  reader.want(numbers)
+  loop {
+    plan = reader.plan()
+    if plan[0].start < offset { return plan }
+    for asked in plan { supply(edit reader, object, asked) }
+  }
+}
+
+// The same, for the records of `large_object`.
+pub fn data_plan(edit reader: Reader, object: [u8], numbers: [Int]) -> List<ByteRange> {
+  plan_before(edit reader, object, numbers, 20_000_000)
+}

@@ -1,5 +1,5 @@
 // Runs a reader beside a model that tracks each byte, with a caller who wants records at any time,
-// and loses, cuts, repeats, reorders and damages its replies.
+// and loses, cuts, repeats, reorders and damages its replies, or gives up on them.
 
 import byteranges { ByteRange, Prices, Reader }
 import random
@@ -18,8 +18,10 @@ type Model {
   owed: Set<Int> = Set(),
   queued: List<Int> = [],
   batch: List<Int> = [],
-  is_sound: Map<Int, Bool> = Map(),  // The answers that are ready.
+  ready: Map<Int, Outcome> = Map(),
 }
+
+type Outcome = sound | bad | given_up
 
 // A piece, and the wanted numbers that are found through it.
 type Fetch { range: ByteRange, numbers: List<Int>, has_old_bytes: Bool = false }
@@ -124,18 +126,33 @@ fn Model.check_finished_pieces(edit self) {
       @open.push(piece)
     } else if not @is_wrong[piece.range.start..piece.range.end].has(true) {
       @has_footer = true
-      if @levels_left == 0 { @answer(piece.numbers, true) }
+      if @levels_left == 0 { @answer(piece.numbers, :sound) }
     } else if piece.has_old_bytes {
       @again.push(piece)
     } else {
       @cache.forget(piece.range)
-      @answer(if @has_footer { piece.numbers } else { @queued.take() }, false)
+      @refuse(piece, :bad)
     }
   }
 }
 
-fn Model.answer(edit self, numbers: [Int], is_sound: Bool) {
-  for number in numbers { @is_sound[number] = is_sound }
+fn Model.give_up(edit self, lost: ByteRange) {
+  for piece in @open.take() {
+    if piece.range.overlap(lost) is some(common) and @missing[common.start..common.end].has(true) {
+      @missing[piece.range.start..piece.range.end].fill(false)
+      @refuse(piece, :given_up)
+    } else {
+      @open.push(piece)
+    }
+  }
+}
+
+fn Model.refuse(edit self, piece: Fetch, outcome: Outcome) {
+  @answer(if @has_footer { piece.numbers } else { @queued.take() }, outcome)
+}
+
+fn Model.answer(edit self, numbers: [Int], outcome: Outcome) {
+  for number in numbers { @ready[number] = outcome }
   @batch.retain(number => not numbers.has(number))
 }
 
@@ -181,7 +198,7 @@ fn lowest_cost(must_fetch: [Bool], prices: Prices) -> Int {
   closed
 }
 
-fn run(seed: u32, cache_bytes: Size, bad_chance: F64 = 0.0) {
+fn run(seed: u32, cache_bytes: Size, bad_chance: F64 = 0.0, is_pooled: Bool = false) {
   var rng = random.new(seed)
   records = List.filled_by(1 + rng.below(30), _ => rng.bytes(rng.below(4) * rng.below(8)))
   fanout = 2 + rng.below(4)
@@ -218,6 +235,7 @@ fn run(seed: u32, cache_bytes: Size, bad_chance: F64 = 0.0) {
       }
     }
 
+    if is_pooled { manage_pool(edit reader, edit model, edit rng, asked) }
     expect reader.is_done() == model.owed.is_empty()
   }
 
@@ -233,6 +251,20 @@ fn run(seed: u32, cache_bytes: Size, bad_chance: F64 = 0.0) {
   expect reader.is_done() and reader.plan() == [] and reader.next() is none
 }
 
+// May do something to a range that was asked for, or to any other.
+fn manage_pool(edit reader: Reader, edit model: Model, edit rng: random.Rng, asked: [ByteRange]) {
+  var chosen = rng.choice(asked) else range(0, model.missing.size)
+  if rng.chance(0.5) {
+    start = max(chosen.start - 3 + rng.below(chosen.size() + 3), 0)
+    chosen = range(start, min(start + rng.below(20), model.missing.size))
+  }
+
+  if rng.chance(0.05) {
+    reader.give_up(chosen)
+    model.give_up(chosen)
+  }
+}
+
 fn plan_both(edit reader: Reader, edit model: Model, prices: Prices) -> List<ByteRange> {
   plan = reader.plan()
   model.advance()
@@ -242,17 +274,18 @@ fn plan_both(edit reader: Reader, edit model: Model, prices: Prices) -> List<Byt
 
 fn expect_answer(edit reader: Reader, edit model: Model, records: [List<u8>]) {
   answer = reader.next() catch problem {
-    expect problem.reason is :damaged | :unknown_format
+    expect problem.reason is :damaged | :unknown_format | :unavailable
+    outcome: Outcome = if problem.reason is :unavailable { :given_up } else { :bad }
     expect model.owed.swap_remove(problem.number)
-    expect model.is_sound.swap_remove(problem.number) == false
+    expect model.ready.swap_remove(problem.number) == outcome
     return
   }
 
   if answer is some(record) {
     expect model.owed.swap_remove(record.number) and record.bytes == records[record.number]
-    expect model.is_sound.swap_remove(record.number) == true
+    expect model.ready.swap_remove(record.number) == :sound
   } else {
-    expect model.is_sound.is_empty()
+    expect model.ready.is_empty()
   }
 }
 
@@ -278,4 +311,8 @@ test "with a small cache, records come once, and only forgotten bytes twice" (se
 
 test "a piece is only reported for bad bytes from its own round" (seed: u32, kept: u8) {
   run(seed, each(12 * Int(kept), 1 << 30), bad_chance: 0.4)
+}
+
+test "a caller with a pool gets the model's plans and answers too" (seed: u32, kept: u8) {
+  run(seed, each(12 * Int(kept), 1 << 30), bad_chance: each(0.0, 0.2), is_pooled: true)
 }
