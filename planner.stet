@@ -2,7 +2,9 @@
 
 part proofs/planner
 
+import sorted
 import ./byte_range { ByteRange, ascend, includes, subtract }
+import ./range_set { RangeSet }
 
 pub type Price = Int where it >= 0
 
@@ -21,14 +23,22 @@ pub type Planner {
   needed: List<ByteRange>,
   runs: List<ByteRange>,  // The missing bytes, and gaps between them that are worth fetching.
   supplied: List<ByteRange> = [],  // What has come, and hasn't been cut out of the runs yet.
+  marks: Marks? = none,  // From the first mark on, this takes the place of the two lists above.
 }
   claim ascend(@needed) and are_runs_of(@runs, @needed, @prices)
   claim every range in @supplied { lies_between(range, @needed) }
+  claim if @marks is some(marks) { marks.are_runs_of(@needed, @prices) }
+
+// The runs, and those parts of them that aren't on their way. A release has to look up a range,
+// which the lists can't do. But they're quicker, so a caller who marks nothing keeps them.
+type Marks { missing: RangeSet, unsent: RangeSet }
 
 pub fn Planner.new(needed: [ByteRange], prices: Prices) -> Planner {
   proved require ascend(needed)
   claim result.prices == prices
-  claim every at: Int { result.lacks(at) == includes(needed, at) }
+  claim every at: Int {
+    result.lacks(at) == includes(needed, at) and not result.is_sent(at)
+  }
 
   // When requests are free, only ranges that touch are joined.
   merged = join(needed, Prices { per_request: 0, per_byte: 1 })
@@ -36,16 +46,25 @@ pub fn Planner.new(needed: [ByteRange], prices: Prices) -> Planner {
   Planner { prices, needed: merged, runs }
 }
 
-// Notes that some bytes have come.
+// Notes that some bytes have come, or are no longer needed.
 pub fn Planner.supply(edit self, range: ByteRange) {
-  claim never panics
+  claim never panics except [sorted.SortedMap.count_one_more]
   claim @prices == old @prices
   claim every at: Int {
     @lacks(at) == ((old self).lacks(at) and not (range.start <= at < range.end))
   }
 
+  claim every at: Int { @is_sent(at) == ((old self).is_sent(at) and @lacks(at)) }
+
   if range.size() == 0 { return }
-  @supplied.push(widen(range, @needed))
+  widened = widen(range, @needed)
+  if edit @marks is some(marks) {
+    marks.missing.remove(widened)
+    marks.unsent.remove(widened)
+    return
+  }
+
+  @supplied.push(widened)
 
   // Cutting takes a pass over all the runs, so it waits until several replies can share the work.
   if @supplied.size > @runs.size / runs_per_reply {
@@ -54,7 +73,46 @@ pub fn Planner.supply(edit self, range: ByteRange) {
   }
 }
 
-// Returns the cheapest ranges that include every byte that's missing.
+// Notes that the missing bytes in a range are on their way.
+pub fn Planner.mark_sent(edit self, range: ByteRange) {
+  claim never panics except [sorted.SortedMap.count_one_more]
+  claim @lacks_the_same_as(old self)
+  claim every at: Int {
+    @is_sent(at) == (@lacks(at) and ((old self).is_sent(at) or range.start <= at < range.end))
+  }
+
+  if range.size() == 0 { return }
+  if @marks is none {
+    missing = RangeSet.of(@runs_left())
+    @marks = Marks { missing, unsent: missing }
+    @runs = []
+    @supplied = []
+  }
+
+  edit marks = @marks else never
+  marks.unsent.remove(widen(range, @needed))
+}
+
+// Notes that the bytes in a range are no longer on their way.
+pub fn Planner.release(edit self, range: ByteRange) {
+  claim never panics except [sorted.SortedMap.count_one_more]
+  claim @lacks_the_same_as(old self)
+  claim every at: Int {
+    @is_sent(at) == ((old self).is_sent(at) and not (range.start <= at < range.end))
+  }
+
+  edit marks = @marks else return
+
+  // A gap at either end only comes back if the byte beyond it isn't on its way.
+  before = widen(ByteRange { start: range.start, end: range.start }, @needed)
+  after = widen(ByteRange { start: range.end, end: range.end }, @needed)
+  start = if marks.unsent.contains(before.start - 1) { before.start } else { before.end }
+  end = if marks.unsent.contains(after.end) { after.end } else { after.start }
+  if start >= end { return }
+  for run in marks.missing.within(ByteRange { start, end }) { marks.unsent.add(run) }
+}
+
+// Returns the cheapest ranges that include every byte that's missing and isn't on its way.
 pub fn Planner.plan(self) -> List<ByteRange> {
   claim never panics
   claim @is_served_by(result)
@@ -64,12 +122,17 @@ pub fn Planner.plan(self) -> List<ByteRange> {
     if @is_served_by(other) { cost(result, @prices) <= cost(other, @prices) }
   }
 
-  // Whatever the prices, no byte is asked for twice, and any that isn't missing is only passed
-  // over.
+  // Whatever the prices, no byte is asked for twice, and any that isn't to be fetched is only
+  // passed over.
   claim ascend(result)
-  claim every range in result { @lacks(range.start) and @lacks(range.end - 1) }
+  claim every range in result { @is_unsent(range.start) and @is_unsent(range.end - 1) }
 
-  runs = @runs_left()
+  runs = if @marks is some(marks) {
+    marks.unsent.within(ByteRange { start: 0, end: 1 << 56 })
+  } else {
+    @runs_left()
+  }
+
   prove every other: List<ByteRange> {
     if @is_served_by(other) { least_cost(runs, 1 << 56, @prices) <= cost(other, @prices) }
   } by {
@@ -147,11 +210,27 @@ pub spec fn cost(requests: [ByteRange], prices: Prices) -> Int {
 
 // Whether a byte is needed, and hasn't come.
 pub spec fn Planner.lacks(self, at: Int) -> Bool {
-  includes(@needed, at) and includes(@runs, at) and not includes(@supplied, at)
+  includes(@needed, at)
+    and if @marks is some(marks) {
+      marks.missing.has(at)
+    } else {
+      includes(@runs, at) and not includes(@supplied, at)
+    }
+}
+
+// Whether it's also on its way.
+pub spec fn Planner.is_sent(self, at: Int) -> Bool {
+  @lacks(at) and @marks is some(marks) and not marks.unsent.has(at)
+}
+
+pub spec fn Planner.is_unsent(self, at: Int) -> Bool { @lacks(at) and not @is_sent(at) }
+
+pub spec fn Planner.lacks_the_same_as(self, other: Planner) -> Bool {
+  @prices == other.prices and every at: Int { @lacks(at) == other.lacks(at) }
 }
 
 pub spec fn Planner.is_served_by(self, requests: [ByteRange]) -> Bool {
   every at: Int {
-    if @lacks(at) { includes(requests, at) }
+    if @is_unsent(at) { includes(requests, at) }
   }
 }

@@ -104,3 +104,29 @@ fn expect_cheapest(requests: [ByteRange], is_missing: [Bool], prices: Prices) {
   cost = requests.sum(range => prices.per_request + range.size() * prices.per_byte)
   expect cost == lowest_cost(is_missing, prices)
 }
+
+type Change = supply | mark | release
+
+test "no plan is cheaper after any replies, marks and releases" (
+  is_needed: [Bool; 40],
+  changes: List<(Change, Offset, Offset)>,
+  per_request: SmallPrice,
+  per_byte: SmallPrice,
+) {
+  prices = Prices { per_request, per_byte }
+  var planner = Planner.new(runs(is_needed, 5), prices)
+  var is_missing = is_needed, is_sent = [false; 40]
+  for (change, start, size) in changes {
+    range = ByteRange { start, end: min(start + size % 14, 40) }
+    match change {
+      :supply => planner.supply(range)
+      :mark => planner.mark_sent(range)
+      :release => planner.release(range)
+    }
+
+    if change is :supply { is_missing[start..range.end].fill(false) }
+    is_sent[start..range.end].fill(change is :mark)
+    unsent = List.filled_by(40, at => is_missing[at] and not is_sent[at])
+    expect_cheapest(planner.plan(), unsent, prices)
+  }
+}

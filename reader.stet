@@ -39,7 +39,9 @@ pub type Reader {
     @prices == old @prices and @lookup.object_size == old @lookup.object_size
   }
 
-  claim every pub method except [plan, supply, give_up] { identical(@round, old @round) }
+  claim every pub method except [plan, supply, mark_sent, release, give_up] {
+    identical(@round, old @round)
+  }
 
 // Makes a reader for an object of `object_size` bytes.
 //
@@ -73,9 +75,10 @@ pub fn Reader.is_done(self) -> Bool {
   @lookup.owed.is_empty()
 }
 
-// Returns the cheapest ranges that finish the current round, in ascending order. It doesn't know
-// which requests are on their way, so call it again when each has been supplied or has failed.
-// Records that the reader already holds become ready here, so call `next` even if it's empty.
+// Returns the cheapest ranges for the bytes that the current round needs, in ascending order. It
+// leaves out those that are marked as sent, so an empty plan may mean that it's waiting for
+// replies. Records that the reader already holds become ready here, so call `next` even if it's
+// empty.
 pub fn Reader.plan(edit self) -> List<ByteRange> {
   claim @follows(old self)
   claim terminates
@@ -83,16 +86,16 @@ pub fn Reader.plan(edit self) -> List<ByteRange> {
   // The exception, here and below, is a map's limit of 2^48 entries.
   claim never panics except [sorted.SortedMap.count_one_more]
 
-  // The ranges include every byte that it needs, and no others that do cost less at its prices.
+  // The ranges include every unsent byte that it needs, and no others that do cost less.
   claim @is_served_by(result)
   claim every other: List<ByteRange> {
     if @is_served_by(other) { cost(result, @prices) <= cost(other, @prices) }
   }
 
-  // They're inside the object, don't overlap, and start and end on bytes that it doesn't hold.
+  // They're inside the object, don't overlap, and start and end on such bytes.
   claim ascend(result)
   claim every range in result {
-    range.end <= @object_size() and @needs(range.start) and @needs(range.end - 1)
+    range.end <= @object_size() and @is_unsent(range.start) and @is_unsent(range.end - 1)
   }
 
   // A round goes on until it has all its bytes, and each new one is a step towards the last.
@@ -102,8 +105,8 @@ pub fn Reader.plan(edit self) -> List<ByteRange> {
     identical(self, old self)
   }
 
-  // No owed number is stranded: if there's nothing to fetch, then every one has its answer ready.
-  claim if result.is_empty() {
+  // No owed number is stranded: with nothing to fetch or on its way, every answer is ready.
+  claim if result.is_empty() and @has_no_marks() {
     every number: Int {
       if @owes(number) { @is_answered(number) }
     }
@@ -119,6 +122,32 @@ pub fn Reader.plan(edit self) -> List<ByteRange> {
 
   prove if @round.is_finished() and @lookup.open.size > 0 { @round.awaiting(@lookup.open[0]) > 0 }
   @round.plan()
+}
+
+// Notes that a request for a range has been sent. The bytes in it that the current round needs are
+// then on their way, and aren't planned again until they're released. Marks end with their round.
+pub fn Reader.mark_sent(edit self, range: ByteRange) {
+  claim @waits_as(old self)
+  claim never panics except [sorted.SortedMap.count_one_more]
+  claim terminates
+  claim every at: Int {
+    @is_sent(at) == (@needs(at) and ((old self).is_sent(at) or range.start <= at < range.end))
+  }
+
+  @round.mark_sent(range)
+}
+
+// Notes that a request has ended, in any way. Its bytes that are still needed are planned again,
+// however often they were marked.
+pub fn Reader.release(edit self, range: ByteRange) {
+  claim @waits_as(old self)
+  claim never panics except [sorted.SortedMap.count_one_more]
+  claim terminates
+  claim every at: Int {
+    @is_sent(at) == ((old self).is_sent(at) and not (range.start <= at < range.end))
+  }
+
+  @round.release(range)
 }
 
 // Gives the reader the object's bytes from `offset` on. They needn't match a planned range: replies
@@ -152,7 +181,7 @@ pub fn Reader.supply(edit self, offset: Int, bytes: [u8]) fails OutsideObject {
 // `unavailable`. Everything else goes on.
 pub fn Reader.give_up(edit self, range: ByteRange) {
   claim @follows(old self) and identical(@cache, old @cache)
-  claim never panics
+  claim never panics except [sorted.SortedMap.count_one_more]
   claim terminates
 
   pieces = @round.give_up(range)
@@ -297,9 +326,26 @@ pub spec fn Reader.follows(self, before: Reader) -> Bool { @lookup.follows(befor
 // Whether the current round can't finish without the byte at an offset.
 pub spec fn Reader.needs(self, at: Int) -> Bool { @round.lacks(at) }
 
-// Whether some requests include every byte that the reader needs.
+// Whether it needs a byte that's on its way.
+pub spec fn Reader.is_sent(self, at: Int) -> Bool { @round.is_sent(at) }
+
+// Whether it needs a byte that isn't.
+pub spec fn Reader.is_unsent(self, at: Int) -> Bool { @needs(at) and not @is_sent(at) }
+
+pub spec fn Reader.has_no_marks(self) -> Bool {
+  every at: Int { not @is_sent(at) }
+}
+
+// Whether it differs from `other` only in what it would plan for the bytes that they both need.
+pub spec fn Reader.waits_as(self, other: Reader) -> Bool {
+  identical(@lookup, other.lookup)
+    and identical(@cache, other.cache)
+    and @round.waits_as(other.round)
+}
+
+// Whether some requests include every byte that the reader needs, and that isn't on its way.
 pub spec fn Reader.is_served_by(self, requests: [ByteRange]) -> Bool {
   every at: Int {
-    if @needs(at) { includes(requests, at) }
+    if @is_unsent(at) { includes(requests, at) }
   }
 }

@@ -59,7 +59,7 @@ pub fn Round.is_finished(self) -> Bool {
   @unfinished == 0
 }
 
-// Returns the cheapest requests for the bytes that are still missing.
+// Returns the cheapest requests for the bytes that are still missing, and aren't on their way.
 pub fn Round.plan(self) -> List<ByteRange> {
   claim never panics
   claim @is_fetched_by(result)
@@ -68,9 +68,27 @@ pub fn Round.plan(self) -> List<ByteRange> {
   }
 
   claim ascend(result)
-  claim every range in result { @lacks(range.start) and @lacks(range.end - 1) }
+  claim every range in result { @is_unsent(range.start) and @is_unsent(range.end - 1) }
 
   @planner.plan()
+}
+
+pub fn Round.mark_sent(edit self, range: ByteRange) {
+  claim @waits_as(old self)
+  claim every at: Int {
+    @is_sent(at) == (@lacks(at) and ((old self).is_sent(at) or range.start <= at < range.end))
+  }
+
+  @planner.mark_sent(range)
+}
+
+pub fn Round.release(edit self, range: ByteRange) {
+  claim @waits_as(old self)
+  claim every at: Int {
+    @is_sent(at) == ((old self).is_sent(at) and not (range.start <= at < range.end))
+  }
+
+  @planner.release(range)
 }
 
 // Takes what it's missing from a reply, and returns the pieces that this completes.
@@ -156,7 +174,7 @@ pub fn Round.accept_held(edit self, cache: SparseBytes, range: ByteRange) -> Lis
 
 // Stops waiting for each piece that lacks a byte in `range`, and returns those pieces.
 pub fn Round.give_up(edit self, range: ByteRange) -> List<Piece> {
-  claim never panics
+  claim never panics except [sorted.SortedMap.count_one_more]
   claim every piece: Piece {
     (old self).awaiting(piece) == @awaiting(piece) + result.count_of(piece)
   }
@@ -234,10 +252,21 @@ pub spec fn Round.awaits_part_of(self, piece: Piece, range: ByteRange) -> Bool {
   @awaiting(piece) > 0 and any at in range.start..range.end { piece.includes(at) and @lacks(at) }
 }
 
-// Whether some requests include every byte that the round lacks.
+// Whether it lacks a byte that's on its way.
+pub spec fn Round.is_sent(self, at: Int) -> Bool { @planner.is_sent(at) }
+
+// Whether it lacks a byte that isn't.
+pub spec fn Round.is_unsent(self, at: Int) -> Bool { @lacks(at) and not @is_sent(at) }
+
+// Whether it's waiting for the same pieces as `other`, and has the same parts of them.
+pub spec fn Round.waits_as(self, other: Round) -> Bool {
+  identical(@slots, other.slots) and identical(@parts, other.parts)
+}
+
+// Whether some requests include every byte that the round lacks, and that isn't on its way.
 pub spec fn Round.is_fetched_by(self, requests: [ByteRange]) -> Bool {
   every at: Int {
-    if @lacks(at) { includes(requests, at) }
+    if @is_unsent(at) { includes(requests, at) }
   }
 }
 

@@ -14,12 +14,28 @@ spec fn are_runs_of(runs: [ByteRange], needed: [ByteRange], prices: Prices) -> B
       includes(needed, run.start) and includes(needed, run.end - 1)
     })
     and every at: Int {
-      if includes(runs, at) and not includes(needed, at) {
-        any i in 1..needed.size {
-          is_in_cheap_gap(at, needed[i - 1].end, needed[i].start, prices)
-        }
-      }
+      if includes(runs, at) and not includes(needed, at) { is_cheap_to_pass(at, needed, prices) }
     }
+}
+
+// The same of both sets. Only missing bytes can be unsent.
+spec fn Marks.are_runs_of(self, needed: [ByteRange], prices: Prices) -> Bool {
+  has_needed_ends(@missing, needed) and has_needed_ends(@unsent, needed) and every at: Int {
+    (not @unsent.has(at) or @missing.has(at))
+      and (not @missing.has(at) or includes(needed, at) or is_cheap_to_pass(at, needed, prices))
+  }
+}
+
+spec fn has_needed_ends(runs: RangeSet, needed: [ByteRange]) -> Bool {
+  every at: Int {
+    if runs.has(at) and not includes(needed, at) { runs.has(at - 1) and runs.has(at + 1) }
+  }
+}
+
+spec fn is_cheap_to_pass(at: Int, needed: [ByteRange], prices: Prices) -> Bool {
+  any i in 1..needed.size {
+    is_in_cheap_gap(at, needed[i - 1].end, needed[i].start, prices)
+  }
 }
 
 spec fn is_in_cheap_gap(at: Int, start: Int, end: Int, prices: Prices) -> Bool {

@@ -1,5 +1,6 @@
 // Runs a reader beside a model that tracks each byte, with a caller who wants records at any time,
-// and loses, cuts, repeats, reorders and damages its replies, or gives up on them.
+// and loses, cuts, repeats, reorders and damages its replies, and may mark, release or give up on
+// ranges.
 
 import byteranges { ByteRange, Prices, Reader }
 import random
@@ -9,7 +10,8 @@ type Model {
   fanout: Int,
   levels: List<List<ByteRange>>,  // Where each piece is. The records come first.
   cache: Cache,
-  missing: List<Bool>,      // Marks the bytes that the current round still has to fetch.
+  missing: List<Bool>,  // Marks the bytes that the current round still has to fetch.
+  is_sent: List<Bool>,
   is_wrong: List<Bool>,     // Marks the bad ones among those that it has.
   open: List<Fetch> = [],   // The round's unfinished pieces.
   again: List<Fetch> = [],  // Those that failed with old bytes, for one extra round.
@@ -96,7 +98,14 @@ fn Model.new(records: [List<u8>], fanout: Int, cache_bytes: Size) -> Model {
     if level.size == 1 {
       unmarked = List.filled(end + 40, false)
       cache = Cache { limit: cache_bytes, is_held: unmarked, is_wrong: unmarked }
-      return Model { fanout, levels, cache, missing: unmarked, is_wrong: unmarked }
+      return Model {
+        fanout,
+        levels,
+        cache,
+        missing: unmarked,
+        is_sent: unmarked,
+        is_wrong: unmarked,
+      }
     }
 
     sizes = level.chunks(fanout).map(listed => {
@@ -106,6 +115,7 @@ fn Model.new(records: [List<u8>], fanout: Int, cache_bytes: Size) -> Model {
 }
 
 fn Model.start_round(edit self, take pieces: List<Fetch>) {
+  @is_sent.fill(false)
   for edit piece in pieces {
     for at in piece.range.start..piece.range.end {
       @missing[at] = not @cache.is_held[at]
@@ -239,6 +249,8 @@ fn run(seed: u32, cache_bytes: Size, bad_chance: F64 = 0.0, is_pooled: Bool = fa
     expect reader.is_done() == model.owed.is_empty()
   }
 
+  reader.release(range(0, object.size))
+  model.is_sent.fill(false)
   while not model.owed.is_empty() {
     for whole in plan_both(edit reader, edit model, prices) {
       reader.supply(whole.start, object[whole.start..whole.end])
@@ -259,16 +271,28 @@ fn manage_pool(edit reader: Reader, edit model: Model, edit rng: random.Rng, ask
     chosen = range(start, min(start + rng.below(20), model.missing.size))
   }
 
-  if rng.chance(0.05) {
-    reader.give_up(chosen)
-    model.give_up(chosen)
+  match rng.below(20) {
+    0 => {
+      reader.give_up(chosen)
+      model.give_up(chosen)
+    }
+    1..=8 => {
+      reader.mark_sent(chosen)
+      model.is_sent[chosen.start..chosen.end].fill(true)
+    }
+    9..=14 => {
+      reader.release(chosen)
+      model.is_sent[chosen.start..chosen.end].fill(false)
+    }
+    else => {}
   }
 }
 
 fn plan_both(edit reader: Reader, edit model: Model, prices: Prices) -> List<ByteRange> {
   plan = reader.plan()
   model.advance()
-  expect_cheapest(plan, model.missing, prices)
+  unsent = List.filled_by(model.missing.size, at => model.missing[at] and not model.is_sent[at])
+  expect_cheapest(plan, unsent, prices)
   plan
 }
 

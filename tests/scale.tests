@@ -2,7 +2,8 @@
 // runs into the limit that every test has.
 
 import byteranges { Prices, Reader }
-import ./helpers { Transcript, object_of }
+import random
+import ./helpers { Transcript, answers, free_requests, object_of, range, series, supply }
 
 test "planning again after each short reply doesn't go through every record" {
   count = 200_000
@@ -45,4 +46,43 @@ test "a short plan is quick, whatever the records, the prices and the order of t
   var read = Transcript {}
   read.take_answers(edit reader)
   expect read.records.size == count / step and reader.is_done()
+}
+
+// Returns an object of one-byte records, and a reader that holds its index and wants every other.
+fn every_other(count: Size, prices: Prices) -> (List<u8>, Reader) {
+  object = object_of(List.filled(2 * count, [7]), 1024)
+  var reader = Reader.new(object.size, prices)
+  reader.supply(2 * count, object[2 * count..])
+  reader.want(series(0, count, step: 2))
+  (object, reader)
+}
+
+test "marking and releasing a long range for each short reply doesn't go through every record" {
+  var (object, reader) = every_other(100_000, Prices { per_request: 100, per_byte: 1 })
+  while reader.plan() is [asked] {
+    reader.mark_sent(asked)
+    supply(edit reader, object, range(asked.start, asked.start + 1))
+    reader.release(asked)
+  }
+
+  expect answers(edit reader).records.size == 100_000
+}
+
+test "many requests can be marked, and then fail in any order, with a plan after each" {
+  var (object, reader) = every_other(100_000, free_requests)
+  var plan = reader.plan(), rng = random.new(1)
+  rng.shuffle(edit plan)
+  for asked in plan { reader.mark_sent(asked) }
+  for asked in plan { reader.release(asked) }
+  expect reader.plan().size == 100_000
+
+  reader.mark_sent(range(0, object.size))
+  for asked in plan {
+    reader.release(asked)
+    expect reader.plan() == [asked]
+    if asked.start % 4 == 0 { supply(edit reader, object, asked) } else { reader.give_up(asked) }
+  }
+
+  read = answers(edit reader)
+  expect read.records.size == 50_000 and read.refusals.size == 50_000
 }
