@@ -1,0 +1,26 @@
+import random
+import ./tests/helpers { expect_cheapest, range }
+
+test "no plan within the limit is cheaper" (seed: u32) {
+  var rng = random.new(seed), missing = List<ByteRange>(), is_missing = List<Bool>()
+  (longest, widest) = (1 + rng.below(30), 1 + rng.below(8))
+  for _ in 0..rng.below(40) {
+    is_missing.grow_by(1 + rng.below(widest), false)
+    start = is_missing.size
+    is_missing.grow_by(1 + rng.below(longest), true)
+    missing.push(range(start, is_missing.size))
+  }
+
+  unit = each(1, 1 << 40)
+  prices = Prices { per_request: rng.below(60 * unit), per_byte: rng.below(4 * unit) }
+  limit = 1 + rng.below(60)
+  expect_cheapest(cut(missing, prices, limit), is_missing, prices, limit)
+}
+
+test "the largest prices, offsets and limits don't overflow" {
+  most = Int.max_value()
+  prices = Prices { per_request: most, per_byte: most }
+  short = [range(0, 1), range((1 << 56) - 1, 1 << 56)]
+  expect cut(short, prices, each(1, 1 << 56, most)) == short
+  expect cut([range(0, 1 << 56)], prices, 1 << 55) == [range(0, 1 << 55), range(1 << 55, 1 << 56)]
+}
