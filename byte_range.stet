@@ -55,6 +55,22 @@ pub fn subtract(needed: [ByteRange], held: [ByteRange]) -> List<ByteRange> {
   missing
 }
 
+// Returns the parts of some ranges that are in `window`.
+pub fn clip(ranges: [ByteRange], window: ByteRange) -> List<ByteRange> {
+  proved require ascend(ranges) and window.start < window.end
+  claim never panics
+  claim ascend(result) and every at: Int {
+    includes(result, at) == (includes(ranges, at) and window.start <= at < window.end)
+  }
+
+  later = ranges[ranges.partition_point(range => range.end <= window.start)..]
+  overlapping = later[..later.partition_point(range => range.start < window.end)]
+  overlapping.map(range => ByteRange {
+    start: max(range.start, window.start),
+    end: min(range.end, window.end),
+  })
+}
+
 // Whether the byte at an offset is in any of the ranges.
 pub spec fn includes(ranges: [ByteRange], at: Int) -> Bool {
   any range in ranges { range.start <= at < range.end }

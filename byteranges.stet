@@ -6,6 +6,7 @@ pub module
 must only panic explicitly
 
 import ./byte_range
+import ./cutting
 import ./layout
 import ./lookup
 import ./planner
@@ -20,6 +21,7 @@ pub type Fanout = layout.Fanout
 pub type Reader = reader.Reader
 pub type Prices = planner.Prices
 pub type Price = planner.Price
+pub type RequestLimit = cutting.RequestLimit
 pub type ByteRange = byte_range.ByteRange
 pub type Record = lookup.Record
 

@@ -1,9 +1,10 @@
 // Chooses the cheapest requests that fetch some bytes.
 
-part proofs/planner
+part limiting, proofs/planner
 
 import sorted
-import ./byte_range { ByteRange, ascend, includes, subtract }
+import ./byte_range { ByteRange, ascend, clip, includes, subtract }
+import ./cutting { RequestLimit, cut, fit, no_limit }
 import ./range_set { RangeSet }
 
 pub type Price = Int where it >= 0
@@ -20,6 +21,7 @@ const runs_per_reply = 16
 // again after each reply doesn't pay each time for every needed range.
 pub type Planner {
   pub readonly prices: Prices,
+  pub readonly limit: RequestLimit,
   needed: List<ByteRange>,
   runs: List<ByteRange>,  // The missing bytes, and gaps between them that are worth fetching.
   supplied: List<ByteRange> = [],  // What has come, and hasn't been cut out of the runs yet.
@@ -28,14 +30,15 @@ pub type Planner {
   claim ascend(@needed) and are_runs_of(@runs, @needed, @prices)
   claim every range in @supplied { lies_between(range, @needed) }
   claim if @marks is some(marks) { marks.are_runs_of(@needed, @prices) }
+  claim every pub method { @prices == old @prices and @limit == old @limit }
 
 // The runs, and those parts of them that aren't on their way. A release has to look up a range,
 // which the lists can't do. But they're quicker, so a caller who marks nothing keeps them.
 type Marks { missing: RangeSet, unsent: RangeSet }
 
-pub fn Planner.new(needed: [ByteRange], prices: Prices) -> Planner {
+pub fn Planner.new(needed: [ByteRange], prices: Prices, limit: RequestLimit = no_limit) -> Planner {
   proved require ascend(needed)
-  claim result.prices == prices
+  claim result.prices == prices and result.limit == limit
   claim every at: Int {
     result.lacks(at) == includes(needed, at) and not result.is_sent(at)
   }
@@ -43,13 +46,12 @@ pub fn Planner.new(needed: [ByteRange], prices: Prices) -> Planner {
   // When requests are free, only ranges that touch are joined.
   merged = join(needed, Prices { per_request: 0, per_byte: 1 })
   runs = join(merged, prices)
-  Planner { prices, needed: merged, runs }
+  Planner { prices, limit, needed: merged, runs }
 }
 
 // Notes that some bytes have come, or are no longer needed.
 pub fn Planner.supply(edit self, range: ByteRange) {
   claim never panics except [sorted.SortedMap.count_one_more]
-  claim @prices == old @prices
   claim every at: Int {
     @lacks(at) == ((old self).lacks(at) and not (range.start <= at < range.end))
   }
@@ -114,7 +116,7 @@ pub fn Planner.release(edit self, range: ByteRange) {
 
 // Returns the cheapest ranges that include every byte that's missing and isn't on its way.
 pub fn Planner.plan(self) -> List<ByteRange> {
-  claim never panics
+  claim never panics except [sorted.SortedMap.count_one_more]
   claim @is_served_by(result)
 
   // The other plans include those whose requests overlap or are out of order.
@@ -133,13 +135,9 @@ pub fn Planner.plan(self) -> List<ByteRange> {
     @runs_left()
   }
 
-  prove every other: List<ByteRange> {
-    if @is_served_by(other) { least_cost(runs, 1 << 56, @prices) <= cost(other, @prices) }
-  } by {
-    no_plan_is_cheaper(runs, @needed, other, 1 << 56, @prices)
-  }
-
-  join(runs, @prices)
+  requests = join(runs, @prices)
+  if requests.all(range => range.size() <= @limit) { return requests }
+  plan_in_groups(runs, @needed, @prices, @limit)
 }
 
 fn Planner.runs_left(self) -> List<ByteRange> {
@@ -226,11 +224,11 @@ pub spec fn Planner.is_sent(self, at: Int) -> Bool {
 pub spec fn Planner.is_unsent(self, at: Int) -> Bool { @lacks(at) and not @is_sent(at) }
 
 pub spec fn Planner.lacks_the_same_as(self, other: Planner) -> Bool {
-  @prices == other.prices and every at: Int { @lacks(at) == other.lacks(at) }
+  every at: Int { @lacks(at) == other.lacks(at) }
 }
 
 pub spec fn Planner.is_served_by(self, requests: [ByteRange]) -> Bool {
-  every at: Int {
+  fit(requests, @limit) and every at: Int {
     if @is_unsent(at) { includes(requests, at) }
   }
 }

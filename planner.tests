@@ -1,3 +1,5 @@
+import ./tests/helpers
+
 fn ranges(pairs: [(Size, Size)]) -> List<ByteRange> {
   pairs.map(((start, end)) => ByteRange { start, end })
 }
@@ -107,26 +109,35 @@ fn expect_cheapest(requests: [ByteRange], is_missing: [Bool], prices: Prices) {
 
 type Change = supply | mark | release
 
-test "no plan is cheaper after any replies, marks and releases" (
+fn Planner.apply(edit self, change: Change, range: ByteRange) {
+  match change {
+    :supply => @supply(range)
+    :mark => @mark_sent(range)
+    :release => @release(range)
+  }
+}
+
+test "no plan within a limit is cheaper after any replies, marks and releases" (
   is_needed: [Bool; 40],
   changes: List<(Change, Offset, Offset)>,
   per_request: SmallPrice,
   per_byte: SmallPrice,
+  longest: Offset,
 ) {
   prices = Prices { per_request, per_byte }
-  var planner = Planner.new(runs(is_needed, 5), prices)
+  limit = each(no_limit, 1 + longest, 1 + longest % 8)
+  var planner = Planner.new(runs(is_needed, 5), prices, limit)
+  var unlimited = Planner.new(runs(is_needed, 5), prices)
   var is_missing = is_needed, is_sent = [false; 40]
   for (change, start, size) in changes {
     range = ByteRange { start, end: min(start + size % 14, 40) }
-    match change {
-      :supply => planner.supply(range)
-      :mark => planner.mark_sent(range)
-      :release => planner.release(range)
-    }
-
+    planner.apply(change, range)
+    unlimited.apply(change, range)
     if change is :supply { is_missing[start..range.end].fill(false) }
     is_sent[start..range.end].fill(change is :mark)
     unsent = List.filled_by(40, at => is_missing[at] and not is_sent[at])
-    expect_cheapest(planner.plan(), unsent, prices)
+    (requests, whole) = (planner.plan(), unlimited.plan())
+    helpers.expect_cheapest(requests, unsent, prices, limit)
+    expect requests == whole or whole.any(asked => asked.size() > limit)
   }
 }

@@ -3,6 +3,7 @@
 import sorted
 import ./byte_range { ByteRange, ascend, includes }
 import ./cache { Cache, limit_for }
+import ./cutting { RequestLimit, fit, no_limit }
 import ./layout { Reason }
 import ./lookup { Lookup, Record, Unreadable }
 import ./planner { Prices, cost }
@@ -21,11 +22,12 @@ pub OutsideObject is Shown {
 pub type Reader {
   prices: Prices,
   cache_bytes: Size,
+  longest_request: RequestLimit,
   lookup: Lookup,
   round: Round,
   cache: Cache = Cache.new(),
 }
-  claim @round.prices() == @prices
+  claim @round.prices() == @prices and @round.limit() == @longest_request
 
   // The round is waiting for exactly the pieces that the owed numbers are waiting for.
   claim every piece: Piece { @lookup.open.count_of(piece) == @round.awaiting(piece) }
@@ -36,7 +38,9 @@ pub type Reader {
   }
 
   claim every pub method {
-    @prices == old @prices and @lookup.object_size == old @lookup.object_size
+    @prices == old @prices
+      and @longest_request == old @longest_request
+      and @lookup.object_size == old @lookup.object_size
   }
 
   claim every pub method except [plan, supply, mark_sent, release, give_up] {
@@ -48,11 +52,20 @@ pub type Reader {
 // It uses about `cache_bytes` of memory to hold what it has been given, gaps included, for later
 // rounds. It forgets first what has gone longest without being supplied or used. Unfinished pieces
 // and undelivered records are kept apart from that, and are never forgotten.
-pub fn Reader.new(object_size: Size, prices: Prices, cache_bytes: Size = 64 << 20) -> Reader {
+//
+// No range that it plans is longer than `longest_request`.
+pub fn Reader.new(
+  object_size: Size,
+  prices: Prices,
+  cache_bytes: Size = 64 << 20,
+  longest_request: RequestLimit = no_limit,
+) -> Reader {
   claim result.prices == prices and result.object_size() == object_size
+  claim result.longest_request == longest_request
   claim every number: Int { not result.owes(number) }
 
-  Reader { prices, cache_bytes, lookup: Lookup.new(object_size), round: Round.empty(prices) }
+  round = Round.empty(prices, longest_request)
+  Reader { prices, cache_bytes, longest_request, lookup: Lookup.new(object_size), round }
 }
 
 // Asks for records, in any order. A number that's already waiting for its answer is ignored.
@@ -86,7 +99,7 @@ pub fn Reader.plan(edit self) -> List<ByteRange> {
   // The exception, here and below, is a map's limit of 2^48 entries.
   claim never panics except [sorted.SortedMap.count_one_more]
 
-  // The ranges include every unsent byte that it needs, and no others that do cost less.
+  // The ranges fit the limit and include every unsent byte, and no others that do so cost less.
   claim @is_served_by(result)
   claim every other: List<ByteRange> {
     if @is_served_by(other) { cost(result, @prices) <= cost(other, @prices) }
@@ -216,7 +229,7 @@ pub fn Reader.next(edit self) -> Record? fails Unreadable {
 fn Reader.start_round(edit self) {
   proved require @round.is_finished() and @lookup.has_next_round()
   claim @lookup.follows(old @lookup) and @lookup.rounds_left() < (old @lookup).rounds_left()
-  claim @prices == old @prices
+  claim @prices == old @prices and @longest_request == old @longest_request
   claim never panics except [sorted.SortedMap.count_one_more]
 
   prove if @lookup.open.size > 0 { @round.awaiting(@lookup.open[0]) > 0 }
@@ -231,7 +244,7 @@ fn Reader.start_round(edit self) {
   prove every piece: Piece { @lookup.open.count_of(piece) == pieces.count_of(piece) }
   pieces.sort_by_int(piece => piece.number)
   prove every piece: Piece { @lookup.open.count_of(piece) == pieces.count_of(piece) }
-  @round = Round.of(pieces, @prices) else {
+  @round = Round.of(pieces, @prices, @longest_request) else {
     for i, piece in pieces {
       invariant every other: Piece { @lookup.open.count_of(other) == pieces[i..].count_of(other) }
       invariant @lookup.follows(started)
@@ -343,9 +356,9 @@ pub spec fn Reader.waits_as(self, other: Reader) -> Bool {
     and @round.waits_as(other.round)
 }
 
-// Whether some requests include every byte that the reader needs, and that isn't on its way.
+// Whether some requests fit the limit, and include every needed byte that isn't on its way.
 pub spec fn Reader.is_served_by(self, requests: [ByteRange]) -> Bool {
-  every at: Int {
+  fit(requests, @longest_request) and every at: Int {
     if @is_unsent(at) { includes(requests, at) }
   }
 }

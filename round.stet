@@ -4,6 +4,7 @@ part proofs/round
 
 import sorted
 import ./byte_range { ByteRange, are_ascending, ascend, includes }
+import ./cutting { RequestLimit, fit, no_limit }
 import ./layout { Entry }
 import ./planner { Planner, Prices, cost }
 import ./sparse { Span, SparseBytes }
@@ -24,14 +25,16 @@ pub type Round {
   claim @unfinished == @slots.count(slot => slot.missing > 0)
   claim every slot in @slots { slot.agrees_with(@parts) }
   claim every at: Int { @planner.lacks(at) == @lacks(at) }
-  claim every pub method { @prices() == (old self).prices() }
+  claim every pub method {
+    @prices() == (old self).prices() and @limit() == (old self).limit()
+  }
 
 type Slot { piece: Piece, missing: Size }
 
 // Returns none unless the pieces are in ascending order, and none of them is empty or overlaps.
-pub fn Round.of(pieces: [Piece], prices: Prices) -> Round? {
+pub fn Round.of(pieces: [Piece], prices: Prices, limit: RequestLimit = no_limit) -> Round? {
   claim (result is not none) == ascend(pieces.map(piece => piece.entry.range))
-  claim if result is some(round) { round.prices() == prices }
+  claim if result is some(round) { round.prices() == prices and round.limit() == limit }
   claim if result is some(round) {
     every piece: Piece { round.awaiting(piece) == pieces.count_of(piece) }
   }
@@ -43,13 +46,13 @@ pub fn Round.of(pieces: [Piece], prices: Prices) -> Round? {
   }
 
   if not are_ascending(pieces.map(piece => piece.entry.range)) { return none }
-  planner = Planner.new(pieces.map(piece => piece.entry.range), prices)
+  planner = Planner.new(pieces.map(piece => piece.entry.range), prices, limit)
   slots = pieces.map(piece => Slot { piece, missing: piece.entry.range.size() })
   Round { slots, unfinished: pieces.size, planner }
 }
 
-pub fn Round.empty(prices: Prices) -> Round {
-  Round { slots: [], unfinished: 0, planner: Planner.new([], prices) }
+pub fn Round.empty(prices: Prices, limit: RequestLimit) -> Round {
+  Round { slots: [], unfinished: 0, planner: Planner.new([], prices, limit) }
 }
 
 pub fn Round.is_finished(self) -> Bool {
@@ -61,7 +64,7 @@ pub fn Round.is_finished(self) -> Bool {
 
 // Returns the cheapest requests for the bytes that are still missing, and aren't on their way.
 pub fn Round.plan(self) -> List<ByteRange> {
-  claim never panics
+  claim never panics except [sorted.SortedMap.count_one_more]
   claim @is_fetched_by(result)
   claim every other: List<ByteRange> {
     if @is_fetched_by(other) { cost(result, @prices()) <= cost(other, @prices()) }
@@ -239,6 +242,8 @@ fn Slot.fill(edit self, part: Span, edit parts: SparseBytes) -> List<u8>? {
 
 pub spec fn Round.prices(self) -> Prices { @planner.prices }
 
+pub spec fn Round.limit(self) -> Int { @planner.limit }
+
 // How many times the round is still waiting for a piece, which is 0 or 1.
 pub spec fn Round.awaiting(self, piece: Piece) -> Int { awaiting(@slots, piece) }
 
@@ -263,9 +268,9 @@ pub spec fn Round.waits_as(self, other: Round) -> Bool {
   identical(@slots, other.slots) and identical(@parts, other.parts)
 }
 
-// Whether some requests include every byte that the round lacks, and that isn't on its way.
+// Whether some requests fit the limit, and include every byte that's unsent.
 pub spec fn Round.is_fetched_by(self, requests: [ByteRange]) -> Bool {
-  every at: Int {
+  fit(requests, @limit()) and every at: Int {
     if @is_unsent(at) { includes(requests, at) }
   }
 }

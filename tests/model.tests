@@ -6,6 +6,8 @@ import byteranges { ByteRange, Prices, Reader }
 import random
 import ./helpers { object_of, range }
 
+const no_limit = Int.max_value()
+
 type Model {
   fanout: Int,
   levels: List<List<ByteRange>>,  // Where each piece is. The records come first.
@@ -218,7 +220,8 @@ fn run(seed: u32, cache_bytes: Size, bad_chance: F64 = 0.0, is_pooled: Bool = fa
   var model = Model.new(records, fanout, cache_bytes)
   expect model.missing.size == object.size
 
-  var reader = Reader.new(object.size, prices, cache_bytes)
+  limit = if is_pooled and rng.chance(0.7) { 1 + rng.below(60) } else { no_limit }
+  var reader = Reader.new(object.size, prices, cache_bytes, limit)
   var asked = List<ByteRange>()
   for _ in 0..150 {
     match rng.below(8) {
@@ -230,7 +233,7 @@ fn run(seed: u32, cache_bytes: Size, bad_chance: F64 = 0.0, is_pooled: Bool = fa
         }
       }
       // Some replies are to earlier rounds.
-      1 | 2 => asked = asked.last_items(2) + plan_both(edit reader, edit model, prices)
+      1 | 2 => asked = asked.last_items(2) + plan_both(edit reader, edit model, prices, limit)
       3 => expect_answer(edit reader, edit model, records)
       else => if rng.choice(asked) is some(whole) {
         start = if rng.chance(0.2) { whole.start + rng.below(whole.size()) } else { whole.start }
@@ -252,7 +255,7 @@ fn run(seed: u32, cache_bytes: Size, bad_chance: F64 = 0.0, is_pooled: Bool = fa
   reader.release(range(0, object.size))
   model.is_sent.fill(false)
   while not model.owed.is_empty() {
-    for whole in plan_both(edit reader, edit model, prices) {
+    for whole in plan_both(edit reader, edit model, prices, limit) {
       reader.supply(whole.start, object[whole.start..whole.end])
       model.supply(whole, range(0, 0))
     }
@@ -288,11 +291,21 @@ fn manage_pool(edit reader: Reader, edit model: Model, edit rng: random.Rng, ask
   }
 }
 
-fn plan_both(edit reader: Reader, edit model: Model, prices: Prices) -> List<ByteRange> {
+fn plan_both(
+  edit reader: Reader,
+  edit model: Model,
+  prices: Prices,
+  limit: Int,
+) -> List<ByteRange> {
   plan = reader.plan()
   model.advance()
   unsent = List.filled_by(model.missing.size, at => model.missing[at] and not model.is_sent[at])
-  expect_cheapest(plan, unsent, prices)
+  if limit == no_limit {
+    expect_cheapest(plan, unsent, prices)
+  } else {
+    helpers.expect_cheapest(plan, unsent, prices, limit)
+  }
+
   plan
 }
 
