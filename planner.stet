@@ -26,6 +26,7 @@ pub type Planner {
   runs: List<ByteRange>,  // The missing bytes, and gaps between them that are worth fetching.
   supplied: List<ByteRange> = [],  // What has come, and hasn't been cut out of the runs yet.
   marks: Marks? = none,  // From the first mark on, this takes the place of the two lists above.
+  earlier: Earlier = Earlier {},
 }
   claim ascend(@needed) and are_runs_of(@runs, @needed, @prices)
   claim every range in @supplied { lies_between(range, @needed) }
@@ -115,7 +116,8 @@ pub fn Planner.release(edit self, range: ByteRange) {
 }
 
 // Returns the cheapest ranges that include every byte that's missing and isn't on its way.
-pub fn Planner.plan(self) -> List<ByteRange> {
+pub fn Planner.plan(edit self) -> List<ByteRange> {
+  claim @plans_as(old self)
   claim never panics except [sorted.SortedMap.count_one_more]
   claim @is_served_by(result)
 
@@ -135,9 +137,11 @@ pub fn Planner.plan(self) -> List<ByteRange> {
     @runs_left()
   }
 
-  requests = join(runs, @prices)
-  if requests.all(range => range.size() <= @limit) { return requests }
-  plan_in_groups(runs, @needed, @prices, @limit)
+  whole = join(runs, @prices)
+  if whole.all(range => range.size() <= @limit) { return whole }
+  requests = plan_in_groups(runs, @needed, @prices, @limit, @earlier)
+  @earlier = Earlier { runs, requests }
+  requests
 }
 
 fn Planner.runs_left(self) -> List<ByteRange> {
@@ -225,6 +229,13 @@ pub spec fn Planner.is_unsent(self, at: Int) -> Bool { @lacks(at) and not @is_se
 
 pub spec fn Planner.lacks_the_same_as(self, other: Planner) -> Bool {
   every at: Int { @lacks(at) == other.lacks(at) }
+}
+
+// Whether it's the same as `other`, apart from the plan that it remembers if it has a limit.
+pub spec fn Planner.plans_as(self, other: Planner) -> Bool {
+  @lacks_the_same_as(other)
+    and (every at: Int { @is_sent(at) == other.is_sent(at) })
+    and (@limit < no_limit or identical(self, other))
 }
 
 pub spec fn Planner.is_served_by(self, requests: [ByteRange]) -> Bool {

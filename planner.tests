@@ -1,3 +1,4 @@
+import random
 import ./tests/helpers
 
 fn ranges(pairs: [(Size, Size)]) -> List<ByteRange> {
@@ -139,5 +140,33 @@ test "no plan within a limit is cheaper after any replies, marks and releases" (
     (requests, whole) = (planner.plan(), unlimited.plan())
     helpers.expect_cheapest(requests, unsent, prices, limit)
     expect requests == whole or whole.any(asked => asked.size() > limit)
+  }
+}
+
+test "what's left of a plan is only used again while it's the cheapest" (seed: u32) {
+  var rng = random.new(seed)
+  prices = Prices { per_request: rng.below(30), per_byte: rng.below(3) }
+  limit = 1 + rng.below(15)
+  var is_missing = List.filled_by(120, _ => rng.chance(0.6)), is_sent = List.filled(120, false)
+  var planner = Planner.new(runs(is_missing, 5), prices, limit), sent = List<ByteRange>()
+  for _ in 0..30 {
+    requests = planner.plan()
+    unsent = List.filled_by(120, at => is_missing[at] and not is_sent[at])
+    helpers.expect_cheapest(requests, unsent, prices, limit)
+
+    // Take the first request, the last, any, or a part of any. Or release one that was sent.
+    change = [Change.supply, :mark, :mark, :release][rng.below(4)]
+    pool = if change is :release { sent } else { requests }
+    if pool.is_empty() { continue }
+    var range = pool[[0, pool.size - 1, rng.below(pool.size)][rng.below(3)]]
+    if rng.chance(0.3) {
+      start = range.start + rng.below(range.size())
+      range = ByteRange { start, end: start + 1 + rng.below(range.end - start) }
+    }
+
+    planner.apply(change, range)
+    if change is :supply { is_missing[range.start..range.end].fill(false) }
+    if change is :mark { sent.push(range) }
+    is_sent[range.start..range.end].fill(change is :mark)
   }
 }

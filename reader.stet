@@ -115,8 +115,11 @@ pub fn Reader.plan(edit self) -> List<ByteRange> {
   claim if (old @round).is_finished() {
     result.is_empty() or @lookup.rounds_left() < (old @lookup).rounds_left()
   } else {
-    identical(self, old self)
+    @waits_as(old self) and (@longest_request < no_limit or identical(self, old self))
   }
+
+  // Marks last as long as their round, and no longer.
+  claim every at: Int { @is_sent(at) == (old self).is_sent(at) }
 
   // No owed number is stranded: with nothing to fetch or on its way, every answer is ready.
   claim if result.is_empty() and @has_no_marks() {

@@ -63,7 +63,9 @@ pub fn Round.is_finished(self) -> Bool {
 }
 
 // Returns the cheapest requests for the bytes that are still missing, and aren't on their way.
-pub fn Round.plan(self) -> List<ByteRange> {
+pub fn Round.plan(edit self) -> List<ByteRange> {
+  claim @waits_as(old self) and every at: Int { @is_sent(at) == (old self).is_sent(at) }
+  claim if @limit() >= no_limit { identical(self, old self) }
   claim never panics except [sorted.SortedMap.count_one_more]
   claim @is_fetched_by(result)
   claim every other: List<ByteRange> {

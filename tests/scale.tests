@@ -1,7 +1,7 @@
 // Each of these reads is quick unless its work grows with the square of its size. In that case it
 // runs into the limit that every test has.
 
-import byteranges { Prices, Reader }
+import byteranges { ByteRange, Prices, Reader }
 import random
 import ./helpers { Transcript, answers, free_requests, object_of, range, series, supply }
 
@@ -49,9 +49,9 @@ test "a short plan is quick, whatever the records, the prices and the order of t
 }
 
 // Returns an object of one-byte records, and a reader that holds its index and wants every other.
-fn every_other(count: Size, prices: Prices) -> (List<u8>, Reader) {
+fn every_other(count: Size, prices: Prices, longest_request: Size = 1 << 56) -> (List<u8>, Reader) {
   object = object_of(List.filled(2 * count, [7]), 1024)
-  var reader = Reader.new(object.size, prices)
+  var reader = Reader.new(object.size, prices, longest_request: longest_request)
   reader.supply(2 * count, object[2 * count..])
   reader.want(series(0, count, step: 2))
   (object, reader)
@@ -85,4 +85,22 @@ test "many requests can be marked, and then fail in any order, with a plan after
 
   read = answers(edit reader)
   expect read.records.size == 50_000 and read.refusals.size == 50_000
+}
+
+test "a pool that marks only what it sends doesn't have every record cut up again for each reply" {
+  var (object, reader) = every_other(500_000, Prices { per_request: 1_000_000, per_byte: 1 }, 200)
+  var flying = List<ByteRange>(), rng = random.new(1)
+  loop {
+    for asked in reader.plan().first_items(16 - flying.size) {
+      reader.mark_sent(asked)
+      flying.push(asked)
+    }
+
+    if flying.is_empty() { break }
+    ended = flying.swap_remove(rng.below(flying.size))
+    if rng.chance(0.98) { supply(edit reader, object, ended) }
+    reader.release(ended)
+  }
+
+  expect answers(edit reader).records.size == 500_000
 }
