@@ -2,7 +2,7 @@
 // argument multiplies the sizes. Records are worked out from their offsets, so only the index is
 // stored.
 
-import byteranges { ByteRange, Prices, Reader, Writer }
+import byteranges { ByteRange, Prices, Reader, RequestLimit, Writer }
 import random
 
 // Replies are supplied in parts of this size, as a download would deliver them.
@@ -42,9 +42,12 @@ fn Object.get(self, range: ByteRange) -> List<u8> {
 }
 
 // Reads every `step`th record, with each round's parts supplied in a random order.
-fn Object.read(self, step: Size, per_request: Size) {
+// With a limit, it also marks each request, and plans again after each part.
+fn Object.read(self, step: Size, per_request: Size, limit: RequestLimit? = none) {
   started = Clock.monotonic()
-  var reader = Reader.new(@data_size() + @tail.size, Prices { per_request, per_byte: 1 })
+  size = @data_size() + @tail.size
+  var reader =
+    Reader.new(size, Prices { per_request, per_byte: 1 }, longest_request: limit else (1 << 56))
   var is_delivered = List.filled(@record_count.ceil_div(step), false)
   var rng = random.new(1), requests = 0
   reader.want(List.filled_by(is_delivered.size, i => i * step))
@@ -52,14 +55,24 @@ fn Object.read(self, step: Size, per_request: Size) {
     var parts = List<ByteRange>()
     for range in reader.plan() {
       requests += 1
+      if limit is some(longest) {
+        if range.size() > longest { panic("a range is too long") }
+        reader.mark_sent(range)
+      }
+
       for start in range.start..range.end by part_size {
         parts.push(ByteRange { start, end: min(start + part_size, range.end) })
       }
     }
 
     rng.shuffle(edit parts)
-    for part in parts {
+    for i, part in parts {
       reader.supply(part.start, @get(part))
+      if limit is not none and i < parts.size - 1 {
+        reader.release(part)
+        if not reader.plan().is_empty() { panic("a range was planned twice") }
+      }
+
       while reader.next() is some(record) {
         start = record.number * @record_size
         if record.bytes != data_bytes(start, start + @record_size) { panic("a record is wrong") }
@@ -82,9 +95,12 @@ fn main() {
   many.read(step: 1, per_request: 10_000)
   many.read(step: 10, per_request: 0)
   many.read(step: 100_003, per_request: 10_000)
+  many.read(step: 2, per_request: 1_000_000, limit: 1 << 20)
+  many.read(step: 10, per_request: 0, limit: 32)
 
   huge = Object.write(5, scale * 5_000_000)
   huge.read(step: 4, per_request: 10_000)
+  huge.read(step: 4, per_request: 10_000, limit: 1 << 20)
 
   // The last records and all of the index are more than 4 GiB into this one, at any scale.
   long = Object.write(44_000, 100_000)
