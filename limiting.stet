@@ -10,6 +10,14 @@ type Earlier { runs: List<ByteRange> = [], requests: List<ByteRange> = [] }
 
 // Returns its requests for a span, if they fill it exactly and were for the same runs.
 fn Earlier.requests_for(self, runs: [ByteRange], span: ByteRange) -> List<ByteRange>? {
+  proved require ascend(@runs) and ascend(@requests) and span.start < span.end
+  claim never panics
+  claim if result is some(requests) {
+    is_slice_for(requests, @requests, span) and every at: Int {
+      includes(runs, at) == (includes(@runs, at) and span.start <= at < span.end)
+    }
+  }
+
   first = @requests.partition_point(request => request.start < span.start)
   end = @requests.partition_point(request => request.end <= span.end)
   is_exact =
@@ -26,14 +34,26 @@ fn plan_in_groups(
   earlier: Earlier,
 ) -> List<ByteRange> {
   proved require ascend(needed) and are_runs_of(runs, needed, prices)
+  proved require earlier.is_sound(needed, prices, limit)
+  claim never panics except [sorted.SortedMap.count_one_more]
+  claim is_cheapest(result, runs, needed, prices, limit)
 
   var requests = List<ByteRange>(), first = 0
   for i, run in runs {
+    invariant 0 <= first <= i
+      and (first < runs.size or i == runs.size)
+      and (i < runs.size or first == i)
+    invariant is_cheapest(requests, runs[..first], needed, prices, limit)
+    invariant are_parted_at(runs, first, prices, limit)
+    invariant are_close(runs[first..min(i + 1, runs.size)], prices)
+
     if runs.get(i + 1) is some(next) and may_pass_over(next.start - run.end, prices, limit) {
       continue
     }
 
-    requests.append(plan_group(runs[first..i + 1], needed, prices, limit, earlier))
+    group = plan_group(runs[first..i + 1], needed, prices, limit, earlier)
+    proof groups_add_up(requests, group, runs, first, i + 1, needed, prices, limit)
+    requests.append(group)
     first = i + 1
   }
 
@@ -52,9 +72,32 @@ fn plan_group(
   earlier: Earlier,
 ) -> List<ByteRange> {
   proved require ascend(needed) and are_runs_of(runs, needed, prices) and not runs.is_empty()
+  proved require are_close(runs, prices) and earlier.is_sound(needed, prices, limit)
+  claim never panics except [sorted.SortedMap.count_one_more]
+  claim is_cheapest(result, runs, needed, prices, limit)
 
   span = ByteRange { start: runs[0].start, end: runs[runs.size - 1].end }
-  if span.size() <= limit { return [span] }
-  if earlier.requests_for(runs, span) is some(requests) { return requests }
-  cut(runs.flat_map(run => clip(needed, run)), prices, limit)
+  if span.size() <= limit {
+    proof one_request_is_cheapest(span, runs, needed, prices, limit)
+    return [span]
+  }
+
+  if earlier.requests_for(runs, span) is some(requests) {
+    proof slices_are_cheapest(requests, span, runs, earlier, needed, prices, limit)
+    return requests
+  }
+
+  var missing = List<ByteRange>()
+  for i, run in runs {
+    invariant ascend(missing) and every at: Int {
+      includes(missing, at) == (includes(runs[..i], at) and includes(needed, at))
+    }
+
+    parts = clip(needed, run)
+    prove every a in missing { includes(missing, a.end - 1) and a.end <= run.start }
+    prove every b in parts { includes(parts, b.start) and run.start <= b.start }
+    missing.append(parts)
+  }
+
+  cut(missing, prices, limit)
 }

@@ -292,6 +292,16 @@ pub fn Lookup.abandon(edit self, piece: Piece, reason: Reason) {
   proved require @open.has(piece)
   claim never panics
   claim @has_closed(piece, old self)
+  claim every number: Int {
+    @is_answered(number) == ((old self).is_answered(number) or (old self).depends_on(number, piece))
+  }
+
+  claim every number: Int {
+    every other: Piece {
+      (old self).depends_on(number, piece)
+        or @depends_on(number, other) == (old self).depends_on(number, other)
+    }
+  }
 
   numbers: List<Int> = if @footer is some(footer) {
     @batch_under(piece, footer).map(number => number)
@@ -360,6 +370,12 @@ spec fn Lookup.places(self, number: Int) -> Int {
 
 pub spec fn Lookup.is_answered(self, number: Int) -> Bool {
   count_for(@answers.items(), number) > 0
+}
+
+// Whether a number is found through a piece of the current round.
+pub spec fn Lookup.depends_on(self, number: Int, piece: Piece) -> Bool {
+  footer = @footer else return @queued.has(number)
+  is_in(@batch, number) and footer.piece_over(number, @level) == piece.number
 }
 
 // Whether the same numbers are owed as `before`, and they're no further from their answers.

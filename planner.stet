@@ -1,10 +1,10 @@
 // Chooses the cheapest requests that fetch some bytes.
 
-part limiting, proofs/planner
+part limiting, proofs/limiting, proofs/planner
 
 import sorted
 import ./byte_range { ByteRange, ascend, clip, includes, subtract }
-import ./cutting { RequestLimit, cut, fit, no_limit }
+import ./cutting { Plan, RequestLimit, cut, fit, no_limit }
 import ./range_set { RangeSet }
 
 pub type Price = Int where it >= 0
@@ -31,6 +31,7 @@ pub type Planner {
   claim ascend(@needed) and are_runs_of(@runs, @needed, @prices)
   claim every range in @supplied { lies_between(range, @needed) }
   claim if @marks is some(marks) { marks.are_runs_of(@needed, @prices) }
+  claim @earlier.is_sound(@needed, @prices, @limit)
   claim every pub method { @prices == old @prices and @limit == old @limit }
 
 // The runs, and those parts of them that aren't on their way. A release has to look up a range,
@@ -112,7 +113,7 @@ pub fn Planner.release(edit self, range: ByteRange) {
   start = if marks.unsent.contains(before.start - 1) { before.start } else { before.end }
   end = if marks.unsent.contains(after.end) { after.end } else { after.start }
   if start >= end { return }
-  for run in marks.missing.within(ByteRange { start, end }) { marks.unsent.add(run) }
+  marks.unsent.add_all(marks.missing.within(ByteRange { start, end }))
 }
 
 // Returns the cheapest ranges that include every byte that's missing and isn't on its way.
@@ -137,9 +138,30 @@ pub fn Planner.plan(edit self) -> List<ByteRange> {
     @runs_left()
   }
 
+  prove are_runs_of(runs, @needed, @prices)
+  prove every at: Int {
+    @is_unsent(at) == (includes(runs, at) and includes(@needed, at))
+  }
+
   whole = join(runs, @prices)
-  if whole.all(range => range.size() <= @limit) { return whole }
+  if whole.all(range => range.size() <= @limit) {
+    proof joining_is_cheapest(whole, runs, @needed, @prices, @limit)
+    prove every other: List<ByteRange> {
+      if @is_served_by(other) { cost(whole, @prices) <= cost(other, @prices) }
+    } by {
+      is_no_dearer(whole, Plan { requests: other }, runs, @needed, @prices, @limit)
+    }
+
+    return whole
+  }
+
   requests = plan_in_groups(runs, @needed, @prices, @limit, @earlier)
+  prove every other: List<ByteRange> {
+    if @is_served_by(other) { cost(requests, @prices) <= cost(other, @prices) }
+  } by {
+    is_no_dearer(requests, Plan { requests: other }, runs, @needed, @prices, @limit)
+  }
+
   @earlier = Earlier { runs, requests }
   requests
 }

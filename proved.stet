@@ -1,14 +1,14 @@
 // What's proved of a whole read, through the calls that a user makes.
 
 import sorted
-import ./byte_range { includes }
+import ./byte_range { ByteRange, includes }
 import ./reader { Reader }
 
-// Finishes a read, however its earlier replies were lost, cut or reordered, and returns the numbers
-// that were answered. The object can have any bytes at all, and needn't be the one that those
-// replies came from.
+// Finishes a read that has nothing on its way, however its earlier replies were lost, cut or
+// reordered, and returns the numbers that were answered. The object can have any bytes at all, and
+// needn't be the one that those replies came from.
 pub fn finish_reading(edit reader: Reader, object: [u8]) -> List<Int> {
-  proved require reader.object_size() == object.size
+  proved require reader.object_size() == object.size and reader.has_no_marks()
   claim never panics except [sorted.SortedMap.count_one_more]
   claim terminates
 
@@ -19,7 +19,7 @@ pub fn finish_reading(edit reader: Reader, object: [u8]) -> List<Int> {
 
   var answered = List<Int>()
   while not reader.is_done() {
-    invariant accounts_for(old reader, answered, reader)
+    invariant accounts_for(old reader, answered, reader) and reader.has_no_marks()
     decreases if reader.is_done() { 0 } else { 1 + reader.rounds_left() }
 
     fetch_round(edit reader, object)
@@ -29,9 +29,22 @@ pub fn finish_reading(edit reader: Reader, object: [u8]) -> List<Int> {
   answered
 }
 
-fn fetch_round(edit reader: Reader, object: [u8]) {
+// The same for any reader at all, once its requests have been released.
+pub fn release_and_finish(edit reader: Reader, object: [u8]) -> List<Int> {
   proved require reader.object_size() == object.size
-  claim reader.object_size() == object.size
+  claim never panics except [sorted.SortedMap.count_one_more]
+  claim terminates
+  claim every number: Int {
+    result.count_of(number) == if (old reader).owes(number) { 1 } else { 0 }
+  }
+
+  reader.release(ByteRange { start: 0, end: object.size })
+  finish_reading(edit reader, object)
+}
+
+fn fetch_round(edit reader: Reader, object: [u8]) {
+  proved require reader.object_size() == object.size and reader.has_no_marks()
+  claim reader.object_size() == object.size and reader.has_no_marks()
   claim every number: Int { reader.owes(number) == (old reader).owes(number) }
 
   // Either that was a step towards the last round, or every answer is ready.
@@ -47,7 +60,7 @@ fn fetch_round(edit reader: Reader, object: [u8]) {
       reader.needs(at) == (planned.needs(at) and not includes(ranges[..i], at))
     }
 
-    invariant reader.follows(planned)
+    invariant reader.follows(planned) and reader.has_no_marks()
     invariant if i == 0 { identical(reader, planned) }
 
     reader.supply(range.start, object[range.start..range.end]) catch _ { never }
@@ -63,6 +76,7 @@ fn take_answers(edit reader: Reader) -> List<Int> {
 
   claim reader.object_size() == (old reader).object_size()
     and reader.rounds_left() == (old reader).rounds_left()
+  claim if (old reader).has_no_marks() { reader.has_no_marks() }
 
   var answered = List<Int>()
   loop {

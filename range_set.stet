@@ -20,13 +20,20 @@ pub fn RangeSet.of(ranges: [ByteRange]) -> RangeSet {
   claim every at: Int { result.has(at) == includes(ranges, at) }
 
   var set = RangeSet {}
-  for i, range in ranges {
-    invariant every at: Int { set.has(at) == includes(ranges[..i], at) }
-
-    set.add(range)
-  }
-
+  set.add_all(ranges)
   set
+}
+
+pub fn RangeSet.add_all(edit self, ranges: [ByteRange]) {
+  claim every at: Int { @has(at) == ((old self).has(at) or includes(ranges, at)) }
+
+  for i, range in ranges {
+    invariant every at: Int {
+      @has(at) == ((old self).has(at) or includes(ranges[..i], at))
+    }
+
+    @add(range)
+  }
 }
 
 pub fn RangeSet.add(edit self, range: ByteRange) {
@@ -38,8 +45,25 @@ pub fn RangeSet.add(edit self, range: ByteRange) {
   if range.size() == 0 { return }
   start = @range_at(range.start - 1)?.start else range.start
   end = @range_at(range.end)?.end else range.end
-  @remove(ByteRange { start, end })
-  _ = @ends.put(start, end)
+  joined = ByteRange { start, end }
+  @remove(joined)
+  @insert(joined)
+}
+
+fn RangeSet.insert(edit self, range: ByteRange) {
+  proved require range.start < range.end
+  proved require every at in range.start - 1..=range.end { not @has(at) }
+  claim never panics except [sorted.SortedMap.count_one_more]
+  claim every at: Int {
+    @has(at) == ((old self).has(at) or range.start <= at < range.end)
+  }
+
+  prove every other in @ends.entries() { other.value < range.start or range.end < other.key } by {
+    prove @has(other.key) and @has(other.value - 1)
+    prove not @has(range.start)
+  }
+
+  _ = @ends.put(range.start, range.end)
 }
 
 pub fn RangeSet.remove(edit self, range: ByteRange) {
@@ -82,10 +106,21 @@ pub fn RangeSet.within(self, range: ByteRange) -> List<ByteRange> {
       and (part.end == range.end or not @has(part.end))
   }
 
+  proof @ends.is_ascending_when_valid()
+  earlier = @ends.iter().less_than(range.end)
+  spec entries = earlier.entries()
+  proof earlier.is_ascending_when_valid()
   var parts = List<ByteRange>()
-  for entry in @ends.iter().less_than(range.end).descending() {
-    part = ByteRange { start: entry.key, end: entry.value }.overlap(range) else break
-    parts.push(part)
+  for entry in earlier.descending() {
+    invariant parts.size <= entries.size
+      and identical(_rest.entries(), entries[..entries.size - parts.size])
+    invariant every i, part in parts {
+      part.start == max(entries[entries.size - 1 - i].key, range.start)
+        and part.end == min(entries[entries.size - 1 - i].value, range.end)
+        and part.start < part.end
+    }
+
+    parts.push(ByteRange { start: entry.key, end: entry.value }.overlap(range) else break)
   }
 
   parts.reverse()
@@ -94,6 +129,10 @@ pub fn RangeSet.within(self, range: ByteRange) -> List<ByteRange> {
 
 // Returns the whole range that a byte is in.
 fn RangeSet.range_at(self, at: Int) -> ByteRange? {
+  claim never panics
+  claim (result is not none) == @has(at)
+  claim if result is some(range) { range.start <= at < range.end and @has_whole(range) }
+
   if not (0 <= at < 1 << 56) { return none }
   last = try @last_before(at + 1)
   if at < last.end { last } else { none }
@@ -118,4 +157,11 @@ fn RangeSet.last_before(self, offset: Size) -> ByteRange? {
 
 pub spec fn RangeSet.has(self, at: Int) -> Bool {
   any range in @ends.entries() { range.key <= at < range.value }
+}
+
+// Whether it has all of a range, and neither of the bytes beside it.
+spec fn RangeSet.has_whole(self, range: ByteRange) -> Bool {
+  not @has(range.start - 1)
+    and not @has(range.end)
+    and every at in range.start..range.end { @has(at) }
 }

@@ -47,6 +47,11 @@ pub type Reader {
     identical(@round, old @round)
   }
 
+  // Nothing is ever on its way for a caller who marks nothing.
+  claim every pub method except [mark_sent] {
+    if (old self).has_no_marks() { @has_no_marks() }
+  }
+
 // Makes a reader for an object of `object_size` bytes.
 //
 // It uses about `cache_bytes` of memory to hold what it has been given, gaps included, for later
@@ -63,6 +68,7 @@ pub fn Reader.new(
   claim result.prices == prices and result.object_size() == object_size
   claim result.longest_request == longest_request
   claim every number: Int { not result.owes(number) }
+  claim result.has_no_marks()
 
   round = Round.empty(prices, longest_request)
   Reader { prices, cache_bytes, longest_request, lookup: Lookup.new(object_size), round }
@@ -131,13 +137,20 @@ pub fn Reader.plan(edit self) -> List<ByteRange> {
   while @round.is_finished() and @lookup.has_next_round() {
     invariant identical(self, old self)
       or ((old @round).is_finished() and @lookup.rounds_left() < (old @lookup).rounds_left())
+    invariant every at: Int { @is_sent(at) == (old self).is_sent(at) }
     decreases @lookup.rounds_left()
 
     @start_round()
   }
 
   prove if @round.is_finished() and @lookup.open.size > 0 { @round.awaiting(@lookup.open[0]) > 0 }
-  @round.plan()
+  prove if @round.is_finished() {
+    every at: Int { not @round.lacks(at) }
+  }
+
+  requests = @round.plan()
+  prove if requests.size > 0 { @round.lacks(requests[0].start) }
+  requests
 }
 
 // Notes that a request for a range has been sent. The bytes in it that the current round needs are
@@ -172,6 +185,7 @@ pub fn Reader.supply(edit self, offset: Int, bytes: [u8]) fails OutsideObject {
   claim @follows(old self)
   claim fails == (offset < 0 or offset + bytes.size > @lookup.object_size)
   claim if fails { identical(self, old self) }
+  claim @round.has_marks_of(old @round)
   claim never panics except [sorted.SortedMap.count_one_more]
   claim terminates
 
@@ -199,6 +213,23 @@ pub fn Reader.give_up(edit self, range: ByteRange) {
   claim @follows(old self) and identical(@cache, old @cache)
   claim never panics except [sorted.SortedMap.count_one_more]
   claim terminates
+  claim @round.has_marks_of(old @round)
+
+  // It costs just the numbers that depend on the range's missing bytes, which are answered at once.
+  claim every number: Int {
+    @is_answered(number)
+      == ((old self).is_answered(number) or any piece: Piece {
+        (old @round).awaits_part_of(piece, range) and (old @lookup).depends_on(number, piece)
+      })
+  }
+
+  // The failed pieces are no longer needed, and all the other bytes still are.
+  claim every at: Int {
+    @needs(at)
+      == ((old self).needs(at) and not any piece: Piece {
+        (old @round).awaits_part_of(piece, range) and piece.includes(at)
+      })
+  }
 
   pieces = @round.give_up(range)
   for i, piece in pieces {
@@ -207,6 +238,18 @@ pub fn Reader.give_up(edit self, range: ByteRange) {
     }
 
     invariant @lookup.follows(old @lookup)
+    invariant every number: Int {
+      @lookup.is_answered(number)
+        == ((old @lookup).is_answered(number)
+          or any failed in pieces[..i] { (old @lookup).depends_on(number, failed) })
+    }
+
+    invariant every number: Int {
+      every other: Piece {
+        @lookup.is_answered(number)
+          or @lookup.depends_on(number, other) == (old @lookup).depends_on(number, other)
+      }
+    }
 
     @lookup.abandon(piece, :unavailable)
   }
@@ -232,6 +275,7 @@ pub fn Reader.next(edit self) -> Record? fails Unreadable {
 fn Reader.start_round(edit self) {
   proved require @round.is_finished() and @lookup.has_next_round()
   claim @lookup.follows(old @lookup) and @lookup.rounds_left() < (old @lookup).rounds_left()
+  claim @has_no_marks()
   claim @prices == old @prices and @longest_request == old @longest_request
   claim never panics except [sorted.SortedMap.count_one_more]
 
@@ -274,7 +318,7 @@ fn Reader.start_round(edit self) {
       }
     }
 
-    invariant @lookup.follows(started)
+    invariant @lookup.follows(started) and every at: Int { not @round.is_sent(at) }
 
     if @lookup.is_refetching {
       // Doing this any sooner would let a late reply put bad bytes back.

@@ -36,6 +36,10 @@ pub fn Round.of(pieces: [Piece], prices: Prices, limit: RequestLimit = no_limit)
   claim (result is not none) == ascend(pieces.map(piece => piece.entry.range))
   claim if result is some(round) { round.prices() == prices and round.limit() == limit }
   claim if result is some(round) {
+    every at: Int { not round.is_sent(at) }
+  }
+
+  claim if result is some(round) {
     every piece: Piece { round.awaiting(piece) == pieces.count_of(piece) }
   }
 
@@ -99,6 +103,7 @@ pub fn Round.release(edit self, range: ByteRange) {
 // Takes what it's missing from a reply, and returns the pieces that this completes.
 pub fn Round.accept(edit self, reply: Span) -> List<Arrival> {
   claim never panics except [sorted.SortedMap.count_one_more]
+  claim @has_marks_of(old self)
   claim every at: Int {
     @lacks(at) == ((old self).lacks(at) and not reply.includes(at))
   }
@@ -150,6 +155,7 @@ pub fn Round.accept(edit self, reply: Span) -> List<Arrival> {
 // Does the same with what a cache holds of `range`.
 pub fn Round.accept_held(edit self, cache: SparseBytes, range: ByteRange) -> List<Arrival> {
   claim never panics except [sorted.SortedMap.count_one_more]
+  claim @has_marks_of(old self)
   claim every piece: Piece {
     (old self).awaiting(piece) == @awaiting(piece) + arrivals_of(result, piece)
   }
@@ -169,7 +175,7 @@ pub fn Round.accept_held(edit self, cache: SparseBytes, range: ByteRange) -> Lis
     }
 
     invariant every arrival in arrivals { arrival.is_copied_from((old self).parts, cache) }
-    invariant copies_only(@parts, (old self).parts, cache)
+    invariant copies_only(@parts, (old self).parts, cache) and @has_marks_of(old self)
 
     arrivals.append(@accept(span))
   }
@@ -180,6 +186,7 @@ pub fn Round.accept_held(edit self, cache: SparseBytes, range: ByteRange) -> Lis
 // Stops waiting for each piece that lacks a byte in `range`, and returns those pieces.
 pub fn Round.give_up(edit self, range: ByteRange) -> List<Piece> {
   claim never panics except [sorted.SortedMap.count_one_more]
+  claim @has_marks_of(old self)
   claim every piece: Piece {
     (old self).awaiting(piece) == @awaiting(piece) + result.count_of(piece)
   }
@@ -191,19 +198,71 @@ pub fn Round.give_up(edit self, range: ByteRange) -> List<Piece> {
 
   var dropped = List<Piece>()
   first = @slots.partition_point(slot => slot.piece.entry.range.end <= range.start)
+  spec before = @slots
+  prove every k in 0..first { before[k].piece.entry.range.end <= range.start }
+  prove every k in first..before.size { before[k].piece.entry.range.end > range.start }
   for i in first..@slots.size {
+    invariant @slots.size == before.size
+      and every k, slot in @slots { slot.piece == before[k].piece }
+    invariant every piece: Piece {
+      (old self).awaiting(piece) == @awaiting(piece) + dropped.count_of(piece)
+    }
+
+    invariant every at: Int {
+      @lacks(at) == ((old self).lacks(at) and not any piece in dropped { piece.includes(at) })
+    }
+
+    invariant every piece in dropped { (old self).awaits_part_of(piece, range) }
+    invariant every piece in dropped {
+      any k in 0..i { before[k].piece == piece }
+    }
+
+    invariant every k in 0..i {
+      every at in range.start..range.end { not (before[k].piece.includes(at) and @lacks(at)) }
+    }
+
+    invariant @has_marks_of(old self)
+
     piece = @slots[i].piece
     common = piece.entry.range.overlap(range) else break
     if @slots[i].missing > 0 and not @parts.holds_all(common) {
-      @slots[i].missing = 0
-      @unfinished -= 1
-      @parts.discard(piece.entry.range)
-      @planner.supply(piece.entry.range)
+      prove any at in common.start..common.end { @slots[i].lacks(at, @parts) }
+      prove @awaiting(piece) > 0
+      @drop_slot(i)
       dropped.push(piece)
     }
   }
 
+  prove every at in range.start..range.end { not @lacks(at) }
+  prove every a in before {
+    every b in before {
+      every at: Int {
+        if a.piece.includes(at) and b.piece.includes(at) { a.piece == b.piece }
+      }
+    }
+  }
+
   dropped
+}
+
+fn Round.drop_slot(edit self, i: Int) {
+  proved require 0 <= i < @slots.size and @slots[i].missing > 0
+  spec dropped = (old @slots)[i].piece
+  claim never panics except [sorted.SortedMap.count_one_more]
+  claim @slots == (old @slots).with_item_at(i, Slot { piece: dropped, missing: 0 })
+  claim every at: Int {
+    @lacks(at) == ((old self).lacks(at) and not dropped.includes(at))
+  }
+
+  claim @has_marks_of(old self)
+    and @prices() == (old self).prices()
+    and @limit() == (old self).limit()
+
+  range = @slots[i].piece.entry.range
+  @slots[i].missing = 0
+  @unfinished -= 1
+  @parts.discard(range)
+  @planner.supply(range)
 }
 
 // Returns the piece's bytes if `part` was all that it lacked.
@@ -264,6 +323,11 @@ pub spec fn Round.is_sent(self, at: Int) -> Bool { @planner.is_sent(at) }
 
 // Whether it lacks a byte that isn't.
 pub spec fn Round.is_unsent(self, at: Int) -> Bool { @lacks(at) and not @is_sent(at) }
+
+// Whether the bytes on their way are those that were `before`, and that it still lacks.
+pub spec fn Round.has_marks_of(self, before: Round) -> Bool {
+  every at: Int { @is_sent(at) == (before.is_sent(at) and @lacks(at)) }
+}
 
 // Whether it's waiting for the same pieces as `other`, and has the same parts of them.
 pub spec fn Round.waits_as(self, other: Round) -> Bool {

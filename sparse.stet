@@ -92,7 +92,13 @@ pub fn SparseBytes.holds_all(self, range: ByteRange) -> Bool {
   proved require range.start < range.end
   claim result == every at in range.start..range.end { @holds(at) }
 
-  subtract([range], @within(range).map(part => part.range())).is_empty()
+  gaps = subtract([range], @within(range).map(part => part.range()))
+  prove every at: Int {
+    includes(gaps, at) == (range.start <= at < range.end and not @holds(at))
+  }
+
+  prove if gaps.size > 0 { includes(gaps, gaps[0].start) }
+  gaps.is_empty()
 }
 
 // Returns the bytes of a range that's wholly held.
