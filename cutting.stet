@@ -41,7 +41,6 @@ pub fn cut(missing: [ByteRange], prices: Prices, limit: RequestLimit) -> List<By
 
   var requests = List<ByteRange>(), first = 0
   while first < missing.size {
-    invariant 0 <= first <= missing.size and is_plan_for(requests, missing[..first], limit)
     invariant cost(requests, prices) + choices[first].cost <= choices[0].cost
     decreases missing.size - first
 

@@ -40,12 +40,9 @@ fn plan_in_groups(
 
   var requests = List<ByteRange>(), first = 0
   for i, run in runs {
-    invariant 0 <= first <= i
-      and (first < runs.size or i == runs.size)
-      and (i < runs.size or first == i)
+    // The groups so far have their cheapest plan, and the current one is parted from them.
     invariant is_cheapest(requests, runs[..first], needed, prices, limit)
     invariant are_parted_at(runs, first, prices, limit)
-    invariant are_close(runs[first..min(i + 1, runs.size)], prices)
 
     if runs.get(i + 1) is some(next) and may_pass_over(next.start - run.end, prices, limit) {
       continue

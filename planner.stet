@@ -138,7 +138,6 @@ pub fn Planner.plan(edit self) -> List<ByteRange> {
     @runs_left()
   }
 
-  prove are_runs_of(runs, @needed, @prices)
   prove every at: Int {
     @is_unsent(at) == (includes(runs, at) and includes(@needed, at))
   }
@@ -146,21 +145,10 @@ pub fn Planner.plan(edit self) -> List<ByteRange> {
   whole = join(runs, @prices)
   if whole.all(range => range.size() <= @limit) {
     proof joining_is_cheapest(whole, runs, @needed, @prices, @limit)
-    prove every other: List<ByteRange> {
-      if @is_served_by(other) { cost(whole, @prices) <= cost(other, @prices) }
-    } by {
-      is_no_dearer(whole, Plan { requests: other }, runs, @needed, @prices, @limit)
-    }
-
     return whole
   }
 
   requests = plan_in_groups(runs, @needed, @prices, @limit, @earlier)
-  prove every other: List<ByteRange> {
-    if @is_served_by(other) { cost(requests, @prices) <= cost(other, @prices) }
-  } by {
-    is_no_dearer(requests, Plan { requests: other }, runs, @needed, @prices, @limit)
-  }
 
   @earlier = Earlier { runs, requests }
   requests

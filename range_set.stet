@@ -27,13 +27,7 @@ pub fn RangeSet.of(ranges: [ByteRange]) -> RangeSet {
 pub fn RangeSet.add_all(edit self, ranges: [ByteRange]) {
   claim every at: Int { @has(at) == ((old self).has(at) or includes(ranges, at)) }
 
-  for i, range in ranges {
-    invariant every at: Int {
-      @has(at) == ((old self).has(at) or includes(ranges[..i], at))
-    }
-
-    @add(range)
-  }
+  for range in ranges { @add(range) }
 }
 
 pub fn RangeSet.add(edit self, range: ByteRange) {
@@ -60,7 +54,6 @@ fn RangeSet.insert(edit self, range: ByteRange) {
 
   prove every other in @ends.entries() { other.value < range.start or range.end < other.key } by {
     prove @has(other.key) and @has(other.value - 1)
-    prove not @has(range.start)
   }
 
   _ = @ends.put(range.start, range.end)

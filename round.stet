@@ -199,34 +199,23 @@ pub fn Round.give_up(edit self, range: ByteRange) -> List<Piece> {
   var dropped = List<Piece>()
   first = @slots.partition_point(slot => slot.piece.entry.range.end <= range.start)
   spec before = @slots
-  prove every k in 0..first { before[k].piece.entry.range.end <= range.start }
-  prove every k in first..before.size { before[k].piece.entry.range.end > range.start }
   for i in first..@slots.size {
     invariant @slots.size == before.size
       and every k, slot in @slots { slot.piece == before[k].piece }
-    invariant every piece: Piece {
-      (old self).awaiting(piece) == @awaiting(piece) + dropped.count_of(piece)
-    }
 
     invariant every at: Int {
       @lacks(at) == ((old self).lacks(at) and not any piece in dropped { piece.includes(at) })
     }
 
     invariant every piece in dropped { (old self).awaits_part_of(piece, range) }
-    invariant every piece in dropped {
-      any k in 0..i { before[k].piece == piece }
-    }
 
     invariant every k in 0..i {
       every at in range.start..range.end { not (before[k].piece.includes(at) and @lacks(at)) }
     }
 
-    invariant @has_marks_of(old self)
-
     piece = @slots[i].piece
     common = piece.entry.range.overlap(range) else break
     if @slots[i].missing > 0 and not @parts.holds_all(common) {
-      prove any at in common.start..common.end { @slots[i].lacks(at, @parts) }
       prove @awaiting(piece) > 0
       @drop_slot(i)
       dropped.push(piece)
@@ -234,13 +223,6 @@ pub fn Round.give_up(edit self, range: ByteRange) -> List<Piece> {
   }
 
   prove every at in range.start..range.end { not @lacks(at) }
-  prove every a in before {
-    every b in before {
-      every at: Int {
-        if a.piece.includes(at) and b.piece.includes(at) { a.piece == b.piece }
-      }
-    }
-  }
 
   dropped
 }

@@ -238,7 +238,6 @@ fn SparseBytes.put_chunk(edit self, offset: Size, bytes: [u8]) {
   }
 
   proof footprint_is_bounded(@chunks.entries())
-  proof @chunks.size_counts_entries()
   _ = @chunks.put(offset, copy bytes)
   @footprint += bytes.size + chunk_overhead
 }

@@ -25,9 +25,7 @@ proof fn stretch_goes_by_phase(start: Size, end: Size, prices: Prices, limit: Re
   claim 0 <= stretch_cost(end - start, prices, limit) <= 1 << 120
 
   count = end / limit - start / limit + if end % limit > start % limit { 1 } else { 0 }
-  prove (count - 1) * limit < end - start <= count * limit
   prove (end - start + limit - 1) / limit == count
-  prove 0 <= count <= 1 << 56
 }
 
 // Whether each choice from `first` on pays for its stretch and the rest, and none would be cheaper.
@@ -143,7 +141,6 @@ proof fn stretch_costs_no_more(
   claim cost(requests, prices) <= stretch_cost(end - start, prices, limit)
 
   packing_counts(requests, start, end, prices, limit)
-  prove requests.size <= (end - start + limit - 1) / limit
 }
 
 proof fn plans_join(
@@ -157,10 +154,6 @@ proof fn plans_join(
   require ascend(missing), 0 <= first <= next <= missing.size
   require is_plan_for(a, missing[..first], limit), is_plan_for(b, missing[first..next], limit)
   claim is_plan_for(a + b, missing[..next], limit)
-
-  prove every x in a {
-    every y in b { x.end <= y.start }
-  }
 }
 
 // What a plan pays for those of its requests that end after `at`.
@@ -204,7 +197,6 @@ proof fn no_plan_beats(
   claim choices[0].cost <= cost(other, prices)
 
   start = missing.first()?.start else 0
-  cost_after_falls(other, start, start, prices)
   if missing.size > 0 {
     follow_plan(choices, missing, other, 0, start, 0, prices, limit)
   }
@@ -234,7 +226,6 @@ proof fn follow_plan(
     request = other.first_where(range => range.start <= at < range.end) else never
     follow_plan(choices, missing, other, i, request.end, count + 1, prices, limit)
     cost_after_falls(other, at, request.end, prices)
-    prove (request.end - at) * prices.per_byte <= (request.end - request.start) * prices.per_byte
     return
   }
 
@@ -249,15 +240,10 @@ proof fn follow_plan(
   )
   if next < missing.size {
     follow_plan(choices, missing, other, next, missing[next].start, 0, prices, limit)
-    cost_after_falls(other, at, missing[next].start, prices)
-  } else {
-    cost_after_falls(other, at, at, prices)
   }
 }
 
 proof fn fewest_requests(size: Int, reach: Int, count: Int, prices: Prices, limit: RequestLimit) {
   require 0 <= size <= reach <= count * limit
   claim stretch_cost(size, prices, limit) <= count * prices.per_request + reach * prices.per_byte
-
-  prove (size + limit - 1) / limit <= count
 }

@@ -172,25 +172,12 @@ proof fn groups_add_up(
   claim is_cheapest(a + b, runs[..end], needed, prices, limit)
 
   if first == 0 {
-    prove a.size == 0 by {
-      prove if a.size > 0 { includes(runs[..first], a[0].start) }
-    }
+    prove a.size == 0
 
     return
   }
 
   gap = ByteRange { start: runs[first - 1].end, end: runs[first].start }
-  prove every at: Int {
-    includes(runs[..first], at) == (includes(runs[..end], at) and at < gap.start)
-  }
-
-  prove every at: Int {
-    includes(runs[first..end], at) == (includes(runs[..end], at) and at >= gap.start)
-  }
-
-  prove every at: Int {
-    if includes(runs[first..end], at) { at >= gap.end }
-  }
 
   prove every other: Plan {
     if serve(other.requests, runs[..end], needed, limit) {
@@ -199,15 +186,14 @@ proof fn groups_add_up(
   } by {
     parts_fetch_the_same(other.requests, 0, gap.start, limit)
     parts_fetch_the_same(other.requests, gap.end, 1 << 56, limit)
+
+    // The other plan's part on each side of the gap serves that side, so it's no cheaper than ours.
     low = Plan { requests: parts_between(other.requests, 0, gap.start) }
     high = Plan { requests: parts_between(other.requests, gap.end, 1 << 56) }
     is_no_dearer(a, low, runs[..first], needed, prices, limit)
     is_no_dearer(b, high, runs[first..end], needed, prices, limit)
     parting_costs_nothing(other.requests, gap, prices, limit)
   }
-
-  prove ascend(a + b)
-  prove serve(a + b, runs[..end], needed, limit)
 }
 
 // Whether some requests are consecutive ones from a plan, and go from end to end of a span.
@@ -260,6 +246,4 @@ proof fn slices_are_cheapest(
     changed = Plan { requests: plan[..first] + other.requests + plan[end..] }
     is_no_dearer(plan, changed, earlier.runs, needed, prices, limit)
   }
-
-  prove every range in requests { span.start <= range.start and range.end <= span.end }
 }
