@@ -149,7 +149,6 @@ pub fn Planner.plan(edit self) -> List<ByteRange> {
   }
 
   requests = plan_in_groups(runs, @needed, @prices, @limit, @earlier)
-
   @earlier = Earlier { runs, requests }
   requests
 }
