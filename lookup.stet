@@ -8,6 +8,7 @@
 
 part proofs/lookup
 
+import ./backlog { Backlog }
 import ./byte_range { ByteRange }
 import ./layout { Entry, Footer, Reason }
 import ./round { Piece }
@@ -28,7 +29,7 @@ pub type Lookup {
   pub readonly object_size: Size,
   pub readonly owed: Set<Int> = Set(),  // The wanted numbers that `next` hasn't answered yet.
   footer: Footer? = none,  // While this is none, the only round is the one that fetches it.
-  queued: List<Int> = [],  // The next batch.
+  queued: Backlog = Backlog.new(),  // The next batch.
   batch: List<Size> = [],  // The current batch, in ascending order.
   level: Size = 0,  // The level of the round's pieces.
   located: List<Piece> = [],  // The pieces that the batch needs from the level below.
@@ -62,7 +63,7 @@ pub type Lookup {
     @level == 0
       and @batch.is_empty()
       and @located.is_empty()
-      and @open.size + @to_refetch.size <= min(@queued.size, 1)
+      and @open.size + @to_refetch.size <= Int(not @queued.is_empty())
   }
 
   // No piece is fetched a third time.
@@ -149,7 +150,7 @@ fn Lookup.start_batch(edit self, footer: Footer) -> List<Piece> {
   claim identical(@owed, old @owed) and @object_size == old @object_size
 
   @batch.clear()
-  queued = @queued.take()
+  queued = @queued.take_all()
   for i, number in queued {
     invariant every other: Int {
       count_in(@batch, other) + count_for(@answers.items(), other)
@@ -306,7 +307,7 @@ pub fn Lookup.abandon(edit self, piece: Piece, reason: Reason) {
   numbers: List<Int> = if @footer is some(footer) {
     @batch_under(piece, footer).map(number => number)
   } else {
-    @queued.take()
+    @queued.take_all()
   }
 
   for i, number in numbers {
@@ -365,7 +366,7 @@ spec fn Lookup.places(self, number: Int) -> Int {
     0
   }
 
-  @queued.count_of(number) + fetching + count_for(@answers.items(), number)
+  Int(@queued.has(number)) + fetching + count_for(@answers.items(), number)
 }
 
 pub spec fn Lookup.is_answered(self, number: Int) -> Bool {
