@@ -5,6 +5,9 @@
 //
 // If a piece fails its check with bytes from before its round, the stored object may still be
 // sound. So a level can take one extra round, which fetches all such pieces afresh.
+//
+// Taking a cancelled number out of the batch or the answers would need a pass over them. So it's
+// only noted, and they're all swept out together when the next round starts.
 
 part proofs/lookup
 
@@ -23,6 +26,9 @@ pub Unreadable is Shown {
   fn text(self) -> Text { "can't read record {@number}: {@reason}" }
 }
 
+// The footer is the only piece in its round.
+const footer_number = 0
+
 type Answer = found(Record) | unreadable(Unreadable)
 
 pub type Lookup {
@@ -37,6 +43,13 @@ pub type Lookup {
   to_refetch: List<Piece> = [],  // Those of them that failed.
   pub readonly is_refetching: Bool = false,  // Whether this is a level's extra round.
   answers: Deque<Answer> = Deque(),
+
+  // The numbers that no longer count in the batch or the answers. One that has been wanted again is
+  // in `queued`.
+  cancelled: Set<Int> = Set(),
+
+  // By piece, a number below which all under it are cancelled.
+  first_kept: Map<Size, Size> = Map(),
 
   // The round's pieces that haven't been used or abandoned yet.
   pub readonly open: ProofOnly<List<Piece>> = proof_only([]),
@@ -70,7 +83,7 @@ pub type Lookup {
   claim if @is_refetching { @with_old_bytes.is_empty() and @to_refetch.is_empty() }
 
   claim every pub method { @object_size == old @object_size }
-  claim every pub method except [want, next] { identical(@owed, old @owed) }
+  claim every pub method except [want, cancel, next] { identical(@owed, old @owed) }
 
 pub fn Lookup.new(object_size: Size) -> Lookup { Lookup { object_size } }
 
@@ -86,6 +99,55 @@ pub fn Lookup.want(edit self, numbers: [Int]) {
   }
 }
 
+// Takes back a want. If a piece of the current level is now of no use, it returns that piece's
+// number, and the round has to stop waiting for it.
+pub fn Lookup.cancel(edit self, number: Int) -> Size? {
+  if not @owed.swap_remove(number) { return none }
+
+  // A caller who's done has no reason to call `next`, which would free the dropped records.
+  if @owed.is_empty() { @answers.clear() }
+
+  if @queued.remove(number) {
+    if @footer is not none or not @queued.is_empty() { return none }
+    @to_refetch.clear()
+    @open = proof_only([])
+    return footer_number
+  }
+
+  @cancelled.add(number)
+  footer = try @footer
+  if not (0 <= number < footer.record_count) { return none }
+  above = number / footer.records_per_piece(@level)
+  if @find_kept(above, footer) is some(kept) {
+    @first_kept[above] = kept
+    return none
+  }
+
+  @open = proof_only(@open.filter(piece => piece.number != above))
+  above
+}
+
+// Returns the first of the batch's numbers under a piece that isn't cancelled.
+fn Lookup.find_kept(self, piece_number: Size, footer: Footer) -> Size? {
+  under = batch_under(@batch, piece_number, @level, footer)
+  start = @first_kept.get(piece_number) else 0
+  rest = under[under.partition_point(number => number < start)..]
+  rest.first_where(number => not @cancelled.has(number))
+}
+
+// Takes out the cancelled numbers, and the pieces that were still to be fetched just for them.
+fn Lookup.sweep(edit self) {
+  if @cancelled.is_empty() { return }
+  @answers.retain(answer => not @cancelled.has(answer.number()))
+  @batch.retain(number => not @cancelled.has(number))
+  @cancelled = Set()
+  @first_kept = Map()
+
+  footer = @footer else return
+  @to_refetch.retain(piece => not batch_under(@batch, piece.number, @level, footer).is_empty())
+  @located.retain(piece => not batch_under(@batch, piece.number, @level - 1, footer).is_empty())
+}
+
 // Returns a wanted record, or fails for one that can't be read. Returns none if no answer is ready.
 pub fn Lookup.next(edit self) -> Record? fails Unreadable {
   claim never panics
@@ -96,6 +158,7 @@ pub fn Lookup.next(edit self) -> Record? fails Unreadable {
   claim @answer_count() == max((old self).answer_count() - 1, 0)
   claim @open == old @open and @rounds_left() == (old self).rounds_left()
 
+  while @answers.first() is some(first) and @cancelled.has(first.number()) { @answers.pop_front() }
   answer = try @answers.pop_front()
   if not @owed.swap_remove(answer.number()) { never }
   match take answer {
@@ -120,14 +183,17 @@ pub fn Lookup.next_round(edit self) -> List<Piece> {
   claim result == @open
   claim @rounds_left() < (old self).rounds_left()
 
+  // If all of the round's pieces have been cancelled, it's simply empty.
+  (must_refetch, must_descend) = (not @to_refetch.is_empty(), not @located.is_empty())
+  @sweep()
   @with_old_bytes = Set()
-  @is_refetching = not @to_refetch.is_empty()
+  @is_refetching = must_refetch
   if @is_refetching {
     @open = proof_only(@to_refetch)
     return @to_refetch.take()
   }
 
-  if not @located.is_empty() {
+  if must_descend {
     @level -= 1
     @open = proof_only(@located)
     return @located.take()
@@ -137,7 +203,7 @@ pub fn Lookup.next_round(edit self) -> List<Piece> {
 
   // The footer holds its own checksum.
   range = ByteRange { start: max(@object_size - layout.footer_size, 0), end: @object_size }
-  pieces: List<Piece> = [Piece { number: 0, entry: Entry { range, checksum: 0 } }]
+  pieces: List<Piece> = [Piece { number: footer_number, entry: Entry { range, checksum: 0 } }]
   @open = proof_only(pieces)
   pieces
 }
@@ -233,7 +299,7 @@ fn Lookup.children(self, block: Piece, bytes: [u8], footer: Footer) -> List<Piec
   count = footer.entry_count(@level, block.number)
   entries = layout.decode_block(bytes, block.entry.range.start, count)
   per_child = footer.records_per_piece(@level - 1)
-  under = @batch_under(block, footer)
+  under = batch_under(@batch, block.number, @level, footer)
   var numbers = under.map(number => number / per_child)
   prove every j in 0..numbers.size {
     every i in 0..j { numbers[i] <= numbers[j] }
@@ -305,8 +371,9 @@ pub fn Lookup.abandon(edit self, piece: Piece, reason: Reason) {
   }
 
   numbers: List<Int> = if @footer is some(footer) {
-    @batch_under(piece, footer).map(number => number)
+    batch_under(@batch, piece.number, @level, footer).map(number => number)
   } else {
+    @sweep()  // Otherwise a number that was cancelled and wanted again would lose this answer.
     @queued.take_all()
   }
 
@@ -329,23 +396,23 @@ fn refuse(edit answers: Deque<Answer>, number: Int, reason: Reason) {
   answers.push_back(:unreadable(Unreadable { number, reason }))
 }
 
-// Returns the batch's numbers that are found through a piece of the current level.
-fn Lookup.batch_under(self, piece: Piece, footer: Footer) -> [Size] {
-  from self
-  proved require @footer == footer
+// Returns the batch's numbers that are found through a piece.
+fn batch_under(batch: [Size], piece_number: Size, level: Size, footer: Footer) -> [Size] {
+  from batch
+  proved require is_batch(batch, footer)
   claim never panics
   claim is_batch(result, footer)
   claim every number in result {
-    @batch.has(number) and footer.piece_over(number, @level) == piece.number
+    batch.has(number) and footer.piece_over(number, level) == piece_number
   }
 
-  claim every number in @batch {
-    if footer.piece_over(number, @level) == piece.number { result.has(number) }
+  claim every number in batch {
+    if footer.piece_over(number, level) == piece_number { result.has(number) }
   }
 
-  per_piece = footer.records_per_piece(@level)
-  first = @batch.partition_point(number => number / per_piece < piece.number)
-  @batch[first..@batch.partition_point(number => number / per_piece <= piece.number)]
+  per_piece = footer.records_per_piece(level)
+  first = batch.partition_point(number => number / per_piece < piece_number)
+  batch[first..batch.partition_point(number => number / per_piece <= piece_number)]
 }
 
 fn Answer.number(self) -> Int {

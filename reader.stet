@@ -43,7 +43,7 @@ pub type Reader {
       and @lookup.object_size == old @lookup.object_size
   }
 
-  claim every pub method except [plan, supply, mark_sent, release, give_up] {
+  claim every pub method except [plan, supply, mark_sent, release, give_up, cancel] {
     identical(@round, old @round)
   }
 
@@ -87,7 +87,15 @@ pub fn Reader.want(edit self, numbers: [Int]) {
   @lookup.want(numbers)
 }
 
-// Whether `next` has answered every wanted number.
+// Takes back wants, in any order. They get no answers, even if those were ready, and nothing more
+// is fetched just for them. A number that isn't waiting for its answer is ignored.
+pub fn Reader.cancel(edit self, numbers: [Int]) {
+  for number in numbers {
+    if @lookup.cancel(number) is some(piece_number) { @round.drop_piece(piece_number) }
+  }
+}
+
+// Whether `next` has answered every wanted number that wasn't cancelled.
 pub fn Reader.is_done(self) -> Bool {
   claim result == every number: Int { not @owes(number) }
 

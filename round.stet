@@ -31,7 +31,8 @@ pub type Round {
 
 type Slot { piece: Piece, missing: Size }
 
-// Returns none unless the pieces are in ascending order, and none of them is empty or overlaps.
+// Takes pieces in the order of their numbers. Returns none unless their bytes are in ascending
+// order too, and none of them is empty or overlaps.
 pub fn Round.of(pieces: [Piece], prices: Prices, limit: RequestLimit = no_limit) -> Round? {
   claim (result is not none) == ascend(pieces.map(piece => piece.entry.range))
   claim if result is some(round) { round.prices() == prices and round.limit() == limit }
@@ -225,6 +226,15 @@ pub fn Round.give_up(edit self, range: ByteRange) -> List<Piece> {
   prove every at in range.start..range.end { not @lacks(at) }
 
   dropped
+}
+
+// Stops waiting for the piece with this number, if it was.
+pub fn Round.drop_piece(edit self, number: Size) {
+  first = @slots.partition_point(slot => slot.piece.number < number)
+  for i in first..@slots.size {
+    if @slots[i].piece.number > number { break }
+    if @slots[i].missing > 0 { @drop_slot(i) }
+  }
 }
 
 fn Round.drop_slot(edit self, i: Int) {
