@@ -1,6 +1,6 @@
 // Runs a reader beside a model that tracks each byte, with a caller who wants records at any time,
 // and loses, cuts, repeats, reorders and damages its replies, and may mark, release or give up on
-// ranges.
+// ranges, and cancel numbers.
 
 import byteranges { ByteRange, Prices, Reader }
 import random
@@ -159,6 +159,32 @@ fn Model.give_up(edit self, lost: ByteRange) {
   }
 }
 
+fn Model.cancel(edit self, numbers: [Int]) {
+  for number in numbers {
+    @owed.swap_remove(number)
+    _ = @ready.swap_remove(number)
+  }
+
+  @queued.retain(number => not numbers.has(number))
+  @batch.retain(number => not numbers.has(number))
+  @open = @still_needed(@open.take(), numbers)
+  @again = @still_needed(@again.take(), numbers)
+}
+
+fn Model.still_needed(edit self, take pieces: List<Fetch>, cancelled: [Int]) -> List<Fetch> {
+  var kept = List<Fetch>()
+  for piece in pieces {
+    numbers = piece.numbers.filter(number => not cancelled.has(number))
+    if (if @has_footer { numbers } else { @queued }).is_empty() {
+      @missing[piece.range.start..piece.range.end].fill(false)
+    } else {
+      kept.push(Fetch { ..piece, numbers })
+    }
+  }
+
+  kept
+}
+
 fn Model.refuse(edit self, piece: Fetch, outcome: Outcome) {
   @answer(if @has_footer { piece.numbers } else { @queued.take() }, outcome)
 }
@@ -210,7 +236,13 @@ fn lowest_cost(must_fetch: [Bool], prices: Prices) -> Int {
   closed
 }
 
-fn run(seed: u32, cache_bytes: Size, bad_chance: F64 = 0.0, is_pooled: Bool = false) {
+fn run(
+  seed: u32,
+  cache_bytes: Size,
+  bad_chance: F64 = 0.0,
+  is_pooled: Bool = false,
+  cancel_chance: F64 = 0.0,
+) {
   var rng = random.new(seed)
   records = List.filled_by(1 + rng.below(30), _ => rng.bytes(rng.below(4) * rng.below(8)))
   fanout = 2 + rng.below(4)
@@ -227,10 +259,7 @@ fn run(seed: u32, cache_bytes: Size, bad_chance: F64 = 0.0, is_pooled: Bool = fa
     match rng.below(8) {
       0 => {
         numbers = List.filled_by(rng.below(5), _ => rng.below(records.size))
-        reader.want(numbers)
-        for number in numbers {
-          if model.owed.add(number) { model.queued.push(number) }
-        }
+        want_both(edit reader, edit model, numbers)
       }
       // Some replies are to earlier rounds.
       1 | 2 => asked = asked.last_items(2) + plan_both(edit reader, edit model, prices, limit)
@@ -249,6 +278,7 @@ fn run(seed: u32, cache_bytes: Size, bad_chance: F64 = 0.0, is_pooled: Bool = fa
     }
 
     if is_pooled { manage_pool(edit reader, edit model, edit rng, asked) }
+    if rng.chance(cancel_chance) { cancel_some(edit reader, edit model, edit rng, records.size) }
     expect reader.is_done() == model.owed.is_empty()
   }
 
@@ -288,6 +318,23 @@ fn manage_pool(edit reader: Reader, edit model: Model, edit rng: random.Rng, ask
       model.is_sent[chosen.start..chosen.end].fill(false)
     }
     else => {}
+  }
+}
+
+// Cancels some numbers, most of which are owed, and may want some of them again.
+fn cancel_some(edit reader: Reader, edit model: Model, edit rng: random.Rng, record_count: Size) {
+  owed = model.owed.keys()
+  numbers = List.filled_by(rng.below(4), _ => rng.choice(owed) else rng.below(record_count))
+  cancelled = numbers + [rng.below(record_count + 2) - 1]
+  reader.cancel(cancelled)
+  model.cancel(cancelled)
+  want_both(edit reader, edit model, numbers.first_items(rng.below(3)))
+}
+
+fn want_both(edit reader: Reader, edit model: Model, numbers: [Int]) {
+  reader.want(numbers)
+  for number in numbers {
+    if model.owed.add(number) { model.queued.push(number) }
   }
 }
 
@@ -352,4 +399,9 @@ test "a piece is only reported for bad bytes from its own round" (seed: u32, kep
 
 test "a caller with a pool gets the model's plans and answers too" (seed: u32, kept: u8) {
   run(seed, each(12 * Int(kept), 1 << 30), bad_chance: each(0.0, 0.2), is_pooled: true)
+}
+
+test "so does a caller who cancels" (seed: u32, kept: u8) {
+  cache_bytes = each(12 * Int(kept), 1 << 30)
+  run(seed, cache_bytes, each(0.0, 0.3), each(false, true), cancel_chance: each(0.05, 0.3))
 }
