@@ -118,7 +118,7 @@ pub fn Lookup.cancel(edit self, number: Int) -> Size? {
   footer = try @footer
   if not (0 <= number < footer.record_count) { return none }
   above = number / footer.records_per_piece(@level)
-  if @find_kept(above, footer) is some(kept) {
+  if @level > 0 and @find_kept(above, footer) is some(kept) {
     @first_kept[above] = kept
     return none
   }

@@ -90,9 +90,13 @@ pub fn Reader.want(edit self, numbers: [Int]) {
 // Takes back wants, in any order. They get no answers, even if those were ready, and nothing more
 // is fetched just for them. A number that isn't waiting for its answer is ignored.
 pub fn Reader.cancel(edit self, numbers: [Int]) {
-  for number in numbers {
-    if @lookup.cancel(number) is some(piece_number) { @round.drop_piece(piece_number) }
+  // In a large round, searches are quicker if each is near the last.
+  var unneeded = List<Size>()
+  for number in numbers.sorted() {
+    if @lookup.cancel(number) is some(piece_number) { unneeded.push(piece_number) }
   }
+
+  @round.drop_pieces(unneeded)
 }
 
 // Whether `next` has answered every wanted number that wasn't cancelled.

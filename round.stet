@@ -228,12 +228,14 @@ pub fn Round.give_up(edit self, range: ByteRange) -> List<Piece> {
   dropped
 }
 
-// Stops waiting for the piece with this number, if it was.
-pub fn Round.drop_piece(edit self, number: Size) {
-  first = @slots.partition_point(slot => slot.piece.number < number)
-  for i in first..@slots.size {
-    if @slots[i].piece.number > number { break }
-    if @slots[i].missing > 0 { @drop_slot(i) }
+// Stops waiting for any pieces that have these numbers.
+pub fn Round.drop_pieces(edit self, numbers: [Size]) {
+  // Searching is mostly waiting for memory, and back-to-back searches can wait together.
+  places = numbers.map(number => @slots.partition_point(slot => slot.piece.number < number))
+  for k, i in places {
+    if @slots.get(i) is some(slot) and slot.piece.number == numbers[k] and slot.missing > 0 {
+      @drop_slot(i)
+    }
   }
 }
 

@@ -88,6 +88,34 @@ fn Object.read(self, step: Size, per_request: Size, limit: RequestLimit? = none)
   )
 }
 
+// Wants every other record, and once those are planned, cancels all but the first and the last.
+fn Object.read_and_cancel(self) -> Duration {
+  started = Clock.monotonic()
+  var reader = Reader.new(@data_size() + @tail.size, Prices { per_request: 1000, per_byte: 1 })
+  wanted = List.filled_by(@record_count / 2, i => 2 * i)
+  reader.want(wanted)
+  while reader.plan() is [range] and range.start > 0 { reader.supply(range.start, @get(range)) }
+
+  var cancelled = copy wanted[1..wanted.size - 1], rng = random.new(1)
+  rng.shuffle(edit cancelled)
+  for numbers in cancelled.chunks(10_000) {
+    reader.cancel(numbers)
+    _ = reader.plan()
+  }
+
+  var delivered = List<Int>()
+  for range in reader.plan() {
+    if range.size() != @record_size { panic("a cancelled record was planned") }
+    reader.supply(range.start, @get(range))
+    while reader.next() is some(record) { delivered.push(record.number) }
+  }
+
+  if delivered != [0, @record_count - 2] or not reader.is_done() { panic("the answers are wrong") }
+  took = Clock.monotonic() - started
+  Console.print("  cancelled {cancelled.size} and read 2 in {took}")
+  took
+}
+
 fn main() {
   scale = if Env.args() is [arg] { arg.to_int() else panic("the scale is a number") } else { 1 }
 
@@ -97,6 +125,9 @@ fn main() {
   many.read(step: 100_003, per_request: 10_000)
   many.read(step: 2, per_request: 1_000_000, limit: 1 << 20)
   many.read(step: 10, per_request: 0, limit: 32)
+
+  took = Object.write(scale * 2_000_000, 10).read_and_cancel()
+  if scale == 1 and took >= 10s { panic("cancelling is too slow") }
 
   huge = Object.write(5, scale * 5_000_000)
   huge.read(step: 4, per_request: 10_000)

@@ -3,7 +3,10 @@
 
 import byteranges { ByteRange, Prices, Reader }
 import random
-import ./helpers { Transcript, answers, free_requests, object_of, range, series, supply }
+import ./helpers {
+  Transcript, answers, fetch, free_requests, object_of, plan_before, range, series, supply,
+  usual_prices,
+}
 
 test "planning again after each short reply doesn't go through every record" {
   count = 200_000
@@ -103,4 +106,48 @@ test "a pool that marks only what it sends doesn't have every record cut up agai
   }
 
   expect answers(edit reader).records.size == 500_000
+}
+
+test "most of a million numbers can be cancelled in any order, with a plan after each call" {
+  object = object_of(List.filled_by(2_000_000, number => copy number.zero_pad(10).bytes), 1024)
+  var reader = Reader.new(object.size, usual_prices)
+  expect plan_before(edit reader, object, series(0, 1_000_000, step: 2), 20_000_000)
+    == [range(0, 19_999_990)]
+
+  var cancelled = series(2, 999_998, step: 2), rng = random.new(1)
+  rng.shuffle(edit cancelled)
+  for numbers in cancelled.chunks(10_000) {
+    reader.cancel(numbers)
+    plan = reader.plan()
+    expect plan[0].start == 0 and plan.last()?.end == 19_999_990
+  }
+
+  expect fetch(edit reader, object, []) == Transcript {
+    rounds: [[range(0, 10), range(19_999_980, 19_999_990)]],
+    records: [(1_999_998, copy "0001999998".bytes), (0, copy "0000000000".bytes)],
+  }
+}
+
+test "cancelling one number doesn't go through the others, wherever they've got to" {
+  count = 200_000
+  object = object_of(List.filled(count, [7]), 1024)
+  var reader = Reader.new(object.size, free_requests)
+  reader.want(series(0, count))
+
+  // The rounds are for the footer, two levels of the index and the records.
+  for _ in 0..each(0..=4) {
+    for asked in reader.plan() { supply(edit reader, object, asked) }
+  }
+
+  _ = reader.plan()
+  (first, step) = each((0, 1), (count - 1, -1))
+  for number in series(first, count, step) {
+    reader.cancel([number])
+    if number % 2 == 0 {
+      reader.want([number])
+      reader.cancel([number])
+    }
+  }
+
+  expect reader.is_done() and reader.plan() == [] and reader.next() is none
 }
