@@ -33,7 +33,7 @@ type Answer = found(Record) | unreadable(Unreadable)
 
 pub type Lookup {
   pub readonly object_size: Size,
-  pub readonly owed: Set<Int> = Set(),  // The wanted numbers that `next` hasn't answered yet.
+  pub readonly owed: Set<Int> = Set(),  // The wants that are neither answered nor cancelled.
   footer: Footer? = none,  // While this is none, the only round is the one that fetches it.
   queued: Backlog = Backlog.new(),  // The next batch.
   batch: List<Size> = [],  // The current batch, in ascending order.
@@ -67,7 +67,7 @@ pub type Lookup {
     footer.root.range.end <= @object_size
       and @level <= layout.max_level
       and is_batch(@batch, footer)
-      and (every piece in @open { leads_to_some(piece, @level, @batch, footer) })
+      and (every piece in @open { leads_to_kept(piece, @level, @batch, @cancelled, footer) })
       and (every piece in @to_refetch { leads_to_some(piece, @level, @batch, footer) })
       and every piece in @located {
         @level > 0 and leads_to_some(piece, @level - 1, @batch, footer)
@@ -77,6 +77,17 @@ pub type Lookup {
       and @batch.is_empty()
       and @located.is_empty()
       and @open.size + @to_refetch.size <= Int(not @queued.is_empty())
+      and (every piece in @open { piece.number == footer_number })
+      and every piece in @to_refetch { piece.number == footer_number }
+  }
+
+  // A search for a number that isn't cancelled never starts too late.
+  claim if @cancelled.is_empty() { @first_kept.is_empty() }
+  claim if @footer is some(footer) {
+    every number in @batch {
+      @cancelled.has(number)
+        or number >= (@first_kept.get(footer.piece_over(number, @level)) else 0)
+    }
   }
 
   // No piece is fetched a third time.
@@ -93,6 +104,7 @@ pub fn Lookup.want(edit self, numbers: [Int]) {
   }
 
   claim @open == old @open
+  claim every number: Int { @is_answered(number) == (old self).is_answered(number) }
 
   for number in numbers {
     if @owed.add(number) { @queued.push(number) }
@@ -102,6 +114,23 @@ pub fn Lookup.want(edit self, numbers: [Int]) {
 // Takes back a want. If a piece of the current level is now of no use, it returns that piece's
 // number, and the round has to stop waiting for it.
 pub fn Lookup.cancel(edit self, number: Int) -> Size? {
+  claim never panics
+  claim every other: Int {
+    @owed.has(other) == ((old @owed).has(other) and other != number)
+      and @is_answered(other) == ((old self).is_answered(other) and other != number)
+  }
+
+  // It closes just the pieces that no other number depends on.
+  claim every piece in old @open {
+    (result == piece.number) == not @is_wanted(piece) and every other: Int {
+      @depends_on(other, piece) == ((old self).depends_on(other, piece) and other != number)
+    }
+  }
+
+  claim every piece: Piece {
+    @open.count_of(piece) == if result == piece.number { 0 } else { (old @open).count_of(piece) }
+  }
+
   if not @owed.swap_remove(number) { return none }
 
   // A caller who's done has no reason to call `next`, which would free the dropped records.
@@ -118,34 +147,85 @@ pub fn Lookup.cancel(edit self, number: Int) -> Size? {
   footer = try @footer
   if not (0 <= number < footer.record_count) { return none }
   above = number / footer.records_per_piece(@level)
-  if @level > 0 and @find_kept(above, footer) is some(kept) {
-    @first_kept[above] = kept
-    return none
+  if @level > 0 {
+    under = batch_under(@batch, above, @level, footer)
+    if find_kept(under, @first_kept.get(above) else 0, @cancelled) is some(kept) {
+      @first_kept[above] = kept
+      return none
+    }
   }
 
   @open = proof_only(@open.filter(piece => piece.number != above))
   above
 }
 
-// Returns the first of the batch's numbers under a piece that isn't cancelled.
-fn Lookup.find_kept(self, piece_number: Size, footer: Footer) -> Size? {
-  under = batch_under(@batch, piece_number, @level, footer)
-  start = @first_kept.get(piece_number) else 0
-  rest = under[under.partition_point(number => number < start)..]
-  rest.first_where(number => not @cancelled.has(number))
+// Returns the lowest of some ascending numbers that's at least `start` and isn't cancelled.
+fn find_kept(numbers: [Size], start: Size, cancelled: Set<Int>) -> Size? {
+  proved require numbers.is_sorted()
+  claim never panics
+  claim if result is some(kept) { numbers.has(kept) and not cancelled.has(kept) }
+  claim every number in numbers {
+    if number >= start and not cancelled.has(number) { result is some(kept) and kept <= number }
+  }
+
+  rest = numbers[numbers.partition_point(number => number < start)..]
+  rest.first_where(number => not cancelled.has(number))
 }
 
 // Takes out the cancelled numbers, and the pieces that were still to be fetched just for them.
 fn Lookup.sweep(edit self) {
+  proved require @open.is_empty() or @footer is none
+  claim never panics
+  claim @cancelled.is_empty()
+  claim @to_refetch.size <= (old @to_refetch).size and @located.size <= (old @located).size
+  claim if @footer is none { @to_refetch == old @to_refetch }
+  claim every number: Int { @is_answered(number) == (old self).is_answered(number) }
+
   if @cancelled.is_empty() { return }
   @answers.retain(answer => not @cancelled.has(answer.number()))
   @batch.retain(number => not @cancelled.has(number))
   @cancelled = Set()
   @first_kept = Map()
+  prove every number: Int {
+    count_for(@answers.items(), number)
+      == if (old @cancelled).has(number) { 0 } else { count_for((old @answers).items(), number) }
+  }
+
+  prove every number: Int {
+    is_in(@batch, number) == (is_in(old @batch, number) and not (old @cancelled).has(number))
+  }
 
   footer = @footer else return
-  @to_refetch.retain(piece => not batch_under(@batch, piece.number, @level, footer).is_empty())
-  @located.retain(piece => not batch_under(@batch, piece.number, @level - 1, footer).is_empty())
+  keep_needed(edit @to_refetch, @level, @batch, footer)
+  if @level > 0 { keep_needed(edit @located, @level - 1, @batch, footer) }
+}
+
+// Keeps those of a level's pieces that one of the batch's numbers is found through.
+fn keep_needed(edit pieces: List<Piece>, level: Size, batch: [Size], footer: Footer) {
+  proved require is_batch(batch, footer)
+  claim never panics
+  claim pieces.size <= (old pieces).size
+  claim every piece in pieces {
+    (old pieces).has(piece) and leads_to_some(piece, level, batch, footer)
+  }
+
+  claim every number in batch {
+    count_over(pieces, number, level, footer) == count_over(old pieces, number, level, footer)
+  }
+
+  for i, piece in pieces.take() {
+    invariant pieces.size <= i
+    invariant every kept in pieces {
+      (old pieces).has(kept) and leads_to_some(kept, level, batch, footer)
+    }
+
+    invariant every number in batch {
+      count_over(pieces, number, level, footer)
+        == count_over((old pieces)[..i], number, level, footer)
+    }
+
+    if not batch_under(batch, piece.number, level, footer).is_empty() { pieces.push(piece) }
+  }
 }
 
 // Returns a wanted record, or fails for one that can't be read. Returns none if no answer is ready.
@@ -158,7 +238,18 @@ pub fn Lookup.next(edit self) -> Record? fails Unreadable {
   claim @answer_count() == max((old self).answer_count() - 1, 0)
   claim @open == old @open and @rounds_left() == (old self).rounds_left()
 
-  while @answers.first() is some(first) and @cancelled.has(first.number()) { @answers.pop_front() }
+  while @answers.first() is some(first) and @cancelled.has(first.number()) {
+    invariant @answer_count() == (old self).answer_count()
+    invariant every number: Int {
+      @cancelled.has(number)
+        or count_for(@answers.items(), number) == count_for((old @answers).items(), number)
+    }
+
+    decreases @answers.size
+
+    @answers.pop_front()
+  }
+
   answer = try @answers.pop_front()
   if not @owed.swap_remove(answer.number()) { never }
   match take answer {
@@ -210,7 +301,7 @@ pub fn Lookup.next_round(edit self) -> List<Piece> {
 
 fn Lookup.start_batch(edit self, footer: Footer) -> List<Piece> {
   proved require @footer == footer and @open.is_empty() and @located.is_empty()
-  proved require @to_refetch.is_empty()
+  proved require @to_refetch.is_empty() and @cancelled.is_empty()
   claim never panics
   claim result == @open and @queued.is_empty() and @footer == footer
   claim identical(@owed, old @owed) and @object_size == old @object_size
@@ -377,17 +468,24 @@ pub fn Lookup.abandon(edit self, piece: Piece, reason: Reason) {
     @queued.take_all()
   }
 
+  spec earlier = @answers.items()
   for i, number in numbers {
     invariant every other: Int {
-      count_for(@answers.items(), other)
-        == count_for((old @answers).items(), other) + numbers[..i].count_of(other)
+      count_for(@answers.items(), other) == count_for(earlier, other) + numbers[..i].count_of(other)
     }
 
     refuse(edit @answers, number, reason)
   }
 
   @open = proof_only(without(@open, piece))
+  prove every other: Int {
+    if not @cancelled.has(other) {
+      numbers.count_of(other) == Int((old self).depends_on(other, piece))
+    }
+  }
+
   prove every other: Int { @places(other) == (old self).places(other) } by {
+    cases @cancelled.has(other)
     if @footer is some(footer) { closing_counts_one_fewer(old self, piece, footer, other) }
   }
 }
@@ -425,6 +523,7 @@ fn Answer.number(self) -> Int {
 // In how many places a number is: waiting for the next batch, under a piece that's being fetched or
 // is next to be, or answered and ready for `next`.
 spec fn Lookup.places(self, number: Int) -> Int {
+  if @cancelled.has(number) { return Int(@queued.has(number)) }
   fetching = if @footer is some(footer) and is_in(@batch, number) {
     count_over(@open, number, @level, footer)
       + count_over(@to_refetch, number, @level, footer)
@@ -437,13 +536,19 @@ spec fn Lookup.places(self, number: Int) -> Int {
 }
 
 pub spec fn Lookup.is_answered(self, number: Int) -> Bool {
-  count_for(@answers.items(), number) > 0
+  count_for(@answers.items(), number) > 0 and not @cancelled.has(number)
 }
 
 // Whether a number is found through a piece of the current round.
 pub spec fn Lookup.depends_on(self, number: Int, piece: Piece) -> Bool {
   footer = @footer else return @queued.has(number)
-  is_in(@batch, number) and footer.piece_over(number, @level) == piece.number
+  is_in(@batch, number)
+    and not @cancelled.has(number)
+    and footer.piece_over(number, @level) == piece.number
+}
+
+pub spec fn Lookup.is_wanted(self, piece: Piece) -> Bool {
+  any number: Int { @depends_on(number, piece) }
 }
 
 // Whether the same numbers are owed as `before`, and they're no further from their answers.
@@ -454,11 +559,13 @@ pub spec fn Lookup.follows(self, before: Lookup) -> Bool {
 }
 
 // How many answers are ready.
-pub spec fn Lookup.answer_count(self) -> Int { @answers.items().size }
+pub spec fn Lookup.answer_count(self) -> Int {
+  @answers.items().count(answer => not @cancelled.has(answer.number()))
+}
 
 // Whether a number was owed `before` and no longer is, and all the others still are.
 pub spec fn Lookup.has_answered(self, number: Int, before: Lookup) -> Bool {
-  before.owed.has(number) and every other: Int {
+  before.owed.has(number) and before.is_answered(number) and every other: Int {
     @owed.has(other) == (before.owed.has(other) and other != number)
       and @is_answered(other) == (before.is_answered(other) and other != number)
   }

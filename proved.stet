@@ -42,6 +42,20 @@ pub fn release_and_finish(edit reader: Reader, object: [u8]) -> List<Int> {
   finish_reading(edit reader, object)
 }
 
+// The same after cancelling some numbers, wherever they had got to. None of those gets an answer.
+pub fn cancel_and_finish(edit reader: Reader, object: [u8], cancelled: [Int]) -> List<Int> {
+  proved require reader.object_size() == object.size
+  claim never panics except [sorted.SortedMap.count_one_more]
+  claim terminates
+  claim every number: Int {
+    result.count_of(number)
+      == if (old reader).owes(number) and not cancelled.has(number) { 1 } else { 0 }
+  }
+
+  reader.cancel(cancelled)
+  release_and_finish(edit reader, object)
+}
+
 fn fetch_round(edit reader: Reader, object: [u8]) {
   proved require reader.object_size() == object.size and reader.has_no_marks()
   claim reader.object_size() == object.size and reader.has_no_marks()
@@ -80,6 +94,10 @@ fn take_answers(edit reader: Reader) -> List<Int> {
 
   var answered = List<Int>()
   loop {
+    invariant every number: Int {
+      if (old reader).is_answered(number) { reader.is_answered(number) or not reader.owes(number) }
+    }
+
     decreases reader.answer_count()
 
     answer = reader.next() catch problem {

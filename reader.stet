@@ -5,7 +5,7 @@ import ./byte_range { ByteRange, ascend, includes }
 import ./cache { Cache, limit_for }
 import ./cutting { RequestLimit, fit, no_limit }
 import ./layout { Reason }
-import ./lookup { Lookup, Record, Unreadable }
+import ./lookup { Lookup, Record, Unreadable, open_pieces_differ }
 import ./planner { Prices, cost }
 import ./round { Arrival, Piece, Round, arrivals_of }
 import ./sparse { Span }
@@ -84,19 +84,73 @@ pub fn Reader.want(edit self, numbers: [Int]) {
     @owes(number) == ((old self).owes(number) or numbers.has(number))
   }
 
+  // It doesn't bring back an answer that was dropped.
+  claim every number: Int { @is_answered(number) == (old self).is_answered(number) }
+
   @lookup.want(numbers)
 }
 
 // Takes back wants, in any order. They get no answers, even if those were ready, and nothing more
 // is fetched just for them. A number that isn't waiting for its answer is ignored.
 pub fn Reader.cancel(edit self, numbers: [Int]) {
+  claim never panics except [sorted.SortedMap.count_one_more]
+  claim terminates
+  claim identical(@cache, old @cache) and @round.has_marks_of(old @round)
+
+  // Just those numbers are no longer owed, and just their answers are dropped.
+  claim every number: Int {
+    @owes(number) == ((old self).owes(number) and not numbers.has(number))
+      and @is_answered(number) == ((old self).is_answered(number) and not numbers.has(number))
+  }
+
+  // A byte is still needed just if it was needed for some other number.
+  claim every at: Int {
+    @needs(at) == any number: Int { (old self).needs_for(at, number) and not numbers.has(number) }
+  }
+
   // In a large round, searches are quicker if each is near the last.
   var unneeded = List<Size>()
-  for number in numbers.sorted() {
+  in_order = numbers.sorted()
+  for i, number in in_order {
+    invariant every other: Int {
+      @owes(other) == ((old self).owes(other) and not in_order[..i].has(other))
+        and @is_answered(other) == ((old self).is_answered(other) and not in_order[..i].has(other))
+    }
+
+    invariant every piece: Piece {
+      @lookup.open.count_of(piece)
+        == if unneeded.has(piece.number) { 0 } else { @round.awaiting(piece) }
+    }
+
+    invariant every piece in (old @lookup).open {
+      every other: Int {
+        (@lookup.open.has(piece) and @lookup.depends_on(other, piece))
+          == ((old @lookup).depends_on(other, piece) and not in_order[..i].has(other))
+      }
+    }
+
     if @lookup.cancel(number) is some(piece_number) { unneeded.push(piece_number) }
   }
 
   @round.drop_pieces(unneeded)
+  prove every number: Int { in_order.has(number) == numbers.has(number) }
+  prove every piece: Piece { @lookup.open.count_of(piece) == @round.awaiting(piece) }
+  prove every piece: Piece {
+    (@round.awaiting(piece) > 0)
+      == ((old @round).awaiting(piece) > 0 and any number: Int {
+        (old @lookup).depends_on(number, piece) and not numbers.has(number)
+      })
+  } by {
+    prove ((old @round).awaiting(piece) > 0) == (old @lookup).open.has(piece)
+    prove (@round.awaiting(piece) > 0) == @lookup.open.has(piece)
+    prove if @lookup.open.has(piece) { @lookup.is_wanted(piece) }
+    prove if (old @lookup).open.has(piece) {
+      every number: Int {
+        (@lookup.open.has(piece) and @lookup.depends_on(number, piece))
+          == ((old @lookup).depends_on(number, piece) and not numbers.has(number))
+      }
+    }
+  }
 }
 
 // Whether `next` has answered every wanted number that wasn't cancelled.
@@ -280,6 +334,9 @@ pub fn Reader.next(edit self) -> Record? fails Unreadable {
   // No answer that's ready is held back.
   claim (succeeds and result is none) == ((old self).answer_count() == 0)
   claim @answer_count() == max((old self).answer_count() - 1, 0)
+  claim if succeeds and result is none {
+    every number: Int { not (old self).is_answered(number) }
+  }
 
   @lookup.next()
 }
@@ -294,6 +351,7 @@ fn Reader.start_round(edit self) {
   prove if @lookup.open.size > 0 { @round.awaiting(@lookup.open[0]) > 0 }
   var pieces = @lookup.next_round()
   spec started = @lookup
+  proof open_pieces_differ(started)
   empty = pieces.filter(piece => piece.entry.range.size() == 0)
   arrivals = empty.map(piece => Arrival { piece, bytes: [] })
   prove every piece: Piece { arrivals_of(arrivals, piece) == empty.count_of(piece) }
@@ -301,7 +359,7 @@ fn Reader.start_round(edit self) {
 
   pieces.retain(piece => piece.entry.range.size() > 0)
   prove every piece: Piece { @lookup.open.count_of(piece) == pieces.count_of(piece) }
-  pieces.sort_by_int(piece => piece.number)
+  sort_by_number(edit pieces)
   prove every piece: Piece { @lookup.open.count_of(piece) == pieces.count_of(piece) }
   @round = Round.of(pieces, @prices, @longest_request) else {
     for i, piece in pieces {
@@ -342,6 +400,27 @@ fn Reader.start_round(edit self) {
   }
 }
 
+fn sort_by_number(edit pieces: List<Piece>) {
+  proved require every number: Int { pieces.count(piece => piece.number == number) <= 1 }
+  claim never panics
+  claim every piece: Piece { pieces.count_of(piece) == (old pieces).count_of(piece) }
+  claim every j in 0..pieces.size {
+    every i in 0..j { pieces[i].number < pieces[j].number }
+  }
+
+  pieces.sort_by_int(piece => piece.number)
+  prove every j in 0..pieces.size {
+    every i in 0..j { pieces[i].number != pieces[j].number }
+  } by {
+    number = pieces[j].number
+    prove pieces.count(piece => piece.number == number) <= 1
+    count_join(pieces[..j], pieces[j..], piece => piece.number == number)
+    count_range(pieces[..j], piece => piece.number == number)
+    prove pieces[j..][0].number == number
+    count_range(pieces[j..], piece => piece.number == number)
+  }
+}
+
 fn settle_all(take arrivals: List<Arrival>, edit lookup: Lookup, edit cache: Cache) {
   proved require every piece: Piece { arrivals_of(arrivals, piece) <= lookup.open.count_of(piece) }
   claim every piece: Piece {
@@ -377,9 +456,17 @@ fn abandon(piece: Piece, reason: Reason, edit lookup: Lookup, edit cache: Cache)
   lookup.abandon(piece, reason)
 }
 
+// Whatever was cancelled and when, a byte is only needed for a want that's still waiting for it.
+pub proof fn needed_bytes_are_wanted(reader: Reader, at: Int) {
+  require reader.needs(at)
+  claim any number: Int {
+    reader.needs_for(at, number) and reader.owes(number) and not reader.is_answered(number)
+  }
+}
+
 pub spec fn Reader.object_size(self) -> Size { @lookup.object_size }
 
-// Whether a number was wanted, and `next` hasn't answered it since.
+// Whether a number was wanted, and hasn't been answered by `next` or cancelled since.
 pub spec fn Reader.owes(self, number: Int) -> Bool { @lookup.owed.has(number) }
 
 // Whether a number's answer is ready for `next`.
@@ -397,6 +484,13 @@ pub spec fn Reader.follows(self, before: Reader) -> Bool { @lookup.follows(befor
 
 // Whether the current round can't finish without the byte at an offset.
 pub spec fn Reader.needs(self, at: Int) -> Bool { @round.lacks(at) }
+
+// Whether it needs a byte, in a piece that a number is found through.
+pub spec fn Reader.needs_for(self, at: Int, number: Int) -> Bool {
+  @needs(at) and any piece: Piece {
+    @round.awaits_byte_of(piece, at) and @lookup.depends_on(number, piece)
+  }
+}
 
 // Whether it needs a byte that's on its way.
 pub spec fn Reader.is_sent(self, at: Int) -> Bool { @round.is_sent(at) }

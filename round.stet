@@ -22,6 +22,10 @@ pub type Round {
   planner: Planner,
 }
   claim are_in_order(@slots)
+  claim every i in 0..@slots.size {
+    every j in 0..i { @slots[j].piece.number < @slots[i].piece.number }
+  }
+
   claim @unfinished == @slots.count(slot => slot.missing > 0)
   claim every slot in @slots { slot.agrees_with(@parts) }
   claim every at: Int { @planner.lacks(at) == @lacks(at) }
@@ -34,6 +38,10 @@ type Slot { piece: Piece, missing: Size }
 // Takes pieces in the order of their numbers. Returns none unless their bytes are in ascending
 // order too, and none of them is empty or overlaps.
 pub fn Round.of(pieces: [Piece], prices: Prices, limit: RequestLimit = no_limit) -> Round? {
+  proved require every i in 0..pieces.size {
+    every j in 0..i { pieces[j].number < pieces[i].number }
+  }
+
   claim (result is not none) == ascend(pieces.map(piece => piece.entry.range))
   claim if result is some(round) { round.prices() == prices and round.limit() == limit }
   claim if result is some(round) {
@@ -230,9 +238,34 @@ pub fn Round.give_up(edit self, range: ByteRange) -> List<Piece> {
 
 // Stops waiting for any pieces that have these numbers.
 pub fn Round.drop_pieces(edit self, numbers: [Size]) {
+  claim never panics except [sorted.SortedMap.count_one_more]
+  claim @has_marks_of(old self)
+  claim every piece: Piece {
+    @awaiting(piece) == if numbers.has(piece.number) { 0 } else { (old self).awaiting(piece) }
+  }
+
+  claim every at: Int {
+    @lacks(at) == ((old self).lacks(at) and any piece: Piece { @awaits_byte_of(piece, at) })
+  }
+
   // Searching is mostly waiting for memory, and back-to-back searches can wait together.
   places = numbers.map(number => @slots.partition_point(slot => slot.piece.number < number))
+  spec before = @slots
   for k, i in places {
+    invariant @slots.size == before.size and every j, slot in @slots {
+      slot.piece == before[j].piece
+        and (slot.missing > 0)
+          == (before[j].missing > 0 and not numbers[..k].has(slot.piece.number))
+    }
+
+    invariant every at: Int {
+      @lacks(at)
+        == ((old self).lacks(at)
+          and any slot in @slots { slot.missing > 0 and slot.piece.includes(at) })
+    }
+
+    invariant @has_marks_of(old self)
+
     if @slots.get(i) is some(slot) and slot.piece.number == numbers[k] and slot.missing > 0 {
       @drop_slot(i)
     }
@@ -310,6 +343,11 @@ pub spec fn Round.lacks(self, at: Int) -> Bool {
 // Whether the round is waiting for a piece, and lacks one of its bytes that's in `range`.
 pub spec fn Round.awaits_part_of(self, piece: Piece, range: ByteRange) -> Bool {
   @awaiting(piece) > 0 and any at in range.start..range.end { piece.includes(at) and @lacks(at) }
+}
+
+// Whether the round is waiting for a piece that a byte is in.
+pub spec fn Round.awaits_byte_of(self, piece: Piece, at: Int) -> Bool {
+  @awaiting(piece) > 0 and piece.includes(at)
 }
 
 // Whether it lacks a byte that's on its way.

@@ -27,6 +27,18 @@ spec fn leads_to_some(piece: Piece, level: Int, batch: [Size], footer: Footer) -
   any number in batch { footer.piece_over(number, level) == piece.number }
 }
 
+spec fn leads_to_kept(
+  piece: Piece,
+  level: Int,
+  batch: [Size],
+  cancelled: Set<Int>,
+  footer: Footer,
+) -> Bool {
+  any number in batch {
+    footer.piece_over(number, level) == piece.number and not cancelled.has(number)
+  }
+}
+
 spec fn without(pieces: [Piece], piece: Piece) -> List<Piece> {
   if pieces.find(piece) is some(at) { pieces.without(at) } else { pieces }
 }
@@ -36,4 +48,21 @@ proof fn closing_counts_one_fewer(lookup: Lookup, piece: Piece, footer: Footer, 
   claim count_over(without(lookup.open, piece), number, lookup.level, footer)
     == count_over(lookup.open, number, lookup.level, footer)
       - if piece.number == footer.piece_over(number, lookup.level) { 1 } else { 0 }
+}
+
+// If two open pieces had the same number, a wanted number would be in two places.
+pub proof fn open_pieces_differ(lookup: Lookup) {
+  claim every number: Int { lookup.open.count(piece => piece.number == number) <= 1 }
+
+  footer = lookup.footer else return
+  prove every piece in lookup.open {
+    lookup.open.count(other => other.number == piece.number) <= 1
+  } by {
+    kept = lookup.batch.first_where(number => {
+      footer.piece_over(number, lookup.level) == piece.number and not lookup.cancelled.has(number)
+    }) else never
+
+    prove lookup.places(kept) <= 1
+    prove count_over(lookup.open, kept, lookup.level, footer) <= 1
+  }
 }
