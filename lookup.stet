@@ -214,11 +214,6 @@ fn keep_needed(edit pieces: List<Piece>, level: Size, batch: [Size], footer: Foo
   }
 
   for i, piece in pieces.take() {
-    invariant pieces.size <= i
-    invariant every kept in pieces {
-      (old pieces).has(kept) and leads_to_some(kept, level, batch, footer)
-    }
-
     invariant every number in batch {
       count_over(pieces, number, level, footer)
         == count_over((old pieces)[..i], number, level, footer)

@@ -94,10 +94,6 @@ fn take_answers(edit reader: Reader) -> List<Int> {
 
   var answered = List<Int>()
   loop {
-    invariant every number: Int {
-      if (old reader).is_answered(number) { reader.is_answered(number) or not reader.owes(number) }
-    }
-
     decreases reader.answer_count()
 
     answer = reader.next() catch problem {

@@ -141,7 +141,6 @@ pub fn Reader.cancel(edit self, numbers: [Int]) {
         (old @lookup).depends_on(number, piece) and not numbers.has(number)
       })
   } by {
-    prove ((old @round).awaiting(piece) > 0) == (old @lookup).open.has(piece)
     prove (@round.awaiting(piece) > 0) == @lookup.open.has(piece)
     prove if @lookup.open.has(piece) { @lookup.is_wanted(piece) }
     prove if (old @lookup).open.has(piece) {
@@ -210,9 +209,6 @@ pub fn Reader.plan(edit self) -> List<ByteRange> {
   }
 
   prove if @round.is_finished() and @lookup.open.size > 0 { @round.awaiting(@lookup.open[0]) > 0 }
-  prove if @round.is_finished() {
-    every at: Int { not @round.lacks(at) }
-  }
 
   requests = @round.plan()
   prove if requests.size > 0 { @round.lacks(requests[0].start) }
@@ -360,7 +356,6 @@ fn Reader.start_round(edit self) {
   pieces.retain(piece => piece.entry.range.size() > 0)
   prove every piece: Piece { @lookup.open.count_of(piece) == pieces.count_of(piece) }
   sort_by_number(edit pieces)
-  prove every piece: Piece { @lookup.open.count_of(piece) == pieces.count_of(piece) }
   @round = Round.of(pieces, @prices, @longest_request) else {
     for i, piece in pieces {
       invariant every other: Piece { @lookup.open.count_of(other) == pieces[i..].count_of(other) }
@@ -373,7 +368,6 @@ fn Reader.start_round(edit self) {
   }
 
   prove every piece in pieces { @lookup.open.has(piece) }
-  prove every piece in pieces { piece.entry.range.end <= @lookup.object_size }
 
   @cache.tick()
 
@@ -414,10 +408,7 @@ fn sort_by_number(edit pieces: List<Piece>) {
   } by {
     number = pieces[j].number
     prove pieces.count(piece => piece.number == number) <= 1
-    count_join(pieces[..j], pieces[j..], piece => piece.number == number)
     count_range(pieces[..j], piece => piece.number == number)
-    prove pieces[j..][0].number == number
-    count_range(pieces[j..], piece => piece.number == number)
   }
 }
 

@@ -264,8 +264,6 @@ pub fn Round.drop_pieces(edit self, numbers: [Size]) {
           and any slot in @slots { slot.missing > 0 and slot.piece.includes(at) })
     }
 
-    invariant @has_marks_of(old self)
-
     if @slots.get(i) is some(slot) and slot.piece.number == numbers[k] and slot.missing > 0 {
       @drop_slot(i)
     }

@@ -54,15 +54,7 @@ proof fn closing_counts_one_fewer(lookup: Lookup, piece: Piece, footer: Footer, 
 pub proof fn open_pieces_differ(lookup: Lookup) {
   claim every number: Int { lookup.open.count(piece => piece.number == number) <= 1 }
 
-  footer = lookup.footer else return
   prove every piece in lookup.open {
     lookup.open.count(other => other.number == piece.number) <= 1
-  } by {
-    kept = lookup.batch.first_where(number => {
-      footer.piece_over(number, lookup.level) == piece.number and not lookup.cancelled.has(number)
-    }) else never
-
-    prove lookup.places(kept) <= 1
-    prove count_over(lookup.open, kept, lookup.level, footer) <= 1
   }
 }
