@@ -44,19 +44,22 @@ Apart from what you haven't drained, a writer keeps only the index, usually 5 to
 |-|-|
 | `Reader.new(object_size, prices, cache_bytes = 64 MiB, longest_request)` | Starts a reader. A request for n bytes costs `per_request + n * per_byte`, in any unit that makes both whole numbers. No planned range is longer than `longest_request`, which is 1 or more. By default there's no limit. |
 | `want(numbers)` | Asks for records, at any time. Want them together, so that they share requests. |
+| `cancel(numbers)` | Takes back wants, at any time and in any order. They get no answers, even if those were ready. It ignores a number that isn't waiting for its answer, and never fails. |
 | `plan()` | Returns the cheapest ranges for this round's bytes that aren't on their way. A range excludes its `end`, so HTTP's header is `bytes={start}-{end - 1}`. |
 | `supply(offset, bytes)` | Takes a reply or any part of one, in any order. It fails only if the bytes are outside the object. |
 | `mark_sent(range)` | Says that the range's needed bytes are on their way, until they come, they're released or the round ends. |
 | `release(range)` | Says that a request has ended, in any way. What's still needed of it is planned again, however often it was marked. |
 | `give_up(range)` | Fails each record, index block or footer of this round that still lacks a byte in the range. The numbers that depend on those are reported as `unavailable`. |
 | `next()` | Returns a record that's ready, or none. For one that can't be read, it fails with `Unreadable { number, reason }`. |
-| `is_done()` | Says whether `next` has answered every wanted number. |
+| `is_done()` | Says whether `next` has answered every wanted number that wasn't cancelled. |
 | `record_count(object_size, tail)` | A plain function, which counts the records from the object's last `footer_size` bytes or more. |
 
 - **Rounds.** A new reader takes a round for the footer, one for each level of the index (three, for a billion records) and one for the data. A round's requests can all be sent at once. To save rounds, supply the object's last part before you're asked.
-- **Lost replies.** Call `plan` again, and it asks for what's still missing. If you marked the range, release it first. One that can never be fetched holds up every later want, until you give up on it.
-- **Held bytes.** A range passes over bytes that are held or on their way when that's cheaper than another request. The reply may leave them out.
+- **Lost replies.** Call `plan` again, and it asks for what's still missing. If you marked the range, release it first. One that can never be fetched holds up every later want, until you give up on it or cancel its numbers.
+- **Held bytes.** A range passes over bytes that are held, on their way or no longer wanted when that's cheaper than another request. The reply may leave them out.
 - **Wanting a record again.** Before its delivery that changes nothing, and afterwards it's delivered again.
+- **Cancelling.** A record, index block or footer is no longer needed once all the numbers that it's being fetched for are cancelled. If that leaves a round with nothing to wait for, it's over, even if its requests are on their way, so call `plan` again before you wait. The cache forgets nothing, and holds a late reply like any other. Wants aren't counted, so don't cancel a number that another of your queries still wants. Wanting it again afterwards is a new want.
+- **Cancelling in a large read.** That takes 2 to 5 µs a number, however few are in a call. But once scattered numbers have been cancelled from a round of a million records, each `plan` takes about 2 ms, or 0.1 s under a limit if its ranges aren't marked. So cancel a query's numbers together, and then plan.
 - **Unreadable records.** The reason is `no_such_record`, `damaged`, `wrong_size`, `unknown_format`, `malformed_index` or `unavailable`. The other records are still delivered, and wanting the number again retries it. If the object was replaced, make a new reader, since a reader keeps the first sound footer that it reads, even another version's.
 - **Old bad bytes.** If a record, index block or footer fails its check with bytes that were held from before its round, nothing is reported yet. `plan` asks for all of it again, once, in one extra round for that level. So `damaged`, `wrong_size` and `unknown_format` are always about bytes that you supplied during that read.
 - **Checksums.** They have 32 bits, so about one damaged record in 4 billion gets through. They guard against accidents but not attackers.
@@ -106,11 +109,13 @@ demo/pool/main.stet is a whole program that does this, with a task for each of 1
 - **Give up late.** A record fails if it lacks any byte in the range, even one that's on its way in another request. The cache keeps what did come, and a late reply too, so wanting the number again only fetches the rest.
 
 ## What's proved
-These hold for any object, even a forged one, and for any order of calls and replies. Most of the claims are on `Reader` in reader.stet, and proved.stet has the one about a whole read.
-- **Each wanted number gets exactly one answer,** which is a record or a failure, and no other number gets any. If `plan` returns nothing and nothing is on its way, every answer is ready. Whatever went before, a caller who releases any marks and then supplies each plan and takes the answers comes to an end, even if every reply is bad. A reader that called every record unreadable would meet these claims too: that a sound record is delivered is only tested.
+These hold for any object, even a forged one, and for any order of calls and replies. Most of the claims are on `Reader` in reader.stet, and proved.stet has those about a whole read.
+- **Each want that you don't cancel gets exactly one answer,** which is a record or a failure, and no other number gets any. If `plan` returns nothing and nothing is on its way, every answer is ready. Whatever went before, a caller who releases any marks and then supplies each plan and takes the answers comes to an end, even if every reply is bad. A reader that called every record unreadable would meet these claims too: that a sound record is delivered is only tested.
 - **`plan` is the cheapest.** Its ranges are within your limit and include every needed byte that isn't on its way, and no other list of ranges that does both costs less at the prices that you gave to `Reader.new`. They don't overlap, and each starts and ends on such a byte. A round only fetches the footer, or pieces whose numbers lead to a wanted record. That it reads the right place for each from the index is only tested.
 - **Only what you mark is on its way.** A mark adds just the range's needed bytes, and a release takes away just the range's. Neither changes what's needed, held or answered. Otherwise a byte stays on its way for just as long as it's needed, and a new round has no marks.
 - **Giving up costs only what depends on the range's missing bytes.** Just the numbers under the pieces that lack one are answered, at once. Those pieces are no longer needed, every other byte still is, and the cache is unchanged. That the answer is `unavailable` is only tested.
+- **A cancelled want gets no answer.** Just the numbers that you cancel stop waiting, and just their ready answers are dropped. Wanting one again doesn't bring its old answer back.
+- **You never have to supply a byte just for cancelled wants.** After a cancel, a byte is needed exactly if it was needed for some other number, and the cache is unchanged. In that round and every later one, each needed byte is in a piece that leads to a number that's still waiting for its answer.
 - **A byte that's held isn't needed.** The round never needs a byte that's in the cache, or one that has been supplied since it began.
 - **The cache keeps all that it has room for.** Taking a reply never leaves it over its limit. It forgets a byte to make room only when it's full. Both go by its own count of its memory and its limit, as above. Its real memory is only measured, by hand.
 - **The cache forgets the oldest first.** To make room, it never forgets a byte that's newer than one that it keeps. Of one reply's bytes that are equally old, the lowest go first. A reply or a use renews each held byte that it covers, and none that's 64 KiB away or more. That the reader gives the cache every reply and every use, with the limit that you chose, is only tested.
@@ -122,7 +127,7 @@ These hold for any object, even a forged one, and for any order of calls and rep
 - Each record, index block and footer is compared with its checksum before it's used.
 
 ## What's only tested
-- That a sound record is delivered, with the bytes that were written under its number. The reader runs beside a model that tracks each byte, with replies that are lost, cut, repeated, reordered and damaged, and ranges that are marked, released and given up on. Every plan and answer is compared with the model's, with caches and limits of many sizes and with small and huge prices. Other tests have long records and replies, and offsets of up to 2^56.
+- That a sound record is delivered, with the bytes that were written under its number. The reader runs beside a model that tracks each byte, with replies that are lost, cut, repeated, reordered and damaged, ranges that are marked, released and given up on, and numbers that are cancelled and wanted again. Every plan and answer is compared with the model's, with caches and limits of many sizes and with small and huge prices. Other tests have long records and replies, and offsets of up to 2^56.
 - That damage is reported, and that retries then get the record. The tests damage each byte of a small object in turn, and chosen bytes all along a long record and a long index block. They also mix bad replies with good ones at random.
 - That old bad bytes never cost a sound record, that their pieces are fetched again together, and that a read with no bad bytes takes no extra request.
 - That records which keep being read stay in the cache, wherever they are in the object.
@@ -130,4 +135,5 @@ These hold for any object, even a forged one, and for any order of calls and rep
 - That the writer follows the format.
 - That the cache's limit is 64 MiB by default.
 - That calling `plan` again after each short reply stays quick, however many records the round has. Under a limit, that's for a caller who marks the whole plan, or whose replies are whole.
+- That cancelling stays quick. On each run, test/large.stet wants a million records, and cancels all but two in a shuffled order, with a plan after each 10,000. That takes about 3 s.
 - Size. On each run, test/large.stet reads from an object of more than 4 GiB. It has also been run with 100 million records in a 5 GB object, and with records of 1 GB. On one core, writing the 100 million took 8 s, reading them all took 38 s, and finding 1,000 of them took 6 ms.
