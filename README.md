@@ -109,19 +109,28 @@ demo/pool/main.stet is a whole program that does this, with a task for each of 1
 - **Give up late.** A record fails if it lacks any byte in the range, even one that's on its way in another request. The cache keeps what did come, and a late reply too, so wanting the number again only fetches the rest.
 
 ## What's proved
-These hold for any object, even a forged one, and for any order of calls and replies. Most of the claims are on `Reader` in reader.stet, and proved.stet has those about a whole read.
-- **Each want that you don't cancel gets exactly one answer,** which is a record or a failure, and no other number gets any. If `plan` returns nothing and nothing is on its way, every answer is ready. Whatever went before, a caller who releases any marks and then supplies each plan and takes the answers comes to an end, even if every reply is bad. A reader that called every record unreadable would meet these claims too: that a sound record is delivered is only tested.
-- **`plan` is the cheapest.** Its ranges are within your limit and include every needed byte that isn't on its way, and no other list of ranges that does both costs less at the prices that you gave to `Reader.new`. They don't overlap, and each starts and ends on such a byte. A round only fetches the footer, or pieces whose numbers lead to a wanted record. That it reads the right place for each from the index is only tested.
-- **Only what you mark is on its way.** A mark adds just the range's needed bytes, and a release takes away just the range's. Neither changes what's needed, held or answered. Otherwise a byte stays on its way for just as long as it's needed, and a new round has no marks.
-- **Giving up costs only what depends on the range's missing bytes.** Just the numbers under the pieces that lack one are answered, at once. Those pieces are no longer needed, every other byte still is, and the cache is unchanged. That the answer is `unavailable` is only tested.
-- **A cancelled want gets no answer.** Just the numbers that you cancel stop waiting, and just their ready answers are dropped. Wanting one again doesn't bring its old answer back.
-- **You never have to supply a byte just for cancelled wants.** After a cancel, a byte is needed exactly if it was needed for some other number, and the cache is unchanged. In that round and every later one, each needed byte is in a piece that leads to a number that's still waiting for its answer.
-- **A byte that's held isn't needed.** The round never needs a byte that's in the cache, or one that has been supplied since it began.
-- **The cache keeps all that it has room for.** Taking a reply never leaves it over its limit. It forgets a byte to make room only when it's full. Both go by its own count of its memory and its limit, as above. Its real memory is only measured, by hand.
-- **The cache forgets the oldest first.** To make room, it never forgets a byte that's newer than one that it keeps. Of one reply's bytes that are equally old, the lowest go first. A reply or a use renews each held byte that it covers, and none that's 64 KiB away or more. That the reader gives the cache every reply and every use, with the limit that you chose, is only tested.
-- **The reader stays inside the object.** No planned range goes outside it, and `supply` refuses exactly the replies that do, and then changes nothing.
+These hold for any object, even a forged one, and for any order of calls and replies. Most of the claims are on `Reader` in reader.stet, and proved.stet has those about a whole read. Below, a *piece* is a record, an index block or the footer. A byte is *needed* if it's in a piece that the current round is waiting for, and hasn't come.
+
+### Answers and plans
+The proofs say which numbers are answered, but not what the answers are. That a sound record is delivered, that a failure has the right reason, and that each piece is fetched from the right place are only tested. Nothing is proved about speed.
+- **Each want that you don't cancel gets exactly one answer,** which is a record or a failure. No other number gets any.
+- **A read ends,** even if every reply is bad, once you release any marks and keep supplying each plan and taking the answers. If `plan` returns nothing and nothing is on its way, every answer is ready.
+- **`plan` is the cheapest for its round.** Its ranges are within your limit, and include every needed byte that isn't on its way. No other ranges that do both cost less at your prices. They don't overlap, and each starts and ends on such a byte.
+- **Only what you mark is on its way.** A needed byte that you mark is on its way until you release it or it's no longer needed. A new round has no marks. Marking and releasing don't change what's needed, held or answered.
+- **Giving up costs only what depends on the range's missing bytes.** The pieces that lack one of those are no longer needed, and just the numbers that depend on them are answered, at once. Every other needed byte is still needed, and the cache is unchanged.
+- **A cancelled want gets no answer.** Just the numbers that you cancel stop waiting, and just their ready answers are dropped. If you want one again, it gets one answer. That this is a new answer, and not the dropped one, is only tested.
+- **You never have to supply a byte just for cancelled wants.** After a cancel, a byte is needed exactly if it was needed for some other number, and the cache is unchanged. In every round, a byte is only needed for a number that's still waiting for its answer.
+- **A byte that's held isn't needed.** A round never needs a byte that's in the cache, or one that has been supplied since the round began.
+
+### The cache
+These are proved of the cache by itself. How the reader uses it is only tested: that it passes on your limit, every reply and every use, and that it drops nothing else unless a piece fails. When one fails its check, the cache forgets it and up to 64 KiB of the same reply on each side, however much room there is.
+- **The cache stays within its limit, and only makes room when it's full.** Both go by its own count of its memory, which "Memory" above describes. Its real memory can be more, and is only measured by hand.
+- **To make room, it forgets the oldest first.** Of one reply's bytes that are equally old, the lowest offsets go first. Supplying or using a held byte makes it new again. That may renew its neighbors too, but none that's 64 KiB away or more.
+
+### Safety
+- **The reader stays inside the object.** No planned range goes outside it. `supply` refuses exactly the replies that do, and then changes nothing.
 - **Reading can't panic or loop forever,** unless memory runs out or 2^48 separate parts are held. A writer's only panic is its check that the object doesn't pass 2^56 bytes. `stet add` doesn't read claims, so it reports that panic, twice, two guards that are proved not to fail, and six loops that are proved to end.
-- **Two steps keep bytes as they were.** The cache and a round store each byte under the offset that it came with, and put a piece together from those, however long the replies are. An index block or a footer decodes to what was encoded, at any offset. The proofs don't join those steps up from `Writer.add` to `next`.
+- **Two steps keep bytes as they were.** The reader stores each byte under the offset that it came with, and puts pieces together from those. An index block or a footer decodes to what was encoded, at any offset. The whole way from `Writer.add` to `next` is only tested.
 
 ## What's checked at run time
 - Each record, index block and footer is compared with its checksum before it's used.
