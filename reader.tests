@@ -2,7 +2,7 @@
 
 import random
 import ./layout { Entry, Footer }
-import ./tests/helpers { fetch_anew, free_requests, numbered, object_of, range }
+import ./tests/helpers { fetch_anew, free_requests, numbered, object_of, range, usual_prices }
 
 test "a cache that keeps forgetting is never asked for what it still holds" (seed: u32, kept: u8) {
   var rng = random.new(seed)
@@ -74,4 +74,19 @@ test "a forged root of any bytes can't either" (block: List<u8>, record_count: u
   object.extend(layout.encode_footer(Footer { record_count, fanout: 2, root }))
   read = fetch_anew(object, [0, 1])
   expect read.records.size + read.refusals.size == 2
+}
+
+// Returns a footer whose root is all of the object before it.
+fn footer_for(object_size: Size, record_count: Size) -> List<u8> {
+  root = Entry { range: range(0, object_size - layout.footer_size), checksum: 0 }
+  layout.encode_footer(Footer { record_count, fanout: 1024, root })
+}
+
+test "a huge root that a forged footer lists isn't planned" {
+  size = 1 << 36
+  var reader = Reader.new(size, usual_prices, longest_request: 1 << 20)
+  reader.want([0])
+  expect reader.plan() == [range(size - 40, size)]
+  reader.supply(size - 40, footer_for(size, 2))
+  expect reader.plan().size == 0
 }
