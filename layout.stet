@@ -119,6 +119,7 @@ pub type Reason =
   | unknown_format
   | malformed_index
   | unavailable
+  | too_large
 
 pub Reason is Shown {
   fn text(self) -> Text {
@@ -129,6 +130,7 @@ pub Reason is Shown {
       :unknown_format => "the object doesn't end with a footer that this version can read"
       :malformed_index => "the object's index contradicts itself"
       :unavailable => "the caller gave up on bytes that it depends on"
+      :too_large => "it, or an index block that leads to it, is longer than `largest_piece`"
     }
   }
 }

@@ -23,6 +23,7 @@ pub type Reader {
   prices: Prices,
   cache_bytes: Size,
   longest_request: RequestLimit,
+  largest_piece: Size,
   lookup: Lookup,
   round: Round,
   cache: Cache = Cache.new(),
@@ -37,9 +38,16 @@ pub type Reader {
     if @round.lacks(at) { 0 <= at < @lookup.object_size and not @cache.bytes.holds(at) }
   }
 
+  // Whatever the object lists, it waits for no piece that's too long, apart from the footer.
+  claim every piece in @lookup.open {
+    piece.entry.range.size() <= @largest_piece
+      or piece.entry.range.start >= @lookup.object_size - layout.footer_size
+  }
+
   claim every pub method {
     @prices == old @prices
       and @longest_request == old @longest_request
+      and @largest_piece == old @largest_piece
       and @lookup.object_size == old @lookup.object_size
   }
 
@@ -58,20 +66,24 @@ pub type Reader {
 // rounds. It forgets first what has gone longest without being supplied or used. Unfinished pieces
 // and undelivered records are kept apart from that, and are never forgotten.
 //
-// No range that it plans is longer than `longest_request`.
+// No range that it plans is longer than `longest_request`. A record or an index block that's listed
+// as longer than `largest_piece` isn't fetched, and its numbers are reported as `too_large`. Lower
+// that for a server that you don't trust.
 pub fn Reader.new(
   object_size: Size,
   prices: Prices,
   cache_bytes: Size = 64 << 20,
   longest_request: RequestLimit = no_limit,
+  largest_piece: Size = 4 << 30,
 ) -> Reader {
   claim result.prices == prices and result.object_size() == object_size
-  claim result.longest_request == longest_request
+  claim result.longest_request == longest_request and result.largest_piece == largest_piece
   claim every number: Int { not result.owes(number) }
   claim result.has_no_marks()
 
   round = Round.empty(prices, longest_request)
-  Reader { prices, cache_bytes, longest_request, lookup: Lookup.new(object_size), round }
+  lookup = Lookup.new(object_size)
+  Reader { prices, cache_bytes, longest_request, largest_piece, lookup, round }
 }
 
 // Asks for records, in any order. A number that's already waiting for its answer is ignored.
@@ -342,6 +354,7 @@ fn Reader.start_round(edit self) {
   claim @lookup.follows(old @lookup) and @lookup.rounds_left() < (old @lookup).rounds_left()
   claim @has_no_marks()
   claim @prices == old @prices and @longest_request == old @longest_request
+  claim @largest_piece == old @largest_piece
   claim never panics except [sorted.SortedMap.count_one_more]
 
   prove if @lookup.open.size > 0 { @round.awaiting(@lookup.open[0]) > 0 }

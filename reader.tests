@@ -2,7 +2,9 @@
 
 import random
 import ./layout { Entry, Footer }
-import ./tests/helpers { fetch_anew, free_requests, numbered, object_of, range, usual_prices }
+import ./tests/helpers {
+  answers, fetch_anew, free_requests, numbered, object_of, range, series, usual_prices,
+}
 
 test "a cache that keeps forgetting is never asked for what it still holds" (seed: u32, kept: u8) {
   var rng = random.new(seed)
@@ -89,4 +91,72 @@ test "a huge root that a forged footer lists isn't planned" {
   expect reader.plan() == [range(size - 40, size)]
   reader.supply(size - 40, footer_for(size, 2))
   expect reader.plan().size == 0
+}
+
+// A forged object, most of whose bytes don't exist.
+type Forgery {
+  size: Size = 0,
+  real: List<(Size, List<u8>)> = [],  // The pieces that do, and their offsets.
+}
+
+// A piece, with its bytes if it has any.
+type Listed { entry: Entry, is_real: Bool }
+
+// Appends a piece, or only leaves room for one, whose size is near `largest` or far above it.
+fn Forgery.add(edit self, piece: [u8], largest: Size, edit rng: random.Rng) -> Listed {
+  is_real = rng.chance(0.8)
+  forged_size = [largest - 1, largest, largest + 1, 1000 * largest][rng.below(4)]
+  start = @size
+  @size += if is_real { piece.size } else { max(forged_size, 1) }
+  if is_real { @real.push((start, copy piece)) }
+  Listed { entry: Entry { range: range(start, @size), checksum: layout.checksum(piece) }, is_real }
+}
+
+// Returns why the record at the end of a way down from the root can't be read, if it can't.
+fn first_problem(way: [Listed], largest: Size) -> Reason? {
+  for piece in way {
+    if piece.entry.range.size() > largest { return :too_large }
+    if not piece.is_real { return :unavailable }
+  }
+
+  none
+}
+
+test "whatever sizes are listed, a plan is bounded by the wants and the limits" (seed: u32) {
+  var rng = random.new(seed), forgery = Forgery {}
+  (record_count, fanout) = (1 + rng.below(20), 2 + rng.below(3))
+  largest = rng.below(1 << each(5, 8, 40))
+  records = List.filled_by(record_count, _ => rng.bytes(rng.below(20)))
+  var levels: List<List<Listed>> = [records.map(record => forgery.add(record, largest, edit rng))]
+  while levels[0].size > 1 {
+    blocks = levels[0].chunks(fanout).map(listed => block_of(listed.map(piece => piece.entry)))
+    levels.insert(0, blocks.map(block => forgery.add(block, largest, edit rng)))
+  }
+
+  limit = if rng.chance(0.2) { no_limit } else { 1 + largest / (1 + rng.below(8)) }
+  prices = Prices { per_request: [0, 10, 1 << 50][rng.below(3)], per_byte: rng.below(2) }
+  var reader = Reader.new(forgery.size + 40, prices, 1 << 20, limit, largest)
+  footer = Footer { record_count, fanout, root: levels[0][0].entry }
+  reader.supply(forgery.size, layout.encode_footer(footer))
+  for (offset, bytes) in forgery.real { reader.supply(offset, bytes) }
+
+  wanted = series(0, record_count).filter(_ => rng.chance(0.5))
+  reader.want(wanted)
+  loop {
+    plan = reader.plan()
+    if plan.is_empty() { break }
+    expect plan.size <= wanted.size * largest.ceil_div(limit)
+    for asked in plan { reader.give_up(asked) }
+  }
+
+  read = answers(edit reader)
+  expect read.records.size + read.refusals.size == wanted.size
+  for number in wanted {
+    way = List.filled_by(levels.size, i => levels[i][number / fanout.pow(levels.size - 1 - i)])
+    if first_problem(way, largest) is some(reason) {
+      expect read.refusals.has((number, reason))
+    } else {
+      expect read.records.has((number, records[number]))
+    }
+  }
 }
