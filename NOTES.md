@@ -1,11 +1,14 @@
 # Notes
 
+## Open questions
+- May a range pass over a piece that's too large? The ticket says that one is "never requested", and rule 3 says that the plan is the cheapest. I kept rule 3: such a piece is never needed, but it's a gap like any other, which a range passes over if that's cheaper than another request. So where bytes are free and there's no limit, one range can be as long as the object.
+
 ## Rules that must always hold
 1. Every record that I want and don't cancel reaches me once, and no other record does, however my replies are ordered, split, repeated or lost and fetched again. If it can't be read, I'm told so once instead.
 2. A record that reaches me has exactly the bytes that were written under its number. Damaged bytes are reported, and never delivered, as far as a 32-bit checksum can tell.
 3. No range is longer than my limit, and no other way of fetching the needed bytes that aren't on their way costs less within it.
 4. I never have to supply a byte that the reader still holds.
-5. No object, however damaged or forged, crashes the reader or makes it ask for bytes outside the object.
+5. No object, however damaged or forged, crashes the reader or makes it ask for bytes outside the object. The number of ranges in a plan is bounded by how many numbers I want and the limits that I set.
 6. Damaged bytes from an earlier round, or supplied in advance, never cost me a sound record.
 7. A read ends, with one answer for each want that isn't cancelled, even if every reply is bad.
 8. Records that I keep reading stay in a cache that has room for them, wherever they are in the object.
@@ -43,7 +46,8 @@
 - A reply's gaps are as new as its records. So in rule 8, "room" is for the records' parts and all that's supplied or used between two reads of them, gaps included.
 - Of the parts that one round used, the one that was supplied first goes first. Of one reply's bytes that are equally old, the lowest offsets go first.
 - When a piece can't be used, the cache forgets it, and up to 64 KiB on each side that came in the same reply.
-- If a forged index gives two of a round's pieces the same bytes, the round's other pieces are refused too.
+- A piece that's too large is refused when `plan` starts its round, even if its bytes are held, and the cache forgets nothing for it.
+- If a forged index gives two of a round's pieces the same bytes, the round's other pieces are refused too. Pieces that are too large don't count for that.
 - A number that's negative or too large is reported by `next` once the footer has been read and `plan` has started on that number.
 - An object with one record has no index blocks, since the footer lists that record itself.
 - An object can have up to 2^56 bytes, and a writer panics if it's given more.

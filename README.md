@@ -42,7 +42,7 @@ Apart from what you haven't drained, a writer keeps only the index, usually 5 to
 ## Reading
 | Call | What it does |
 |-|-|
-| `Reader.new(object_size, prices, cache_bytes = 64 MiB, longest_request)` | Starts a reader. A request for n bytes costs `per_request + n * per_byte`, in any unit that makes both whole numbers. No planned range is longer than `longest_request`, which is 1 or more. By default there's no limit. |
+| `Reader.new(object_size, prices, cache_bytes = 64 MiB, longest_request, largest_piece = 4 GiB)` | Starts a reader. A request for n bytes costs `per_request + n * per_byte`, in any unit that makes both whole numbers. No planned range is longer than `longest_request`, which is 1 or more. By default there's no limit. |
 | `want(numbers)` | Asks for records, at any time. Want them together, so that they share requests. |
 | `cancel(numbers)` | Takes back wants, at any time and in any order. They get no answers, even if those were ready. It ignores a number that isn't waiting for its answer, and never fails. |
 | `plan()` | Returns the cheapest ranges for this round's bytes that aren't on their way. A range excludes its `end`, so HTTP's header is `bytes={start}-{end - 1}`. |
@@ -60,7 +60,8 @@ Apart from what you haven't drained, a writer keeps only the index, usually 5 to
 - **Wanting a record again.** Before its delivery that changes nothing, and afterwards it's delivered again.
 - **Cancelling.** A record, index block or footer is no longer needed once all the numbers that it's being fetched for are cancelled. If that leaves a round with nothing to wait for, it's over, even if its requests are on their way, so call `plan` again before you wait. The cache forgets nothing, and holds a late reply like any other. Wants aren't counted, so don't cancel a number that another of your queries still wants. Wanting it again afterwards is a new want.
 - **Cancelling in a large read.** That takes 2 to 5 µs a number, however few are in a call. But once scattered numbers have been cancelled from a round of a million records, each `plan` takes about 2 ms, or 0.1 s under a limit if its ranges aren't marked. So cancel a query's numbers together, and then plan.
-- **Unreadable records.** The reason is `no_such_record`, `damaged`, `wrong_size`, `unknown_format`, `malformed_index` or `unavailable`. The other records are still delivered, and wanting the number again retries it. If the object was replaced, make a new reader, since a reader keeps the first sound footer that it reads, even another version's.
+- **Unreadable records.** The reason is `no_such_record`, `damaged`, `wrong_size`, `unknown_format`, `malformed_index`, `unavailable` or `too_large`. The other records are still delivered, and wanting the number again retries it. If the object was replaced, make a new reader, since a reader keeps the first sound footer that it reads, even another version's.
+- **The largest piece.** A record or index block that's listed as longer than `largest_piece` isn't fetched, with or without a limit, and the numbers that depend on it are `too_large`. The footer is exempt. The default is 4 GiB, so **lower it for a server that you don't trust.** For each number that you want, a forged index can make you fetch and hold that many bytes, in `largest_piece / longest_request` ranges.
 - **Old bad bytes.** If a record, index block or footer fails its check with bytes that were held from before its round, nothing is reported yet. `plan` asks for all of it again, once, in one extra round for that level. So `damaged`, `wrong_size` and `unknown_format` are always about bytes that you supplied during that read.
 - **Checksums.** They have 32 bits, so about one damaged record in 4 billion gets through. They guard against accidents but not attackers.
 - **The cache.** The reader holds up to `cache_bytes` of what it was given, for later reads. When that's full, it forgets first what has gone longest without being supplied or used, in parts of up to 64 KiB. So records that you keep reading stay, if there's room for their parts and for all that's supplied or used between two reads of them, gaps included. A scan or a range that's longer than the cache pushes out everything else, even the index.
@@ -129,6 +130,7 @@ These are proved of the cache by itself. How the reader uses it is only tested: 
 
 ### Safety
 - **The reader stays inside the object.** No planned range goes outside it. `supply` refuses exactly the replies that do, and then changes nothing.
+- **No object can make a plan grow without bound.** No byte is needed for a record or index block that's longer than `largest_piece`. A plan has no more ranges than the numbers that you're waiting for, times `largest_piece` or the footer's 40 bytes, whichever is more. The tighter bound under "The largest piece", and that nothing shorter is refused, are only tested.
 - **Reading can't panic or loop forever,** unless memory runs out or 2^48 separate parts are held. A writer's only panic is its check that the object doesn't pass 2^56 bytes. `stet add` doesn't read claims, so it reports that panic, twice, two guards that are proved not to fail, and six loops that are proved to end.
 - **Two steps keep bytes as they were.** The reader stores each byte under the offset that it came with, and puts pieces together from those. An index block or a footer decodes to what was encoded, at any offset. The whole way from `Writer.add` to `next` is only tested.
 
@@ -136,7 +138,7 @@ These are proved of the cache by itself. How the reader uses it is only tested: 
 - Each record, index block and footer is compared with its checksum before it's used.
 
 ## What's only tested
-- That a sound record is delivered, with the bytes that were written under its number. The reader runs beside a model that tracks each byte, with replies that are lost, cut, repeated, reordered and damaged, ranges that are marked, released and given up on, and numbers that are cancelled and wanted again. Every plan and answer is compared with the model's, with caches and limits of many sizes and with small and huge prices. Other tests have long records and replies, and offsets of up to 2^56.
+- That a sound record is delivered, with the bytes that were written under its number. The reader runs beside a model that tracks each byte, with replies that are lost, cut, repeated, reordered and damaged, ranges that are marked, released and given up on, and numbers that are cancelled and wanted again. Every plan and answer is compared with the model's, with caches, limits and largest pieces of many sizes and with small and huge prices. Other tests have long records and replies, and offsets of up to 2^56.
 - That damage is reported, and that retries then get the record. The tests damage each byte of a small object in turn, and chosen bytes all along a long record and a long index block. They also mix bad replies with good ones at random.
 - That old bad bytes never cost a sound record, that their pieces are fetched again together, and that a read with no bad bytes takes no extra request.
 - That records which keep being read stay in the cache, wherever they are in the object.

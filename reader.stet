@@ -1,11 +1,13 @@
 // Finds wanted records in an object that its caller fetches for it, a few ranges at a time.
 
+part proofs/reader
+
 import sorted
 import ./byte_range { ByteRange, ascend, includes }
 import ./cache { Cache, limit_for }
 import ./cutting { RequestLimit, fit, no_limit }
 import ./layout { Reason }
-import ./lookup { Lookup, Record, Unreadable, open_pieces_differ }
+import ./lookup { Lookup, Record, Unreadable, open_pieces_are_few, open_pieces_differ }
 import ./planner { Prices, cost }
 import ./round { Arrival, Piece, Round, arrivals_of }
 import ./sparse { Span }
@@ -194,6 +196,9 @@ pub fn Reader.plan(edit self) -> List<ByteRange> {
     range.end <= @object_size() and @is_unsent(range.start) and @is_unsent(range.end - 1)
   }
 
+  // However the object is forged, their number is bounded by what the caller chose.
+  claim result.size <= @lookup.owed.size * max(@largest_piece, layout.footer_size)
+
   // A round goes on until it has all its bytes, and each new one is a step towards the last.
   claim if (old @round).is_finished() {
     result.is_empty() or @lookup.rounds_left() < (old @lookup).rounds_left()
@@ -224,6 +229,7 @@ pub fn Reader.plan(edit self) -> List<ByteRange> {
 
   requests = @round.plan()
   prove if requests.size > 0 { @round.lacks(requests[0].start) }
+  proof few_bytes_are_needed(self, requests)
   requests
 }
 
@@ -358,9 +364,8 @@ fn Reader.start_round(edit self) {
   claim never panics except [sorted.SortedMap.count_one_more]
 
   prove if @lookup.open.size > 0 { @round.awaiting(@lookup.open[0]) > 0 }
-  var pieces = @lookup.next_round()
+  var pieces = next_pieces(edit @lookup, @largest_piece)
   spec started = @lookup
-  proof open_pieces_differ(started)
   empty = pieces.filter(piece => piece.entry.range.size() == 0)
   arrivals = empty.map(piece => Arrival { piece, bytes: [] })
   prove every piece: Piece { arrivals_of(arrivals, piece) == empty.count_of(piece) }
@@ -396,6 +401,9 @@ fn Reader.start_round(edit self) {
     }
 
     invariant @lookup.follows(started) and every at: Int { not @round.is_sent(at) }
+    invariant every other: Piece {
+      if @round.awaiting(other) > 0 { not is_too_large(other, @largest_piece, @lookup.object_size) }
+    }
 
     if @lookup.is_refetching {
       // Doing this any sooner would let a late reply put bad bytes back.
@@ -405,6 +413,41 @@ fn Reader.start_round(edit self) {
       settle_all(@round.accept_held(@cache.bytes, piece.entry.range), edit @lookup, edit @cache)
     }
   }
+}
+
+// Moves on to the next round, and returns those of its pieces that aren't too large. Nothing is
+// known to be wrong with the others, so the cache keeps any of their bytes.
+fn next_pieces(edit lookup: Lookup, largest_piece: Size) -> List<Piece> {
+  proved require lookup.open.is_empty() and lookup.has_next_round()
+  claim never panics
+  claim lookup.follows(old lookup) and lookup.rounds_left() < (old lookup).rounds_left()
+  claim every piece: Piece { lookup.open.count_of(piece) == result.count_of(piece) }
+  claim every number: Int { result.count(piece => piece.number == number) <= 1 }
+  claim every piece in result { not is_too_large(piece, largest_piece, lookup.object_size) }
+
+  var pieces = lookup.next_round()
+  spec started = lookup
+  proof open_pieces_differ(started)
+  object_size = lookup.object_size
+  refused = pieces.filter(piece => is_too_large(piece, largest_piece, object_size))
+  for i, piece in refused {
+    invariant every other: Piece {
+      lookup.open.count_of(other) == pieces.count_of(other) - refused[..i].count_of(other)
+    }
+
+    invariant lookup.follows(started)
+
+    lookup.abandon(piece, :too_large)
+  }
+
+  pieces.retain(piece => not is_too_large(piece, largest_piece, object_size))
+  pieces
+}
+
+// The footer is exempt. Every other piece ends before it starts.
+fn is_too_large(piece: Piece, largest_piece: Size, object_size: Size) -> Bool {
+  range = piece.entry.range
+  range.size() > largest_piece and range.start < object_size - layout.footer_size
 }
 
 fn sort_by_number(edit pieces: List<Piece>) {

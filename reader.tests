@@ -3,7 +3,8 @@
 import random
 import ./layout { Entry, Footer }
 import ./tests/helpers {
-  answers, fetch_anew, free_requests, numbered, object_of, range, series, usual_prices,
+  Transcript, answers, fetch, fetch_anew, free_requests, numbered, object_of, range, series,
+  usual_prices,
 }
 
 test "a cache that keeps forgetting is never asked for what it still holds" (seed: u32, kept: u8) {
@@ -85,12 +86,50 @@ fn footer_for(object_size: Size, record_count: Size) -> List<u8> {
 }
 
 test "a huge root that a forged footer lists isn't planned" {
-  size = 1 << 36
-  var reader = Reader.new(size, usual_prices, longest_request: 1 << 20)
+  size = each(1 << 36, 1 << 50)
+  var reader = Reader.new(size, usual_prices, longest_request: each(1 << 20, no_limit))
   reader.want([0])
   expect reader.plan() == [range(size - 40, size)]
-  reader.supply(size - 40, footer_for(size, 2))
+  reader.supply(size - 40, footer_for(size, each(2, 1)))
   expect reader.plan().size == 0
+  expect answers(edit reader) == Transcript { refusals: [(0, :too_large)] } and reader.is_done()
+}
+
+test "a huge record isn't planned, and the one beside it is delivered" {
+  size = 1 << 50
+  sound = Entry { range: range(0, 3), checksum: layout.checksum("abc") }
+  block = block_of([sound, Entry { range: range(3, 3 + (1 << 49)), checksum: 0 }])
+  root = Entry { range: range(size - 58, size - 40), checksum: layout.checksum(block) }
+  var reader = Reader.new(size, usual_prices, longest_request: 1 << 20)
+  reader.supply(
+    size - 58,
+    block + layout.encode_footer(Footer { record_count: 2, fanout: 1024, root }),
+  )
+  expect fetch(edit reader, "abc", [0, 1]) == Transcript {
+    rounds: [[range(0, 3)]],
+    records: [(0, copy "abc".bytes)],
+    refusals: [(1, :too_large)],
+  }
+}
+
+// Returns the plan that follows the footer, in an object of one record.
+fn plan_only_record(edit reader: Reader, object_size: Size) -> List<ByteRange> {
+  reader.want([0])
+  reader.supply(object_size - 40, footer_for(object_size, 1))
+  reader.plan()
+}
+
+test "the largest piece is 4 GiB, unless another size is chosen" {
+  size = (1 << 32) + 40
+  var fitting = Reader.new(size, usual_prices, longest_request: 1 << 20)
+  expect plan_only_record(edit fitting, size).size == 4096
+
+  var longer = Reader.new(size + 1, usual_prices, longest_request: 1 << 20)
+  expect plan_only_record(edit longer, size + 1) == []
+  expect answers(edit longer) == Transcript { refusals: [(0, :too_large)] }
+
+  var raised = Reader.new(size + 1, usual_prices, longest_request: 1 << 20, largest_piece: 1 << 33)
+  expect plan_only_record(edit raised, size + 1).size == 4097
 }
 
 // A forged object, most of whose bytes don't exist.

@@ -58,3 +58,17 @@ pub proof fn open_pieces_differ(lookup: Lookup) {
     lookup.open.count(other => other.number == piece.number) <= 1
   }
 }
+
+// So each has an owed number of its own.
+pub proof fn open_pieces_are_few(lookup: Lookup) {
+  claim lookup.open.size <= lookup.owed.size
+
+  footer = lookup.footer else return
+  open_pieces_differ(lookup)
+  above = lookup.owed.keys().map(number => footer.piece_over(number, lookup.level))
+  prove every piece in lookup.open {
+    any number in lookup.owed { footer.piece_over(number, lookup.level) == piece.number }
+  }
+
+  pigeonhole(lookup.open, piece => Int(piece.number), above)
+}

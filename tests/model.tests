@@ -10,6 +10,7 @@ const no_limit = Int.max_value()
 
 type Model {
   fanout: Int,
+  largest_piece: Size,
   levels: List<List<ByteRange>>,  // Where each piece is. The records come first.
   cache: Cache,
   missing: List<Bool>,  // Marks the bytes that the current round still has to fetch.
@@ -25,7 +26,7 @@ type Model {
   ready: Map<Int, Outcome> = Map(),
 }
 
-type Outcome = sound | bad | given_up
+type Outcome = sound | bad | given_up | too_large
 
 // A piece, and the wanted numbers that are found through it.
 type Fetch { range: ByteRange, numbers: List<Int>, has_old_bytes: Bool = false }
@@ -87,7 +88,7 @@ fn varint_size(n: Int) -> Int {
   if n < 128 { 1 } else { 1 + varint_size(n / 128) }
 }
 
-fn Model.new(records: [List<u8>], fanout: Int, cache_bytes: Size) -> Model {
+fn Model.new(records: [List<u8>], fanout: Int, cache_bytes: Size, largest_piece: Size) -> Model {
   var levels = List<List<ByteRange>>(), sizes = records.map(record => Int(record.size)), end = 0
   loop {
     var level = List<ByteRange>()
@@ -102,6 +103,7 @@ fn Model.new(records: [List<u8>], fanout: Int, cache_bytes: Size) -> Model {
       cache = Cache { limit: cache_bytes, is_held: unmarked, is_wrong: unmarked }
       return Model {
         fanout,
+        largest_piece,
         levels,
         cache,
         missing: unmarked,
@@ -204,7 +206,12 @@ fn Model.advance(edit self) {
       @levels_left -= 1
       per_piece = @fanout.pow(@levels_left)
       groups = @batch.group_by(number => number / per_piece)
-      @start_round(groups.map((i, numbers) => Fetch { range: @levels[@levels_left][i], numbers }))
+      pieces = groups.map((i, numbers) => Fetch { range: @levels[@levels_left][i], numbers })
+      for piece in pieces {
+        if piece.range.size() > @largest_piece { @refuse(piece, :too_large) }
+      }
+
+      @start_round(pieces.filter(piece => piece.range.size() <= @largest_piece))
     } else if @queued.is_empty() {
       break
     } else if @has_footer {
@@ -242,6 +249,7 @@ fn run(
   bad_chance: F64 = 0.0,
   is_pooled: Bool = false,
   cancel_chance: F64 = 0.0,
+  largest_piece: Size = 4 << 30,
 ) {
   var rng = random.new(seed)
   records = List.filled_by(1 + rng.below(30), _ => rng.bytes(rng.below(4) * rng.below(8)))
@@ -249,11 +257,11 @@ fn run(
   unit = [1, 1000, 1 << 40][rng.below(3)]
   prices = Prices { per_request: rng.below(40 * unit), per_byte: rng.below(4 * unit) }
   object = object_of(records, fanout)
-  var model = Model.new(records, fanout, cache_bytes)
+  var model = Model.new(records, fanout, cache_bytes, largest_piece)
   expect model.missing.size == object.size
 
   limit = if is_pooled and rng.chance(0.7) { 1 + rng.below(60) } else { no_limit }
-  var reader = Reader.new(object.size, prices, cache_bytes, limit)
+  var reader = Reader.new(object.size, prices, cache_bytes, limit, largest_piece)
   var asked = List<ByteRange>()
   for _ in 0..150 {
     match rng.below(8) {
@@ -358,8 +366,13 @@ fn plan_both(
 
 fn expect_answer(edit reader: Reader, edit model: Model, records: [List<u8>]) {
   answer = reader.next() catch problem {
-    expect problem.reason is :damaged | :unknown_format | :unavailable
-    outcome: Outcome = if problem.reason is :unavailable { :given_up } else { :bad }
+    expect problem.reason is :damaged | :unknown_format | :unavailable | :too_large
+    outcome: Outcome = match problem.reason {
+      :unavailable => :given_up
+      :too_large => :too_large
+      else => :bad
+    }
+
     expect model.owed.swap_remove(problem.number)
     expect model.ready.swap_remove(problem.number) == outcome
     return
@@ -404,4 +417,9 @@ test "a caller with a pool gets the model's plans and answers too" (seed: u32, k
 test "so does a caller who cancels" (seed: u32, kept: u8) {
   cache_bytes = each(12 * Int(kept), 1 << 30)
   run(seed, cache_bytes, each(0.0, 0.3), each(false, true), cancel_chance: each(0.05, 0.3))
+}
+
+test "so does one with a small largest piece" (seed: u32, kept: u8, largest: u8) {
+  cache_bytes = each(12 * Int(kept), 1 << 30)
+  run(seed, cache_bytes, 0.1, each(false, true), each(0.0, 0.1), largest_piece: largest % 30)
 }

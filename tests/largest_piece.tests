@@ -1,0 +1,47 @@
+// A record or an index block that's longer than the reader's largest piece is refused. The tests
+// that forge an object are in reader.tests.
+
+import byteranges { Reader }
+import ./helpers {
+  Transcript, fetch, large_object, object_of, padded, random_records, range, usual_prices,
+}
+
+const footer = range(20_600_971, 20_601_011)
+const root = range(20_600_379, 20_600_971)
+const first_block = range(20_000_000, 20_006_145)
+
+test "an index block that's too long costs only the numbers under it, each time they're wanted" {
+  object = large_object()
+  var reader = Reader.new(object.size, usual_prices, largest_piece: 6145)
+  expect fetch(edit reader, object, [5, 2000]) == Transcript {
+    rounds: [[footer], [root], [first_block], [range(1000, 1200)]],
+    records: [(5, padded(5))],
+    refusals: [(2000, :too_large)],
+  }
+
+  expect fetch(edit reader, object, [2000]) == Transcript { refusals: [(2000, :too_large)] }
+}
+
+test "the footer is exempt" {
+  object = large_object()
+  var reader = Reader.new(object.size, usual_prices, largest_piece: 0)
+  expect fetch(edit reader, object, [5])
+    == Transcript { rounds: [[footer]], refusals: [(5, :too_large)] }
+}
+
+test "a record is refused even if it's held, and its neighbors stay held" {
+  object = object_of(random_records([10, 101, 10]), 1024)
+  var reader = Reader.new(object.size, usual_prices, largest_piece: 100)
+  reader.supply(0, object)
+  expect fetch(edit reader, object, [1]) == Transcript { refusals: [(1, :too_large)] }
+  read = fetch(edit reader, object, [0, 2])
+  expect read.rounds == [] and read.numbers() == [0, 2]
+}
+
+test "a range passes over a refused record, like any other gap, when that's cheaper" {
+  (size, plan) = each((999, [range(0, 1019)][..]), (1000, [range(0, 10), range(1010, 1020)][..]))
+  object = object_of(random_records([10, size, 10]), 1024)
+  var reader = Reader.new(object.size, usual_prices, largest_piece: 100)
+  read = fetch(edit reader, object, [0, 1, 2])
+  expect read.rounds[2] == plan and read.numbers() == [0, 2] and read.refusals == [(1, :too_large)]
+}
