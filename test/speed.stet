@@ -1,0 +1,107 @@
+// Times some large reads, and fails if one takes too long. tests/scale.tests has more of each kind,
+// at smaller sizes.
+
+import byteranges { ByteRange, Prices, Reader, Writer }
+import random
+
+const usual_prices = Prices { per_request: 1000, per_byte: 1 }
+const reply_size = 1400
+
+data Untrue { what: Text }
+type Read { object: [u8], record_size: Size, reader: Reader, delivered: List<Int> = [] }
+
+fn write(record_count: Size, record_size: Size) -> List<u8> {
+  var writer = Writer.new()
+  for number in 0..record_count { writer.add(number.zero_pad(record_size)) }
+  writer.finish()
+}
+
+fn series(first: Int, count: Size, step: Int = 1) -> List<Int> {
+  List.filled_by(count, i => first + i * step)
+}
+
+fn insist(holds: Bool, what: Str) {
+  if not holds { fail Untrue { what } }
+}
+
+fn report(what: Str, started: MonotonicTime, limit: Duration) {
+  took = Clock.monotonic() - started
+  Console.print("{what} took {took}")
+  insist(took < limit, "{what} takes under {limit}")
+}
+
+fn Read.new(object: [u8], record_size: Size, prices: Prices = usual_prices) -> Read {
+  Read { object, record_size, reader: Reader.new(object.size, prices) }
+}
+
+fn Read.supply(edit self, range: ByteRange) {
+  @reader.supply(range.start, @object[range.start..range.end])
+}
+
+// Supplies each plan until there's none, or one is `last`.
+fn Read.supply_until(edit self, last: [ByteRange] = []) {
+  loop {
+    plan = @reader.plan()
+    if plan == last { return }
+    insist(not plan.is_empty(), "some plan is {last}")
+    for range in plan { @supply(range) }
+  }
+}
+
+fn Read.take_answers(edit self) {
+  while @reader.next() is some(record) {
+    digits = record.bytes.last_items(10)
+    insist(record.bytes.size == @record_size and digits.to_int() == record.number, "it's right")
+    @delivered.push(record.number)
+  }
+}
+
+fn Read.expect_delivered(edit self, numbers: [Int]) {
+  @take_answers()
+  insist(@delivered.take().sorted() == numbers and @reader.is_done(), "each record comes once")
+}
+
+fn read_with_a_warm_cache() {
+  object = write(1_000_000, 200)
+  var read = Read.new(object, 200)
+  read.reader.want(series(0, 100_000, step: 10))
+  read.supply_until()
+  read.expect_delivered(series(0, 100_000, step: 10))
+
+  started = Clock.monotonic()
+  read.reader.want(series(0, 1_000_000))
+  read.supply_until([ByteRange { start: 200, end: 200_000_000 }])
+  while not read.reader.is_done() {
+    first = read.reader.plan()[0]
+    read.supply(ByteRange { start: first.start, end: min(first.start + reply_size, first.end) })
+    read.take_answers()
+  }
+
+  report("a read with a warm cache", started, 5s)
+  read.expect_delivered(series(0, 1_000_000))
+}
+
+fn read_out_of_order() {
+  object = write(2_000_000, 200)
+  whole = ByteRange { start: 0, end: 400_000_000 }
+  var starts = series(0, whole.end.ceil_div(reply_size), reply_size), rng = random.new(1)
+  rng.shuffle(edit starts)
+
+  started = Clock.monotonic()
+  var read = Read.new(object, 200, Prices { per_request: 1_000_000, per_byte: 1 })
+  read.reader.want(series(0, 2_000_000))
+  read.supply_until([whole])
+  for start in starts {
+    read.supply(ByteRange { start, end: min(start + reply_size, whole.end) })
+    _ = read.reader.plan()
+    read.take_answers()
+  }
+
+  report("a read with shuffled replies", started, 10s)
+  read.expect_delivered(series(0, 2_000_000))
+}
+
+fn main() {
+  read_with_a_warm_cache()
+  read_out_of_order()
+}
