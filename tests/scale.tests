@@ -90,6 +90,64 @@ test "many requests can be marked, and then fail in any order, with a plan after
   expect read.records.size == 50_000 and read.refusals.size == 50_000
 }
 
+// The ways in which a record can stop being needed.
+type Ending = supplied | marked_and_supplied | cancelled | given_up
+
+fn end_record(edit reader: Reader, object: [u8], number: Size, ending: Ending) {
+  record = range(number, number + 1)
+  if ending is :marked_and_supplied { reader.mark_sent(record) }
+  match ending {
+    :supplied | :marked_and_supplied => supply(edit reader, object, record)
+    :cancelled => reader.cancel([number])
+    :given_up => reader.give_up(record)
+  }
+}
+
+// Some of the records are held already, and the others end one at a time, with a plan after each.
+// Every hole that they leave is worth passing over, so each plan is one range.
+test "a short plan is quick, however many holes it passes over and whatever made them" {
+  count = 200_000
+  (held_chance, is_shuffled, limit) =
+    each((0.5, false, 1 << 56), (0.0, true, 1 << 56), (0.3, true, count))
+  (ending, is_pooled) = (each(Ending.all), each(false, true))
+  var rng = random.new(1)
+  object = object_of(List.filled(count, [7]), 1024)
+  prices = Prices { per_request: count, per_byte: 1 }
+  var reader = Reader.new(object.size, prices, longest_request: limit)
+  reader.supply(count, object[count..])
+  var numbers = List<Size>()
+  for number in 0..count {
+    if rng.chance(held_chance) {
+      supply(edit reader, object, range(number, number + 1))
+    } else {
+      numbers.push(number)
+    }
+  }
+
+  if is_shuffled { rng.shuffle(edit numbers) }
+  reader.want(series(0, count))
+  for number in numbers {
+    [asked] = reader.plan() else panic("a plan is one range")
+    expect asked.start <= number < asked.end
+    if is_pooled { reader.mark_sent(asked) }
+    end_record(edit reader, object, number, ending)
+    if is_pooled { reader.release(asked) }
+  }
+
+  read = answers(edit reader)
+  expect read.records.size
+    == count - if ending is :cancelled | :given_up { numbers.size } else { 0 }
+  expect read.refusals.size == if ending is :given_up { numbers.size } else { 0 }
+  expect reader.is_done()
+}
+
+test "a short plan is quick after one reply has brought most of a long one" {
+  var (object, reader) = every_other(600_000, free_requests)
+  expect reader.plan().size == 600_000
+  supply(edit reader, object, range(1, object.size))
+  for _ in 0..100_000 { expect reader.plan() == [range(0, 1)] }
+}
+
 test "a pool that marks only what it sends doesn't have every record cut up again for each reply" {
   var (object, reader) = every_other(500_000, Prices { per_request: 1_000_000, per_byte: 1 }, 200)
   var flying = List<ByteRange>(), rng = random.new(1)
