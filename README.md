@@ -116,7 +116,7 @@ These hold for any object, even a forged one, and for any order of calls and rep
 The proofs say which numbers are answered, but not what the answers are. That a sound record is delivered, that a failure has the right reason, and that each piece is fetched from the right place are only tested. Nothing is proved about speed.
 - **Each want that you don't cancel gets exactly one answer,** which is a record or a failure. No other number gets any.
 - **A read ends,** even if every reply is bad, once you release any marks and keep supplying each plan and taking the answers. If `plan` returns nothing and nothing is on its way, every answer is ready.
-- **`plan` is the cheapest for its round.** Its ranges are within your limit, and include every needed byte that isn't on its way. No other ranges that do both cost less at your prices. They don't overlap, and each starts and ends on such a byte.
+- **`plan` is the cheapest for its round.** Its ranges are within your limit, and include every needed byte that isn't on its way. No other ranges that do both cost less at your prices. They don't overlap, and each starts and ends on such a byte. Without a limit, they have exactly those bytes and the gaps between them that cost less than a request, so an earlier plan makes no difference to them.
 - **Only what you mark is on its way.** A needed byte that you mark is on its way until you release it or it's no longer needed. A new round has no marks. Marking and releasing don't change what's needed, held or answered.
 - **Giving up costs only what depends on the range's missing bytes.** The pieces that lack one of those are no longer needed, and just the numbers that depend on them are answered, at once. Every other needed byte is still needed, and the cache is unchanged.
 - **A cancelled want gets no answer.** Just the numbers that you cancel stop waiting, and just their ready answers are dropped. If you want one again, it gets one answer. That this is a new answer, and not the dropped one, is only tested.
@@ -145,6 +145,6 @@ These are proved of the cache by itself. How the reader uses it is only tested: 
 - That the plan without a limit is the plan if it fits, and that two ranges only touch if together they'd pass the limit.
 - That the writer follows the format.
 - That the cache's limit is 64 MiB by default.
-- That calling `plan` again after each short reply stays quick, however many records the round has. Under a limit, that's for a caller who marks the whole plan, or whose replies are whole.
+- That calling `plan` again after each short reply stays quick, however many records the round has, whatever is cached or cancelled, and in any order of replies. A plan takes time in step with its own ranges, and with the marked ones that they pass over. If it has to be cut to fit a limit, that's only for a caller who marks the whole plan, or whose replies are whole.
 - That cancelling stays quick. On each run, test/large.stet wants a million records, and cancels all but two in a shuffled order, with a plan after each 10,000. That takes about 3 s.
 - Size. On each run, test/large.stet reads from an object of more than 4 GiB. It has also been run with 100 million records in a 5 GB object, and with records of 1 GB. On one core, writing the 100 million took 8 s, reading them all took 38 s, and finding 1,000 of them took 6 ms.

@@ -1,10 +1,10 @@
 // Chooses the cheapest requests that fetch some bytes.
 
-part limiting, proofs/limiting, proofs/planner
+part limiting, run_sets, proofs/limiting, proofs/planner, proofs/run_sets
 
 import sorted
 import ./byte_range { ByteRange, ascend, clip, includes, subtract }
-import ./cutting { Plan, RequestLimit, cut, fit, no_limit }
+import ./cutting { Plan, RequestLimit, cover, cut, fit, no_limit }
 import ./range_set { RangeSet }
 
 pub type Price = Int where it >= 0
@@ -17,6 +17,9 @@ pub data Prices { per_request: Price, per_byte: Price }
 // and fewer would leave more of them for each plan to sort.
 const runs_per_reply = 16
 
+// Going through about this many runs in a list takes as long as changing one in a set.
+const runs_per_change = 64
+
 // Keeps track of which needed bytes are still missing, as a few long runs. So a caller who plans
 // again after each reply doesn't pay each time for every needed range.
 pub type Planner {
@@ -25,18 +28,19 @@ pub type Planner {
   needed: List<ByteRange>,
   runs: List<ByteRange>,  // The missing bytes, and gaps between them that are worth fetching.
   supplied: List<ByteRange> = [],  // What has come, and hasn't been cut out of the runs yet.
-  marks: Marks? = none,  // From the first mark on, this takes the place of the two lists above.
+  savings: Int,  // How many more runs plans may waste time on, before sets would have been quicker.
+
+  // This takes the place of `runs` and `supplied` from the first mark on, or once the savings are
+  // spent. Sets are slower to change, so a caller who marks nothing and seldom plans never has
+  // them.
+  sets: RunSets? = none,
   earlier: Earlier = Earlier {},
 }
   claim ascend(@needed) and are_runs_of(@runs, @needed, @prices)
   claim every range in @supplied { lies_between(range, @needed) }
-  claim if @marks is some(marks) { marks.are_runs_of(@needed, @prices) }
+  claim if @sets is some(sets) { sets.are_runs_of(@needed, @prices) }
   claim @earlier.is_sound(@needed, @prices, @limit)
   claim every pub method { @prices == old @prices and @limit == old @limit }
-
-// The runs, and those parts of them that aren't on their way. A release has to look up a range,
-// which the lists can't do. But they're quicker, so a caller who marks nothing keeps them.
-type Marks { missing: RangeSet, unsent: RangeSet }
 
 pub fn Planner.new(needed: [ByteRange], prices: Prices, limit: RequestLimit = no_limit) -> Planner {
   proved require ascend(needed)
@@ -48,7 +52,7 @@ pub fn Planner.new(needed: [ByteRange], prices: Prices, limit: RequestLimit = no
   // When requests are free, only ranges that touch are joined.
   merged = join(needed, Prices { per_request: 0, per_byte: 1 })
   runs = join(merged, prices)
-  Planner { prices, limit, needed: merged, runs }
+  Planner { prices, limit, needed: merged, runs, savings: runs.size * runs_per_change }
 }
 
 // Notes that some bytes have come, or are no longer needed.
@@ -61,14 +65,10 @@ pub fn Planner.supply(edit self, range: ByteRange) {
   claim every at: Int { @is_sent(at) == ((old self).is_sent(at) and @lacks(at)) }
 
   if range.size() == 0 { return }
-  widened = widen(range, @needed)
-  if edit @marks is some(marks) {
-    marks.missing.remove(widened)
-    marks.unsent.remove(widened)
-    return
-  }
+  if edit @sets is some(sets) { return sets.supply(range, @needed, @prices) }
 
-  @supplied.push(widened)
+  @supplied.push(widen(range, @needed))
+  @savings = @savings.saturating_add(runs_per_change)
 
   // Cutting takes a pass over all the runs, so it waits until several replies can share the work.
   if @supplied.size > @runs.size / runs_per_reply {
@@ -86,15 +86,9 @@ pub fn Planner.mark_sent(edit self, range: ByteRange) {
   }
 
   if range.size() == 0 { return }
-  if @marks is none {
-    missing = RangeSet.of(@runs_left())
-    @marks = Marks { missing, unsent: missing }
-    @runs = []
-    @supplied = []
-  }
-
-  edit marks = @marks else never
-  marks.unsent.remove(widen(range, @needed))
+  if @sets is none { @change_to_sets() }
+  edit sets = @sets else never
+  sets.mark_sent(range, @needed)
 }
 
 // Notes that the bytes in a range are no longer on their way.
@@ -105,15 +99,7 @@ pub fn Planner.release(edit self, range: ByteRange) {
     @is_sent(at) == ((old self).is_sent(at) and not (range.start <= at < range.end))
   }
 
-  edit marks = @marks else return
-
-  // A gap at either end only comes back if the byte beyond it isn't on its way.
-  before = widen(ByteRange { start: range.start, end: range.start }, @needed)
-  after = widen(ByteRange { start: range.end, end: range.end }, @needed)
-  start = if marks.unsent.contains(before.start - 1) { before.start } else { before.end }
-  end = if marks.unsent.contains(after.end) { after.end } else { after.start }
-  if start >= end { return }
-  marks.unsent.add_all(marks.missing.within(ByteRange { start, end }))
+  if edit @sets is some(sets) { sets.release(range, @needed) }
 }
 
 // Returns the cheapest ranges that include every byte that's missing and isn't on its way.
@@ -132,25 +118,45 @@ pub fn Planner.plan(edit self) -> List<ByteRange> {
   claim ascend(result)
   claim every range in result { @is_unsent(range.start) and @is_unsent(range.end - 1) }
 
-  runs = if @marks is some(marks) {
-    marks.unsent.within(ByteRange { start: 0, end: 1 << 56 })
-  } else {
-    @runs_left()
-  }
+  // With no limit they depend only on those bytes, and not on earlier plans.
+  claim if @limit >= no_limit { @is_joined_by(result) }
 
-  prove every at: Int {
-    @is_unsent(at) == (includes(runs, at) and includes(@needed, at))
-  }
-
+  runs = if @sets is some(sets) { sets.unsent.ranges() } else { @runs_left() }
   whole = join(runs, @prices)
   if whole.all(range => range.size() <= @limit) {
-    proof joining_is_cheapest(whole, runs, @needed, @prices, @limit)
+    proof joined_runs_are_the_plan(self, runs, whole)
+    if @sets is none { @pay_for_plan(whole.size) }
     return whole
   }
 
-  requests = plan_in_groups(runs, @needed, @prices, @limit, @earlier)
-  @earlier = Earlier { runs, requests }
+  parts = if @sets is some(sets) { sets.without_holes(runs, @needed, @prices) } else { runs }
+  prove every at: Int {
+    @is_unsent(at) == (includes(parts, at) and includes(@needed, at))
+  }
+
+  requests = plan_in_groups(parts, @needed, @prices, @limit, @earlier)
+  @earlier = Earlier { runs: parts, requests }
   requests
+}
+
+// A plan from the lists goes through every run, however few ranges it has.
+fn Planner.pay_for_plan(edit self, range_count: Size) {
+  proved require @sets is none
+  claim never panics except [sorted.SortedMap.count_one_more]
+  claim @plans_as(old self)
+
+  wasted = max(@runs.size - 2 * range_count, 0)
+  if wasted <= @savings { @savings -= wasted } else { @change_to_sets() }
+}
+
+fn Planner.change_to_sets(edit self) {
+  proved require @sets is none
+  claim never panics except [sorted.SortedMap.count_one_more]
+  claim @plans_as(old self) and @sets is not none
+
+  @sets = RunSets.of(@runs_left(), @needed, @prices)
+  @runs = []
+  @supplied = []
 }
 
 fn Planner.runs_left(self) -> List<ByteRange> {
@@ -170,7 +176,7 @@ fn Planner.runs_left(self) -> List<ByteRange> {
 fn widen(range: ByteRange, needed: [ByteRange]) -> ByteRange {
   proved require ascend(needed)
   claim never panics
-  claim lies_between(result, needed)
+  claim lies_between(result, needed) and result.start <= range.start and range.end <= result.end
   claim every at: Int {
     if includes(needed, at) {
       (result.start <= at < result.end) == (range.start <= at < range.end)
@@ -195,6 +201,11 @@ fn join(missing: [ByteRange], prices: Prices) -> List<ByteRange> {
   }
 
   claim cost(result, prices) == least_cost(missing, 1 << 56, prices)
+  claim are_far_apart(result, prices)
+  claim every range in result {
+    (any first in missing { first.start == range.start })
+      and any last in missing { last.end == range.end }
+  }
 
   var requests = List<ByteRange>()
   for i, range in missing {
@@ -222,8 +233,8 @@ pub spec fn cost(requests: [ByteRange], prices: Prices) -> Int {
 // Whether a byte is needed, and hasn't come.
 pub spec fn Planner.lacks(self, at: Int) -> Bool {
   includes(@needed, at)
-    and if @marks is some(marks) {
-      marks.missing.has(at)
+    and if @sets is some(sets) {
+      sets.missing.has(at) and not sets.holes.has(at)
     } else {
       includes(@runs, at) and not includes(@supplied, at)
     }
@@ -231,7 +242,7 @@ pub spec fn Planner.lacks(self, at: Int) -> Bool {
 
 // Whether it's also on its way.
 pub spec fn Planner.is_sent(self, at: Int) -> Bool {
-  @lacks(at) and @marks is some(marks) and not marks.unsent.has(at)
+  @lacks(at) and @sets is some(sets) and not sets.unsent.has(at)
 }
 
 pub spec fn Planner.is_unsent(self, at: Int) -> Bool { @lacks(at) and not @is_sent(at) }
@@ -240,11 +251,26 @@ pub spec fn Planner.lacks_the_same_as(self, other: Planner) -> Bool {
   every at: Int { @lacks(at) == other.lacks(at) }
 }
 
-// Whether it's the same as `other`, apart from the plan that it remembers if it has a limit.
+// Whether it has the same bytes to plan as `other`, at the same prices.
 pub spec fn Planner.plans_as(self, other: Planner) -> Bool {
   @lacks_the_same_as(other)
     and (every at: Int { @is_sent(at) == other.is_sent(at) })
-    and (@limit < no_limit or identical(self, other))
+    and @prices == other.prices
+    and @limit == other.limit
+}
+
+// Whether some requests have exactly the unsent bytes, and the gaps between those that cost less
+// than a request. If they ascend, only one list does.
+pub spec fn Planner.is_joined_by(self, requests: [ByteRange]) -> Bool {
+  (every i in 1..requests.size { requests[i - 1].end < requests[i].start }) and every at: Int {
+    includes(requests, at) == (@is_unsent(at) or any gap: ByteRange { @joins_over(at, gap) })
+  }
+}
+
+spec fn Planner.joins_over(self, at: Int, gap: ByteRange) -> Bool {
+  is_in_cheap_gap(at, gap.start, gap.end, @prices)
+    and @is_unsent(gap.start - 1)
+    and @is_unsent(gap.end)
 }
 
 pub spec fn Planner.is_served_by(self, requests: [ByteRange]) -> Bool {

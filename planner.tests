@@ -143,6 +143,24 @@ test "no plan within a limit is cheaper after any replies, marks and releases" (
   }
 }
 
+test "changing to sets makes no difference to any plan, whenever it's done" (seed: u32) {
+  var rng = random.new(seed)
+  prices = Prices { per_request: rng.below(30), per_byte: rng.below(3) }
+  needed = runs(List.filled_by(120, _ => rng.chance(0.8)), 5)
+  var listed = Planner.new(needed, prices, each(no_limit, 1 + rng.below(60))), changed = copy listed
+  change_at = rng.below(30)
+  for step in 0..60 {
+    if step == change_at { changed.change_to_sets() }
+    start = rng.below(120)
+    reply = ByteRange { start, end: start + rng.below(6) }
+    listed.supply(reply)
+    changed.supply(reply)
+    expect changed.plan() == listed.plan()
+  }
+
+  expect listed.sets is none
+}
+
 test "what's left of a plan is only used again while it's the cheapest" (seed: u32) {
   var rng = random.new(seed)
   prices = Prices { per_request: rng.below(30), per_byte: rng.below(3) }

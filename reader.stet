@@ -196,6 +196,9 @@ pub fn Reader.plan(edit self) -> List<ByteRange> {
     range.end <= @object_size() and @is_unsent(range.start) and @is_unsent(range.end - 1)
   }
 
+  // With no limit, those bytes and the prices settle them, so an earlier plan makes no difference.
+  claim if @longest_request >= no_limit { @round.is_joined_by(result) }
+
   // However the object is forged, their number is bounded by what the caller chose.
   claim result.size <= @lookup.owed.size * max(@largest_piece, layout.footer_size)
 
@@ -203,7 +206,7 @@ pub fn Reader.plan(edit self) -> List<ByteRange> {
   claim if (old @round).is_finished() {
     result.is_empty() or @lookup.rounds_left() < (old @lookup).rounds_left()
   } else {
-    @waits_as(old self) and (@longest_request < no_limit or identical(self, old self))
+    @waits_as(old self)
   }
 
   // Marks last as long as their round, and no longer.

@@ -78,7 +78,7 @@ pub fn Round.is_finished(self) -> Bool {
 // Returns the cheapest requests for the bytes that are still missing, and aren't on their way.
 pub fn Round.plan(edit self) -> List<ByteRange> {
   claim @waits_as(old self) and every at: Int { @is_sent(at) == (old self).is_sent(at) }
-  claim if @limit() >= no_limit { identical(self, old self) }
+  claim if @limit() >= no_limit { @is_joined_by(result) }
   claim never panics except [sorted.SortedMap.count_one_more]
   claim @is_fetched_by(result)
   claim every other: List<ByteRange> {
@@ -369,6 +369,11 @@ pub spec fn Round.is_fetched_by(self, requests: [ByteRange]) -> Bool {
   fit(requests, @limit()) and every at: Int {
     if @is_unsent(at) { includes(requests, at) }
   }
+}
+
+// Whether they have exactly those bytes, and the gaps between them that cost less than a request.
+pub spec fn Round.is_joined_by(self, requests: [ByteRange]) -> Bool {
+  @planner.is_joined_by(requests)
 }
 
 pub spec fn arrivals_of(arrivals: [Arrival], piece: Piece) -> Int {

@@ -18,20 +18,6 @@ spec fn are_runs_of(runs: [ByteRange], needed: [ByteRange], prices: Prices) -> B
     }
 }
 
-// The same of both sets. Only missing bytes can be unsent.
-spec fn Marks.are_runs_of(self, needed: [ByteRange], prices: Prices) -> Bool {
-  has_needed_ends(@missing, needed) and has_needed_ends(@unsent, needed) and every at: Int {
-    (not @unsent.has(at) or @missing.has(at))
-      and (not @missing.has(at) or includes(needed, at) or is_cheap_to_pass(at, needed, prices))
-  }
-}
-
-spec fn has_needed_ends(runs: RangeSet, needed: [ByteRange]) -> Bool {
-  every at: Int {
-    if runs.has(at) and not includes(needed, at) { runs.has(at - 1) and runs.has(at + 1) }
-  }
-}
-
 spec fn is_cheap_to_pass(at: Int, needed: [ByteRange], prices: Prices) -> Bool {
   any i in 1..needed.size {
     is_in_cheap_gap(at, needed[i - 1].end, needed[i].start, prices)
@@ -158,4 +144,115 @@ spec fn gap_start(runs: [ByteRange], needed: [ByteRange], at: Size, prices: Pric
   claim is_in_cheap_gap(at, result, at + 1, prices)
 
   needed.last_where(range => range.end <= at)?.end else 0
+}
+
+// Whether no gap between the requests is worth fetching.
+spec fn are_far_apart(requests: [ByteRange], prices: Prices) -> Bool {
+  every i in 1..requests.size {
+    requests[i - 1].end < requests[i].start
+      and (requests[i].start - requests[i - 1].end) * prices.per_byte >= prices.per_request
+  }
+}
+
+// A gap is no wider than any two needed bytes around it are apart.
+proof fn inner_gap_is_cheap(at: Int, gap: ByteRange, needed: [ByteRange], prices: Prices) {
+  require ascend(needed), is_in_cheap_gap(at, gap.start, gap.end, prices)
+  require includes(needed, gap.start - 1), includes(needed, gap.end), not includes(needed, at)
+  claim is_cheap_to_pass(at, needed, prices)
+
+  i = needed.find_where(range => range.start > at) else 0
+  prove i > 0 and gap.start <= needed[i - 1].end <= at < needed[i].start <= gap.end
+  prove is_in_cheap_gap(at, needed[i - 1].end, needed[i].start, prices)
+}
+
+spec fn cheap_gap_at(at: Int, needed: [ByteRange], prices: Prices) -> ByteRange {
+  require ascend(needed), is_cheap_to_pass(at, needed, prices)
+  claim is_in_cheap_gap(at, result.start, result.end, prices)
+  claim includes(needed, result.start - 1) and includes(needed, result.end)
+  claim any range in needed { range.end == result.start }
+  claim any range in needed { range.start == result.end }
+  claim every other in result.start..result.end { not includes(needed, other) }
+
+  i = needed.find_where(range => range.start > at) else 0
+  ByteRange { start: needed[i - 1].end, end: needed[i].start }
+}
+
+proof fn joining_takes_the_cheap_gaps(
+  planner: Planner,
+  whole: [ByteRange],
+  runs: [ByteRange],
+  needed: [ByteRange],
+) {
+  require ascend(needed), are_runs_of(runs, needed, planner.prices)
+  require are_runs_of(whole, runs, planner.prices), are_far_apart(whole, planner.prices)
+  require every at: Int {
+    planner.is_unsent(at) == (includes(runs, at) and includes(needed, at))
+      and (includes(whole, at) or not includes(runs, at))
+  }
+
+  claim planner.is_joined_by(whole)
+
+  prove every at: Int {
+    if includes(runs, at) and not includes(needed, at) {
+      planner.joins_over(at, cheap_gap_at(at, needed, planner.prices))
+    }
+  }
+
+  prove every at: Int {
+    if includes(whole, at) and not includes(runs, at) {
+      planner.joins_over(at, cheap_gap_at(at, runs, planner.prices))
+    }
+  }
+
+  prove every at: Int {
+    every gap: ByteRange {
+      if planner.joins_over(at, gap) { includes(whole, at) }
+    }
+  } by {
+    if not includes(whole, at) { inner_gap_is_cheap(at, gap, whole, planner.prices) }
+  }
+}
+
+proof fn joined_runs_are_the_plan(planner: Planner, runs: [ByteRange], whole: [ByteRange]) {
+  spec prices = planner.prices
+
+  require if planner.sets is some(sets) {
+    sets.unsent.is_listed_by(runs)
+  } else {
+    are_runs_of(runs, planner.needed, prices) and every at: Int {
+      includes(runs, at) == (includes(planner.runs, at) and not includes(planner.supplied, at))
+    }
+  }
+
+  require are_runs_of(whole, runs, prices), are_far_apart(whole, prices), cover(whole, runs)
+  require cost(whole, prices) == least_cost(runs, 1 << 56, prices), fit(whole, planner.limit)
+  require every range in whole {
+    (any run in runs { run.start == range.start }) and any run in runs { run.end == range.end }
+  }
+
+  claim planner.is_served_by(whole) and planner.is_joined_by(whole)
+  claim every range in whole {
+    planner.is_unsent(range.start) and planner.is_unsent(range.end - 1)
+  }
+
+  claim every other: List<ByteRange> {
+    if planner.is_served_by(other) { cost(whole, prices) <= cost(other, prices) }
+  }
+
+  kept = if planner.sets is some(sets) {
+    sets.kept_before(1 << 56, planner.needed)
+  } else {
+    planner.needed[..]
+  }
+
+  if planner.sets is some(sets) {
+    unsent_has_runs_of_kept(sets, runs, kept, planner.needed, prices)
+  }
+
+  prove every at: Int {
+    planner.is_unsent(at) == (includes(runs, at) and includes(kept, at))
+  }
+
+  joining_is_cheapest(whole, runs, kept, prices, planner.limit)
+  joining_takes_the_cheap_gaps(planner, whole, runs, kept)
 }
