@@ -101,7 +101,28 @@ fn read_out_of_order() {
   read.expect_delivered(series(0, 2_000_000))
 }
 
+fn cancel_ready_answers(object: [u8]) {
+  var read = Read.new(object, 10)
+  read.reader.want(series(0, 100_000))
+  read.supply_until()
+  read.reader.want(series(200_000, 100_000) + series(400_000, 100_000) + [1_999_999])
+  block = ByteRange { start: 30_013_756, end: 30_019_340 }
+  insist(read.reader.plan() == [block], "the plan is the index block of 1999999")
+  for first in [400_000, 200_000, 0] {
+    started = Clock.monotonic()
+    read.reader.cancel(series(first, 100_000))
+    insist(read.reader.plan() == [block], "the plan stays the same")
+    report("cancelling from {first}", started, 1s)
+  }
+
+  read.supply_until()
+  read.expect_delivered([1_999_999])
+}
+
 fn main() {
   read_with_a_warm_cache()
   read_out_of_order()
+
+  object = write(2_000_000, 10)
+  cancel_ready_answers(object)
 }
