@@ -193,10 +193,7 @@ test "cancelling one number doesn't go through the others, wherever they've got 
   reader.want(series(0, count))
 
   // The rounds are for the footer, two levels of the index and the records.
-  for _ in 0..each(0..=4) {
-    for asked in reader.plan() { supply(edit reader, object, asked) }
-  }
-
+  supply_rounds(edit reader, object, each(0..=4))
   _ = reader.plan()
   (first, step) = each((0, 1), (count - 1, -1))
   for number in series(first, count, step) {
@@ -208,4 +205,31 @@ test "cancelling one number doesn't go through the others, wherever they've got 
   }
 
   expect reader.is_done() and reader.plan() == [] and reader.next() is none
+}
+
+// The three queries are under one index block, and the last record is under another.
+test "cancelling a query is quick, whatever was cancelled before and wherever each had got to" {
+  size = 100_000
+  object = object_of(List.filled(3 * size + 1, [7]), 3 * size)
+  var reader = Reader.new(object.size, free_requests, cache_bytes: 0)
+  _ = fetch(edit reader, object, [0])
+  var queries = List.filled_by(3, i => series(i * size, size))
+
+  // The first query's answers are ready. The others are at the root, the block or the records.
+  reader.want(queries[0])
+  supply_rounds(edit reader, object, 3)
+  reader.want(queries[1] + queries[2] + [3 * size])
+  supply_rounds(edit reader, object, each(0..3))
+  for choices in reverse 1..=3 {
+    _ = reader.plan()
+    reader.cancel(queries.remove(each(0..choices)))
+  }
+
+  expect fetch(edit reader, object, []).numbers() == [3 * size]
+}
+
+fn supply_rounds(edit reader: Reader, object: [u8], count: Size) {
+  for _ in 0..count {
+    for asked in reader.plan() { supply(edit reader, object, asked) }
+  }
 }
