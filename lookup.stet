@@ -48,7 +48,7 @@ pub type Lookup {
   // in `queued`.
   cancelled: Set<Int> = Set(),
 
-  // By piece, a number below which all under it are cancelled.
+  // By piece, a number below which all under it are cancelled, so that none is searched twice.
   first_kept: Map<Size, Size> = Map(),
 
   // The round's pieces that haven't been used or abandoned yet.
@@ -149,10 +149,9 @@ pub fn Lookup.cancel(edit self, number: Int) -> Size? {
   above = number / footer.records_per_piece(@level)
   if @level > 0 {
     under = batch_under(@batch, above, @level, footer)
-    if find_kept(under, @first_kept.get(above) else 0, @cancelled) is some(kept) {
-      @first_kept[above] = kept
-      return none
-    }
+    kept = find_kept(under, @first_kept.get(above) else 0, @cancelled)
+    @first_kept[above] = kept else footer.record_count
+    if kept is not none { return none }
   }
 
   @open = proof_only(@open.filter(piece => piece.number != above))
