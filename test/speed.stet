@@ -119,10 +119,28 @@ fn cancel_ready_answers(object: [u8]) {
   read.expect_delivered([1_999_999])
 }
 
+fn cancel_with_answers_untaken(object: [u8]) {
+  var read = Read.new(object, 10)
+  read.reader.want(series(0, 1_000_000))
+  read.supply_until()
+
+  started = Clock.monotonic()
+  for query in 0..10_000 {
+    read.reader.want([1_100_000 + 7 * query])
+    _ = read.reader.plan()
+    read.reader.cancel([1_100_000 + 7 * query])
+    insist(read.reader.next()?.number == query, "the oldest answer comes first")
+  }
+
+  report("cancelling with answers untaken", started, 2s)
+  read.expect_delivered(series(10_000, 990_000))
+}
+
 fn main() {
   read_with_a_warm_cache()
   read_out_of_order()
 
   object = write(2_000_000, 10)
   cancel_ready_answers(object)
+  cancel_with_answers_untaken(object)
 }
