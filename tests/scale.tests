@@ -228,6 +228,43 @@ test "cancelling a query is quick, whatever was cancelled before and wherever ea
   expect fetch(edit reader, object, []).numbers() == [3 * size]
 }
 
+test "untaken answers don't slow a query, wherever it's cancelled, and even if it's repeated" {
+  (untaken, queries) = (200_000, 30_000)
+  object = object_of(List.filled(untaken + queries, [7]), 64)
+  var reader = Reader.new(object.size, free_requests, cache_bytes: 0)
+  reader.want(series(0, untaken))
+  supply_rounds(edit reader, object, 5)
+
+  // It's cancelled at the root, a level below, its record, or once its answer is ready.
+  (rounds, step) = (each(0, 1, 3, 4), each(0, 1))
+  for number in series(untaken, queries, step) {
+    reader.want([number])
+    supply_rounds(edit reader, object, rounds)
+    _ = reader.plan()
+    reader.cancel([number])
+  }
+
+  read = fetch(edit reader, object, [untaken])
+  expect read.numbers() == series(0, untaken + 1) and read.refusals == []
+}
+
+test "nor one that cancels one of them" {
+  count = 200_000
+  object = object_of(List.filled(count, [7]), 64)
+  var reader = Reader.new(object.size, free_requests)
+  reader.want(series(0, count))
+  supply_rounds(edit reader, object, 5)
+  again = series(0, count / 5, step: 5)
+  for number in again {
+    reader.cancel([number])
+    reader.want([number])
+    expect reader.plan() == []
+  }
+
+  numbers = answers(edit reader).records.map(pair => pair.0)
+  expect numbers == series(0, count).filter(number => number % 5 != 0) + again
+}
+
 fn supply_rounds(edit reader: Reader, object: [u8], count: Size) {
   for _ in 0..count {
     for asked in reader.plan() { supply(edit reader, object, asked) }
