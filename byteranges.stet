@@ -5,10 +5,10 @@ pub module
 
 must only panic explicitly
 
+import ./answer_queue
 import ./byte_range
 import ./cutting
 import ./layout
-import ./lookup
 import ./planner
 import ./reader
 import ./writer
@@ -23,10 +23,10 @@ pub type Prices = planner.Prices
 pub type Price = planner.Price
 pub type RequestLimit = cutting.RequestLimit
 pub type ByteRange = byte_range.ByteRange
-pub type Record = lookup.Record
+pub type Record = answer_queue.Record
 
 // What can go wrong in a read.
-pub type Unreadable = lookup.Unreadable
+pub type Unreadable = answer_queue.Unreadable
 pub type Reason = layout.Reason
 pub type OutsideObject = reader.OutsideObject
 

@@ -6,30 +6,19 @@
 // If a piece fails its check with bytes from before its round, the stored object may still be
 // sound. So a level can take one extra round, which fetches all such pieces afresh.
 //
-// Taking a cancelled number out of the batch or the answers would need a pass over them. So it's
-// only noted, and they're all swept out together when the next round starts.
+// Taking a cancelled number out of the batch would need a pass over it. So it's only noted, and all
+// such numbers are swept out together, with their answers, when the next round starts.
 
 part proofs/lookup
 
+import ./answer_queue { AnswerQueue, Record, Unreadable }
 import ./backlog { Backlog }
 import ./byte_range { ByteRange }
 import ./layout { Entry, Footer, Reason }
 import ./round { Piece }
 
-pub data Record { number: Size, bytes: List<u8> }
-
-// A wanted record won't be delivered. The reader carries on with the others. Want it again to
-// retry.
-pub data Unreadable { number: Int, reason: Reason }
-
-pub Unreadable is Shown {
-  fn text(self) -> Text { "can't read record {@number}: {@reason}" }
-}
-
 // The footer is the only piece in its round.
 const footer_number = 0
-
-type Answer = found(Record) | unreadable(Unreadable)
 
 pub type Lookup {
   pub readonly object_size: Size,
@@ -42,7 +31,7 @@ pub type Lookup {
   with_old_bytes: Set<Size> = Set(),  // The numbers of the round's pieces that got held bytes.
   to_refetch: List<Piece> = [],  // Those of them that failed.
   pub readonly is_refetching: Bool = false,  // Whether this is a level's extra round.
-  answers: Deque<Answer> = Deque(),
+  answers: AnswerQueue = AnswerQueue.new(),
 
   // The numbers that no longer count in the batch or the answers. One that has been wanted again is
   // in `queued`.
@@ -134,7 +123,7 @@ pub fn Lookup.cancel(edit self, number: Int) -> Size? {
   if not @owed.swap_remove(number) { return none }
 
   // A caller who's done has no reason to call `next`, which would free the dropped records.
-  if @owed.is_empty() { @answers.clear() }
+  if @owed.is_empty() { @answers = AnswerQueue.new() }
 
   if @queued.remove(number) {
     if @footer is not none or not @queued.is_empty() { return none }
@@ -181,15 +170,10 @@ fn Lookup.sweep(edit self) {
   claim every number: Int { @is_answered(number) == (old self).is_answered(number) }
 
   if @cancelled.is_empty() { return }
-  @answers.retain(answer => not @cancelled.has(answer.number()))
+  @answers.drop_all(@cancelled)
   @batch.retain(number => not @cancelled.has(number))
   @cancelled = Set()
   @first_kept = Map()
-  prove every number: Int {
-    count_for(@answers.items(), number)
-      == if (old @cancelled).has(number) { 0 } else { count_for((old @answers).items(), number) }
-  }
-
   prove every number: Int {
     is_in(@batch, number) == (is_in(old @batch, number) and not (old @cancelled).has(number))
   }
@@ -232,19 +216,7 @@ pub fn Lookup.next(edit self) -> Record? fails Unreadable {
   claim @answer_count() == max((old self).answer_count() - 1, 0)
   claim @open == old @open and @rounds_left() == (old self).rounds_left()
 
-  while @answers.first() is some(first) and @cancelled.has(first.number()) {
-    invariant @answer_count() == (old self).answer_count()
-    invariant every number: Int {
-      @cancelled.has(number)
-        or count_for(@answers.items(), number) == count_for((old @answers).items(), number)
-    }
-
-    decreases @answers.size
-
-    @answers.pop_front()
-  }
-
-  answer = try @answers.pop_front()
+  answer = try @answers.pop(@cancelled)
   if not @owed.swap_remove(answer.number()) { never }
   match take answer {
     :found(record) => record
@@ -304,8 +276,8 @@ fn Lookup.start_batch(edit self, footer: Footer) -> List<Piece> {
   queued = @queued.take_all()
   for i, number in queued {
     invariant every other: Int {
-      count_in(@batch, other) + count_for(@answers.items(), other)
-        == queued[..i].count_of(other) + count_for((old @answers).items(), other)
+      count_in(@batch, other) + @answers.count_for(other)
+        == queued[..i].count_of(other) + (old @answers).count_for(other)
     }
 
     if 0 <= number < footer.record_count {
@@ -353,7 +325,7 @@ pub fn Lookup.use_piece(edit self, piece: Piece, take bytes: List<u8>) fails Rea
 
   if layout.checksum(bytes) != piece.entry.checksum { fail Reason.damaged }
   if @level == 0 {
-    @answers.push_back(:found(Record { number: piece.number, bytes }))
+    @answers.push(:found(Record { number: piece.number, bytes }))
     @open = proof_only(without(@open, piece))
     return
   }
@@ -462,10 +434,10 @@ pub fn Lookup.abandon(edit self, piece: Piece, reason: Reason) {
     @queued.take_all()
   }
 
-  spec earlier = @answers.items()
+  spec earlier = @answers
   for i, number in numbers {
     invariant every other: Int {
-      count_for(@answers.items(), other) == count_for(earlier, other) + numbers[..i].count_of(other)
+      @answers.count_for(other) == earlier.count_for(other) + numbers[..i].count_of(other)
     }
 
     refuse(edit @answers, number, reason)
@@ -484,8 +456,8 @@ pub fn Lookup.abandon(edit self, piece: Piece, reason: Reason) {
   }
 }
 
-fn refuse(edit answers: Deque<Answer>, number: Int, reason: Reason) {
-  answers.push_back(:unreadable(Unreadable { number, reason }))
+fn refuse(edit answers: AnswerQueue, number: Int, reason: Reason) {
+  answers.push(:unreadable(Unreadable { number, reason }))
 }
 
 // Returns the batch's numbers that are found through a piece.
@@ -507,13 +479,6 @@ fn batch_under(batch: [Size], piece_number: Size, level: Size, footer: Footer) -
   batch[first..batch.partition_point(number => number / per_piece <= piece_number)]
 }
 
-fn Answer.number(self) -> Int {
-  match self {
-    :found(record) => record.number
-    :unreadable(problem) => problem.number
-  }
-}
-
 // In how many places a number is: waiting for the next batch, under a piece that's being fetched or
 // is next to be, or answered and ready for `next`.
 spec fn Lookup.places(self, number: Int) -> Int {
@@ -526,11 +491,11 @@ spec fn Lookup.places(self, number: Int) -> Int {
     0
   }
 
-  Int(@queued.has(number)) + fetching + count_for(@answers.items(), number)
+  Int(@queued.has(number)) + fetching + @answers.count_for(number)
 }
 
 pub spec fn Lookup.is_answered(self, number: Int) -> Bool {
-  count_for(@answers.items(), number) > 0 and not @cancelled.has(number)
+  @answers.count_for(number) > 0 and not @cancelled.has(number)
 }
 
 // Whether a number is found through a piece of the current round.
@@ -553,9 +518,7 @@ pub spec fn Lookup.follows(self, before: Lookup) -> Bool {
 }
 
 // How many answers are ready.
-pub spec fn Lookup.answer_count(self) -> Int {
-  @answers.items().count(answer => not @cancelled.has(answer.number()))
-}
+pub spec fn Lookup.answer_count(self) -> Int { @answers.count_except(@cancelled) }
 
 // Whether a number was owed `before` and no longer is, and all the others still are.
 pub spec fn Lookup.has_answered(self, number: Int, before: Lookup) -> Bool {

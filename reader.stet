@@ -3,11 +3,12 @@
 part proofs/reader
 
 import sorted
+import ./answer_queue { Record, Unreadable }
 import ./byte_range { ByteRange, ascend, includes }
 import ./cache { Cache, limit_for }
 import ./cutting { RequestLimit, fit, no_limit }
 import ./layout { Reason }
-import ./lookup { Lookup, Record, Unreadable, open_pieces_are_few, open_pieces_differ }
+import ./lookup { Lookup, open_pieces_are_few, open_pieces_differ }
 import ./planner { Prices, cost }
 import ./round { Arrival, Piece, Round, arrivals_of }
 import ./sparse { Span }
@@ -433,6 +434,7 @@ fn next_pieces(edit lookup: Lookup, largest_piece: Size) -> List<Piece> {
   proof open_pieces_differ(started)
   object_size = lookup.object_size
   refused = pieces.filter(piece => is_too_large(piece, largest_piece, object_size))
+  if refused.is_empty() { return pieces }
   for i, piece in refused {
     invariant every other: Piece {
       lookup.open.count_of(other) == pieces.count_of(other) - refused[..i].count_of(other)

@@ -58,8 +58,9 @@ pub fn Round.of(pieces: [Piece], prices: Prices, limit: RequestLimit = no_limit)
     }
   }
 
-  if not are_ascending(pieces.map(piece => piece.entry.range)) { return none }
-  planner = Planner.new(pieces.map(piece => piece.entry.range), prices, limit)
+  ranges = pieces.map(piece => piece.entry.range)
+  if not are_ascending(ranges) { return none }
+  planner = Planner.new(ranges, prices, limit)
   slots = pieces.map(piece => Slot { piece, missing: piece.entry.range.size() })
   Round { slots, unfinished: pieces.size, planner }
 }

@@ -14,10 +14,6 @@ spec fn is_in(batch: [Size], number: Int) -> Bool {
 
 spec fn count_in(batch: [Size], number: Int) -> Int { batch.count(each => each == number) }
 
-spec fn count_for(answers: [Answer], number: Int) -> Int {
-  answers.count(answer => answer.number() == number)
-}
-
 // How many of a level's pieces a record is found through.
 spec fn count_over(pieces: [Piece], record: Int, level: Int, footer: Footer) -> Int {
   pieces.count(piece => piece.number == footer.piece_over(record, level))
