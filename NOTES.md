@@ -9,14 +9,15 @@
 3. No range is longer than my limit, and no other way of fetching the needed bytes that aren't on their way costs less within it.
 4. I never have to supply a byte that the reader still holds.
 5. No object, however damaged or forged, crashes the reader or makes it ask for bytes outside the object. The number of ranges in a plan is bounded by how many numbers I want and the limits that I set.
-6. Damaged bytes from an earlier round, or supplied in advance, never cost me a sound record.
+6. Damaged bytes from an earlier round, or supplied in advance, never cost me a sound record. A late reply to an older request counts as supplied in the round that it comes in, even if it's bad.
 7. A read ends, with one answer for each want that isn't cancelled, even if every reply is bad.
 8. Records that I keep reading stay in a cache that has room for them, wherever they are in the object.
 9. If the plan is empty and nothing is on its way, every answer is ready.
 10. Giving up costs me only the records that depend on that range's missing bytes. Each want that isn't cancelled still gets exactly one answer.
-11. The cache's real memory stays within about its limit, however small my replies are.
+11. The cache's real memory is up to about twice its limit, however small my replies are and however their sizes change.
 12. A want that I've cancelled gets no answer.
 13. I never have to supply a byte just for wants that I've cancelled.
+14. A warm cache, replies out of order, earlier cancels and untaken answers don't make planning or cancelling grow with the square of the read: twice the records take about twice the time. The exception is planning again and again for bytes that have to be cut to fit a limit, and aren't marked.
 
 ## Other rules that a user would notice
 - A planned range may pass over bytes that are held, on their way or no longer wanted when that's cheaper, and the reply may leave them out. It never starts or ends on one.

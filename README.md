@@ -32,7 +32,7 @@ This prints `1: one` and `3: three`, after three requests: for the footer, for t
 ## Writing
 | Call | What it does |
 |-|-|
-| `Writer.new(fanout = 1024)` | Starts an object. Each index block lists `fanout` records or blocks. |
+| `Writer.new(fanout = 1024)` | Starts an object. Each index block lists `fanout` records or blocks. A larger one saves rounds, but each read of a record takes time in step with it, even from the cache: 10 µs at the default, 0.35 ms at 65,536 and 6 ms at a million. |
 | `add(record)` | Appends any bytes as a record, and returns its number, counting from 0. |
 | `buffered()`, `drain()` | Say how many bytes are ready to store, and hand them over. |
 | `finish()` | Returns the rest of the object, with the index and the footer. |
@@ -52,20 +52,21 @@ Apart from what you haven't drained, a writer keeps only the index, usually 5 to
 | `give_up(range)` | Fails each record, index block or footer of this round that still lacks a byte in the range. The numbers that depend on those are reported as `unavailable`. |
 | `next()` | Returns a record that's ready, or none. For one that can't be read, it fails with `Unreadable { number, reason }`. |
 | `is_done()` | Says whether `next` has answered every wanted number that wasn't cancelled. |
-| `record_count(object_size, tail)` | A plain function, which counts the records from the object's last `footer_size` bytes or more. |
+| `record_count(object_size, tail)` | A plain function, which counts the records from the object's last `footer_size` bytes or more. That's only the footer's word, and a forged one can say 2^56, so check it before you list that many numbers. |
 
 - **Rounds.** A new reader takes a round for the footer, one for each level of the index (three, for a billion records) and one for the data. A round's requests can all be sent at once. To save rounds, supply the object's last part before you're asked.
 - **Lost replies.** Call `plan` again, and it asks for what's still missing. If you marked the range, release it first. One that can never be fetched holds up every later want, until you give up on it or cancel its numbers.
 - **Held bytes.** A range passes over bytes that are held, on their way or no longer wanted when that's cheaper than another request. The reply may leave them out.
 - **Wanting a record again.** Before its delivery that changes nothing, and afterwards it's delivered again.
 - **Cancelling.** A record, index block or footer is no longer needed once all the numbers that it's being fetched for are cancelled. If that leaves a round with nothing to wait for, it's over, even if its requests are on their way, so call `plan` again before you wait. The cache forgets nothing, and holds a late reply like any other. Wants aren't counted, so don't cancel a number that another of your queries still wants. Wanting it again afterwards is a new want.
-- **Cancelling in a large read.** That takes 2 to 5 µs a number, however few are in a call. But once scattered numbers have been cancelled from a round of a million records, each `plan` takes about 2 ms, or 0.1 s under a limit if its ranges aren't marked. So cancel a query's numbers together, and then plan.
+- **Cancelling in a large read.** Wanting a million scattered records and cancelling all but two, with a plan after each call, takes 2 s in calls of 10,000, 3 to 4 s in calls of 1,000 down to 10, and 7 s in calls of one. It's much the same under a limit if the plan is marked. If it isn't, each `plan` takes about 0.1 s, which makes 13 s in calls of 10,000 and 2 minutes in calls of 1,000.
 - **Unreadable records.** The reason is `no_such_record`, `damaged`, `wrong_size`, `unknown_format`, `malformed_index`, `unavailable` or `too_large`. The other records are still delivered, and wanting the number again retries it. If the object was replaced, make a new reader, since a reader keeps the first sound footer that it reads, even another version's.
 - **The largest piece.** A record or index block that's listed as longer than `largest_piece` isn't fetched, with or without a limit, and the numbers that depend on it are `too_large`. The footer is exempt. The default is 4 GiB, so **lower it for a server that you don't trust.** For each number that you want, a forged index can make you fetch and hold that many bytes, in `largest_piece / longest_request` ranges.
-- **Old bad bytes.** If a record, index block or footer fails its check with bytes that were held from before its round, nothing is reported yet. `plan` asks for all of it again, once, in one extra round for that level. So `damaged`, `wrong_size` and `unknown_format` are always about bytes that you supplied during that read.
+- **Old bad bytes.** If a record, index block or footer fails its check with bytes that were held from before its round, nothing is reported yet. `plan` asks for all of it again, once, in one extra round for that level. So `damaged`, `wrong_size` and `unknown_format` are always about bytes that you supplied during that read. A late reply to an older request counts as supplied in the current round, even if it's bad.
 - **Checksums.** They have 32 bits, so about one damaged record in 4 billion gets through. They guard against accidents but not attackers.
 - **The cache.** The reader holds up to `cache_bytes` of what it was given, for later reads. When that's full, it forgets first what has gone longest without being supplied or used, in parts of up to 64 KiB. So records that you keep reading stay, if there's room for their parts and for all that's supplied or used between two reads of them, gaps included. A scan or a range that's longer than the cache pushes out everything else, even the index.
-- **Memory.** The cache counts each part as 256 bytes more than its size, for its bookkeeping, and adds 0.3% to the limit so that long replies lose no room by that. So a 64 MiB cache takes 65 MiB with long replies, 50 to 60 MiB with replies of 200 bytes, and 30 to 41 MiB with replies of one. The worst that was measured is 78 MiB, with replies of just over 1 KiB, which the allocator rounds up. The reader also holds unfinished pieces, records that `next` hasn't returned, and about 100 bytes for each wanted number. For a huge range, supply the reply in parts, and call `next` after each.
+- **The cache's memory** can be up to about twice its limit. It counts each part as 256 bytes more than its size, for its bookkeeping, and adds 0.3% to the limit so that long replies lose no room by that. A 64 MiB cache took 66 MiB with long replies, 31 to 80 MiB with short ones of a single size, 68 MiB with a steady mix of sizes, and 116 MiB when the sizes kept changing.
+- **Other memory.** The reader also holds unfinished pieces, records that `next` hasn't returned, and about 100 bytes for each wanted number. It can keep the memory of its largest read, which was 250 to 450 MiB after 4 million records, so make a new reader to get that back. For a huge range, supply the reply in parts, and call `next` after each.
 
 ## Fetching over a pool
 Give the reader a limit, so that there's something to share out and a retry is cheap. Then run a loop like this one, where `pool` stands for your connections and their queue.
@@ -108,6 +109,8 @@ demo/pool/main.stet is a whole program that does this, with a task for each of 1
 - **An empty plan** can mean "wait for replies". Take the answers and ask `is_done` before you wait.
 - **Mark the whole plan,** including the requests that wait for a connection, and the next plan is short and quick. Marking only a few at a time works too. But then a reply that's cut short can make the reader work out the rest of the plan again, which takes up to 0.1 s for a million records.
 - **Give up late.** A record fails if it lacks any byte in the range, even one that's on its way in another request. The cache keeps what did come, and a late reply too, so wanting the number again only fetches the rest.
+- **After giving up on a range,** want its records one at a time. The byte that can't be fetched may be in a gap between them, which a plan for them all would pass over again.
+- **After a cancel,** drop the requests that are still queued, release their ranges and plan again. Otherwise they're all sent, even those that are now of no use.
 
 ## What's proved
 These hold for any object, even a forged one, and for any order of calls and replies. Most of the claims are on `Reader` in reader.stet, and proved.stet has those about a whole read. Below, a *piece* is a record, an index block or the footer. A byte is *needed* if it's in a piece that the current round is waiting for, and hasn't come.
@@ -146,5 +149,6 @@ These are proved of the cache by itself. How the reader uses it is only tested: 
 - That the writer follows the format.
 - That the cache's limit is 64 MiB by default.
 - That calling `plan` again after each short reply stays quick, however many records the round has, whatever is cached or cancelled, and in any order of replies. A plan takes time in step with its own ranges, and with the marked ones that they pass over. If it has to be cut to fit a limit, that's only for a caller who marks the whole plan, or whose replies are whole.
-- That cancelling stays quick. On each run, test/large.stet wants a million records, and cancels all but two in a shuffled order, with a plan after each 10,000. That takes about 3 s.
+- That cancelling stays quick, whatever was cancelled before and however many answers are untaken. On each run, test/large.stet wants a million records, and cancels all but two in a shuffled order, with a plan after each 10,000. That takes about 2 s.
+- Speed at full size. On each run, test/speed.stet plans after each reply of 1,400 bytes, for a million records with a warm cache (1 s) and for 2 million with shuffled replies (2.5 s). It also cancels 100,000 ready answers, and 10,000 queries behind a million untaken answers (under 0.1 s each).
 - Size. On each run, test/large.stet reads from an object of more than 4 GiB. It has also been run with 100 million records in a 5 GB object, and with records of 1 GB. On one core, writing the 100 million took 8 s, reading them all took 38 s, and finding 1,000 of them took 6 ms.

@@ -65,9 +65,10 @@ pub type Reader {
 
 // Makes a reader for an object of `object_size` bytes.
 //
-// It uses about `cache_bytes` of memory to hold what it has been given, gaps included, for later
-// rounds. It forgets first what has gone longest without being supplied or used. Unfinished pieces
-// and undelivered records are kept apart from that, and are never forgotten.
+// It uses about `cache_bytes` of memory, and at worst twice that, to hold what it has been given,
+// gaps included, for later rounds. It forgets first what has gone longest without being supplied or
+// used. Unfinished pieces and undelivered records are kept apart from that, and are never
+// forgotten.
 //
 // No range that it plans is longer than `longest_request`. A record or an index block that's listed
 // as longer than `largest_piece` isn't fetched, and its numbers are reported as `too_large`. Lower

@@ -19,7 +19,8 @@ type Level {
   claim @blocks.size == @piece_count.ceil_div(@fanout)
 
 // Each index block lists `fanout` records or blocks. A larger fanout takes a reader fewer rounds,
-// and a smaller one fewer bytes. With the default, a billion records have three levels of index.
+// and a smaller one fewer bytes and less time for each read. With the default, a billion records
+// have three levels of index.
 pub fn Writer.new(fanout: Fanout = 1024) -> Writer {
   Writer { output: Output {}, index: Level { fanout } }
 }

@@ -159,3 +159,23 @@ test "cancelling keeps the part of a record that came" {
   expect fetch(edit reader, object, [5])
     == Transcript { rounds: [[range(1100, 1200)]], records: records([5]) }
 }
+
+test "a pool that releases its queued ranges after a cancel only sends those that are still of use" {
+  object = large_object()
+  var reader = Reader.new(object.size, usual_prices)
+  queued = data_plan(edit reader, object, [10, 50, 90])
+  for asked in queued { reader.mark_sent(asked) }
+  reader.cancel([10, 50])
+  for asked in queued { reader.release(asked) }
+  expect queued.size == 3 and reader.plan() == [range(18_000, 18_200)]
+}
+
+test "a late bad reply to a cancelled request counts as supplied for the new want" {
+  object = large_object()
+  var reader = Reader.new(object.size, usual_prices)
+  reader.mark_sent(data_plan(edit reader, object, [5])[0])
+  reader.cancel([5])
+  expect data_plan(edit reader, object, [5]) == [range(1000, 1200)]
+  reader.supply(1000, List.filled(200, u8(0)))
+  expect answers(edit reader) == Transcript { refusals: [(5, :damaged)] }
+}

@@ -66,3 +66,17 @@ test "giving up keeps the part of a record that came" {
   expect fetch(edit reader, object, [5])
     == Transcript { rounds: [[range(1100, 1200)]], records: [(5, padded(5))] }
 }
+
+test "records that are wanted one at a time avoid the gap that failed them" {
+  object = large_object()
+  var reader = Reader.new(object.size, usual_prices)
+  expect data_plan(edit reader, object, [4, 6]) == [range(800, 1400)]
+  reader.give_up(range(800, 1400))
+  expect answers(edit reader) == Transcript { refusals: [(4, :unavailable), (6, :unavailable)] }
+  for number in [4, 6] {
+    expect fetch(edit reader, object, [number]) == Transcript {
+      rounds: [[range(200 * number, 200 * number + 200)]],
+      records: [(number, padded(number))],
+    }
+  }
+}
