@@ -147,8 +147,6 @@ pub fn RangeSet.cut_out_of(self, take ranges: List<ByteRange>) -> List<ByteRange
       includes(parts, at) == (includes(ranges[..i], at) and not @has(at))
     }
 
-    invariant every part in parts { @is_cut_from(ranges, part) }
-
     prove every part in parts { includes(parts, part.end - 1) and part.end <= range.start }
     @push_parts(range, edit parts)
   }

@@ -368,9 +368,7 @@ fn Reader.start_round(edit self) {
   claim @largest_piece == old @largest_piece
   claim never panics except [sorted.SortedMap.count_one_more]
 
-  prove if @lookup.open.size > 0 { @round.awaiting(@lookup.open[0]) > 0 }
   var pieces = next_pieces(edit @lookup, @largest_piece)
-  spec started = @lookup
   empty = pieces.filter(piece => piece.entry.range.size() == 0)
   arrivals = empty.map(piece => Arrival { piece, bytes: [] })
   prove every piece: Piece { arrivals_of(arrivals, piece) == empty.count_of(piece) }
@@ -382,7 +380,6 @@ fn Reader.start_round(edit self) {
   @round = Round.of(pieces, @prices, @longest_request) else {
     for i, piece in pieces {
       invariant every other: Piece { @lookup.open.count_of(other) == pieces[i..].count_of(other) }
-      invariant @lookup.follows(started)
 
       abandon(piece, :malformed_index, edit @lookup, edit @cache)
     }
@@ -405,7 +402,6 @@ fn Reader.start_round(edit self) {
       }
     }
 
-    invariant @lookup.follows(started) and every at: Int { not @round.is_sent(at) }
     invariant every other: Piece {
       if @round.awaiting(other) > 0 { not is_too_large(other, @largest_piece, @lookup.object_size) }
     }
@@ -514,6 +510,16 @@ pub proof fn needed_bytes_are_wanted(reader: Reader, at: Int) {
   require reader.needs(at)
   claim any number: Int {
     reader.needs_for(at, number) and reader.owes(number) and not reader.is_answered(number)
+  }
+
+  // The byte is in an open piece, and each of those has a number that's still on its way.
+  prove any piece in reader.lookup.open { reader.round.awaits_byte_of(piece, at) }
+  prove every piece in reader.lookup.open {
+    reader.lookup.is_wanted(piece) and every number: Int {
+      if reader.lookup.depends_on(number, piece) {
+        reader.owes(number) and not reader.is_answered(number)
+      }
+    }
   }
 }
 

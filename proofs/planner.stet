@@ -159,12 +159,9 @@ proof fn inner_gap_is_cheap(at: Int, gap: ByteRange, needed: [ByteRange], prices
   require ascend(needed), is_in_cheap_gap(at, gap.start, gap.end, prices)
   require includes(needed, gap.start - 1), includes(needed, gap.end), not includes(needed, at)
   claim is_cheap_to_pass(at, needed, prices)
-
-  i = needed.find_where(range => range.start > at) else 0
-  prove i > 0 and gap.start <= needed[i - 1].end <= at < needed[i].start <= gap.end
-  prove is_in_cheap_gap(at, needed[i - 1].end, needed[i].start, prices)
 }
 
+// The whole gap that a byte is in.
 spec fn cheap_gap_at(at: Int, needed: [ByteRange], prices: Prices) -> ByteRange {
   require ascend(needed), is_cheap_to_pass(at, needed, prices)
   claim is_in_cheap_gap(at, result.start, result.end, prices)
@@ -204,6 +201,7 @@ proof fn joining_takes_the_cheap_gaps(
     }
   }
 
+  // No cheap gap is left out, since the gap between two requests would then be cheap too.
   prove every at: Int {
     every gap: ByteRange {
       if planner.joins_over(at, gap) { includes(whole, at) }
@@ -213,6 +211,7 @@ proof fn joining_takes_the_cheap_gaps(
   }
 }
 
+// Whether the runs come from the lists or the sets, joining them gives the plan, if that fits.
 proof fn joined_runs_are_the_plan(planner: Planner, runs: [ByteRange], whole: [ByteRange]) {
   spec prices = planner.prices
 
@@ -247,10 +246,6 @@ proof fn joined_runs_are_the_plan(planner: Planner, runs: [ByteRange], whole: [B
 
   if planner.sets is some(sets) {
     unsent_has_runs_of_kept(sets, runs, kept, planner.needed, prices)
-  }
-
-  prove every at: Int {
-    planner.is_unsent(at) == (includes(runs, at) and includes(kept, at))
   }
 
   joining_is_cheapest(whole, runs, kept, prices, planner.limit)

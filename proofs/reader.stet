@@ -7,10 +7,6 @@ proof fn few_bytes_are_needed(reader: Reader, ranges: [ByteRange]) {
   require ascend(ranges), every range in ranges { reader.needs(range.start) }
   claim ranges.size <= reader.lookup.owed.size * max(reader.largest_piece, layout.footer_size)
 
-  prove every range in ranges {
-    any piece in reader.lookup.open { piece.includes(range.start) }
-  }
-
   starts_fit_in(ranges, reader.lookup.open, max(reader.largest_piece, layout.footer_size))
   open_pieces_are_few(reader.lookup)
 }

@@ -73,7 +73,6 @@ proof fn unsent_has_runs_of_kept(
   require every at: Int { includes(kept, at) == sets.is_kept(at, needed) }
   claim are_runs_of(runs, kept, prices)
 
-  prove every run in runs { includes(runs, run.start) and includes(runs, run.end - 1) }
   prove every at: Int {
     every hole: ByteRange {
       if sets.holes.has_whole(hole) and is_in_cheap_gap(at, hole.start, hole.end, prices) {
@@ -81,7 +80,6 @@ proof fn unsent_has_runs_of_kept(
       }
     }
   } by {
-    prove sets.holes.has(hole.start) and sets.holes.has(hole.end - 1)
     inner_gap_is_cheap(at, hole, kept, prices)
   }
 
@@ -92,6 +90,5 @@ proof fn unsent_has_runs_of_kept(
   } by {
     gap = cheap_gap_at(at, needed, prices)
     prove not sets.holes.has(gap.start - 1) and not sets.holes.has(gap.end)
-    inner_gap_is_cheap(at, gap, kept, prices)
   }
 }
