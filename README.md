@@ -61,7 +61,7 @@ Apart from what you haven't drained, a writer keeps only the index, usually 5 to
 - **Cancelling.** A record, index block or footer is no longer needed once all the numbers that it's being fetched for are cancelled. If that leaves a round with nothing to wait for, it's over, even if its requests are on their way, so call `plan` again before you wait. The cache forgets nothing, and holds a late reply like any other. Wants aren't counted, so don't cancel a number that another of your queries still wants. Wanting it again afterwards is a new want.
 - **Cancelling in a large read.** Wanting a million scattered records and cancelling all but two, with a plan after each call, takes 2 s in calls of 10,000, 3 to 4 s in calls of 1,000 down to 10, and 7 s in calls of one. It's much the same under a limit if the plan is marked. If it isn't, each `plan` takes about 0.1 s, which makes 13 s in calls of 10,000 and 2 minutes in calls of 1,000.
 - **Unreadable records.** The reason is `no_such_record`, `damaged`, `wrong_size`, `unknown_format`, `malformed_index`, `unavailable` or `too_large`. The other records are still delivered, and wanting the number again retries it. If the object was replaced, make a new reader, since a reader keeps the first sound footer that it reads, even another version's.
-- **The largest piece.** A record or index block that's listed as longer than `largest_piece` isn't fetched, with or without a limit, and the numbers that depend on it are `too_large`. The footer is exempt. The default is 4 GiB, so **lower it for a server that you don't trust.** For each number that you want, a forged index can make you fetch and hold that many bytes, in `largest_piece / longest_request` ranges.
+- **The largest piece.** A record or index block that's listed as longer than `largest_piece` isn't fetched, with or without a limit, and the numbers that depend on it are `too_large`. The footer is exempt, and a range may still pass over such a piece, like any gap that's cheaper than a request. The default is 4 GiB, so **lower it for a server that you don't trust.** For each number that you want, a forged index can make you fetch and hold that many bytes, in `largest_piece / longest_request` ranges.
 - **Old bad bytes.** If a record, index block or footer fails its check with bytes that were held from before its round, nothing is reported yet. `plan` asks for all of it again, once, in one extra round for that level. So `damaged`, `wrong_size` and `unknown_format` are always about bytes that you supplied during that read. A late reply to an older request counts as supplied in the current round, even if it's bad.
 - **Checksums.** They have 32 bits, so about one damaged record in 4 billion gets through. They guard against accidents but not attackers.
 - **The cache.** The reader holds up to `cache_bytes` of what it was given, for later reads. When that's full, it forgets first what has gone longest without being supplied or used, in parts of up to 64 KiB. So records that you keep reading stay, if there's room for their parts and for all that's supplied or used between two reads of them, gaps included. A scan or a range that's longer than the cache pushes out everything else, even the index.
@@ -133,7 +133,7 @@ These are proved of the cache by itself. How the reader uses it is only tested: 
 
 ### Safety
 - **The reader stays inside the object.** No planned range goes outside it. `supply` refuses exactly the replies that do, and then changes nothing.
-- **No object can make a plan grow without bound.** No byte is needed for a record or index block that's longer than `largest_piece`. A plan has no more ranges than the numbers that you're waiting for, times `largest_piece` or the footer's 40 bytes, whichever is more. The tighter bound under "The largest piece", and that nothing shorter is refused, are only tested.
+- **No object can make a plan grow without bound.** No byte is needed for a piece that's longer than `largest_piece`, unless it lies in the object's last 40 bytes, as the footer does. A plan has no more ranges than the numbers that you're waiting for, times `largest_piece` or the footer's 40 bytes, whichever is more. The tighter bound under "The largest piece", and that nothing shorter is refused, are only tested.
 - **Reading can't panic or loop forever,** unless memory runs out or 2^48 separate parts are held. A writer's only panic is its check that the object doesn't pass 2^56 bytes. `stet add` doesn't read claims, so it reports that panic, twice, two guards that are proved not to fail, and six loops that are proved to end.
 - **Two steps keep bytes as they were.** The reader stores each byte under the offset that it came with, and puts pieces together from those. An index block or a footer decodes to what was encoded, at any offset. The whole way from `Writer.add` to `next` is only tested.
 
@@ -147,7 +147,7 @@ These are proved of the cache by itself. How the reader uses it is only tested: 
 - That records which keep being read stay in the cache, wherever they are in the object.
 - That the plan without a limit is the plan if it fits, and that two ranges only touch if together they'd pass the limit.
 - That the writer follows the format.
-- That the cache's limit is 64 MiB by default.
+- That the cache's limit is 64 MiB by default, and the largest piece 4 GiB.
 - That calling `plan` again after each short reply stays quick, however many records the round has, whatever is cached or cancelled, and in any order of replies. A plan takes time in step with its own ranges, and with the marked ones that they pass over. If it has to be cut to fit a limit, that's only for a caller who marks the whole plan, or whose replies are whole.
 - That cancelling stays quick, whatever was cancelled before and however many answers are untaken. On each run, test/large.stet wants a million records, and cancels all but two in a shuffled order, with a plan after each 10,000. That takes about 2 s.
 - Speed at full size. On each run, test/speed.stet plans after each reply of 1,400 bytes, for a million records with a warm cache (1 s) and for 2 million with shuffled replies (2.5 s). It also cancels 100,000 ready answers, and 10,000 queries behind a million untaken answers (under 0.1 s each).

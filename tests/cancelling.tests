@@ -160,7 +160,7 @@ test "cancelling keeps the part of a record that came" {
     == Transcript { rounds: [[range(1100, 1200)]], records: records([5]) }
 }
 
-test "a pool that releases its queued ranges after a cancel only sends those that are still of use" {
+test "a pool that releases its queued ranges after a cancel only sends those still of use" {
   object = large_object()
   var reader = Reader.new(object.size, usual_prices)
   queued = data_plan(edit reader, object, [10, 50, 90])
