@@ -52,6 +52,25 @@ test "a forged index that gives two records the same bytes is refused" {
   expect fetch_anew(object, [0, 1, 2]).refusals.map(pair => pair.0) == [0, 1, 2]
 }
 
+test "a piece that's too large doesn't count as having another's bytes" {
+  var object = List<u8>()
+  records = numbered(3).map(record => append_piece(edit object, record))
+  all_three = Entry { range: range(0, 30), checksum: layout.checksum(object) }
+  blocks = [block_of(records[..2]), block_of([all_three])]
+  leaves = blocks.map(block => append_piece(edit object, block))
+  root = append_piece(edit object, block_of(leaves))
+  object.extend(layout.encode_footer(Footer { record_count: 3, fanout: 2, root }))
+
+  refused = fetch_anew(object, [0, 2], usual_prices)
+  expect refused.refusals == [(0, :malformed_index), (2, :malformed_index)]
+  expect refused.rounds.size == 3  // They're for the footer, the root and the two blocks.
+
+  var reader = Reader.new(object.size, usual_prices, largest_piece: 20)
+  read = fetch(edit reader, object, [0, 2])
+  expect read.rounds[3..] == [[range(0, 10)]]
+  expect read.numbers() == [0] and read.refusals == [(2, :too_large)]
+}
+
 test "a forged footer can't crash the reader or leave a number unanswered" (
   record_count: Size,
   fanout: layout.Fanout,

@@ -1,6 +1,6 @@
 // A cancelled want gets no answer, and nothing more is fetched just for it.
 
-import byteranges { Reader }
+import byteranges { Reader, Unreadable }
 import ./helpers {
   Transcript, answers, data_plan, fetch, large_object, padded, plan_before, range, supply,
   usual_prices,
@@ -178,4 +178,37 @@ test "a late bad reply to a cancelled request counts as supplied for the new wan
   expect data_plan(edit reader, object, [5]) == [range(1000, 1200)]
   reader.supply(1000, List.filled(200, u8(0)))
   expect answers(edit reader) == Transcript { refusals: [(5, :damaged)] }
+}
+
+test "a ready record that's cancelled and wanted again comes after the other ready answers" {
+  object = large_object()
+  var reader = Reader.new(object.size, usual_prices)
+  plan = data_plan(edit reader, object, [90, -1, 10, 50, 30])
+  expect plan == [2000, 6000, 10_000, 18_000].map(start => range(start, start + 200))
+  supply(edit reader, object, plan[2])
+  reader.give_up(plan[1])
+  supply(edit reader, object, plan[3])
+  supply(edit reader, object, plan[0])
+  reader.cancel([50])
+  reader.want([50])
+  expect reader.plan() == []
+
+  expect reader.next() fails Unreadable { number: -1, reason: :no_such_record }
+  expect reader.next() fails Unreadable { number: 30, reason: :unavailable }
+  expect answers(edit reader) == Transcript { records: records([90, 10, 50]) }
+}
+
+test "a plan under a limit follows what's held, marked, cancelled and released" {
+  object = large_object()
+  var reader = Reader.new(object.size, usual_prices, longest_request: 700)
+  _ = fetch(edit reader, object, [5])
+  reader.want([4, 5, 6, 9])
+  expect reader.plan() == [range(800, 1400), range(1800, 2000)]
+  reader.mark_sent(range(800, 1000))
+  expect reader.plan() == [range(1200, 1400), range(1800, 2000)]
+  reader.cancel([6])
+  expect reader.plan() == [range(1800, 2000)]
+  reader.release(range(800, 1000))
+  expect fetch(edit reader, object, [])
+    == Transcript { rounds: [[range(800, 1000), range(1800, 2000)]], records: records([5, 9, 4]) }
 }

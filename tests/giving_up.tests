@@ -80,3 +80,14 @@ test "records that are wanted one at a time avoid the gap that failed them" {
     }
   }
 }
+
+test "a record that's given up on in its extra round is reported once, and can be wanted again" {
+  object = large_object()
+  var reader = Reader.new(object.size, usual_prices)
+  reader.supply(1000, List.filled(200, u8(0)))
+  expect data_plan(edit reader, object, [5]) == [range(1000, 1200)] and reader.next() is none
+  reader.give_up(range(1000, 1200))
+  expect answers(edit reader) == Transcript { refusals: [(5, :unavailable)] } and reader.is_done()
+  expect fetch(edit reader, object, [5])
+    == Transcript { rounds: [[range(1000, 1200)]], records: [(5, padded(5))] }
+}
