@@ -1,3 +1,9 @@
+// No object has more bytes than this, which is also the most that a Size can be.
+pub const largest_object = 1 << 56
+
+// A range that ends here goes on to the end of any object.
+pub const to_the_end = largest_object
+
 // The bytes from `start` up to, but not including, `end`.
 pub data ByteRange { start: Size, end: Size } where start <= end
 

@@ -1,11 +1,9 @@
 import ./sparse { chunk_overhead, max_chunk_size }
-import ./tests/helpers { range }
+import ./tests/helpers { every_byte, range }
 
 type Offset = Int where 0 <= it < 40
 
-fn Cache.ranges(self) -> List<ByteRange> {
-  @bytes.within(range(0, 1 << 56)).map(span => span.range())
-}
+fn Cache.ranges(self) -> List<ByteRange> { @bytes.within(every_byte).map(span => span.range()) }
 
 fn Cache.supply(edit self, span: Span, limit: Limit) {
   @tick()

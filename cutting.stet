@@ -7,14 +7,14 @@
 part proofs/cutting
 
 import sorted { SortedMap }
-import ./byte_range { ByteRange, ascend, includes }
+import ./byte_range { ByteRange, ascend, includes, largest_object }
 import ./planner { Price, Prices, cost }
 
 // The most bytes that one request may ask for.
 pub type RequestLimit = Int where it >= 1
 
-// No object is longer than this.
-pub const no_limit = 1 << 56
+// Every request fits this.
+pub const no_limit = largest_object
 
 // A cost, and the position of the missing range that follows the first stretch.
 data Choice { cost: i128, next: Size }

@@ -20,7 +20,8 @@ test "no plan within the limit is cheaper" (seed: u32) {
 test "the largest prices, offsets and limits don't overflow" {
   most = Int.max_value()
   prices = Prices { per_request: most, per_byte: most }
-  short = [range(0, 1), range((1 << 56) - 1, 1 << 56)]
-  expect cut(short, prices, each(1, 1 << 56, most)) == short
-  expect cut([range(0, 1 << 56)], prices, 1 << 55) == [range(0, 1 << 55), range(1 << 55, 1 << 56)]
+  short = [range(0, 1), range(largest_object - 1, largest_object)]
+  expect cut(short, prices, each(1, no_limit, most)) == short
+  expect cut([range(0, largest_object)], prices, 1 << 55)
+    == [range(0, 1 << 55), range(1 << 55, largest_object)]
 }

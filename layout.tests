@@ -1,3 +1,5 @@
+import ./byte_range { largest_object }
+
 test "an index block reads back" (first_start: u32, pieces: List<(u32, u32)>) {
   var block = List<u8>(), entries = List<Entry>(), start: Size = first_start
   put_block_start(edit block, start)
@@ -28,12 +30,12 @@ test "an index block keeps offsets and sizes of more than 32 bits" {
 }
 
 test "a huge count or size in a short block is refused" {
-  expect decode_block([0, 1, 0, 0, 0, 0], 100, 1 << 56) fails :malformed_index
+  expect decode_block([0, 1, 0, 0, 0, 0], 100, largest_object) fails :malformed_index
 
   var block: List<u8> = [1]
   leb128.put(edit block, 0xffff_ffff_ffff_ffff)
   block.put_le32(0)
-  expect decode_block(block, 1 << 56, 1) fails :malformed_index
+  expect decode_block(block, largest_object, 1) fails :malformed_index
 }
 
 // The value is from another implementation of XXH64. Objects that are already stored depend on it.
@@ -83,8 +85,8 @@ fn shape(record_count: Size, fanout: Fanout) -> Footer {
 
 test "the index has just enough levels" {
   expect [0, 1, 2, 3, 4, 9, 10].map(count => shape(count, 3).root_level()) == [0, 0, 1, 1, 2, 2, 3]
-  expect shape(1 << 56, 2).root_level() == 56
-  expect shape(1 << 56, 0xffff_ffff).root_level() == 2
+  expect shape(largest_object, 2).root_level() == 56
+  expect shape(largest_object, 0xffff_ffff).root_level() == 2
 }
 
 test "only a level's last block lists fewer pieces than the fanout" {

@@ -3,7 +3,7 @@
 part limiting, run_sets, proofs/limiting, proofs/planner, proofs/run_sets
 
 import sorted
-import ./byte_range { ByteRange, ascend, clip, includes, subtract }
+import ./byte_range { ByteRange, ascend, clip, includes, subtract, to_the_end }
 import ./cutting { Plan, RequestLimit, cover, cut, fit, no_limit }
 import ./range_set { RangeSet }
 
@@ -187,7 +187,7 @@ fn widen(range: ByteRange, needed: [ByteRange]) -> ByteRange {
   after = needed[needed.partition_point(other => other.end <= range.end)..]
   ByteRange {
     start: if before.last() is some(previous) { min(previous.end, range.start) } else { 0 },
-    end: if after.first() is some(next) { max(next.start, range.end) } else { 1 << 56 },
+    end: if after.first() is some(next) { max(next.start, range.end) } else { to_the_end },
   }
 }
 
@@ -200,7 +200,7 @@ fn join(missing: [ByteRange], prices: Prices) -> List<ByteRange> {
     if includes(missing, at) { includes(result, at) }
   }
 
-  claim cost(result, prices) == least_cost(missing, 1 << 56, prices)
+  claim cost(result, prices) == least_cost(missing, to_the_end, prices)
   claim are_far_apart(result, prices)
   claim every range in result {
     (any first in missing { first.start == range.start })
@@ -210,7 +210,7 @@ fn join(missing: [ByteRange], prices: Prices) -> List<ByteRange> {
   var requests = List<ByteRange>()
   for i, range in missing {
     invariant if i > 0 { requests[requests.size - 1].end == missing[i - 1].end }
-    invariant cost(requests, prices) == least_cost(missing[..i], 1 << 56, prices)
+    invariant cost(requests, prices) == least_cost(missing[..i], to_the_end, prices)
 
     if requests.last() is some(last) and is_worth_fetching(range.start - last.end, prices) {
       requests[requests.size - 1] = ByteRange { start: last.start, end: range.end }

@@ -1,4 +1,5 @@
 import random
+import ./byte_range { largest_object }
 import ./tests/helpers
 
 fn ranges(pairs: [(Size, Size)]) -> List<ByteRange> {
@@ -30,10 +31,11 @@ test "free requests join only ranges that touch, and free bytes join everything"
 }
 
 test "the largest prices and gaps don't overflow" {
-  needed = ranges([(0, 1), (1 << 55, 1 << 56)])
+  needed = ranges([(0, 1), (1 << 55, largest_object)])
   most = Int.max_value()
   expect plan(needed, [], Prices { per_request: most, per_byte: most }) == needed
-  expect plan(needed, [], Prices { per_request: most, per_byte: 1 }) == ranges([(0, 1 << 56)])
+  expect plan(needed, [], Prices { per_request: most, per_byte: 1 })
+    == ranges([(0, largest_object)])
 }
 
 // Tries every request that could fetch the last missing byte, and so every plan.

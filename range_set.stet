@@ -1,7 +1,7 @@
 // A set of bytes, in which a range can be added, removed or looked up without a pass over the rest.
 
 import sorted { SortedMap }
-import ./byte_range { ByteRange, ascend, includes }
+import ./byte_range { ByteRange, ascend, includes, largest_object }
 
 pub type RangeSet {
   ends: SortedMap<Size, Size> = SortedMap.new(),  // Where each range ends, by where it starts.
@@ -251,7 +251,7 @@ fn RangeSet.range_at(self, at: Int) -> ByteRange? {
   claim (result is not none) == @has(at)
   claim if result is some(range) { range.start <= at < range.end and @has_whole(range) }
 
-  if not (0 <= at < 1 << 56) { return none }
+  if not (0 <= at < largest_object) { return none }
   last = try @last_before(at + 1)
   if at < last.end { last } else { none }
 }

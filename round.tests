@@ -1,3 +1,5 @@
+import ./tests/helpers { every_byte }
+
 const object = "0123456789abcdefghij"
 const free_requests = Prices { per_request: 0, per_byte: 1 }
 
@@ -40,5 +42,5 @@ test "a piece arrives once, when its last byte does" (replies: List<(Offset, Off
     }
   }
 
-  expect round.parts.within(ByteRange { start: 0, end: 1 << 56 }).is_empty()
+  expect round.parts.within(every_byte).is_empty()
 }

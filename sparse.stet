@@ -3,7 +3,7 @@
 part proofs/sparse
 
 import sorted { SortedMap }
-import ./byte_range { ByteRange, ascend, includes, subtract }
+import ./byte_range { ByteRange, ascend, includes, subtract, largest_object }
 
 // A long reply is kept as several chunks, so that forgetting a part of it copies only a little.
 pub const max_chunk_size = 64 << 10
@@ -23,7 +23,7 @@ pub type SparseBytes {
   claim @footprint == @chunks.entries().sum(chunk => chunk.value.size + chunk_overhead)
 
 // Some of an object's bytes, and the offset of the first.
-pub data Span { offset: Size, bytes: [u8] } where bytes.size <= (1 << 56) - offset
+pub data Span { offset: Size, bytes: [u8] } where bytes.size <= largest_object - offset
 
 pub fn Span.range(self) -> ByteRange { ByteRange { start: @offset, end: @offset + @bytes.size } }
 
@@ -177,7 +177,7 @@ pub fn SparseBytes.trim_chunk(edit self, offset: Size, count: Int) -> Bool {
   }
 
   claim if result {
-    not (old self).has_chunk_at(offset + count) and offset + count <= 1 << 56
+    not (old self).has_chunk_at(offset + count) and offset + count <= largest_object
   }
 
   claim every at: Int {
@@ -223,7 +223,7 @@ fn SparseBytes.fill_gap(edit self, gap: ByteRange, span: Span) {
 }
 
 fn SparseBytes.put_chunk(edit self, offset: Size, bytes: [u8]) {
-  proved require 0 < bytes.size <= min(max_chunk_size, (1 << 56) - offset)
+  proved require 0 < bytes.size <= min(max_chunk_size, largest_object - offset)
   proved require every at in offset..offset + bytes.size { not @holds(at) }
   claim every at: Int {
     @holds(at) == ((old self).holds(at) or offset <= at < offset + bytes.size)

@@ -1,10 +1,9 @@
 import random
+import ./tests/helpers { every_byte }
 
 type Offset = Int where 0 <= it < 40
 
-fn SparseBytes.ranges(self) -> List<ByteRange> {
-  @within(ByteRange { start: 0, end: 1 << 56 }).map(span => span.range())
-}
+fn SparseBytes.ranges(self) -> List<ByteRange> { @within(every_byte).map(span => span.range()) }
 
 // The bytes that a list of spans has, by offset.
 fn flattened(spans: [Span]) -> List<(Int, u8)> {

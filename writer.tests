@@ -1,4 +1,5 @@
 import codec
+import ./byte_range { largest_object }
 import ./reader { Reader }
 import ./tests/helpers { Transcript, free_requests, numbered }
 
@@ -43,7 +44,7 @@ test "records stream out at once, and draining doesn't change the object" (
 
 // The writer starts as if it had drained `base` bytes that no record needs.
 test "records read back from far into a huge object" {
-  base = each((1 << 32) - 25, 1 << 32, 1 << 40, (1 << 56) - 1000)
+  base = each((1 << 32) - 25, 1 << 32, 1 << 40, largest_object - 1000)
   records = numbered(7)
   var writer = Writer { output: Output { position: base }, index: Level { fanout: 2 } }
   for record in records { writer.add(record) }

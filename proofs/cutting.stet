@@ -220,7 +220,7 @@ proof fn follow_plan(
     <= count * prices.per_request
       + (at - missing[i].start) * prices.per_byte
       + cost_after(other, at, prices)
-  decreases (1 << 56) - at
+  decreases largest_object - at
 
   if includes(missing, at) {
     request = other.first_where(range => range.start <= at < range.end) else never

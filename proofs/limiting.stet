@@ -58,7 +58,7 @@ proof fn joining_is_cheapest(
 ) {
   require ascend(needed), are_runs_of(runs, needed, prices), are_runs_of(whole, runs, prices)
   require serve(whole, runs, needed, limit),
-    cost(whole, prices) == least_cost(runs, 1 << 56, prices)
+    cost(whole, prices) == least_cost(runs, to_the_end, prices)
   require every range in whole {
     includes(needed, range.start) and includes(needed, range.end - 1)
   }
@@ -67,10 +67,10 @@ proof fn joining_is_cheapest(
 
   prove every other: Plan {
     if serve(other.requests, runs, needed, limit) {
-      least_cost(runs, 1 << 56, prices) <= cost(other.requests, prices)
+      least_cost(runs, to_the_end, prices) <= cost(other.requests, prices)
     }
   } by {
-    no_plan_is_cheaper(runs, needed, other.requests, 1 << 56, prices)
+    no_plan_is_cheaper(runs, needed, other.requests, to_the_end, prices)
   }
 }
 
@@ -83,7 +83,7 @@ spec fn are_close(runs: [ByteRange], prices: Prices) -> Bool {
 
 proof fn close_runs_cost_one_request(runs: [ByteRange], prices: Prices) {
   require ascend(runs), are_close(runs, prices), runs.size > 0
-  claim least_cost(runs, 1 << 56, prices)
+  claim least_cost(runs, to_the_end, prices)
     == prices.per_request + (runs[runs.size - 1].end - runs[0].start) * prices.per_byte
   decreases runs.size
 
@@ -106,10 +106,10 @@ proof fn one_request_is_cheapest(
   close_runs_cost_one_request(runs, prices)
   prove every other: Plan {
     if serve(other.requests, runs, needed, limit) {
-      least_cost(runs, 1 << 56, prices) <= cost(other.requests, prices)
+      least_cost(runs, to_the_end, prices) <= cost(other.requests, prices)
     }
   } by {
-    no_plan_is_cheaper(runs, needed, other.requests, 1 << 56, prices)
+    no_plan_is_cheaper(runs, needed, other.requests, to_the_end, prices)
   }
 }
 
@@ -147,7 +147,7 @@ proof fn parts_fetch_the_same(requests: [ByteRange], start: Size, end: Size, lim
 proof fn parting_costs_nothing(requests: [ByteRange], gap: ByteRange, prices: Prices, limit: Int) {
   require fit(requests, limit), is_parting(gap.end - gap.start, prices, limit)
   claim cost(parts_between(requests, 0, gap.start), prices)
-      + cost(parts_between(requests, gap.end, 1 << 56), prices)
+      + cost(parts_between(requests, gap.end, to_the_end), prices)
     <= cost(requests, prices)
   decreases requests.size
 
@@ -185,11 +185,11 @@ proof fn groups_add_up(
     }
   } by {
     parts_fetch_the_same(other.requests, 0, gap.start, limit)
-    parts_fetch_the_same(other.requests, gap.end, 1 << 56, limit)
+    parts_fetch_the_same(other.requests, gap.end, to_the_end, limit)
 
     // The other plan's part on each side of the gap serves that side, so it's no cheaper than ours.
     low = Plan { requests: parts_between(other.requests, 0, gap.start) }
-    high = Plan { requests: parts_between(other.requests, gap.end, 1 << 56) }
+    high = Plan { requests: parts_between(other.requests, gap.end, to_the_end) }
     is_no_dearer(a, low, runs[..first], needed, prices, limit)
     is_no_dearer(b, high, runs[first..end], needed, prices, limit)
     parting_costs_nothing(other.requests, gap, prices, limit)

@@ -31,7 +31,7 @@ spec fn is_in_cheap_gap(at: Int, start: Int, end: Int, prices: Prices) -> Bool {
 // Whether the byte on each side of a range is needed, if there can be a byte there.
 spec fn lies_between(range: ByteRange, needed: [ByteRange]) -> Bool {
   (range.start == 0 or includes(needed, range.start - 1))
-    and (range.end == 1 << 56 or includes(needed, range.end))
+    and (range.end == to_the_end or includes(needed, range.end))
 }
 
 // The charges on the missing bytes before `end`.
@@ -224,7 +224,7 @@ proof fn joined_runs_are_the_plan(planner: Planner, runs: [ByteRange], whole: [B
   }
 
   require are_runs_of(whole, runs, prices), are_far_apart(whole, prices), cover(whole, runs)
-  require cost(whole, prices) == least_cost(runs, 1 << 56, prices), fit(whole, planner.limit)
+  require cost(whole, prices) == least_cost(runs, to_the_end, prices), fit(whole, planner.limit)
   require every range in whole {
     (any run in runs { run.start == range.start }) and any run in runs { run.end == range.end }
   }
@@ -239,7 +239,7 @@ proof fn joined_runs_are_the_plan(planner: Planner, runs: [ByteRange], whole: [B
   }
 
   kept = if planner.sets is some(sets) {
-    sets.kept_before(1 << 56, planner.needed)
+    sets.kept_before(to_the_end, planner.needed)
   } else {
     planner.needed[..]
   }

@@ -6,11 +6,12 @@ type Chunk = sorted.Entry<Size, List<u8>>
 
 // Whether no chunk is empty or ends past the largest offset, and no two overlap.
 spec fn are_apart(chunks: [Chunk]) -> Bool {
-  (every chunk in chunks { 0 < chunk.value.size <= (1 << 56) - chunk.key }) and every a in chunks {
-    every b in chunks {
-      if a.key < b.key { a.key + a.value.size <= b.key }
+  (every chunk in chunks { 0 < chunk.value.size <= largest_object - chunk.key })
+    and every a in chunks {
+      every b in chunks {
+        if a.key < b.key { a.key + a.value.size <= b.key }
+      }
     }
-  }
 }
 
 spec fn overlaps(offset: Int, bytes: [u8], range: ByteRange) -> Bool {

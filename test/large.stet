@@ -8,6 +8,8 @@ import random
 // Replies are supplied in parts of this size, as a download would deliver them.
 const part_size = 64 << 10
 
+const no_limit = 1 << 56
+
 type Object { record_count: Size, record_size: Size, tail: List<u8> }
 
 // Returns some of the records' bytes. Each group of eight holds its own position.
@@ -43,11 +45,10 @@ fn Object.get(self, range: ByteRange) -> List<u8> {
 
 // Reads every `step`th record, with each round's parts supplied in a random order.
 // With a limit, it also marks each request, and plans again after each part.
-fn Object.read(self, step: Size, per_request: Size, limit: RequestLimit? = none) {
+fn Object.read(self, step: Size, per_request: Size, limit: RequestLimit = no_limit) {
   started = Clock.monotonic()
   size = @data_size() + @tail.size
-  var reader =
-    Reader.new(size, Prices { per_request, per_byte: 1 }, longest_request: limit else (1 << 56))
+  var reader = Reader.new(size, Prices { per_request, per_byte: 1 }, longest_request: limit)
   var is_delivered = List.filled(@record_count.ceil_div(step), false)
   var rng = random.new(1), requests = 0
   reader.want(List.filled_by(is_delivered.size, i => i * step))
@@ -55,11 +56,8 @@ fn Object.read(self, step: Size, per_request: Size, limit: RequestLimit? = none)
     var parts = List<ByteRange>()
     for range in reader.plan() {
       requests += 1
-      if limit is some(longest) {
-        if range.size() > longest { panic("a range is too long") }
-        reader.mark_sent(range)
-      }
-
+      if range.size() > limit { panic("a range is too long") }
+      if limit != no_limit { reader.mark_sent(range) }
       for start in range.start..range.end by part_size {
         parts.push(ByteRange { start, end: min(start + part_size, range.end) })
       }
@@ -68,7 +66,7 @@ fn Object.read(self, step: Size, per_request: Size, limit: RequestLimit? = none)
     rng.shuffle(edit parts)
     for i, part in parts {
       reader.supply(part.start, @get(part))
-      if limit is not none and i < parts.size - 1 {
+      if limit != no_limit and i < parts.size - 1 {
         reader.release(part)
         if not reader.plan().is_empty() { panic("a range was planned twice") }
       }

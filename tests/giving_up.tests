@@ -2,8 +2,8 @@
 
 import byteranges { Reader }
 import ./helpers {
-  Transcript, answers, data_plan, fetch, large_object, padded, plan_before, range, supply,
-  usual_prices,
+  Transcript, answers, data_plan, every_byte, fetch, large_object, padded, plan_before, range,
+  supply, usual_prices,
 }
 
 test "giving up costs only the record that lacks bytes, and a late reply is held" {
@@ -56,12 +56,17 @@ test "giving up keeps the part of a record that came" {
   supply(edit reader, object, range(1000, 1100))
 
   // These are a part that came, a gap, an empty range and a range outside the object.
-  for other in [range(0, 1100), range(1200, 5000), range(1150, 1150), range(1 << 55, 1 << 56)] {
+  for other in [
+    range(0, 1100),
+    range(1200, 5000),
+    range(1150, 1150),
+    range(1 << 55, every_byte.end),
+  ] {
     reader.give_up(other)
   }
 
   expect answers(edit reader) == Transcript {} and reader.plan() == [range(1100, 1200)]
-  reader.give_up(range(0, 1 << 56))
+  reader.give_up(every_byte)
   expect answers(edit reader) == Transcript { refusals: [(5, :unavailable)] }
   expect fetch(edit reader, object, [5])
     == Transcript { rounds: [[range(1100, 1200)]], records: [(5, padded(5))] }

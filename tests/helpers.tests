@@ -1,6 +1,10 @@
 import byteranges { ByteRange, Fanout, Prices, Reader, Reason, Writer }
 import random
 
+const largest_object = 1 << 56
+pub const no_limit = largest_object
+pub const every_byte = range(0, largest_object)
+
 // With these, a plan has exactly the bytes that the reader needs.
 pub const free_requests = Prices { per_request: 0, per_byte: 1 }
 
@@ -112,7 +116,7 @@ pub fn expect_cheapest(
   plan: [ByteRange],
   is_missing: [Bool],
   prices: Prices,
-  limit: Int = 1 << 56,
+  limit: Int = no_limit,
 ) {
   var left = copy is_missing
   for i, asked in plan {

@@ -1,7 +1,9 @@
 // Bytes that are on their way aren't planned again until they're released.
 
 import byteranges { Prices, Reader }
-import ./helpers { answers, data_plan, fetch, large_object, range, supply, usual_prices }
+import ./helpers {
+  answers, data_plan, every_byte, fetch, large_object, range, supply, usual_prices,
+}
 
 test "a released range is planned again, without the part that came" {
   object = large_object()
@@ -47,9 +49,9 @@ test "a mark does nothing to a round that's still to come" {
   object = large_object()
   var reader = Reader.new(object.size, usual_prices)
   reader.want([5])
-  reader.mark_sent(range(0, 1 << 56))
+  reader.mark_sent(every_byte)
   expect reader.plan() == [range(20_600_971, 20_601_011)]
-  reader.mark_sent(range(0, 1 << 56))
+  reader.mark_sent(every_byte)
   supply(edit reader, object, range(20_600_971, 20_601_011))
   expect fetch(edit reader, object, []).numbers() == [5]
 }

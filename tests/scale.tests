@@ -4,8 +4,8 @@
 import byteranges { ByteRange, Prices, Reader }
 import random
 import ./helpers {
-  Transcript, answers, fetch, free_requests, object_of, plan_before, range, series, supply,
-  usual_prices,
+  Transcript, answers, fetch, free_requests, no_limit, object_of, plan_before, range, series,
+  supply, usual_prices,
 }
 
 test "planning again after each short reply doesn't go through every record" {
@@ -52,7 +52,11 @@ test "a short plan is quick, whatever the records, the prices and the order of t
 }
 
 // Returns an object of one-byte records, and a reader that holds its index and wants every other.
-fn every_other(count: Size, prices: Prices, longest_request: Size = 1 << 56) -> (List<u8>, Reader) {
+fn every_other(
+  count: Size,
+  prices: Prices,
+  longest_request: Size = no_limit,
+) -> (List<u8>, Reader) {
   object = object_of(List.filled(2 * count, [7]), 1024)
   var reader = Reader.new(object.size, prices, longest_request: longest_request)
   reader.supply(2 * count, object[2 * count..])
@@ -108,7 +112,7 @@ fn end_record(edit reader: Reader, object: [u8], number: Size, ending: Ending) {
 test "a short plan is quick, however many holes it passes over and whatever made them" {
   count = 200_000
   (held_chance, is_shuffled, limit) =
-    each((0.5, false, 1 << 56), (0.0, true, 1 << 56), (0.3, true, count))
+    each((0.5, false, no_limit), (0.0, true, no_limit), (0.3, true, count))
   (ending, is_pooled) = (each(Ending.all), each(false, true))
   var rng = random.new(1)
   object = object_of(List.filled(count, [7]), 1024)
