@@ -39,9 +39,9 @@ test "a chunk that's used or supplied again outlasts the rest of its reply" {
     == [0, max_chunk_size + 2 * (1 + chunk_overhead), 2 * max_chunk_size, 1 << 30, 1 << 31]
 }
 
-test "what's held never takes more than the limit" (additions: List<(Offset, List<u8>)>, kept: u8) {
+test "what's held never takes more than the limit" (additions: List<(Offset, List<u8>)>, room: u8) {
   var cache = Cache.new()
-  limit = 4 * Int(kept) + each(0..4)
+  limit = 4 * Int(room) + each(0..4)
   for (offset, bytes) in additions {
     cache.supply(Span { offset, bytes }, limit)
     expect cache.ranges().sum(held => held.size() + chunk_overhead) == cache.bytes.footprint

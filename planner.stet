@@ -42,7 +42,7 @@ pub type Planner {
   claim @earlier.is_sound(@needed, @prices, @limit)
   claim every pub method { @prices == old @prices and @limit == old @limit }
 
-pub fn Planner.new(needed: [ByteRange], prices: Prices, limit: RequestLimit = no_limit) -> Planner {
+pub fn Planner.new(needed: [ByteRange], prices: Prices, limit: RequestLimit) -> Planner {
   proved require ascend(needed)
   claim result.prices == prices and result.limit == limit
   claim every at: Int {

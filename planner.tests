@@ -7,7 +7,7 @@ fn ranges(pairs: [(Size, Size)]) -> List<ByteRange> {
 }
 
 fn plan(needed: [ByteRange], held: [ByteRange], prices: Prices) -> List<ByteRange> {
-  var planner = Planner.new(needed, prices)
+  var planner = Planner.new(needed, prices, no_limit)
   for range in held { planner.supply(range) }
   planner.plan()
 }
@@ -89,7 +89,7 @@ test "no plan is cheaper after any of some replies, which may overlap or be empt
   per_byte: SmallPrice,
 ) {
   prices = Prices { per_request, per_byte }
-  var planner = Planner.new(runs(is_needed, 5), prices), is_missing = is_needed
+  var planner = Planner.new(runs(is_needed, 5), prices, no_limit), is_missing = is_needed
   for (start, size) in replies {
     end = min(start + size % 8, 40)
     planner.supply(ByteRange { start, end })
@@ -130,7 +130,7 @@ test "no plan within a limit is cheaper after any replies, marks and releases" (
   prices = Prices { per_request, per_byte }
   limit = each(no_limit, 1 + longest, 1 + longest % 8)
   var planner = Planner.new(runs(is_needed, 5), prices, limit)
-  var unlimited = Planner.new(runs(is_needed, 5), prices)
+  var unlimited = Planner.new(runs(is_needed, 5), prices, no_limit)
   var is_missing = is_needed, is_sent = [false; 40]
   for (change, start, size) in changes {
     range = ByteRange { start, end: min(start + size % 14, 40) }

@@ -7,10 +7,10 @@ import ./tests/helpers {
   usual_prices,
 }
 
-test "a cache that keeps forgetting is never asked for what it still holds" (seed: u32, kept: u8) {
+test "a cache that keeps forgetting is never asked for what it still holds" (seed: u32, room: u8) {
   var rng = random.new(seed)
   object = object_of(numbered(30), 3)
-  var reader = Reader.new(object.size, free_requests, 24 * Int(kept))
+  var reader = Reader.new(object.size, free_requests, 24 * Int(room))
   for _ in 0..60 {
     reader.want([rng.below(30)])
     plan = reader.plan()

@@ -26,18 +26,19 @@ pub type Round {
     every j in 0..i { @slots[j].piece.number < @slots[i].piece.number }
   }
 
-  claim @unfinished == @slots.count(slot => slot.missing > 0)
+  claim @unfinished == @slots.count(slot => slot.bytes_left > 0)
   claim every slot in @slots { slot.agrees_with(@parts) }
   claim every at: Int { @planner.lacks(at) == @lacks(at) }
   claim every pub method {
     @prices() == (old self).prices() and @limit() == (old self).limit()
   }
 
-type Slot { piece: Piece, missing: Size }
+// `bytes_left` counts the bytes that the round is still waiting for.
+type Slot { piece: Piece, bytes_left: Size }
 
 // Takes pieces in the order of their numbers. Returns none unless their bytes are in ascending
 // order too, and none of them is empty or overlaps.
-pub fn Round.of(pieces: [Piece], prices: Prices, limit: RequestLimit = no_limit) -> Round? {
+pub fn Round.of(pieces: [Piece], prices: Prices, limit: RequestLimit) -> Round? {
   proved require every i in 0..pieces.size {
     every j in 0..i { pieces[j].number < pieces[i].number }
   }
@@ -61,7 +62,7 @@ pub fn Round.of(pieces: [Piece], prices: Prices, limit: RequestLimit = no_limit)
   ranges = pieces.map(piece => piece.entry.range)
   if not are_ascending(ranges) { return none }
   planner = Planner.new(ranges, prices, limit)
-  slots = pieces.map(piece => Slot { piece, missing: piece.entry.range.size() })
+  slots = pieces.map(piece => Slot { piece, bytes_left: piece.entry.range.size() })
   Round { slots, unfinished: pieces.size, planner }
 }
 
@@ -81,9 +82,9 @@ pub fn Round.plan(edit self) -> List<ByteRange> {
   claim @waits_as(old self) and every at: Int { @is_sent(at) == (old self).is_sent(at) }
   claim if @limit() >= no_limit { @is_joined_by(result) }
   claim never panics except [sorted.SortedMap.count_one_more]
-  claim @is_fetched_by(result)
+  claim @is_served_by(result)
   claim every other: List<ByteRange> {
-    if @is_fetched_by(other) { cost(result, @prices()) <= cost(other, @prices()) }
+    if @is_served_by(other) { cost(result, @prices()) <= cost(other, @prices()) }
   }
 
   claim ascend(result)
@@ -143,7 +144,7 @@ pub fn Round.accept(edit self, reply: Span) -> List<Arrival> {
       }
     }
 
-    invariant @unfinished == @slots.count(slot => slot.missing > 0) + arrivals.size
+    invariant @unfinished == @slots.count(slot => slot.bytes_left > 0) + arrivals.size
     invariant every piece: Piece {
       awaiting(before, piece) == awaiting(@slots, piece) + arrivals_of(arrivals, piece)
     }
@@ -152,7 +153,7 @@ pub fn Round.accept(edit self, reply: Span) -> List<Arrival> {
     invariant keeps_only(@parts, old_parts, reply)
 
     part = reply.clip(@slots[i].piece.entry.range) else break
-    if @slots[i].missing > 0 and @slots[i].fill(part, edit @parts) is some(bytes) {
+    if @slots[i].bytes_left > 0 and @slots[i].fill(part, edit @parts) is some(bytes) {
       arrivals.push(Arrival { piece: @slots[i].piece, bytes })
     }
   }
@@ -225,7 +226,7 @@ pub fn Round.give_up(edit self, range: ByteRange) -> List<Piece> {
 
     piece = @slots[i].piece
     common = piece.entry.range.overlap(range) else break
-    if @slots[i].missing > 0 and not @parts.holds_all(common) {
+    if @slots[i].bytes_left > 0 and not @parts.holds_all(common) {
       prove @awaiting(piece) > 0
       @drop_slot(i)
       dropped.push(piece)
@@ -255,27 +256,27 @@ pub fn Round.drop_pieces(edit self, numbers: [Size]) {
   for k, i in places {
     invariant @slots.size == before.size and every j, slot in @slots {
       slot.piece == before[j].piece
-        and (slot.missing > 0)
-          == (before[j].missing > 0 and not numbers[..k].has(slot.piece.number))
+        and (slot.bytes_left > 0)
+          == (before[j].bytes_left > 0 and not numbers[..k].has(slot.piece.number))
     }
 
     invariant every at: Int {
       @lacks(at)
         == ((old self).lacks(at)
-          and any slot in @slots { slot.missing > 0 and slot.piece.includes(at) })
+          and any slot in @slots { slot.bytes_left > 0 and slot.piece.includes(at) })
     }
 
-    if @slots.get(i) is some(slot) and slot.piece.number == numbers[k] and slot.missing > 0 {
+    if @slots.get(i) is some(slot) and slot.piece.number == numbers[k] and slot.bytes_left > 0 {
       @drop_slot(i)
     }
   }
 }
 
 fn Round.drop_slot(edit self, i: Int) {
-  proved require 0 <= i < @slots.size and @slots[i].missing > 0
+  proved require 0 <= i < @slots.size and @slots[i].bytes_left > 0
   spec dropped = (old @slots)[i].piece
   claim never panics except [sorted.SortedMap.count_one_more]
-  claim @slots == (old @slots).with_item_at(i, Slot { piece: dropped, missing: 0 })
+  claim @slots == (old @slots).with_item_at(i, Slot { piece: dropped, bytes_left: 0 })
   claim every at: Int {
     @lacks(at) == ((old self).lacks(at) and not dropped.includes(at))
   }
@@ -285,7 +286,7 @@ fn Round.drop_slot(edit self, i: Int) {
     and @limit() == (old self).limit()
 
   range = @slots[i].piece.entry.range
-  @slots[i].missing = 0
+  @slots[i].bytes_left = 0
   @unfinished -= 1
   @parts.discard(range)
   @planner.supply(range)
@@ -293,11 +294,11 @@ fn Round.drop_slot(edit self, i: Int) {
 
 // Returns the piece's bytes if `part` was all that it lacked.
 fn Slot.fill(edit self, part: Span, edit parts: SparseBytes) -> List<u8>? {
-  proved require @missing > 0 and @agrees_with(parts)
+  proved require @bytes_left > 0 and @agrees_with(parts)
   proved require @piece.entry.range.start <= part.offset
   proved require part.offset + part.bytes.size <= @piece.entry.range.end
   claim never panics except [sorted.SortedMap.count_one_more]
-  claim @piece == old @piece and @agrees_with(parts) and (result is none) == (@missing > 0)
+  claim @piece == old @piece and @agrees_with(parts) and (result is none) == (@bytes_left > 0)
   claim every at: Int {
     @lacks(at, parts) == ((old self).lacks(at, old parts) and not part.includes(at))
   }
@@ -309,8 +310,8 @@ fn Slot.fill(edit self, part: Span, edit parts: SparseBytes) -> List<u8>? {
   range = @piece.entry.range
 
   // Most pieces come whole, and needn't be stored on the way.
-  if @missing == range.size() and part.range() == range {
-    @missing = 0
+  if @bytes_left == range.size() and part.range() == range {
+    @bytes_left = 0
     return copy part.bytes
   }
 
@@ -319,8 +320,8 @@ fn Slot.fill(edit self, part: Span, edit parts: SparseBytes) -> List<u8>? {
   proof adding_lacks_fewer(before, parts, range, part.range())
   prove keeps_only(parts, before, part)
   prove differ_only_in(range, parts, before)
-  @missing -= added
-  if @missing > 0 { return none }
+  @bytes_left -= added
+  if @bytes_left > 0 { return none }
   proof sparse.lacking_counts(parts, range.start, range.end)
   bytes = parts.gather(range)
   parts.discard(range)
@@ -366,7 +367,7 @@ pub spec fn Round.waits_as(self, other: Round) -> Bool {
 }
 
 // Whether some requests fit the limit, and include every byte that's unsent.
-pub spec fn Round.is_fetched_by(self, requests: [ByteRange]) -> Bool {
+pub spec fn Round.is_served_by(self, requests: [ByteRange]) -> Bool {
   fit(requests, @limit()) and every at: Int {
     if @is_unsent(at) { includes(requests, at) }
   }

@@ -1,7 +1,6 @@
-import ./tests/helpers { every_byte }
+import ./tests/helpers { every_byte, free_requests }
 
 const object = "0123456789abcdefghij"
-const free_requests = Prices { per_request: 0, per_byte: 1 }
 
 fn pieces(pairs: [(Size, Size)]) -> List<Piece> {
   List.filled_by(pairs.size, number => {
@@ -11,16 +10,16 @@ fn pieces(pairs: [(Size, Size)]) -> List<Piece> {
 }
 
 test "pieces that overlap, are out of order or are empty make no round" {
-  expect Round.of(pieces([(0, 4), (3, 6)]), free_requests) is none
-  expect Round.of(pieces([(4, 6), (0, 4)]), free_requests) is none
-  expect Round.of(pieces([(4, 4)]), free_requests) is none
+  expect Round.of(pieces([(0, 4), (3, 6)]), free_requests, no_limit) is none
+  expect Round.of(pieces([(4, 6), (0, 4)]), free_requests, no_limit) is none
+  expect Round.of(pieces([(4, 4)]), free_requests, no_limit) is none
 }
 
 type Offset = Int where 0 <= it <= 20
 
 test "a piece arrives once, when its last byte does" (replies: List<(Offset, Offset)>) {
   wanted: List<(Size, Size)> = [(1, 4), (4, 5), (8, 15), (17, 20)]
-  var round = try Round.of(pieces(wanted), free_requests)
+  var round = try Round.of(pieces(wanted), free_requests, no_limit)
   var supplied = [false; 20], arrived = List<Int>()
   for (a, b) in replies + [(0, 20)] {
     (start, end) = (min(a, b), max(a, b))

@@ -12,19 +12,21 @@ spec fn are_in_order(slots: [Slot]) -> Bool {
 }
 
 spec fn awaiting(slots: [Slot], piece: Piece) -> Int {
-  slots.count(slot => slot.missing > 0 and slot.piece == piece)
+  slots.count(slot => slot.bytes_left > 0 and slot.piece == piece)
 }
 
 // Whether the slot's count is right, and it shares no chunk with another slot.
 spec fn Slot.agrees_with(self, parts: SparseBytes) -> Bool {
   range = @piece.entry.range
-  (@missing == 0 or @missing == parts.lacking(range.start, range.end))
+  (@bytes_left == 0 or @bytes_left == parts.lacking(range.start, range.end))
     and parts.is_cut_at(range.start)
     and parts.is_cut_at(range.end)
 }
 
 spec fn Slot.lacks(self, at: Int, parts: SparseBytes) -> Bool {
-  @missing > 0 and @piece.entry.range.start <= at < @piece.entry.range.end and not parts.holds(at)
+  @bytes_left > 0
+    and @piece.entry.range.start <= at < @piece.entry.range.end
+    and not parts.holds(at)
 }
 
 spec fn differ_only_in(range: ByteRange, now: SparseBytes, before: SparseBytes) -> Bool {

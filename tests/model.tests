@@ -174,17 +174,17 @@ fn Model.cancel(edit self, numbers: [Int]) {
 }
 
 fn Model.still_needed(edit self, take pieces: List<Fetch>, cancelled: [Int]) -> List<Fetch> {
-  var kept = List<Fetch>()
+  var needed = List<Fetch>()
   for piece in pieces {
     numbers = piece.numbers.filter(number => not cancelled.has(number))
     if (if @has_footer { numbers } else { @queued }).is_empty() {
       @missing[piece.range.start..piece.range.end].fill(false)
     } else {
-      kept.push(Fetch { ..piece, numbers })
+      needed.push(Fetch { ..piece, numbers })
     }
   }
 
-  kept
+  needed
 }
 
 fn Model.refuse(edit self, piece: Fetch, outcome: Outcome) {
@@ -402,24 +402,24 @@ test "each round is the cheapest way to get the bytes that were never supplied" 
   run(seed, 1 << 30)
 }
 
-test "with a small cache, records come once, and only forgotten bytes twice" (seed: u32, kept: u8) {
-  run(seed, 12 * Int(kept))
+test "with a small cache, records come once, and only forgotten bytes twice" (seed: u32, room: u8) {
+  run(seed, 12 * Int(room))
 }
 
-test "a piece is only reported for bad bytes from its own round" (seed: u32, kept: u8) {
-  run(seed, each(12 * Int(kept), 1 << 30), bad_chance: 0.4)
+test "a piece is only reported for bad bytes from its own round" (seed: u32, room: u8) {
+  run(seed, each(12 * Int(room), 1 << 30), bad_chance: 0.4)
 }
 
-test "a caller with a pool gets the model's plans and answers too" (seed: u32, kept: u8) {
-  run(seed, each(12 * Int(kept), 1 << 30), bad_chance: each(0.0, 0.2), is_pooled: true)
+test "a caller with a pool gets the model's plans and answers too" (seed: u32, room: u8) {
+  run(seed, each(12 * Int(room), 1 << 30), bad_chance: each(0.0, 0.2), is_pooled: true)
 }
 
-test "so does a caller who cancels" (seed: u32, kept: u8) {
-  cache_bytes = each(12 * Int(kept), 1 << 30)
+test "so does a caller who cancels" (seed: u32, room: u8) {
+  cache_bytes = each(12 * Int(room), 1 << 30)
   run(seed, cache_bytes, each(0.0, 0.3), each(false, true), cancel_chance: each(0.05, 0.3))
 }
 
-test "so does one with a small largest piece" (seed: u32, kept: u8, largest: u8) {
-  cache_bytes = each(12 * Int(kept), 1 << 30)
+test "so does one with a small largest piece" (seed: u32, room: u8, largest: u8) {
+  cache_bytes = each(12 * Int(room), 1 << 30)
   run(seed, cache_bytes, 0.1, each(false, true), each(0.0, 0.1), largest_piece: largest % 30)
 }
