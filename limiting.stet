@@ -1,4 +1,4 @@
-// Plans some runs that need cutting to fit a limit. Cutting goes through every needed range, so
+// Plans some runs that need cutting to fit a limit. Cutting goes through every target, so
 // it's only done where it has to be.
 
 part of planner
@@ -28,28 +28,28 @@ fn Earlier.requests_for(self, runs: [ByteRange], span: ByteRange) -> List<ByteRa
 // Plans each group of runs by itself. A group ends at a gap that no request should pass over.
 fn plan_in_groups(
   runs: [ByteRange],
-  needed: [ByteRange],
+  targets: [ByteRange],
   prices: Prices,
   limit: RequestLimit,
   earlier: Earlier,
 ) -> List<ByteRange> {
-  proved require ascend(needed) and are_runs_of(runs, needed, prices)
-  proved require earlier.is_sound(needed, prices, limit)
+  proved require ascend(targets) and are_runs_of(runs, targets, prices)
+  proved require earlier.is_sound(targets, prices, limit)
   claim never panics except [sorted.SortedMap.count_one_more]
-  claim is_cheapest(result, runs, needed, prices, limit)
+  claim is_cheapest(result, runs, targets, prices, limit)
 
   var requests = List<ByteRange>(), first = 0
   for i, run in runs {
     // The groups so far have their cheapest plan, and the current one is parted from them.
-    invariant is_cheapest(requests, runs[..first], needed, prices, limit)
+    invariant is_cheapest(requests, runs[..first], targets, prices, limit)
     invariant are_parted_at(runs, first, prices, limit)
 
     if runs.get(i + 1) is some(next) and may_pass_over(next.start - run.end, prices, limit) {
       continue
     }
 
-    group = plan_group(runs[first..i + 1], needed, prices, limit, earlier)
-    proof groups_add_up(requests, group, runs, first, i + 1, needed, prices, limit)
+    group = plan_group(runs[first..i + 1], targets, prices, limit, earlier)
+    proof groups_add_up(requests, group, runs, first, i + 1, targets, prices, limit)
     requests.append(group)
     first = i + 1
   }
@@ -63,34 +63,34 @@ fn may_pass_over(gap: Size, prices: Prices, limit: RequestLimit) -> Bool {
 
 fn plan_group(
   runs: [ByteRange],
-  needed: [ByteRange],
+  targets: [ByteRange],
   prices: Prices,
   limit: RequestLimit,
   earlier: Earlier,
 ) -> List<ByteRange> {
-  proved require ascend(needed) and are_runs_of(runs, needed, prices) and not runs.is_empty()
-  proved require are_close(runs, prices) and earlier.is_sound(needed, prices, limit)
+  proved require ascend(targets) and are_runs_of(runs, targets, prices) and not runs.is_empty()
+  proved require are_close(runs, prices) and earlier.is_sound(targets, prices, limit)
   claim never panics except [sorted.SortedMap.count_one_more]
-  claim is_cheapest(result, runs, needed, prices, limit)
+  claim is_cheapest(result, runs, targets, prices, limit)
 
   span = ByteRange { start: runs[0].start, end: runs[runs.size - 1].end }
   if span.size() <= limit {
-    proof one_request_is_cheapest(span, runs, needed, prices, limit)
+    proof one_request_is_cheapest(span, runs, targets, prices, limit)
     return [span]
   }
 
   if earlier.requests_for(runs, span) is some(requests) {
-    proof slices_are_cheapest(requests, span, runs, earlier, needed, prices, limit)
+    proof slices_are_cheapest(requests, span, runs, earlier, targets, prices, limit)
     return requests
   }
 
   var missing = List<ByteRange>()
   for i, run in runs {
     invariant ascend(missing) and every at: Int {
-      includes(missing, at) == (includes(runs[..i], at) and includes(needed, at))
+      includes(missing, at) == (includes(runs[..i], at) and includes(targets, at))
     }
 
-    parts = clip(needed, run)
+    parts = clip(targets, run)
     prove every a in missing { includes(missing, a.end - 1) and a.end <= run.start }
     prove every b in parts { includes(parts, b.start) and run.start <= b.start }
     missing.append(parts)

@@ -20,12 +20,12 @@ const runs_per_reply = 16
 // Going through about this many runs in a list takes as long as changing one in a set.
 const runs_per_change = 64
 
-// Keeps track of which needed bytes are still missing, as a few long runs. So a caller who plans
-// again after each reply doesn't pay each time for every needed range.
+// Keeps track of which target bytes are still missing, as a few long runs. So a caller who plans
+// again after each reply doesn't pay each time for every target.
 pub type Planner {
   pub readonly prices: Prices,
   pub readonly limit: RequestLimit,
-  needed: List<ByteRange>,
+  targets: List<ByteRange>,  // All the bytes that it began with, even those that have come.
   runs: List<ByteRange>,  // The missing bytes, and gaps between them that are worth fetching.
   supplied: List<ByteRange> = [],  // What has come, and hasn't been cut out of the runs yet.
   savings: Int,  // How many more runs plans may waste time on, before sets would have been quicker.
@@ -36,23 +36,23 @@ pub type Planner {
   sets: RunSets? = none,
   earlier: Earlier = Earlier {},
 }
-  claim ascend(@needed) and are_runs_of(@runs, @needed, @prices)
-  claim every range in @supplied { lies_between(range, @needed) }
-  claim if @sets is some(sets) { sets.are_runs_of(@needed, @prices) }
-  claim @earlier.is_sound(@needed, @prices, @limit)
+  claim ascend(@targets) and are_runs_of(@runs, @targets, @prices)
+  claim every range in @supplied { lies_between(range, @targets) }
+  claim if @sets is some(sets) { sets.are_runs_of(@targets, @prices) }
+  claim @earlier.is_sound(@targets, @prices, @limit)
   claim every pub method { @prices == old @prices and @limit == old @limit }
 
-pub fn Planner.new(needed: [ByteRange], prices: Prices, limit: RequestLimit) -> Planner {
-  proved require ascend(needed)
+pub fn Planner.new(targets: [ByteRange], prices: Prices, limit: RequestLimit) -> Planner {
+  proved require ascend(targets)
   claim result.prices == prices and result.limit == limit
   claim every at: Int {
-    result.lacks(at) == includes(needed, at) and not result.is_sent(at)
+    result.lacks(at) == includes(targets, at) and not result.is_sent(at)
   }
 
   // When requests are free, only ranges that touch are joined.
-  merged = join(needed, Prices { per_request: 0, per_byte: 1 })
+  merged = join(targets, Prices { per_request: 0, per_byte: 1 })
   runs = join(merged, prices)
-  Planner { prices, limit, needed: merged, runs, savings: runs.size * runs_per_change }
+  Planner { prices, limit, targets: merged, runs, savings: runs.size * runs_per_change }
 }
 
 // Notes that some bytes have come, or are no longer needed.
@@ -65,9 +65,9 @@ pub fn Planner.supply(edit self, range: ByteRange) {
   claim every at: Int { @is_sent(at) == ((old self).is_sent(at) and @lacks(at)) }
 
   if range.size() == 0 { return }
-  if edit @sets is some(sets) { return sets.supply(range, @needed, @prices) }
+  if edit @sets is some(sets) { return sets.supply(range, @targets, @prices) }
 
-  @supplied.push(widen(range, @needed))
+  @supplied.push(widen(range, @targets))
   @savings = @savings.saturating_add(runs_per_change)
 
   // Cutting takes a pass over all the runs, so it waits until several replies can share the work.
@@ -88,7 +88,7 @@ pub fn Planner.mark_sent(edit self, range: ByteRange) {
   if range.size() == 0 { return }
   if @sets is none { @change_to_sets() }
   edit sets = @sets else never
-  sets.mark_sent(range, @needed)
+  sets.mark_sent(range, @targets)
 }
 
 // Notes that the bytes in a range are no longer on their way.
@@ -99,7 +99,7 @@ pub fn Planner.release(edit self, range: ByteRange) {
     @is_sent(at) == ((old self).is_sent(at) and not (range.start <= at < range.end))
   }
 
-  if edit @sets is some(sets) { sets.release(range, @needed) }
+  if edit @sets is some(sets) { sets.release(range, @targets) }
 }
 
 // Returns the cheapest ranges that include every byte that's missing and isn't on its way.
@@ -129,12 +129,12 @@ pub fn Planner.plan(edit self) -> List<ByteRange> {
     return whole
   }
 
-  parts = if @sets is some(sets) { sets.without_holes(runs, @needed, @prices) } else { runs }
+  parts = if @sets is some(sets) { sets.without_holes(runs, @targets, @prices) } else { runs }
   prove every at: Int {
-    @is_unsent(at) == (includes(parts, at) and includes(@needed, at))
+    @is_unsent(at) == (includes(parts, at) and includes(@targets, at))
   }
 
-  requests = plan_in_groups(parts, @needed, @prices, @limit, @earlier)
+  requests = plan_in_groups(parts, @targets, @prices, @limit, @earlier)
   @earlier = Earlier { runs: parts, requests }
   requests
 }
@@ -154,14 +154,14 @@ fn Planner.change_to_sets(edit self) {
   claim never panics except [sorted.SortedMap.count_one_more]
   claim @plans_as(old self) and @sets is not none
 
-  @sets = RunSets.of(@runs_left(), @needed, @prices)
+  @sets = RunSets.of(@runs_left(), @targets, @prices)
   @runs = []
   @supplied = []
 }
 
 fn Planner.runs_left(self) -> List<ByteRange> {
   claim never panics
-  claim are_runs_of(result, @needed, @prices)
+  claim are_runs_of(result, @targets, @prices)
   claim every at: Int {
     includes(result, at) == (includes(@runs, at) and not includes(@supplied, at))
   }
@@ -171,20 +171,20 @@ fn Planner.runs_left(self) -> List<ByteRange> {
   subtract(@runs, supplied)
 }
 
-// Extends a range as far as the nearest needed byte on each side, so that a run that it's cut out
-// of still starts and ends on needed bytes.
-fn widen(range: ByteRange, needed: [ByteRange]) -> ByteRange {
-  proved require ascend(needed)
+// Extends a range as far as the nearest target byte on each side, so that a run that it's cut out
+// of still starts and ends on target bytes.
+fn widen(range: ByteRange, targets: [ByteRange]) -> ByteRange {
+  proved require ascend(targets)
   claim never panics
-  claim lies_between(result, needed) and result.start <= range.start and range.end <= result.end
+  claim lies_between(result, targets) and result.start <= range.start and range.end <= result.end
   claim every at: Int {
-    if includes(needed, at) {
+    if includes(targets, at) {
       (result.start <= at < result.end) == (range.start <= at < range.end)
     }
   }
 
-  before = needed[..needed.partition_point(other => other.start < range.start)]
-  after = needed[needed.partition_point(other => other.end <= range.end)..]
+  before = targets[..targets.partition_point(other => other.start < range.start)]
+  after = targets[targets.partition_point(other => other.end <= range.end)..]
   ByteRange {
     start: if before.last() is some(previous) { min(previous.end, range.start) } else { 0 },
     end: if after.first() is some(next) { max(next.start, range.end) } else { to_the_end },
@@ -230,11 +230,11 @@ pub spec fn cost(requests: [ByteRange], prices: Prices) -> Int {
   requests.sum(range => prices.per_request + (range.end - range.start) * prices.per_byte)
 }
 
-// Whether a byte is needed, and hasn't come.
+// Whether a byte is in a target, and hasn't come.
 pub spec fn Planner.lacks(self, at: Int) -> Bool {
-  includes(@needed, at)
+  includes(@targets, at)
     and if @sets is some(sets) {
-      sets.missing.has(at) and not sets.holes.has(at)
+      sets.runs.has(at) and not sets.holes.has(at)
     } else {
       includes(@runs, at) and not includes(@supplied, at)
     }

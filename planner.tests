@@ -6,8 +6,8 @@ fn ranges(pairs: [(Size, Size)]) -> List<ByteRange> {
   pairs.map(((start, end)) => ByteRange { start, end })
 }
 
-fn plan(needed: [ByteRange], held: [ByteRange], prices: Prices) -> List<ByteRange> {
-  var planner = Planner.new(needed, prices, no_limit)
+fn plan(targets: [ByteRange], held: [ByteRange], prices: Prices) -> List<ByteRange> {
+  var planner = Planner.new(targets, prices, no_limit)
   for range in held { planner.supply(range) }
   planner.plan()
 }
@@ -15,8 +15,8 @@ fn plan(needed: [ByteRange], held: [ByteRange], prices: Prices) -> List<ByteRang
 const ten_bytes_a_request = Prices { per_request: 30, per_byte: 3 }
 
 test "a gap is fetched only if it costs less than a request" {
-  needed = ranges([(0, 1), (10, 11), (21, 22)])
-  expect plan(needed, [], ten_bytes_a_request) == ranges([(0, 11), (21, 22)])
+  targets = ranges([(0, 1), (10, 11), (21, 22)])
+  expect plan(targets, [], ten_bytes_a_request) == ranges([(0, 11), (21, 22)])
 }
 
 test "held bytes are left out, unless passing over them is cheaper" {
@@ -25,16 +25,16 @@ test "held bytes are left out, unless passing over them is cheaper" {
 }
 
 test "free requests join only ranges that touch, and free bytes join everything" {
-  needed = ranges([(0, 2), (2, 4), (5, 6)])
-  expect plan(needed, [], Prices { per_request: 0, per_byte: 1 }) == ranges([(0, 4), (5, 6)])
-  expect plan(needed, [], Prices { per_request: 1, per_byte: 0 }) == ranges([(0, 6)])
+  targets = ranges([(0, 2), (2, 4), (5, 6)])
+  expect plan(targets, [], Prices { per_request: 0, per_byte: 1 }) == ranges([(0, 4), (5, 6)])
+  expect plan(targets, [], Prices { per_request: 1, per_byte: 0 }) == ranges([(0, 6)])
 }
 
 test "the largest prices and gaps don't overflow" {
-  needed = ranges([(0, 1), (1 << 55, largest_object)])
+  targets = ranges([(0, 1), (1 << 55, largest_object)])
   most = Int.max_value()
-  expect plan(needed, [], Prices { per_request: most, per_byte: most }) == needed
-  expect plan(needed, [], Prices { per_request: most, per_byte: 1 })
+  expect plan(targets, [], Prices { per_request: most, per_byte: most }) == targets
+  expect plan(targets, [], Prices { per_request: most, per_byte: 1 })
     == ranges([(0, largest_object)])
 }
 
@@ -69,27 +69,27 @@ fn runs(is_marked: [Bool], cut: Int) -> List<ByteRange> {
   found
 }
 
-data Byte { is_needed: Bool, is_held: Bool }
+data Byte { is_target: Bool, is_held: Bool }
 type SmallPrice = Int where 0 <= it <= 12
 
 test "no plan is cheaper" (bytes: List<Byte>, per_request: SmallPrice, per_byte: SmallPrice) {
   prices = Prices { per_request, per_byte }
-  is_missing = bytes.map(byte => byte.is_needed and not byte.is_held)
-  needed = runs(bytes.map(byte => byte.is_needed), 5)
-  requests = plan(needed, runs(bytes.map(byte => byte.is_held), 3), prices)
+  is_missing = bytes.map(byte => byte.is_target and not byte.is_held)
+  targets = runs(bytes.map(byte => byte.is_target), 5)
+  requests = plan(targets, runs(bytes.map(byte => byte.is_held), 3), prices)
   expect_cheapest(requests, is_missing, prices)
 }
 
 type Offset = Int where 0 <= it <= 40
 
 test "no plan is cheaper after any of some replies, which may overlap or be empty" (
-  is_needed: [Bool; 40],
+  is_target: [Bool; 40],
   replies: List<(Offset, Offset)>,
   per_request: SmallPrice,
   per_byte: SmallPrice,
 ) {
   prices = Prices { per_request, per_byte }
-  var planner = Planner.new(runs(is_needed, 5), prices, no_limit), is_missing = is_needed
+  var planner = Planner.new(runs(is_target, 5), prices, no_limit), is_missing = is_target
   for (start, size) in replies {
     end = min(start + size % 8, 40)
     planner.supply(ByteRange { start, end })
@@ -121,7 +121,7 @@ fn Planner.apply(edit self, change: Change, range: ByteRange) {
 }
 
 test "no plan within a limit is cheaper after any replies, marks and releases" (
-  is_needed: [Bool; 40],
+  is_target: [Bool; 40],
   changes: List<(Change, Offset, Offset)>,
   per_request: SmallPrice,
   per_byte: SmallPrice,
@@ -129,9 +129,9 @@ test "no plan within a limit is cheaper after any replies, marks and releases" (
 ) {
   prices = Prices { per_request, per_byte }
   limit = each(no_limit, 1 + longest, 1 + longest % 8)
-  var planner = Planner.new(runs(is_needed, 5), prices, limit)
-  var unlimited = Planner.new(runs(is_needed, 5), prices, no_limit)
-  var is_missing = is_needed, is_sent = [false; 40]
+  var planner = Planner.new(runs(is_target, 5), prices, limit)
+  var unlimited = Planner.new(runs(is_target, 5), prices, no_limit)
+  var is_missing = is_target, is_sent = [false; 40]
   for (change, start, size) in changes {
     range = ByteRange { start, end: min(start + size % 14, 40) }
     planner.apply(change, range)
@@ -148,8 +148,9 @@ test "no plan within a limit is cheaper after any replies, marks and releases" (
 test "changing to sets makes no difference to any plan, whenever it's done" (seed: u32) {
   var rng = random.new(seed)
   prices = Prices { per_request: rng.below(30), per_byte: rng.below(3) }
-  needed = runs(List.filled_by(120, _ => rng.chance(0.8)), 5)
-  var listed = Planner.new(needed, prices, each(no_limit, 1 + rng.below(60))), changed = copy listed
+  targets = runs(List.filled_by(120, _ => rng.chance(0.8)), 5)
+  var listed = Planner.new(targets, prices, each(no_limit, 1 + rng.below(60)))
+  var changed = copy listed
   change_at = rng.below(30)
   for step in 0..60 {
     if step == change_at { changed.change_to_sets() }

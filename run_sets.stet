@@ -5,38 +5,38 @@
 part of planner
 
 type RunSets {
-  missing: RangeSet,  // The missing bytes, and the gaps between them that are worth fetching.
-  holes: RangeSet,    // Those of the gaps in which something has come.
-  unsent: RangeSet,   // The parts of `missing` that aren't on their way.
+  runs: RangeSet,    // The missing bytes, and the gaps between them that are worth fetching.
+  holes: RangeSet,   // Those of the gaps in which something has come.
+  unsent: RangeSet,  // The parts of `runs` that aren't on their way.
 }
 
-fn RunSets.of(runs: [ByteRange], needed: [ByteRange], prices: Prices) -> RunSets {
-  proved require ascend(needed) and are_runs_of(runs, needed, prices)
+fn RunSets.of(runs: [ByteRange], targets: [ByteRange], prices: Prices) -> RunSets {
+  proved require ascend(targets) and are_runs_of(runs, targets, prices)
   claim never panics except [sorted.SortedMap.count_one_more]
-  claim result.are_runs_of(needed, prices)
+  claim result.are_runs_of(targets, prices)
   claim every at: Int {
-    result.unsent.has(at) == result.missing.has(at)
-      and (result.missing.has(at) and not result.holes.has(at)) == includes(runs, at)
+    result.unsent.has(at) == result.runs.has(at)
+      and (result.runs.has(at) and not result.holes.has(at)) == includes(runs, at)
   }
 
   joined = join(runs, prices)
-  missing = RangeSet.of(joined)
-  RunSets { missing, holes: RangeSet.of(subtract(joined, runs)), unsent: missing }
+  unsent = RangeSet.of(joined)
+  RunSets { runs: unsent, holes: RangeSet.of(subtract(joined, runs)), unsent }
 }
 
-fn RunSets.supply(edit self, range: ByteRange, needed: [ByteRange], prices: Prices) {
-  proved require ascend(needed) and @are_runs_of(needed, prices) and range.size() > 0
+fn RunSets.supply(edit self, range: ByteRange, targets: [ByteRange], prices: Prices) {
+  proved require ascend(targets) and @are_runs_of(targets, prices) and range.size() > 0
   claim never panics except [sorted.SortedMap.count_one_more]
-  claim @are_runs_of(needed, prices)
+  claim @are_runs_of(targets, prices)
   claim every at: Int {
-    @lacks(at, needed) == ((old self).lacks(at, needed) and not (range.start <= at < range.end))
-      and (not @lacks(at, needed) or @unsent.has(at) == (old @unsent).has(at))
+    @lacks(at, targets) == ((old self).lacks(at, targets) and not (range.start <= at < range.end))
+      and (not @lacks(at, targets) or @unsent.has(at) == (old @unsent).has(at))
   }
 
-  gap = @gap_around(range, needed)
+  gap = @gap_around(range, targets)
   @holes.remove(gap)
-  if not (is_worth_fetching(gap.size(), prices) and @missing.surrounds(gap)) {
-    @missing.remove(gap)
+  if not (is_worth_fetching(gap.size(), prices) and @runs.surrounds(gap)) {
+    @runs.remove(gap)
     @unsent.remove(gap)
     return
   }
@@ -49,48 +49,48 @@ fn RunSets.supply(edit self, range: ByteRange, needed: [ByteRange], prices: Pric
   }
 }
 
-fn RunSets.mark_sent(edit self, range: ByteRange, needed: [ByteRange]) {
-  proved require ascend(needed) and @are_nested(needed)
+fn RunSets.mark_sent(edit self, range: ByteRange, targets: [ByteRange]) {
+  proved require ascend(targets) and @are_nested(targets)
   claim never panics except [sorted.SortedMap.count_one_more]
-  claim @are_nested(needed) and identical(self, RunSets { ..old self, unsent: @unsent })
+  claim @are_nested(targets) and identical(self, RunSets { ..old self, unsent: @unsent })
   claim every at: Int {
-    if @lacks(at, needed) {
+    if @lacks(at, targets) {
       @unsent.has(at) == ((old @unsent).has(at) and not (range.start <= at < range.end))
     }
   }
 
-  @unsent.remove(@gap_around(range, needed))
+  @unsent.remove(@gap_around(range, targets))
 }
 
-fn RunSets.release(edit self, range: ByteRange, needed: [ByteRange]) {
-  proved require ascend(needed) and @are_nested(needed)
+fn RunSets.release(edit self, range: ByteRange, targets: [ByteRange]) {
+  proved require ascend(targets) and @are_nested(targets)
   claim never panics except [sorted.SortedMap.count_one_more]
-  claim @are_nested(needed) and identical(self, RunSets { ..old self, unsent: @unsent })
+  claim @are_nested(targets) and identical(self, RunSets { ..old self, unsent: @unsent })
   claim every at: Int {
-    if @lacks(at, needed) {
+    if @lacks(at, targets) {
       @unsent.has(at) == ((old @unsent).has(at) or range.start <= at < range.end)
     }
   }
 
   // A gap at either end only comes back if the byte beyond it isn't on its way.
-  before = @gap_around(ByteRange { start: range.start, end: range.start }, needed)
-  after = @gap_around(ByteRange { start: range.end, end: range.end }, needed)
+  before = @gap_around(ByteRange { start: range.start, end: range.start }, targets)
+  after = @gap_around(ByteRange { start: range.end, end: range.end }, targets)
   start = if @unsent.contains(before.start - 1) { before.start } else { before.end }
   end = if @unsent.contains(after.end) { after.end } else { after.start }
   if start >= end { return }
-  @unsent.add_all(@missing.within(ByteRange { start, end }))
+  @unsent.add_all(@runs.within(ByteRange { start, end }))
 }
 
 // Splits the unsent runs at their holes, as they'd be in a planner's lists.
 fn RunSets.without_holes(
   self,
   take runs: List<ByteRange>,
-  needed: [ByteRange],
+  targets: [ByteRange],
   prices: Prices,
 ) -> List<ByteRange> {
-  proved require @are_runs_of(needed, prices) and @unsent.is_listed_by(runs)
+  proved require @are_runs_of(targets, prices) and @unsent.is_listed_by(runs)
   claim never panics
-  claim are_runs_of(result, needed, prices)
+  claim are_runs_of(result, targets, prices)
   claim every at: Int {
     includes(result, at) == (@unsent.has(at) and not @holes.has(at))
   }
@@ -105,16 +105,16 @@ fn RunSets.without_holes(
 }
 
 // Widens a range, and extends it over any hole that it then touches.
-fn RunSets.gap_around(self, range: ByteRange, needed: [ByteRange]) -> ByteRange {
-  proved require ascend(needed) and @are_nested(needed)
+fn RunSets.gap_around(self, range: ByteRange, targets: [ByteRange]) -> ByteRange {
+  proved require ascend(targets) and @are_nested(targets)
   claim never panics
-  claim lies_between(result, needed) and result.start <= range.start and range.end <= result.end
+  claim lies_between(result, targets) and result.start <= range.start and range.end <= result.end
   claim not @holes.has(result.start - 1) and not @holes.has(result.end)
   claim every at: Int {
-    if @is_kept(at, needed) {
+    if @is_outside_gaps(at, targets) {
       (result.start <= at < result.end) == (range.start <= at < range.end)
     }
   }
 
-  @holes.extend(widen(range, needed))
+  @holes.extend(widen(range, targets))
 }

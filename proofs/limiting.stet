@@ -3,30 +3,30 @@
 
 part of planner
 
-// Whether some requests fit, and include every needed byte in the runs.
-spec fn serve(requests: [ByteRange], runs: [ByteRange], needed: [ByteRange], limit: Int) -> Bool {
+// Whether some requests fit, and include every target byte in the runs.
+spec fn serve(requests: [ByteRange], runs: [ByteRange], targets: [ByteRange], limit: Int) -> Bool {
   fit(requests, limit) and every at: Int {
-    if includes(runs, at) and includes(needed, at) { includes(requests, at) }
+    if includes(runs, at) and includes(targets, at) { includes(requests, at) }
   }
 }
 
 spec fn is_cheapest(
   requests: [ByteRange],
   runs: [ByteRange],
-  needed: [ByteRange],
+  targets: [ByteRange],
   prices: Prices,
   limit: Int,
 ) -> Bool {
-  serve(requests, runs, needed, limit)
+  serve(requests, runs, targets, limit)
     and ascend(requests)
     and (every range in requests {
       includes(runs, range.start)
-        and includes(needed, range.start)
+        and includes(targets, range.start)
         and includes(runs, range.end - 1)
-        and includes(needed, range.end - 1)
+        and includes(targets, range.end - 1)
     })
     and every other: Plan {
-      if serve(other.requests, runs, needed, limit) {
+      if serve(other.requests, runs, targets, limit) {
         cost(requests, prices) <= cost(other.requests, prices)
       }
     }
@@ -36,41 +36,41 @@ proof fn is_no_dearer(
   requests: [ByteRange],
   other: Plan,
   runs: [ByteRange],
-  needed: [ByteRange],
+  targets: [ByteRange],
   prices: Prices,
   limit: Int,
 ) {
-  require is_cheapest(requests, runs, needed, prices, limit),
-    serve(other.requests, runs, needed, limit)
+  require is_cheapest(requests, runs, targets, prices, limit),
+    serve(other.requests, runs, targets, limit)
   claim cost(requests, prices) <= cost(other.requests, prices)
 }
 
-spec fn Earlier.is_sound(self, needed: [ByteRange], prices: Prices, limit: Int) -> Bool {
-  ascend(@runs) and is_cheapest(@requests, @runs, needed, prices, limit)
+spec fn Earlier.is_sound(self, targets: [ByteRange], prices: Prices, limit: Int) -> Bool {
+  ascend(@runs) and is_cheapest(@requests, @runs, targets, prices, limit)
 }
 
 proof fn joining_is_cheapest(
   whole: [ByteRange],
   runs: [ByteRange],
-  needed: [ByteRange],
+  targets: [ByteRange],
   prices: Prices,
   limit: Int,
 ) {
-  require ascend(needed), are_runs_of(runs, needed, prices), are_runs_of(whole, runs, prices)
-  require serve(whole, runs, needed, limit),
+  require ascend(targets), are_runs_of(runs, targets, prices), are_runs_of(whole, runs, prices)
+  require serve(whole, runs, targets, limit),
     cost(whole, prices) == least_cost(runs, to_the_end, prices)
   require every range in whole {
-    includes(needed, range.start) and includes(needed, range.end - 1)
+    includes(targets, range.start) and includes(targets, range.end - 1)
   }
 
-  claim is_cheapest(whole, runs, needed, prices, limit)
+  claim is_cheapest(whole, runs, targets, prices, limit)
 
   prove every other: Plan {
-    if serve(other.requests, runs, needed, limit) {
+    if serve(other.requests, runs, targets, limit) {
       least_cost(runs, to_the_end, prices) <= cost(other.requests, prices)
     }
   } by {
-    no_plan_is_cheaper(runs, needed, other.requests, to_the_end, prices)
+    no_plan_is_cheaper(runs, targets, other.requests, to_the_end, prices)
   }
 }
 
@@ -93,23 +93,26 @@ proof fn close_runs_cost_one_request(runs: [ByteRange], prices: Prices) {
 proof fn one_request_is_cheapest(
   span: ByteRange,
   runs: [ByteRange],
-  needed: [ByteRange],
+  targets: [ByteRange],
   prices: Prices,
   limit: Int,
 ) {
-  require ascend(needed), are_runs_of(runs, needed, prices), are_close(runs, prices), runs.size > 0
+  require ascend(targets),
+    are_runs_of(runs, targets, prices),
+    are_close(runs, prices),
+    runs.size > 0
   require span.start == runs[0].start,
     span.end == runs[runs.size - 1].end,
     span.end - span.start <= limit
-  claim is_cheapest([span], runs, needed, prices, limit)
+  claim is_cheapest([span], runs, targets, prices, limit)
 
   close_runs_cost_one_request(runs, prices)
   prove every other: Plan {
-    if serve(other.requests, runs, needed, limit) {
+    if serve(other.requests, runs, targets, limit) {
       least_cost(runs, to_the_end, prices) <= cost(other.requests, prices)
     }
   } by {
-    no_plan_is_cheaper(runs, needed, other.requests, to_the_end, prices)
+    no_plan_is_cheaper(runs, targets, other.requests, to_the_end, prices)
   }
 }
 
@@ -162,14 +165,14 @@ proof fn groups_add_up(
   runs: [ByteRange],
   first: Int,
   end: Int,
-  needed: [ByteRange],
+  targets: [ByteRange],
   prices: Prices,
   limit: Int,
 ) {
   require ascend(runs), 0 <= first < end <= runs.size, are_parted_at(runs, first, prices, limit)
-  require is_cheapest(a, runs[..first], needed, prices, limit)
-  require is_cheapest(b, runs[first..end], needed, prices, limit)
-  claim is_cheapest(a + b, runs[..end], needed, prices, limit)
+  require is_cheapest(a, runs[..first], targets, prices, limit)
+  require is_cheapest(b, runs[first..end], targets, prices, limit)
+  claim is_cheapest(a + b, runs[..end], targets, prices, limit)
 
   if first == 0 {
     prove a.size == 0
@@ -180,7 +183,7 @@ proof fn groups_add_up(
   gap = ByteRange { start: runs[first - 1].end, end: runs[first].start }
 
   prove every other: Plan {
-    if serve(other.requests, runs[..end], needed, limit) {
+    if serve(other.requests, runs[..end], targets, limit) {
       cost(a, prices) + cost(b, prices) <= cost(other.requests, prices)
     }
   } by {
@@ -190,8 +193,8 @@ proof fn groups_add_up(
     // The other plan's part on each side of the gap serves that side, so it's no cheaper than ours.
     low = Plan { requests: parts_between(other.requests, 0, gap.start) }
     high = Plan { requests: parts_between(other.requests, gap.end, to_the_end) }
-    is_no_dearer(a, low, runs[..first], needed, prices, limit)
-    is_no_dearer(b, high, runs[first..end], needed, prices, limit)
+    is_no_dearer(a, low, runs[..first], targets, prices, limit)
+    is_no_dearer(b, high, runs[first..end], targets, prices, limit)
     parting_costs_nothing(other.requests, gap, prices, limit)
   }
 }
@@ -212,16 +215,16 @@ proof fn slices_are_cheapest(
   span: ByteRange,
   runs: [ByteRange],
   earlier: Earlier,
-  needed: [ByteRange],
+  targets: [ByteRange],
   prices: Prices,
   limit: Int,
 ) {
-  require earlier.is_sound(needed, prices, limit), is_slice_for(requests, earlier.requests, span)
+  require earlier.is_sound(targets, prices, limit), is_slice_for(requests, earlier.requests, span)
   require every at: Int {
     includes(runs, at) == (includes(earlier.runs, at) and span.start <= at < span.end)
   }
 
-  claim is_cheapest(requests, runs, needed, prices, limit)
+  claim is_cheapest(requests, runs, targets, prices, limit)
 
   plan = earlier.requests
   first = plan.find_where(range => range.start == span.start) else never
@@ -239,11 +242,11 @@ proof fn slices_are_cheapest(
   prove cost(plan, prices)
     == cost(plan[..first], prices) + cost(requests, prices) + cost(plan[end..], prices)
   prove every other: Plan {
-    if serve(other.requests, runs, needed, limit) {
+    if serve(other.requests, runs, targets, limit) {
       cost(requests, prices) <= cost(other.requests, prices)
     }
   } by {
     changed = Plan { requests: plan[..first] + other.requests + plan[end..] }
-    is_no_dearer(plan, changed, earlier.runs, needed, prices, limit)
+    is_no_dearer(plan, changed, earlier.runs, targets, prices, limit)
   }
 }

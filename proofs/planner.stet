@@ -7,20 +7,20 @@
 
 part of planner
 
-// Whether each run starts and ends on a needed byte, and has only gaps that are worth fetching.
-spec fn are_runs_of(runs: [ByteRange], needed: [ByteRange], prices: Prices) -> Bool {
+// Whether each run starts and ends on a target byte, and has only gaps that are worth fetching.
+spec fn are_runs_of(runs: [ByteRange], targets: [ByteRange], prices: Prices) -> Bool {
   ascend(runs)
     and (every run in runs {
-      includes(needed, run.start) and includes(needed, run.end - 1)
+      includes(targets, run.start) and includes(targets, run.end - 1)
     })
     and every at: Int {
-      if includes(runs, at) and not includes(needed, at) { is_cheap_to_pass(at, needed, prices) }
+      if includes(runs, at) and not includes(targets, at) { is_cheap_to_pass(at, targets, prices) }
     }
 }
 
-spec fn is_cheap_to_pass(at: Int, needed: [ByteRange], prices: Prices) -> Bool {
-  any i in 1..needed.size {
-    is_in_cheap_gap(at, needed[i - 1].end, needed[i].start, prices)
+spec fn is_cheap_to_pass(at: Int, targets: [ByteRange], prices: Prices) -> Bool {
+  any i in 1..targets.size {
+    is_in_cheap_gap(at, targets[i - 1].end, targets[i].start, prices)
   }
 }
 
@@ -28,10 +28,10 @@ spec fn is_in_cheap_gap(at: Int, start: Int, end: Int, prices: Prices) -> Bool {
   start <= at < end and (end - start) * prices.per_byte < prices.per_request
 }
 
-// Whether the byte on each side of a range is needed, if there can be a byte there.
-spec fn lies_between(range: ByteRange, needed: [ByteRange]) -> Bool {
-  (range.start == 0 or includes(needed, range.start - 1))
-    and (range.end == to_the_end or includes(needed, range.end))
+// Whether the byte on each side of a range is in a target, if there can be a byte there.
+spec fn lies_between(range: ByteRange, targets: [ByteRange]) -> Bool {
+  (range.start == 0 or includes(targets, range.start - 1))
+    and (range.end == to_the_end or includes(targets, range.end))
 }
 
 // The charges on the missing bytes before `end`.
@@ -105,15 +105,15 @@ proof fn cost_before_grows(requests: [ByteRange], start: Int, end: Int, prices: 
 // starts partway through a run may follow a gap, and its price then covers the gap's charges.
 proof fn no_plan_is_cheaper(
   runs: [ByteRange],
-  needed: [ByteRange],
+  targets: [ByteRange],
   other: [ByteRange],
   end: Size,
   prices: Prices,
 ) {
-  require ascend(needed), are_runs_of(runs, needed, prices)
-  require includes(needed, end - 1) or not includes(runs, end - 1)
+  require ascend(targets), are_runs_of(runs, targets, prices)
+  require includes(targets, end - 1) or not includes(runs, end - 1)
   require every at: Int {
-    if includes(runs, at) and includes(needed, at) { includes(other, at) }
+    if includes(runs, at) and includes(targets, at) { includes(other, at) }
   }
 
   claim least_cost(runs, end, prices) <= cost_before(other, end, prices) <= cost(other, prices)
@@ -121,29 +121,29 @@ proof fn no_plan_is_cheaper(
 
   if end == 0 { return }
   if other.first_where(range => range.start < end <= range.end) is some(request) {
-    follows_gap = includes(runs, request.start - 1) and not includes(needed, request.start - 1)
+    follows_gap = includes(runs, request.start - 1) and not includes(targets, request.start - 1)
     start = if follows_gap {
-      gap_start(runs, needed, request.start - 1, prices)
+      gap_start(runs, targets, request.start - 1, prices)
     } else {
       request.start
     }
 
-    no_plan_is_cheaper(runs, needed, other, start, prices)
+    no_plan_is_cheaper(runs, targets, other, start, prices)
     a_request_pays_its_charges(runs, start, end, prices)
     cost_before_grows(other, start, end, prices)
   } else {
-    no_plan_is_cheaper(runs, needed, other, end - 1, prices)
+    no_plan_is_cheaper(runs, targets, other, end - 1, prices)
   }
 }
 
 // Where the gap starts that a byte of a run is in.
-spec fn gap_start(runs: [ByteRange], needed: [ByteRange], at: Size, prices: Prices) -> Size {
-  require ascend(needed), are_runs_of(runs, needed, prices)
-  require includes(runs, at), not includes(needed, at)
-  claim includes(runs, result - 1) and includes(needed, result - 1)
+spec fn gap_start(runs: [ByteRange], targets: [ByteRange], at: Size, prices: Prices) -> Size {
+  require ascend(targets), are_runs_of(runs, targets, prices)
+  require includes(runs, at), not includes(targets, at)
+  claim includes(runs, result - 1) and includes(targets, result - 1)
   claim is_in_cheap_gap(at, result, at + 1, prices)
 
-  needed.last_where(range => range.end <= at)?.end else 0
+  targets.last_where(range => range.end <= at)?.end else 0
 }
 
 // Whether no gap between the requests is worth fetching.
@@ -154,44 +154,44 @@ spec fn are_far_apart(requests: [ByteRange], prices: Prices) -> Bool {
   }
 }
 
-// A gap is no wider than any two needed bytes around it are apart.
-proof fn inner_gap_is_cheap(at: Int, gap: ByteRange, needed: [ByteRange], prices: Prices) {
-  require ascend(needed), is_in_cheap_gap(at, gap.start, gap.end, prices)
-  require includes(needed, gap.start - 1), includes(needed, gap.end), not includes(needed, at)
-  claim is_cheap_to_pass(at, needed, prices)
+// A gap is no wider than any two target bytes around it are apart.
+proof fn inner_gap_is_cheap(at: Int, gap: ByteRange, targets: [ByteRange], prices: Prices) {
+  require ascend(targets), is_in_cheap_gap(at, gap.start, gap.end, prices)
+  require includes(targets, gap.start - 1), includes(targets, gap.end), not includes(targets, at)
+  claim is_cheap_to_pass(at, targets, prices)
 }
 
 // The whole gap that a byte is in.
-spec fn cheap_gap_at(at: Int, needed: [ByteRange], prices: Prices) -> ByteRange {
-  require ascend(needed), is_cheap_to_pass(at, needed, prices)
+spec fn cheap_gap_at(at: Int, targets: [ByteRange], prices: Prices) -> ByteRange {
+  require ascend(targets), is_cheap_to_pass(at, targets, prices)
   claim is_in_cheap_gap(at, result.start, result.end, prices)
-  claim includes(needed, result.start - 1) and includes(needed, result.end)
-  claim any range in needed { range.end == result.start }
-  claim any range in needed { range.start == result.end }
-  claim every other in result.start..result.end { not includes(needed, other) }
+  claim includes(targets, result.start - 1) and includes(targets, result.end)
+  claim any range in targets { range.end == result.start }
+  claim any range in targets { range.start == result.end }
+  claim every other in result.start..result.end { not includes(targets, other) }
 
-  i = needed.find_where(range => range.start > at) else 0
-  ByteRange { start: needed[i - 1].end, end: needed[i].start }
+  i = targets.find_where(range => range.start > at) else 0
+  ByteRange { start: targets[i - 1].end, end: targets[i].start }
 }
 
 proof fn joining_takes_the_cheap_gaps(
   planner: Planner,
   whole: [ByteRange],
   runs: [ByteRange],
-  needed: [ByteRange],
+  targets: [ByteRange],
 ) {
-  require ascend(needed), are_runs_of(runs, needed, planner.prices)
+  require ascend(targets), are_runs_of(runs, targets, planner.prices)
   require are_runs_of(whole, runs, planner.prices), are_far_apart(whole, planner.prices)
   require every at: Int {
-    planner.is_unsent(at) == (includes(runs, at) and includes(needed, at))
+    planner.is_unsent(at) == (includes(runs, at) and includes(targets, at))
       and (includes(whole, at) or not includes(runs, at))
   }
 
   claim planner.is_joined_by(whole)
 
   prove every at: Int {
-    if includes(runs, at) and not includes(needed, at) {
-      planner.joins_over(at, cheap_gap_at(at, needed, planner.prices))
+    if includes(runs, at) and not includes(targets, at) {
+      planner.joins_over(at, cheap_gap_at(at, targets, planner.prices))
     }
   }
 
@@ -218,7 +218,7 @@ proof fn joined_runs_are_the_plan(planner: Planner, runs: [ByteRange], whole: [B
   require if planner.sets is some(sets) {
     sets.unsent.is_listed_by(runs)
   } else {
-    are_runs_of(runs, planner.needed, prices) and every at: Int {
+    are_runs_of(runs, planner.targets, prices) and every at: Int {
       includes(runs, at) == (includes(planner.runs, at) and not includes(planner.supplied, at))
     }
   }
@@ -238,16 +238,16 @@ proof fn joined_runs_are_the_plan(planner: Planner, runs: [ByteRange], whole: [B
     if planner.is_served_by(other) { cost(whole, prices) <= cost(other, prices) }
   }
 
-  kept = if planner.sets is some(sets) {
-    sets.kept_before(to_the_end, planner.needed)
+  outside_gaps = if planner.sets is some(sets) {
+    sets.outside_gaps(to_the_end, planner.targets)
   } else {
-    planner.needed[..]
+    planner.targets[..]
   }
 
   if planner.sets is some(sets) {
-    unsent_has_runs_of_kept(sets, runs, kept, planner.needed, prices)
+    holes_are_gaps(sets, runs, outside_gaps, planner.targets, prices)
   }
 
-  joining_is_cheapest(whole, runs, kept, prices, planner.limit)
-  joining_takes_the_cheap_gaps(planner, whole, runs, kept)
+  joining_is_cheapest(whole, runs, outside_gaps, prices, planner.limit)
+  joining_takes_the_cheap_gaps(planner, whole, runs, outside_gaps)
 }

@@ -2,32 +2,39 @@
 
 part of planner
 
-// Whether a byte is needed, and isn't in a hole.
-spec fn RunSets.is_kept(self, at: Int, needed: [ByteRange]) -> Bool {
-  includes(needed, at) and not @holes.has(at)
+// Whether a byte is in a target, and isn't in a hole.
+spec fn RunSets.is_outside_gaps(self, at: Int, targets: [ByteRange]) -> Bool {
+  includes(targets, at) and not @holes.has(at)
 }
 
 // Lists those bytes that are before `end`, each as a range of its own.
-spec fn RunSets.kept_before(self, end: Size, needed: [ByteRange]) -> [ByteRange] {
+spec fn RunSets.outside_gaps(self, end: Size, targets: [ByteRange]) -> [ByteRange] {
   claim ascend(result) and every range in result { range.end <= end }
-  claim every at: Int { includes(result, at) == (at < end and @is_kept(at, needed)) }
+  claim every at: Int {
+    includes(result, at) == (at < end and @is_outside_gaps(at, targets))
+  }
+
   decreases end
 
   if end == 0 { return [] }
-  earlier = @kept_before(end - 1, needed)
-  if @is_kept(end - 1, needed) { earlier + [ByteRange { start: end - 1, end }] } else { earlier }
+  earlier = @outside_gaps(end - 1, targets)
+  if @is_outside_gaps(end - 1, targets) {
+    earlier + [ByteRange { start: end - 1, end }]
+  } else {
+    earlier
+  }
 }
 
-spec fn RunSets.lacks(self, at: Int, needed: [ByteRange]) -> Bool {
-  @is_kept(at, needed) and @missing.has(at)
+spec fn RunSets.lacks(self, at: Int, targets: [ByteRange]) -> Bool {
+  @is_outside_gaps(at, targets) and @runs.has(at)
 }
 
 // Whether each run starts and ends on a byte that's lacked, and has only gaps worth fetching.
-spec fn RunSets.are_runs_of(self, needed: [ByteRange], prices: Prices) -> Bool {
-  @are_nested(needed)
+spec fn RunSets.are_runs_of(self, targets: [ByteRange], prices: Prices) -> Bool {
+  @are_nested(targets)
     and (every at: Int {
-      if @missing.has(at) and not includes(needed, at) and not @holes.has(at) {
-        is_cheap_to_pass(at, needed, prices)
+      if @runs.has(at) and not includes(targets, at) and not @holes.has(at) {
+        is_cheap_to_pass(at, targets, prices)
       }
     })
     and every at: Int {
@@ -39,56 +46,59 @@ spec fn RunSets.are_runs_of(self, needed: [ByteRange], prices: Prices) -> Bool {
     }
 }
 
-// Whether the other sets lie in `missing`, and each hole has a needed byte on each side.
-spec fn RunSets.are_nested(self, needed: [ByteRange]) -> Bool {
-  @has_kept_ends(@missing, needed)
-    and @has_kept_ends(@unsent, needed)
+// Whether the other sets lie in `runs`, and each hole has a target byte on each side.
+spec fn RunSets.are_nested(self, targets: [ByteRange]) -> Bool {
+  @ends_outside_gaps(@runs, targets)
+    and @ends_outside_gaps(@unsent, targets)
     and (every at: Int {
-      if @unsent.has(at) or @holes.has(at) { @missing.has(at) }
+      if @unsent.has(at) or @holes.has(at) { @runs.has(at) }
     })
     and every at: Int {
       if @holes.has(at) {
-        (@holes.has(at - 1) or includes(needed, at - 1))
-          and (@holes.has(at + 1) or includes(needed, at + 1))
+        (@holes.has(at - 1) or includes(targets, at - 1))
+          and (@holes.has(at + 1) or includes(targets, at + 1))
       }
     }
 }
 
-spec fn RunSets.has_kept_ends(self, runs: RangeSet, needed: [ByteRange]) -> Bool {
+spec fn RunSets.ends_outside_gaps(self, runs: RangeSet, targets: [ByteRange]) -> Bool {
   every at: Int {
-    if runs.has(at) and not @is_kept(at, needed) { runs.has(at - 1) and runs.has(at + 1) }
+    if runs.has(at) and not @is_outside_gaps(at, targets) { runs.has(at - 1) and runs.has(at + 1) }
   }
 }
 
-// If the holes are taken out of the needed bytes, they're gaps like any others.
-proof fn unsent_has_runs_of_kept(
+// If the holes are taken out of the target bytes, they're gaps like any others.
+proof fn holes_are_gaps(
   sets: RunSets,
   runs: [ByteRange],
-  kept: [ByteRange],
-  needed: [ByteRange],
+  outside_gaps: [ByteRange],
+  targets: [ByteRange],
   prices: Prices,
 ) {
-  require ascend(needed), ascend(kept), sets.are_runs_of(needed, prices)
+  require ascend(targets), ascend(outside_gaps), sets.are_runs_of(targets, prices)
   require sets.unsent.is_listed_by(runs)
-  require every at: Int { includes(kept, at) == sets.is_kept(at, needed) }
-  claim are_runs_of(runs, kept, prices)
+  require every at: Int {
+    includes(outside_gaps, at) == sets.is_outside_gaps(at, targets)
+  }
+
+  claim are_runs_of(runs, outside_gaps, prices)
 
   prove every at: Int {
     every hole: ByteRange {
       if sets.holes.has_whole(hole) and is_in_cheap_gap(at, hole.start, hole.end, prices) {
-        is_cheap_to_pass(at, kept, prices)
+        is_cheap_to_pass(at, outside_gaps, prices)
       }
     }
   } by {
-    inner_gap_is_cheap(at, hole, kept, prices)
+    inner_gap_is_cheap(at, hole, outside_gaps, prices)
   }
 
   prove every at: Int {
-    if is_cheap_to_pass(at, needed, prices) and not sets.holes.has(at) {
-      is_cheap_to_pass(at, kept, prices)
+    if is_cheap_to_pass(at, targets, prices) and not sets.holes.has(at) {
+      is_cheap_to_pass(at, outside_gaps, prices)
     }
   } by {
-    gap = cheap_gap_at(at, needed, prices)
+    gap = cheap_gap_at(at, targets, prices)
     prove not sets.holes.has(gap.start - 1) and not sets.holes.has(gap.end)
   }
 }
