@@ -3,6 +3,16 @@
 
 part of planner
 
+// Returns the cheapest plan for the unsent runs that fits the limit, and remembers it.
+fn Planner.cut_to_limit(edit self, take unsent: List<ByteRange>) -> List<ByteRange> {
+  proved require @runs.has_unsent_runs(unsent, @targets, @prices)
+
+  runs = @runs.without_holes(unsent, @targets, @prices)
+  requests = plan_in_groups(runs, @targets, @prices, @limit, @earlier)
+  @earlier = Earlier { runs, requests }
+  requests
+}
+
 // The last runs that needed cutting, and their plan. Any consecutive requests from a cheapest plan
 // are the cheapest for their own bytes. So a caller who takes a few from the front of each plan
 // doesn't pay for cutting the rest again.

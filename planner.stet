@@ -1,6 +1,8 @@
-// Chooses the cheapest requests that fetch some bytes.
+// Chooses the cheapest requests that fetch some ranges of bytes, which are its targets. It joins
+// the missing bytes over each gap that costs less than a request. If that makes a request too long,
+// limiting.stet cuts them to fit instead.
 
-part limiting, run_sets, proofs/limiting, proofs/planner, proofs/run_sets
+part limiting, runs, run_lists, run_sets, proofs/limiting, proofs/planner, proofs/run_sets
 
 import sorted
 import ./byte_range { ByteRange, ascend, clip, includes, subtract, to_the_end }
@@ -13,32 +15,14 @@ pub type Price = Int where it >= 0
 // use any unit of money or time that's small enough to make both of them whole numbers.
 pub data Prices { per_request: Price, per_byte: Price }
 
-// How many runs a planner goes through for each reply, on average. More would make replies slower,
-// and fewer would leave more of them for each plan to sort.
-const runs_per_reply = 16
-
-// Going through about this many runs in a list takes as long as changing one in a set.
-const runs_per_change = 64
-
-// Keeps track of which target bytes are still missing, as a few long runs. So a caller who plans
-// again after each reply doesn't pay each time for every target.
 pub type Planner {
   pub readonly prices: Prices,
   pub readonly limit: RequestLimit,
   targets: List<ByteRange>,  // All the bytes that it began with, even those that have come.
-  runs: List<ByteRange>,  // The missing bytes, and gaps between them that are worth fetching.
-  supplied: List<ByteRange> = [],  // What has come, and hasn't been cut out of the runs yet.
-  savings: Int,  // How many more runs plans may waste time on, before sets would have been quicker.
-
-  // This takes the place of `runs` and `supplied` from the first mark on, or once the savings are
-  // spent. Sets are slower to change, so a caller who marks nothing and seldom plans never has
-  // them.
-  sets: RunSets? = none,
+  runs: Runs,                // Those that are still missing.
   earlier: Earlier = Earlier {},
 }
-  claim ascend(@targets) and are_runs_of(@runs, @targets, @prices)
-  claim every range in @supplied { lies_between(range, @targets) }
-  claim if @sets is some(sets) { sets.are_runs_of(@targets, @prices) }
+  claim @runs.are_runs_of(@targets, @prices)
   claim @earlier.is_sound(@targets, @prices, @limit)
   claim every pub method { @prices == old @prices and @limit == old @limit }
 
@@ -51,8 +35,8 @@ pub fn Planner.new(targets: [ByteRange], prices: Prices, limit: RequestLimit) ->
 
   // When requests are free, only ranges that touch are joined.
   merged = join(targets, Prices { per_request: 0, per_byte: 1 })
-  runs = join(merged, prices)
-  Planner { prices, limit, targets: merged, runs, savings: runs.size * runs_per_change }
+  runs = Runs.of(merged, prices)
+  Planner { prices, limit, targets: merged, runs }
 }
 
 // Notes that some bytes have come, or are no longer needed.
@@ -64,17 +48,7 @@ pub fn Planner.supply(edit self, range: ByteRange) {
 
   claim every at: Int { @is_sent(at) == ((old self).is_sent(at) and @lacks(at)) }
 
-  if range.size() == 0 { return }
-  if edit @sets is some(sets) { return sets.supply(range, @targets, @prices) }
-
-  @supplied.push(widen(range, @targets))
-  @savings = @savings.saturating_add(runs_per_change)
-
-  // Cutting takes a pass over all the runs, so it waits until several replies can share the work.
-  if @supplied.size > @runs.size / runs_per_reply {
-    @runs = @runs_left()
-    @supplied.clear()
-  }
+  if range.size() > 0 { @runs.supply(range, @targets, @prices) }
 }
 
 // Notes that the missing bytes in a range are on their way.
@@ -85,10 +59,7 @@ pub fn Planner.mark_sent(edit self, range: ByteRange) {
     @is_sent(at) == (@lacks(at) and ((old self).is_sent(at) or range.start <= at < range.end))
   }
 
-  if range.size() == 0 { return }
-  if @sets is none { @change_to_sets() }
-  edit sets = @sets else never
-  sets.mark_sent(range, @targets)
+  if range.size() > 0 { @runs.mark_sent(range, @targets, @prices) }
 }
 
 // Notes that the bytes in a range are no longer on their way.
@@ -99,7 +70,7 @@ pub fn Planner.release(edit self, range: ByteRange) {
     @is_sent(at) == ((old self).is_sent(at) and not (range.start <= at < range.end))
   }
 
-  if edit @sets is some(sets) { sets.release(range, @targets) }
+  @runs.release(range, @targets, @prices)
 }
 
 // Returns the cheapest ranges that include every byte that's missing and isn't on its way.
@@ -121,54 +92,13 @@ pub fn Planner.plan(edit self) -> List<ByteRange> {
   // With no limit they depend only on those bytes, and not on earlier plans.
   claim if @limit >= no_limit { @is_joined_by(result) }
 
-  runs = if @sets is some(sets) { sets.unsent.ranges() } else { @runs_left() }
-  whole = join(runs, @prices)
-  if whole.all(range => range.size() <= @limit) {
-    proof joined_runs_are_the_plan(self, runs, whole)
-    if @sets is none { @pay_for_plan(whole.size) }
-    return whole
-  }
+  unsent = @runs.unsent(@targets, @prices)
+  joined = join(unsent, @prices)
+  if joined.any(range => range.size() > @limit) { return @cut_to_limit(unsent) }
 
-  parts = if @sets is some(sets) { sets.without_holes(runs, @targets, @prices) } else { runs }
-  prove every at: Int {
-    @is_unsent(at) == (includes(parts, at) and includes(@targets, at))
-  }
-
-  requests = plan_in_groups(parts, @targets, @prices, @limit, @earlier)
-  @earlier = Earlier { runs: parts, requests }
-  requests
-}
-
-// A plan from the lists goes through every run, however few ranges it has.
-fn Planner.pay_for_plan(edit self, range_count: Size) {
-  proved require @sets is none
-  claim never panics except [sorted.SortedMap.count_one_more]
-  claim @plans_as(old self)
-
-  wasted = max(@runs.size - 2 * range_count, 0)
-  if wasted <= @savings { @savings -= wasted } else { @change_to_sets() }
-}
-
-fn Planner.change_to_sets(edit self) {
-  proved require @sets is none
-  claim never panics except [sorted.SortedMap.count_one_more]
-  claim @plans_as(old self) and @sets is not none
-
-  @sets = RunSets.of(@runs_left(), @targets, @prices)
-  @runs = []
-  @supplied = []
-}
-
-fn Planner.runs_left(self) -> List<ByteRange> {
-  claim never panics
-  claim are_runs_of(result, @targets, @prices)
-  claim every at: Int {
-    includes(result, at) == (includes(@runs, at) and not includes(@supplied, at))
-  }
-
-  var supplied = copy @supplied
-  supplied.sort_by_int(range => range.start)
-  subtract(@runs, supplied)
+  proof joined_runs_are_the_plan(self, unsent, joined)
+  @runs.note_plan(joined.size, @targets, @prices)
+  joined
 }
 
 // Extends a range as far as the nearest target byte on each side, so that a run that it's cut out
@@ -231,19 +161,10 @@ pub spec fn cost(requests: [ByteRange], prices: Prices) -> Int {
 }
 
 // Whether a byte is in a target, and hasn't come.
-pub spec fn Planner.lacks(self, at: Int) -> Bool {
-  includes(@targets, at)
-    and if @sets is some(sets) {
-      sets.runs.has(at) and not sets.holes.has(at)
-    } else {
-      includes(@runs, at) and not includes(@supplied, at)
-    }
-}
+pub spec fn Planner.lacks(self, at: Int) -> Bool { @runs.lacks(at, @targets) }
 
 // Whether it's also on its way.
-pub spec fn Planner.is_sent(self, at: Int) -> Bool {
-  @lacks(at) and @sets is some(sets) and not sets.unsent.has(at)
-}
+pub spec fn Planner.is_sent(self, at: Int) -> Bool { @lacks(at) and @runs.is_marked(at) }
 
 pub spec fn Planner.is_unsent(self, at: Int) -> Bool { @lacks(at) and not @is_sent(at) }
 

@@ -153,7 +153,7 @@ test "changing to sets makes no difference to any plan, whenever it's done" (see
   var changed = copy listed
   change_at = rng.below(30)
   for step in 0..60 {
-    if step == change_at { changed.change_to_sets() }
+    if step == change_at { changed.runs.change_to_sets(changed.targets, prices) }
     start = rng.below(120)
     reply = ByteRange { start, end: start + rng.below(6) }
     listed.supply(reply)
@@ -161,7 +161,7 @@ test "changing to sets makes no difference to any plan, whenever it's done" (see
     expect changed.plan() == listed.plan()
   }
 
-  expect listed.sets is none
+  expect listed.runs is :lists(_)
 }
 
 test "what's left of a plan is only used again while it's the cheapest" (seed: u32) {

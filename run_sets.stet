@@ -81,7 +81,7 @@ fn RunSets.release(edit self, range: ByteRange, targets: [ByteRange]) {
   @unsent.add_all(@runs.within(ByteRange { start, end }))
 }
 
-// Splits the unsent runs at their holes, as they'd be in a planner's lists.
+// Splits the unsent runs at their holes, as they'd be in the lists.
 fn RunSets.without_holes(
   self,
   take runs: List<ByteRange>,

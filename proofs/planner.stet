@@ -215,14 +215,7 @@ proof fn joining_takes_the_cheap_gaps(
 proof fn joined_runs_are_the_plan(planner: Planner, runs: [ByteRange], whole: [ByteRange]) {
   spec prices = planner.prices
 
-  require if planner.sets is some(sets) {
-    sets.unsent.is_listed_by(runs)
-  } else {
-    are_runs_of(runs, planner.targets, prices) and every at: Int {
-      includes(runs, at) == (includes(planner.runs, at) and not includes(planner.supplied, at))
-    }
-  }
-
+  require planner.runs.has_unsent_runs(runs, planner.targets, prices)
   require are_runs_of(whole, runs, prices), are_far_apart(whole, prices), cover(whole, runs)
   require cost(whole, prices) == least_cost(runs, to_the_end, prices), fit(whole, planner.limit)
   require every range in whole {
@@ -238,13 +231,13 @@ proof fn joined_runs_are_the_plan(planner: Planner, runs: [ByteRange], whole: [B
     if planner.is_served_by(other) { cost(whole, prices) <= cost(other, prices) }
   }
 
-  outside_gaps = if planner.sets is some(sets) {
+  outside_gaps = if planner.runs is :sets(sets) {
     sets.outside_gaps(to_the_end, planner.targets)
   } else {
     planner.targets[..]
   }
 
-  if planner.sets is some(sets) {
+  if planner.runs is :sets(sets) {
     holes_are_gaps(sets, runs, outside_gaps, planner.targets, prices)
   }
 
