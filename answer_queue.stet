@@ -1,6 +1,11 @@
-// The answers that are ready, in the order that they came. Some can be dropped without a pass over
-// the rest. They're only noted, and are swept out once enough other work has been done to pay for
-// that pass.
+// The answers that are ready, in the order that they came.
+//
+// An answer is pushed when its record has passed its check, or is found to be unreadable. It then
+// waits until `pop` hands it to the caller, or until its number is cancelled, which drops it.
+//
+// Finding a dropped answer would take a pass over the rest, so `drop` only notes the time. From
+// then on, the number's earlier answers are hidden. They're freed when `pop` reaches them, or by a
+// sweep, which waits until enough other work has been done to pay for its pass.
 
 import ./layout { Reason }
 
@@ -16,7 +21,7 @@ pub Unreadable is Shown {
 
 pub type Answer = found(Record) | unreadable(Unreadable)
 
-// A dropped number pays for going through this many answers.
+// A drop pays for a sweep to go through this many answers.
 const answers_per_drop = 8
 
 // This many bytes of a new record pay for one. That's less than an answer itself takes, so dropped
@@ -24,18 +29,17 @@ const answers_per_drop = 8
 const bytes_per_answer = 32
 
 pub type AnswerQueue {
-  entries: Deque<Entry> = Deque(),
-
-  // How many answers have been paid for since the last sweep. It also serves as a clock.
-  paid: Size = 0,
+  waiting: Deque<StampedAnswer> = Deque(),
+  clock: Int = 0,  // Moves on with each drop.
 
   // By number, when it was last dropped. It may have had a new answer since.
-  dropped_at: Map<Int, Size> = Map(),
+  dropped_at: Map<Int, Int> = Map(),
+  sweep_budget: Int = 0,  // How many answers the next sweep has been paid to go through.
 }
-  claim every entry in @entries.items() { entry.added_at <= @paid }
-  claim every _, time in @dropped_at { time <= @paid }
+  claim every stamped in @waiting.items() { stamped.pushed_at <= @clock }
+  claim every _, time in @dropped_at { time <= @clock }
 
-type Entry { answer: Answer, added_at: Size }
+type StampedAnswer { answer: Answer, pushed_at: Int }
 
 pub fn AnswerQueue.new() -> AnswerQueue {
   claim every number: Int { result.count_for(number) == 0 }
@@ -50,78 +54,76 @@ pub fn AnswerQueue.push(edit self, take answer: Answer) {
   }
 
   if not @dropped_at.is_empty() and answer is :found(record) {
-    payment = record.bytes.size / bytes_per_answer
-    if @paid + payment < @entries.size { @paid += payment } else { @sweep(Set()) }
+    @sweep_budget = @sweep_budget.saturating_add(record.bytes.size / bytes_per_answer)
   }
 
-  @entries.push_back(Entry { answer, added_at: @paid })
+  @waiting.push_back(StampedAnswer { answer, pushed_at: @clock })
 }
 
-// Returns the first answer that isn't for one of the `skipped` numbers, and drops any before it.
-pub fn AnswerQueue.pop(edit self, skipped: Set<Int>) -> Answer? {
+// Takes out the oldest answer that hasn't been dropped.
+pub fn AnswerQueue.pop(edit self) -> Answer? {
   claim never panics
-  claim (result is none) == ((old self).count_except(skipped) == 0)
-  claim @count_except(skipped) == max((old self).count_except(skipped) - 1, 0)
-  claim if result is some(answer) { not skipped.has(answer.number()) }
+  claim (result is none) == ((old self).count() == 0)
+  claim @count() == max((old self).count() - 1, 0)
   claim every number: Int {
-    skipped.has(number)
-      or @count_for(number) == (old self).count_for(number) - Int(result?.number() == number)
+    @count_for(number) == (old self).count_for(number) - Int(result?.number() == number)
   }
 
-  while @entries.pop_front() is some(entry) {
-    invariant @count_except(skipped) == (old self).count_except(skipped)
-    invariant every number: Int {
-      skipped.has(number) or @count_for(number) == (old self).count_for(number)
-    }
+  while @waiting.pop_front() is some(stamped) {
+    invariant @count() == (old self).count()
+    invariant every number: Int { @count_for(number) == (old self).count_for(number) }
+    decreases @waiting.size
 
-    decreases @entries.size
-
-    if is_kept(entry, @dropped_at, skipped) { return take entry.answer }
+    if not is_dropped(stamped, @dropped_at) { return take stamped.answer }
   }
 
   none
 }
 
-// Drops the answers that some numbers have now, and not any that they get later.
-pub fn AnswerQueue.drop_all(edit self, numbers: Set<Int>) {
+// Drops the answers that a number has now, and not any that it gets later.
+pub fn AnswerQueue.drop(edit self, number: Int) {
   claim never panics
-  claim every number: Int {
-    @count_for(number) == if numbers.has(number) { 0 } else { (old self).count_for(number) }
+  claim every other: Int {
+    @count_for(other) == if other == number { 0 } else { (old self).count_for(other) }
   }
 
-  payment = numbers.size * answers_per_drop
-  if @paid + payment >= @entries.size { return @sweep(numbers) }
-  @paid += payment
-  for number in numbers { @dropped_at[number] = @paid }
+  if @waiting.is_empty() { return }
+  if @clock == Int.max_value() { @sweep() }
+  @clock += 1
+  @dropped_at[number] = @clock
+  @sweep_budget = @sweep_budget.saturating_add(answers_per_drop)
 }
 
-// Takes out the dropped answers, and those of some more numbers.
-fn AnswerQueue.sweep(edit self, numbers: Set<Int>) {
+// Frees the dropped answers, if that has been paid for. It only saves memory.
+pub fn AnswerQueue.sweep_if_paid_for(edit self) {
   claim never panics
-  claim every number: Int {
-    @count_for(number) == if numbers.has(number) { 0 } else { (old self).count_for(number) }
-  }
+  claim every number: Int { @count_for(number) == (old self).count_for(number) }
 
-  @entries.retain(entry => is_kept(entry, @dropped_at, numbers))
+  if not @dropped_at.is_empty() and @sweep_budget >= @waiting.size { @sweep() }
+}
+
+// Frees the dropped answers, and starts the clock again.
+fn AnswerQueue.sweep(edit self) {
+  claim never panics
+  claim @clock == 0 and every number: Int { @count_for(number) == (old self).count_for(number) }
+
+  @waiting.retain(stamped => not is_dropped(stamped, @dropped_at))
   @dropped_at = Map()
-  spec kept = @entries.items()
-  for i in 0..@entries.size {
-    invariant @entries.size == kept.size and every j, entry in @entries.items() {
-      entry.answer.number() == kept[j].answer.number() and (j >= i or entry.added_at == 0)
+  spec left = @waiting.items()
+  for i in 0..@waiting.size {
+    invariant @waiting.size == left.size and every j, stamped in @waiting.items() {
+      stamped.answer.number() == left[j].answer.number() and (j >= i or stamped.pushed_at == 0)
     }
 
-    @entries[i].added_at = 0
+    @waiting[i].pushed_at = 0
   }
 
-  @paid = 0
+  @clock = 0
+  @sweep_budget = 0
 }
 
-fn is_kept(entry: Entry, dropped_at: Map<Int, Size>, skipped: Set<Int>) -> Bool {
-  not is_dropped(entry, dropped_at) and not skipped.has(entry.answer.number())
-}
-
-fn is_dropped(entry: Entry, dropped_at: Map<Int, Size>) -> Bool {
-  dropped_at.get(entry.answer.number()) is some(time) and entry.added_at < time
+fn is_dropped(stamped: StampedAnswer, dropped_at: Map<Int, Int>) -> Bool {
+  dropped_at.get(stamped.answer.number()) is some(time) and stamped.pushed_at < time
 }
 
 pub fn Answer.number(self) -> Int {
@@ -133,12 +135,12 @@ pub fn Answer.number(self) -> Int {
 
 // How many answers a number has.
 pub spec fn AnswerQueue.count_for(self, number: Int) -> Int {
-  @entries.items().count(entry => {
-    entry.answer.number() == number and not is_dropped(entry, @dropped_at)
+  @waiting.items().count(stamped => {
+    stamped.answer.number() == number and not is_dropped(stamped, @dropped_at)
   })
 }
 
-// How many answers there are, apart from those for some numbers.
-pub spec fn AnswerQueue.count_except(self, skipped: Set<Int>) -> Int {
-  @entries.items().count(entry => is_kept(entry, @dropped_at, skipped))
+// How many answers there are.
+pub spec fn AnswerQueue.count(self) -> Int {
+  @waiting.items().count(stamped => not is_dropped(stamped, @dropped_at))
 }

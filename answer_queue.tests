@@ -7,16 +7,18 @@ fn record_of(number: Size, size: Size) -> Answer {
 // The queue is long enough that most drops are only noted.
 test "it gives the answers that a list would, in the same order" (seed: u32) {
   var rng = random.new(seed), queue = AnswerQueue.new(), model = List<Answer>()
+  queue.clock = each(0, Int.max_value() - 3)  // The second soon runs out.
   for _ in 0..600 {
-    numbers = Set.of(List.filled_by(rng.below(3), _ => rng.below(60)))
     match rng.below(8) {
-      0 => {
-        queue.drop_all(numbers)
+      0 | 1 => {
+        numbers = List.filled_by(rng.below(3), _ => rng.below(60))
+        for number in numbers { queue.drop(number) }
         model.retain(answer => not numbers.has(answer.number()))
-      }
-      1 => {
-        while model.first() is some(first) and numbers.has(first.number()) { model.remove(0) }
-        expect queue.pop(numbers) == if model.is_empty() { none } else { some(model.remove(0)) }
+        if rng.chance(0.5) {
+          queue.sweep_if_paid_for()
+        } else {
+          expect queue.pop() == if model.is_empty() { none } else { some(model.remove(0)) }
+        }
       }
       else => {
         answer = record_of(rng.below(60), rng.below(80))
@@ -26,8 +28,8 @@ test "it gives the answers that a list would, in the same order" (seed: u32) {
     }
   }
 
-  for answer in model { expect queue.pop(Set()) == answer }
-  expect queue.pop(Set()) is none
+  for answer in model { expect queue.pop() == answer }
+  expect queue.pop() is none
 }
 
 test "dropped records don't pile up behind many untaken answers" {
@@ -36,8 +38,9 @@ test "dropped records don't pile up behind many untaken answers" {
   size = each(0, 100, 100_000)
   for _ in 0..5000 {
     queue.push(record_of(10_000, size))
-    queue.drop_all(Set.of([10_000]))
-    dropped = queue.entries.size - 10_000
+    queue.drop(10_000)
+    queue.sweep_if_paid_for()
+    dropped = queue.waiting.size - 10_000
     expect dropped <= 2000 and dropped * size <= 500_000
   }
 }

@@ -7,7 +7,8 @@
 // sound. So a level can take one extra round, which fetches all such pieces afresh.
 //
 // Taking a cancelled number out of the batch would need a pass over it. So it's only noted, and all
-// such numbers are swept out together, with their answers, when the next round starts.
+// such numbers are swept out together when the next round starts. Its answer, if it has one, is
+// dropped at once, and answer_queue.stet tells the rest of an answer's life.
 
 part proofs/lookup
 
@@ -33,7 +34,7 @@ pub type Lookup {
   pub readonly is_refetching: Bool = false,  // Whether this is a level's extra round.
   answers: AnswerQueue = AnswerQueue.new(),
 
-  // The numbers that no longer count in the batch or the answers. One that has been wanted again is
+  // The numbers that no longer count in the batch. One that has been wanted again is
   // in `queued`.
   cancelled: Set<Int> = Set(),
 
@@ -132,6 +133,7 @@ pub fn Lookup.cancel(edit self, number: Int) -> Size? {
     return footer_number
   }
 
+  @answers.drop(number)
   @cancelled.add(number)
   footer = try @footer
   if not (0 <= number < footer.record_count) { return none }
@@ -170,7 +172,6 @@ fn Lookup.sweep(edit self) {
   claim every number: Int { @is_answered(number) == (old self).is_answered(number) }
 
   if @cancelled.is_empty() { return }
-  @answers.drop_all(@cancelled)
   @batch.retain(number => not @cancelled.has(number))
   @cancelled = Set()
   @first_kept = Map()
@@ -216,7 +217,7 @@ pub fn Lookup.next(edit self) -> Record? fails Unreadable {
   claim @answer_count() == max((old self).answer_count() - 1, 0)
   claim @open == old @open and @rounds_left() == (old self).rounds_left()
 
-  answer = try @answers.pop(@cancelled)
+  answer = try @answers.pop()
   if not @owed.swap_remove(answer.number()) { never }
   match take answer {
     :found(record) => record
@@ -243,6 +244,7 @@ pub fn Lookup.next_round(edit self) -> List<Piece> {
   // If all of the round's pieces have been cancelled, it's simply empty.
   (must_refetch, must_descend) = (not @to_refetch.is_empty(), not @located.is_empty())
   @sweep()
+  @answers.sweep_if_paid_for()
   @with_old_bytes = Set()
   @is_refetching = must_refetch
   if @is_refetching {
@@ -428,9 +430,10 @@ pub fn Lookup.abandon(edit self, piece: Piece, reason: Reason) {
   }
 
   numbers: List<Int> = if @footer is some(footer) {
-    batch_under(@batch, piece.number, @level, footer).map(number => number)
+    batch_under(@batch, piece.number, @level, footer)
+      .filter(number => not @cancelled.has(number))
+      .map(number => number)
   } else {
-    @sweep()  // Otherwise a number that was cancelled and wanted again would lose this answer.
     @queued.take_all()
   }
 
@@ -482,7 +485,7 @@ fn batch_under(batch: [Size], piece_number: Size, level: Size, footer: Footer) -
 // In how many places a number is: waiting for the next batch, under a piece that's being fetched or
 // is next to be, or answered and ready for `next`.
 spec fn Lookup.places(self, number: Int) -> Int {
-  if @cancelled.has(number) { return Int(@queued.has(number)) }
+  if @cancelled.has(number) { return Int(@queued.has(number)) + @answers.count_for(number) }
   fetching = if @footer is some(footer) and is_in(@batch, number) {
     count_over(@open, number, @level, footer)
       + count_over(@to_refetch, number, @level, footer)
@@ -494,9 +497,7 @@ spec fn Lookup.places(self, number: Int) -> Int {
   Int(@queued.has(number)) + fetching + @answers.count_for(number)
 }
 
-pub spec fn Lookup.is_answered(self, number: Int) -> Bool {
-  @answers.count_for(number) > 0 and not @cancelled.has(number)
-}
+pub spec fn Lookup.is_answered(self, number: Int) -> Bool { @answers.count_for(number) > 0 }
 
 // Whether a number is found through a piece of the current round.
 pub spec fn Lookup.depends_on(self, number: Int, piece: Piece) -> Bool {
@@ -518,7 +519,7 @@ pub spec fn Lookup.follows(self, before: Lookup) -> Bool {
 }
 
 // How many answers are ready.
-pub spec fn Lookup.answer_count(self) -> Int { @answers.count_except(@cancelled) }
+pub spec fn Lookup.answer_count(self) -> Int { @answers.count() }
 
 // Whether a number was owed `before` and no longer is, and all the others still are.
 pub spec fn Lookup.has_answered(self, number: Int, before: Lookup) -> Bool {
