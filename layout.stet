@@ -46,6 +46,9 @@ pub data Entry { range: ByteRange, checksum: u32 }
 
 pub data Footer { record_count: Size, fanout: Fanout, root: Entry }
 
+// The records from `first` up to, but not including, `end`.
+pub data RecordSpan { first: Size, end: Size } where first <= end
+
 // The level that the root is in. It's 0 if there's only one record, which is then the root.
 pub fn Footer.root_level(self) -> Size {
   claim never panics
@@ -78,6 +81,19 @@ pub fn Footer.records_per_piece(self, level: Size) -> Size {
   records
 }
 
+// Returns the records that are found through a piece, given its level and its number there.
+pub fn Footer.records_under(self, level: Size, number: Size) -> RecordSpan {
+  proved require any record in 0..@record_count { @piece_over(record, level) == number }
+  claim never panics
+  claim every record in 0..@record_count {
+    result.has(record) == (@piece_over(record, level) == number)
+  }
+
+  per_piece = @records_per_piece(level)
+  first = number * per_piece
+  RecordSpan { first, end: min(first + per_piece, @record_count) }
+}
+
 // How many pieces an index block lists, given its level and its number there.
 pub fn Footer.entry_count(self, level: Size, number: Size) -> Size {
   require level > 0
@@ -99,6 +115,8 @@ pub fn Footer.entry_count(self, level: Size, number: Size) -> Size {
 
   min(@fanout, pieces_below - number * @fanout)
 }
+
+pub spec fn RecordSpan.has(self, record: Int) -> Bool { @first <= record < @end }
 
 // The number of the piece in `level` that a record is found through. In level 0, that's itself.
 pub spec fn Footer.piece_over(self, record: Int, level: Int) -> Int { record / @width(level) }

@@ -6,14 +6,14 @@
 // If a piece fails its check with bytes from before its round, the stored object may still be
 // sound. So a level can take one extra round, which fetches all such pieces afresh.
 //
-// Taking a cancelled number out of the batch would need a pass over it. So it's only noted, and all
-// such numbers are swept out together when the next round starts. Its answer, if it has one, is
-// dropped at once, and answer_queue.stet tells the rest of an answer's life.
+// So a wanted number waits in the backlog, goes down the index in the batch, and ends as an answer
+// in the queue, until `next` returns that. Cancelling takes it out of whichever one it's in.
 
 part proofs/lookup
 
 import ./answer_queue { AnswerQueue, Record, Unreadable }
 import ./backlog { Backlog }
+import ./batch { Batch, count_in }
 import ./byte_range { ByteRange }
 import ./layout { Entry, Footer, Reason }
 import ./round { Piece }
@@ -26,20 +26,13 @@ pub type Lookup {
   pub readonly owed: Set<Int> = Set(),  // The wants that are neither answered nor cancelled.
   footer: Footer? = none,  // While this is none, the only round is the one that fetches it.
   queued: Backlog = Backlog.new(),  // The next batch.
-  batch: List<Size> = [],  // The current batch, in ascending order.
+  batch: Batch = Batch.empty(),
   level: Size = 0,  // The level of the round's pieces.
   located: List<Piece> = [],  // The pieces that the batch needs from the level below.
   with_old_bytes: Set<Size> = Set(),  // The numbers of the round's pieces that got held bytes.
   to_refetch: List<Piece> = [],  // Those of them that failed.
   pub readonly is_refetching: Bool = false,  // Whether this is a level's extra round.
   answers: AnswerQueue = AnswerQueue.new(),
-
-  // The numbers that no longer count in the batch. One that has been wanted again is
-  // in `queued`.
-  cancelled: Set<Int> = Set(),
-
-  // By piece, a number below which all under it are cancelled, so that none is searched twice.
-  first_kept: Map<Size, Size> = Map(),
 
   // The round's pieces that haven't been used or abandoned yet.
   pub readonly open: ProofOnly<List<Piece>> = proof_only([]),
@@ -56,28 +49,19 @@ pub type Lookup {
   claim if @footer is some(footer) {
     footer.root.range.end <= @object_size
       and @level <= layout.max_level
-      and is_batch(@batch, footer)
-      and (every piece in @open { leads_to_kept(piece, @level, @batch, @cancelled, footer) })
-      and (every piece in @to_refetch { leads_to_some(piece, @level, @batch, footer) })
+      and are_records(@batch, footer)
+      and (every piece in @open { leads_to_wanted(piece, @level, @batch, footer) })
+      and (every piece in @to_refetch { leads_to_listed(piece, @level, @batch, footer) })
       and every piece in @located {
-        @level > 0 and leads_to_some(piece, @level - 1, @batch, footer)
+        @level > 0 and leads_to_listed(piece, @level - 1, @batch, footer)
       }
   } else {
     @level == 0
-      and @batch.is_empty()
+      and @batch.listed.is_empty()
       and @located.is_empty()
       and @open.size + @to_refetch.size <= Int(not @queued.is_empty())
-      and (every piece in @open { piece.number == footer_number })
-      and every piece in @to_refetch { piece.number == footer_number }
-  }
-
-  // A search for a number that isn't cancelled never starts too late.
-  claim if @cancelled.is_empty() { @first_kept.is_empty() }
-  claim if @footer is some(footer) {
-    every number in @batch {
-      @cancelled.has(number)
-        or number >= (@first_kept.get(footer.piece_over(number, @level)) else 0)
-    }
+      and (every piece in @open { is_footer(piece, @object_size) })
+      and every piece in @to_refetch { is_footer(piece, @object_size) }
   }
 
   // No piece is fetched a third time.
@@ -126,84 +110,110 @@ pub fn Lookup.cancel(edit self, number: Int) -> Size? {
   // A caller who's done has no reason to call `next`, which would free the dropped records.
   if @owed.is_empty() { @answers = AnswerQueue.new() }
 
+  var unwanted: Size? = none
   if @queued.remove(number) {
-    if @footer is not none or not @queued.is_empty() { return none }
-    @to_refetch.clear()
-    @open = proof_only([])
-    return footer_number
+    if @footer is none { unwanted = unwanted_footer(@queued, edit @to_refetch) }
+  } else {
+    @answers.drop(number)
+    if @footer is some(footer) {
+      unwanted = leave_batch(edit @batch, number, @level, @to_refetch, footer)
+    }
   }
 
-  @answers.drop(number)
-  @cancelled.add(number)
-  footer = try @footer
+  @open = proof_only(@open.filter(piece => unwanted != piece.number))
+  unwanted
+}
+
+// The footer is fetched for the whole backlog. If that's empty, this calls off any extra round for
+// the footer, and returns its number.
+fn unwanted_footer(queued: Backlog, edit to_refetch: List<Piece>) -> Size? {
+  if not queued.is_empty() { return none }
+  to_refetch.clear()
+  footer_number
+}
+
+// Takes a number out of the batch. Returns the number of its piece in `level`, unless another of
+// the batch's numbers is found through that.
+fn leave_batch(
+  edit batch: Batch,
+  number: Int,
+  level: Size,
+  to_refetch: [Piece],
+  footer: Footer,
+) -> Size? {
+  proved require are_records(batch, footer)
+  claim never panics
+  claim batch.listed == (old batch).listed
+  claim every other: Int {
+    if other == number {
+      (old batch).has(other) or not batch.has(other)
+    } else {
+      batch.has(other) == (old batch).has(other)
+    }
+  }
+
+  claim if batch.has(number) { level == 0 and to_refetch.is_empty() and result == number }
+  claim if result is some(piece) { piece == footer.piece_over(number, level) }
+  claim (result is none)
+    == (not (0 <= number < footer.record_count) or any other in batch.listed {
+      other != number
+        and batch.has(other)
+        and footer.piece_over(other, level) == footer.piece_over(number, level)
+    })
+
   if not (0 <= number < footer.record_count) { return none }
-  above = number / footer.records_per_piece(@level)
-  if @level > 0 {
-    under = batch_under(@batch, above, @level, footer)
-    kept = find_kept(under, @first_kept.get(above) else 0, @cancelled)
-    @first_kept[above] = kept else footer.record_count
-    if kept is not none { return none }
+  if level == 0 {
+    // By now the batch only decides which records are fetched again, and usually there are none.
+    if not to_refetch.is_empty() { batch.remove(number) }
+    return number
   }
 
-  @open = proof_only(@open.filter(piece => piece.number != above))
-  above
+  batch.remove(number)
+  block = number / footer.records_per_piece(level)
+  if batch.has_any_left_in(footer.records_under(level, block)) { none } else { block }
 }
 
-// Returns the lowest of some ascending numbers that's at least `start` and isn't cancelled.
-fn find_kept(numbers: [Size], start: Size, cancelled: Set<Int>) -> Size? {
-  proved require numbers.is_sorted()
+// Drops the pieces that were waiting for a later round just for numbers that are now cancelled.
+fn Lookup.drop_unwanted_pieces(edit self) {
+  proved require @open.is_empty()
   claim never panics
-  claim if result is some(kept) { numbers.has(kept) and not cancelled.has(kept) }
-  claim every number in numbers {
-    if number >= start and not cancelled.has(number) { result is some(kept) and kept <= number }
-  }
-
-  rest = numbers[numbers.partition_point(number => number < start)..]
-  rest.first_where(number => not cancelled.has(number))
-}
-
-// Takes out the cancelled numbers, and the pieces that were still to be fetched just for them.
-fn Lookup.sweep(edit self) {
-  proved require @open.is_empty() or @footer is none
-  claim never panics
-  claim @cancelled.is_empty()
+  claim @footer is none or @batch.is_compact()
   claim @to_refetch.size <= (old @to_refetch).size and @located.size <= (old @located).size
   claim if @footer is none { @to_refetch == old @to_refetch }
   claim every number: Int { @is_answered(number) == (old self).is_answered(number) }
 
-  if @cancelled.is_empty() { return }
-  @batch.retain(number => not @cancelled.has(number))
-  @cancelled = Set()
-  @first_kept = Map()
-  prove every number: Int {
-    is_in(@batch, number) == (is_in(old @batch, number) and not (old @cancelled).has(number))
-  }
-
+  if @batch.is_compact() { return }
   footer = @footer else return
-  keep_needed(edit @to_refetch, @level, @batch, footer)
-  if @level > 0 { keep_needed(edit @located, @level - 1, @batch, footer) }
+  @batch.compact()
+  retain_wanted(edit @to_refetch, @level, @batch, footer)
+  if @level > 0 { retain_wanted(edit @located, @level - 1, @batch, footer) }
 }
 
-// Keeps those of a level's pieces that one of the batch's numbers is found through.
-fn keep_needed(edit pieces: List<Piece>, level: Size, batch: [Size], footer: Footer) {
-  proved require is_batch(batch, footer)
+// Leaves those of a level's pieces that one of the batch's numbers is found through.
+fn retain_wanted(edit pieces: List<Piece>, level: Size, batch: Batch, footer: Footer) {
+  proved require are_records(batch, footer)
+  proved require every piece in pieces {
+    any record in 0..footer.record_count { footer.piece_over(record, level) == piece.number }
+  }
+
   claim never panics
   claim pieces.size <= (old pieces).size
   claim every piece in pieces {
-    (old pieces).has(piece) and leads_to_some(piece, level, batch, footer)
+    (old pieces).has(piece) and leads_to_listed(piece, level, batch, footer)
   }
 
-  claim every number in batch {
+  claim every number in batch.listed {
     count_over(pieces, number, level, footer) == count_over(old pieces, number, level, footer)
   }
 
   for i, piece in pieces.take() {
-    invariant every number in batch {
+    invariant every number in batch.listed {
       count_over(pieces, number, level, footer)
         == count_over((old pieces)[..i], number, level, footer)
     }
 
-    if not batch_under(batch, piece.number, level, footer).is_empty() { pieces.push(piece) }
+    under = batch.listed_in(footer.records_under(level, piece.number))
+    if not under.is_empty() { pieces.push(piece) }
   }
 }
 
@@ -234,16 +244,46 @@ pub fn Lookup.has_next_round(self) -> Bool {
   not @to_refetch.is_empty() or not @located.is_empty() or not @queued.is_empty()
 }
 
-// Returns the next round's pieces, each of which then goes to `use_piece`, `refetch` or `abandon`.
-pub fn Lookup.next_round(edit self) -> List<Piece> {
+// Returns the next round's pieces, each of which then goes to `use_piece`, `refetch` or
+// `refuse_numbers_under`. It refuses a record or an index block that's too large, and leaves that
+// out.
+pub fn Lookup.next_round(edit self, largest_piece: Size) -> List<Piece> {
+  proved require @open.is_empty() and @has_next_round()
+  claim never panics
+  claim @rounds_left() < (old self).rounds_left()
+  claim every piece: Piece { @open.count_of(piece) == result.count_of(piece) }
+  claim every piece in result { @is_small_enough(piece, largest_piece) }
+
+  var pieces = @open_next_pieces()
+  if @footer is none { return pieces }  // The footer is exempt.
+
+  spec opened = self
+  too_large = pieces.filter(piece => piece.entry.range.size() > largest_piece)
+  if too_large.is_empty() { return pieces }
+  for i, piece in too_large {
+    invariant every other: Piece {
+      @open.count_of(other) == pieces.count_of(other) - too_large[..i].count_of(other)
+    }
+
+    invariant @follows(opened)
+
+    @refuse_numbers_under(piece, :too_large)
+  }
+
+  pieces.retain(piece => piece.entry.range.size() <= largest_piece)
+  pieces
+}
+
+// Moves on to the level's extra round, or else the level below, or else a new batch or its footer.
+fn Lookup.open_next_pieces(edit self) -> List<Piece> {
   proved require @open.is_empty() and @has_next_round()
   claim never panics
   claim result == @open
-  claim @rounds_left() < (old self).rounds_left()
+  claim @follows(old self) and @rounds_left() < (old self).rounds_left()
 
   // If all of the round's pieces have been cancelled, it's simply empty.
   (must_refetch, must_descend) = (not @to_refetch.is_empty(), not @located.is_empty())
-  @sweep()
+  @drop_unwanted_pieces()
   @answers.sweep_if_paid_for()
   @with_old_bytes = Set()
   @is_refetching = must_refetch
@@ -269,40 +309,32 @@ pub fn Lookup.next_round(edit self) -> List<Piece> {
 
 fn Lookup.start_batch(edit self, footer: Footer) -> List<Piece> {
   proved require @footer == footer and @open.is_empty() and @located.is_empty()
-  proved require @to_refetch.is_empty() and @cancelled.is_empty()
+  proved require @to_refetch.is_empty()
   claim never panics
   claim result == @open and @queued.is_empty() and @footer == footer
   claim identical(@owed, old @owed) and @object_size == old @object_size
 
-  @batch.clear()
+  var numbers = List<Size>()
   queued = @queued.take_all()
   for i, number in queued {
     invariant every other: Int {
-      count_in(@batch, other) + @answers.count_for(other)
+      count_in(numbers, other) + @answers.count_for(other)
         == queued[..i].count_of(other) + (old @answers).count_for(other)
     }
 
     if 0 <= number < footer.record_count {
-      @batch.push(number)
+      numbers.push(number)
     } else {
       refuse(edit @answers, number, :no_such_record)
     }
   }
 
-  spec unsorted = @batch
-  @batch.sort_by_int(number => number)
-  prove every other: Int { count_in(@batch, other) == count_in(unsorted, other) }
-  prove every other: Int { count_in(@batch, other) <= (old self).places(other) }
-  prove every j in 0..@batch.size {
-    every i in 0..j { @batch[i] < @batch[j] }
-  } by {
-    prove count_in(@batch, @batch[j]) <= 1
-  }
-
+  prove every other: Int { count_in(numbers, other) <= (old self).places(other) }
+  @batch = Batch.of(numbers)
   @level = footer.root_level()
-  prove every number in @batch { footer.piece_over(number, @level) == 0 }
-  prove if @batch.size > 0 { footer.piece_over(@batch[0], @level) == 0 }
-  pieces: List<Piece> = if @batch.is_empty() {
+  prove every number in @batch.listed { footer.piece_over(number, @level) == 0 }
+  prove if @batch.listed.size > 0 { footer.piece_over(@batch.listed[0], @level) == 0 }
+  pieces: List<Piece> = if @batch.listed.is_empty() {
     []
   } else {
     [Piece { number: 0, entry: footer.root }]
@@ -344,12 +376,12 @@ fn Lookup.children(self, block: Piece, bytes: [u8], footer: Footer) -> List<Piec
   claim if succeeds {
     every child in result {
       child.entry.range.end <= block.entry.range.start
-        and leads_to_some(child, @level - 1, @batch, footer)
+        and leads_to_listed(child, @level - 1, @batch, footer)
     }
   }
 
   claim if succeeds {
-    every number in @batch {
+    every number in @batch.listed {
       count_over(result, number, @level - 1, footer)
         == if footer.piece_over(number, @level) == block.number { 1 } else { 0 }
     }
@@ -358,13 +390,13 @@ fn Lookup.children(self, block: Piece, bytes: [u8], footer: Footer) -> List<Piec
   count = footer.entry_count(@level, block.number)
   entries = layout.decode_block(bytes, block.entry.range.start, count)
   per_child = footer.records_per_piece(@level - 1)
-  under = batch_under(@batch, block.number, @level, footer)
+  under = @batch.listed_in(footer.records_under(@level, block.number))
   var numbers = under.map(number => number / per_child)
   prove every j in 0..numbers.size {
     every i in 0..j { numbers[i] <= numbers[j] }
   }
 
-  prove every number in @batch {
+  prove every number in @batch.listed {
     footer.piece_over(number, @level - 1) / footer.fanout == footer.piece_over(number, @level)
   } by {
     layout.pieces_nest(footer, number, @level)
@@ -376,13 +408,13 @@ fn Lookup.children(self, block: Piece, bytes: [u8], footer: Footer) -> List<Piec
   }
 
   prove every child in numbers {
-    any number in @batch {
+    any number in @batch.listed {
       footer.piece_over(number, @level) == block.number
         and footer.piece_over(number, @level - 1) == child
     }
   }
 
-  prove every number in @batch {
+  prove every number in @batch.listed {
     numbers.has(footer.piece_over(number, @level - 1))
       == (footer.piece_over(number, @level) == block.number)
   }
@@ -414,7 +446,7 @@ pub fn Lookup.refetch(edit self, piece: Piece) {
 }
 
 // Answers every wanted number that depends on a piece that can't be used.
-pub fn Lookup.abandon(edit self, piece: Piece, reason: Reason) {
+pub fn Lookup.refuse_numbers_under(edit self, piece: Piece, reason: Reason) {
   proved require @open.has(piece)
   claim never panics
   claim @has_closed(piece, old self)
@@ -430,9 +462,7 @@ pub fn Lookup.abandon(edit self, piece: Piece, reason: Reason) {
   }
 
   numbers: List<Int> = if @footer is some(footer) {
-    batch_under(@batch, piece.number, @level, footer)
-      .filter(number => not @cancelled.has(number))
-      .map(number => number)
+    @batch.left_in(footer.records_under(@level, piece.number))
   } else {
     @queued.take_all()
   }
@@ -448,13 +478,11 @@ pub fn Lookup.abandon(edit self, piece: Piece, reason: Reason) {
 
   @open = proof_only(without(@open, piece))
   prove every other: Int {
-    if not @cancelled.has(other) {
-      numbers.count_of(other) == Int((old self).depends_on(other, piece))
-    }
+    numbers.count_of(other) == Int((old self).depends_on(other, piece))
   }
 
   prove every other: Int { @places(other) == (old self).places(other) } by {
-    cases @cancelled.has(other)
+    cases @batch.has(other)
     if @footer is some(footer) { closing_counts_one_fewer(old self, piece, footer, other) }
   }
 }
@@ -463,30 +491,10 @@ fn refuse(edit answers: AnswerQueue, number: Int, reason: Reason) {
   answers.push(:unreadable(Unreadable { number, reason }))
 }
 
-// Returns the batch's numbers that are found through a piece.
-fn batch_under(batch: [Size], piece_number: Size, level: Size, footer: Footer) -> [Size] {
-  from batch
-  proved require is_batch(batch, footer)
-  claim never panics
-  claim is_batch(result, footer)
-  claim every number in result {
-    batch.has(number) and footer.piece_over(number, level) == piece_number
-  }
-
-  claim every number in batch {
-    if footer.piece_over(number, level) == piece_number { result.has(number) }
-  }
-
-  per_piece = footer.records_per_piece(level)
-  first = batch.partition_point(number => number / per_piece < piece_number)
-  batch[first..batch.partition_point(number => number / per_piece <= piece_number)]
-}
-
 // In how many places a number is: waiting for the next batch, under a piece that's being fetched or
 // is next to be, or answered and ready for `next`.
 spec fn Lookup.places(self, number: Int) -> Int {
-  if @cancelled.has(number) { return Int(@queued.has(number)) + @answers.count_for(number) }
-  fetching = if @footer is some(footer) and is_in(@batch, number) {
+  fetching = if @footer is some(footer) and @batch.has(number) {
     count_over(@open, number, @level, footer)
       + count_over(@to_refetch, number, @level, footer)
       + count_over(@located, number, @level - 1, footer)
@@ -502,13 +510,17 @@ pub spec fn Lookup.is_answered(self, number: Int) -> Bool { @answers.count_for(n
 // Whether a number is found through a piece of the current round.
 pub spec fn Lookup.depends_on(self, number: Int, piece: Piece) -> Bool {
   footer = @footer else return @queued.has(number)
-  is_in(@batch, number)
-    and not @cancelled.has(number)
-    and footer.piece_over(number, @level) == piece.number
+  @batch.has(number) and @owed.has(number) and footer.piece_over(number, @level) == piece.number
 }
 
 pub spec fn Lookup.is_wanted(self, piece: Piece) -> Bool {
   any number: Int { @depends_on(number, piece) }
+}
+
+// Whether a piece is no longer than `largest_piece`, or lies in the footer's bytes.
+pub spec fn Lookup.is_small_enough(self, piece: Piece, largest_piece: Size) -> Bool {
+  range = piece.entry.range
+  range.size() <= largest_piece or range.start >= @object_size - layout.footer_size
 }
 
 // Whether the same numbers are owed as `before`, and they're no further from their answers.

@@ -8,7 +8,7 @@ import ./byte_range { ByteRange, ascend, includes }
 import ./cache { Cache, limit_for }
 import ./cutting { RequestLimit, fit, no_limit }
 import ./layout { Reason }
-import ./lookup { Lookup, open_pieces_are_few, open_pieces_differ }
+import ./lookup { Lookup, open_piece_is_wanted, open_pieces_are_few, open_pieces_differ }
 import ./planner { Prices, cost }
 import ./round { Arrival, Piece, Round, arrivals_of }
 import ./sparse { Span }
@@ -158,7 +158,7 @@ pub fn Reader.cancel(edit self, numbers: [Int]) {
       })
   } by {
     prove (@round.awaiting(piece) > 0) == @lookup.open.has(piece)
-    prove if @lookup.open.has(piece) { @lookup.is_wanted(piece) }
+    if @lookup.open.has(piece) { open_piece_is_wanted(@lookup, piece) }
     prove if (old @lookup).open.has(piece) {
       every number: Int {
         (@lookup.open.has(piece) and @lookup.depends_on(number, piece))
@@ -322,7 +322,7 @@ pub fn Reader.give_up(edit self, range: ByteRange) {
       @lookup.open.count_of(other) == @round.awaiting(other) + pieces[i..].count_of(other)
     }
 
-    invariant @lookup.follows(old @lookup)
+    invariant @lookup.follows(old @lookup) and identical(@cache, old @cache)
     invariant every number: Int {
       @lookup.is_answered(number)
         == ((old @lookup).is_answered(number)
@@ -336,7 +336,7 @@ pub fn Reader.give_up(edit self, range: ByteRange) {
       }
     }
 
-    @lookup.abandon(piece, :unavailable)
+    fail_piece(piece, :unavailable, edit @lookup, edit @cache)
   }
 }
 
@@ -368,7 +368,8 @@ fn Reader.start_round(edit self) {
   claim @largest_piece == old @largest_piece
   claim never panics except [sorted.SortedMap.count_one_more]
 
-  var pieces = next_pieces(edit @lookup, @largest_piece)
+  var pieces = @lookup.next_round(@largest_piece)
+  proof open_pieces_differ(@lookup)
   empty = pieces.filter(piece => piece.entry.range.size() == 0)
   arrivals = empty.map(piece => Arrival { piece, bytes: [] })
   prove every piece: Piece { arrivals_of(arrivals, piece) == empty.count_of(piece) }
@@ -381,7 +382,7 @@ fn Reader.start_round(edit self) {
     for i, piece in pieces {
       invariant every other: Piece { @lookup.open.count_of(other) == pieces[i..].count_of(other) }
 
-      abandon(piece, :malformed_index, edit @lookup, edit @cache)
+      fail_piece(piece, :malformed_index, edit @lookup, edit @cache)
     }
 
     return
@@ -403,7 +404,7 @@ fn Reader.start_round(edit self) {
     }
 
     invariant every other: Piece {
-      if @round.awaiting(other) > 0 { not is_too_large(other, @largest_piece, @lookup.object_size) }
+      if @round.awaiting(other) > 0 { @lookup.is_small_enough(other, @largest_piece) }
     }
 
     if @lookup.is_refetching {
@@ -414,42 +415,6 @@ fn Reader.start_round(edit self) {
       settle_all(@round.accept_held(@cache.bytes, piece.entry.range), edit @lookup, edit @cache)
     }
   }
-}
-
-// Moves on to the next round, and returns those of its pieces that aren't too large. Nothing is
-// known to be wrong with the others, so the cache keeps any of their bytes.
-fn next_pieces(edit lookup: Lookup, largest_piece: Size) -> List<Piece> {
-  proved require lookup.open.is_empty() and lookup.has_next_round()
-  claim never panics
-  claim lookup.follows(old lookup) and lookup.rounds_left() < (old lookup).rounds_left()
-  claim every piece: Piece { lookup.open.count_of(piece) == result.count_of(piece) }
-  claim every number: Int { result.count(piece => piece.number == number) <= 1 }
-  claim every piece in result { not is_too_large(piece, largest_piece, lookup.object_size) }
-
-  var pieces = lookup.next_round()
-  spec started = lookup
-  proof open_pieces_differ(started)
-  object_size = lookup.object_size
-  refused = pieces.filter(piece => is_too_large(piece, largest_piece, object_size))
-  if refused.is_empty() { return pieces }
-  for i, piece in refused {
-    invariant every other: Piece {
-      lookup.open.count_of(other) == pieces.count_of(other) - refused[..i].count_of(other)
-    }
-
-    invariant lookup.follows(started)
-
-    lookup.abandon(piece, :too_large)
-  }
-
-  pieces.retain(piece => not is_too_large(piece, largest_piece, object_size))
-  pieces
-}
-
-// The footer is exempt. Every other piece ends before it starts.
-fn is_too_large(piece: Piece, largest_piece: Size, object_size: Size) -> Bool {
-  range = piece.entry.range
-  range.size() > largest_piece and range.start < object_size - layout.footer_size
 }
 
 fn sort_by_number(edit pieces: List<Piece>) {
@@ -492,17 +457,24 @@ fn settle_all(take arrivals: List<Arrival>, edit lookup: Lookup, edit cache: Cac
       if lookup.should_refetch(piece, reason) {
         lookup.refetch(piece)
       } else {
-        abandon(piece, reason, edit lookup, edit cache)
+        fail_piece(piece, reason, edit lookup, edit cache)
       }
     }
   }
 }
 
-fn abandon(piece: Piece, reason: Reason, edit lookup: Lookup, edit cache: Cache) {
+// Reports the numbers that depend on a piece of the round. The reader fails every piece this way.
+fn fail_piece(piece: Piece, reason: Reason, edit lookup: Lookup, edit cache: Cache) {
   proved require lookup.open.has(piece)
 
-  cache.discard(piece.entry.range)  // Otherwise a retry would get the same bad bytes.
-  lookup.abandon(piece, reason)
+  if blames_the_bytes(reason) { cache.discard(piece.entry.range) }
+  lookup.refuse_numbers_under(piece, reason)
+}
+
+// Whether the cache has to forget a failed piece, so that a retry doesn't get the same bad bytes.
+table blames_the_bytes(reason: Reason) -> Bool {
+  :damaged or :wrong_size or :unknown_format or :malformed_index => true
+  :unavailable or :too_large or :no_such_record                  => false
 }
 
 // Whatever was cancelled and when, a byte is only needed for a want that's still waiting for it.

@@ -2,36 +2,26 @@
 
 part of lookup
 
-spec fn is_batch(numbers: [Size], footer: Footer) -> Bool {
-  (every number in numbers { number < footer.record_count }) and every j in 0..numbers.size {
-    every i in 0..j { numbers[i] < numbers[j] }
-  }
+spec fn are_records(batch: Batch, footer: Footer) -> Bool {
+  every number in batch.listed { number < footer.record_count }
 }
 
-spec fn is_in(batch: [Size], number: Int) -> Bool {
-  any each in batch { each == number }
+spec fn is_footer(piece: Piece, object_size: Size) -> Bool {
+  piece.number == footer_number and piece.entry.range.start >= object_size - layout.footer_size
 }
-
-spec fn count_in(batch: [Size], number: Int) -> Int { batch.count(each => each == number) }
 
 // How many of a level's pieces a record is found through.
 spec fn count_over(pieces: [Piece], record: Int, level: Int, footer: Footer) -> Int {
   pieces.count(piece => piece.number == footer.piece_over(record, level))
 }
 
-spec fn leads_to_some(piece: Piece, level: Int, batch: [Size], footer: Footer) -> Bool {
-  any number in batch { footer.piece_over(number, level) == piece.number }
+spec fn leads_to_listed(piece: Piece, level: Int, batch: Batch, footer: Footer) -> Bool {
+  any number in batch.listed { footer.piece_over(number, level) == piece.number }
 }
 
-spec fn leads_to_kept(
-  piece: Piece,
-  level: Int,
-  batch: [Size],
-  cancelled: Set<Int>,
-  footer: Footer,
-) -> Bool {
-  any number in batch {
-    footer.piece_over(number, level) == piece.number and not cancelled.has(number)
+spec fn leads_to_wanted(piece: Piece, level: Int, batch: Batch, footer: Footer) -> Bool {
+  any number in batch.listed {
+    footer.piece_over(number, level) == piece.number and batch.has(number)
   }
 }
 
@@ -44,6 +34,11 @@ proof fn closing_counts_one_fewer(lookup: Lookup, piece: Piece, footer: Footer, 
   claim count_over(without(lookup.open, piece), number, lookup.level, footer)
     == count_over(lookup.open, number, lookup.level, footer)
       - if piece.number == footer.piece_over(number, lookup.level) { 1 } else { 0 }
+}
+
+pub proof fn open_piece_is_wanted(lookup: Lookup, piece: Piece) {
+  require lookup.open.has(piece)
+  claim lookup.is_wanted(piece)
 }
 
 // If two open pieces had the same number, a wanted number would be in two places.
