@@ -34,7 +34,7 @@ pub type Lookup {
   pub readonly is_refetching: Bool = false,  // Whether this is a level's extra round.
   answers: AnswerQueue = AnswerQueue.new(),
 
-  // The round's pieces that haven't been used or abandoned yet.
+  // The round's pieces that haven't been used, refused or left for the extra round yet.
   pub readonly open: ProofOnly<List<Piece>> = proof_only([]),
 }
   // An owed number is in exactly one place on the way to its answer, and no other number is in any.
@@ -121,6 +121,17 @@ pub fn Lookup.cancel(edit self, number: Int) -> Size? {
   }
 
   @open = proof_only(@open.filter(piece => unwanted != piece.number))
+  prove every piece in @open { @is_wanted(piece) } by {
+    if @footer is some(footer) {
+      prove leads_to_wanted(piece, @level, @batch, footer)
+      prove every other: Int {
+        if @batch.has(other) and footer.piece_over(other, @level) == piece.number {
+          (old self).places(other) > 0 and other != number
+        }
+      }
+    }
+  }
+
   unwanted
 }
 
@@ -251,10 +262,12 @@ pub fn Lookup.next_round(edit self, largest_piece: Size) -> List<Piece> {
   proved require @open.is_empty() and @has_next_round()
   claim never panics
   claim @rounds_left() < (old self).rounds_left()
-  claim every piece: Piece { @open.count_of(piece) == result.count_of(piece) }
+  claim @has_open(result)
+  claim every number: Int { result.count(piece => piece.number == number) <= 1 }
   claim every piece in result { @is_small_enough(piece, largest_piece) }
 
   var pieces = @open_next_pieces()
+  proof open_pieces_differ(self)
   if @footer is none { return pieces }  // The footer is exempt.
 
   spec opened = self
@@ -539,6 +552,11 @@ pub spec fn Lookup.has_answered(self, number: Int, before: Lookup) -> Bool {
     @owed.has(other) == (before.owed.has(other) and other != number)
       and @is_answered(other) == (before.is_answered(other) and other != number)
   }
+}
+
+// Whether just these pieces are open, in any order.
+pub spec fn Lookup.has_open(self, pieces: [Piece]) -> Bool {
+  every piece: Piece { @open.count_of(piece) == pieces.count_of(piece) }
 }
 
 // Whether one of the pieces that were open `before` has been dealt with.

@@ -1,6 +1,6 @@
 // Finds wanted records in an object that its caller fetches for it, a few ranges at a time.
 
-part proofs/reader
+part starting, proofs/reader
 
 import sorted
 import ./answer_queue { Record, Unreadable }
@@ -360,81 +360,7 @@ pub fn Reader.next(edit self) -> Record? fails Unreadable {
   @lookup.next()
 }
 
-fn Reader.start_round(edit self) {
-  proved require @round.is_finished() and @lookup.has_next_round()
-  claim @lookup.follows(old @lookup) and @lookup.rounds_left() < (old @lookup).rounds_left()
-  claim @has_no_marks()
-  claim @prices == old @prices and @longest_request == old @longest_request
-  claim @largest_piece == old @largest_piece
-  claim never panics except [sorted.SortedMap.count_one_more]
-
-  var pieces = @lookup.next_round(@largest_piece)
-  proof open_pieces_differ(@lookup)
-  empty = pieces.filter(piece => piece.entry.range.size() == 0)
-  arrivals = empty.map(piece => Arrival { piece, bytes: [] })
-  prove every piece: Piece { arrivals_of(arrivals, piece) == empty.count_of(piece) }
-  settle_all(arrivals, edit @lookup, edit @cache)
-
-  pieces.retain(piece => piece.entry.range.size() > 0)
-  prove every piece: Piece { @lookup.open.count_of(piece) == pieces.count_of(piece) }
-  sort_by_number(edit pieces)
-  @round = Round.of(pieces, @prices, @longest_request) else {
-    for i, piece in pieces {
-      invariant every other: Piece { @lookup.open.count_of(other) == pieces[i..].count_of(other) }
-
-      fail_piece(piece, :malformed_index, edit @lookup, edit @cache)
-    }
-
-    return
-  }
-
-  prove every piece in pieces { @lookup.open.has(piece) }
-
-  @cache.tick()
-
-  // The round gets its own copy of what's cached, as it does of each later reply. So it never asks
-  // for a cached byte, and loses nothing when the cache forgets one.
-  for i, piece in pieces {
-    invariant every other: Piece { @lookup.open.count_of(other) == @round.awaiting(other) }
-    invariant every at: Int {
-      if @round.lacks(at) {
-        0 <= at < @lookup.object_size
-          and (not @cache.bytes.holds(at) or any later in pieces[i..] { later.includes(at) })
-      }
-    }
-
-    invariant every other: Piece {
-      if @round.awaiting(other) > 0 { @lookup.is_small_enough(other, @largest_piece) }
-    }
-
-    if @lookup.is_refetching {
-      // Doing this any sooner would let a late reply put bad bytes back.
-      @cache.discard(piece.entry.range)
-    } else if @cache.use(piece.entry.range) {
-      @lookup.note_old_bytes(piece)
-      settle_all(@round.accept_held(@cache.bytes, piece.entry.range), edit @lookup, edit @cache)
-    }
-  }
-}
-
-fn sort_by_number(edit pieces: List<Piece>) {
-  proved require every number: Int { pieces.count(piece => piece.number == number) <= 1 }
-  claim never panics
-  claim every piece: Piece { pieces.count_of(piece) == (old pieces).count_of(piece) }
-  claim every j in 0..pieces.size {
-    every i in 0..j { pieces[i].number < pieces[j].number }
-  }
-
-  pieces.sort_by_int(piece => piece.number)
-  prove every j in 0..pieces.size {
-    every i in 0..j { pieces[i].number != pieces[j].number }
-  } by {
-    number = pieces[j].number
-    prove pieces.count(piece => piece.number == number) <= 1
-    count_range(pieces[..j], piece => piece.number == number)
-  }
-}
-
+// Hands complete pieces to the lookup. One that fails its check is fetched again or reported.
 fn settle_all(take arrivals: List<Arrival>, edit lookup: Lookup, edit cache: Cache) {
   proved require every piece: Piece { arrivals_of(arrivals, piece) <= lookup.open.count_of(piece) }
   claim every piece: Piece {
