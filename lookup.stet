@@ -1,13 +1,14 @@
 // Follows wanted numbers down the index to their answers, given the bytes of each piece on the way.
 //
-// Wanted numbers are served in batches. A batch goes down the index from the root, and takes one
-// round for each level, so that all of a level's ranges are planned together.
+// A wanted number waits in the backlog, goes down the index in the batch, and then has an answer in
+// the queue until `next` returns that. Cancelling takes it out of whichever one it's in, and each
+// of the three has its own file, which says how that's kept quick.
+//
+// A batch goes down from the root, and takes one round for each level, so that all of a level's
+// ranges are planned together.
 //
 // If a piece fails its check with bytes from before its round, the stored object may still be
 // sound. So a level can take one extra round, which fetches all such pieces afresh.
-//
-// So a wanted number waits in the backlog, goes down the index in the batch, and ends as an answer
-// in the queue, until `next` returns that. Cancelling takes it out of whichever one it's in.
 
 part proofs/lookup
 
@@ -174,7 +175,8 @@ fn leave_batch(
 
   if not (0 <= number < footer.record_count) { return none }
   if level == 0 {
-    // By now the batch only decides which records are fetched again, and usually there are none.
+    // By now the batch only decides which records are fetched again. Usually there are none, and
+    // then it's quicker to leave the number there.
     if not to_refetch.is_empty() { batch.remove(number) }
     return number
   }
@@ -256,8 +258,7 @@ pub fn Lookup.has_next_round(self) -> Bool {
 }
 
 // Returns the next round's pieces, each of which then goes to `use_piece`, `refetch` or
-// `refuse_numbers_under`. It refuses a record or an index block that's too large, and leaves that
-// out.
+// `refuse_numbers_under`. Those that are too large are refused here, and left out.
 pub fn Lookup.next_round(edit self, largest_piece: Size) -> List<Piece> {
   proved require @open.is_empty() and @has_next_round()
   claim never panics

@@ -8,7 +8,7 @@ import ./byte_range { ByteRange, ascend, includes }
 import ./cache { Cache, limit_for }
 import ./cutting { RequestLimit, fit, no_limit }
 import ./layout { Reason }
-import ./lookup { Lookup, open_piece_is_wanted, open_pieces_are_few, open_pieces_differ }
+import ./lookup { Lookup, open_piece_is_wanted, open_pieces_are_few }
 import ./planner { Prices, cost }
 import ./round { Arrival, Piece, Round, arrivals_of }
 import ./sparse { Span }

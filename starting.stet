@@ -12,6 +12,11 @@ fn Reader.start_round(edit self) {
 
   var pieces = @lookup.next_round(@largest_piece)
   settle_empty(edit pieces, edit @lookup, edit @cache)
+  prove every piece in pieces { @lookup.is_small_enough(piece, @largest_piece) }
+  prove every piece in @lookup.open {
+    pieces.has(piece) and @lookup.is_small_enough(piece, @largest_piece)
+  }
+
   sort_by_number(edit pieces)
 
   // Only a forged index lists pieces that overlap or are out of order.
@@ -19,7 +24,6 @@ fn Reader.start_round(edit self) {
     else return fail_all(pieces, :malformed_index, edit @lookup, edit @cache)
 
   prove every piece in pieces { @lookup.open.has(piece) }
-  prove every piece in @lookup.open { @lookup.is_small_enough(piece, @largest_piece) }
   @cache.tick()
   if @lookup.is_refetching {
     // Doing this any sooner would let a late reply put bad bytes back.

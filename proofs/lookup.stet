@@ -42,7 +42,7 @@ pub proof fn open_piece_is_wanted(lookup: Lookup, piece: Piece) {
 }
 
 // If two open pieces had the same number, a wanted number would be in two places.
-pub proof fn open_pieces_differ(lookup: Lookup) {
+proof fn open_pieces_differ(lookup: Lookup) {
   claim every number: Int { lookup.open.count(piece => piece.number == number) <= 1 }
 
   prove every piece in lookup.open {
