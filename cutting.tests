@@ -1,5 +1,6 @@
 import random
-import ./tests/helpers { expect_cheapest, range }
+import ./tests/cheapest { expect_cheapest }
+import ./tests/helpers { range }
 
 test "no plan within the limit is cheaper" (seed: u32) {
   var rng = random.new(seed), missing = List<ByteRange>(), is_missing = List<Bool>()

@@ -1,6 +1,6 @@
 import random
 import ./byte_range { largest_object }
-import ./tests/helpers
+import ./tests/cheapest { expect_cheapest }
 
 fn ranges(pairs: [(Size, Size)]) -> List<ByteRange> {
   pairs.map(((start, end)) => ByteRange { start, end })
@@ -36,20 +36,6 @@ test "the largest prices and gaps don't overflow" {
   expect plan(targets, [], Prices { per_request: most, per_byte: most }) == targets
   expect plan(targets, [], Prices { per_request: most, per_byte: 1 })
     == ranges([(0, largest_object)])
-}
-
-// Tries every request that could fetch the last missing byte, and so every plan.
-fn lowest_cost(is_missing: [Bool], prices: Prices) -> Int {
-  var lowest: List<Int> = [0]
-  for last, must_fetch in is_missing {
-    costs = List.filled_by(last + 1, start => {
-      lowest[start] + prices.per_request + (last + 1 - start) * prices.per_byte
-    })
-
-    lowest.push(if must_fetch { costs.min() else panic("there's a start") } else { lowest[last] })
-  }
-
-  lowest[is_missing.size]
 }
 
 // Makes a range for each run of marked bytes, and also cuts a run at each multiple of `cut`.
@@ -98,18 +84,6 @@ test "no plan is cheaper after any of some replies, which may overlap or be empt
   }
 }
 
-fn expect_cheapest(requests: [ByteRange], is_missing: [Bool], prices: Prices) {
-  for at, must_fetch in is_missing {
-    if must_fetch {
-      expect requests.count(range => range.start <= at < range.end) == 1
-    }
-  }
-
-  expect requests.all(range => is_missing[range.start] and is_missing[range.end - 1])
-  cost = requests.sum(range => prices.per_request + range.size() * prices.per_byte)
-  expect cost == lowest_cost(is_missing, prices)
-}
-
 type Change = supply | mark | release
 
 fn Planner.apply(edit self, change: Change, range: ByteRange) {
@@ -140,7 +114,7 @@ test "no plan within a limit is cheaper after any replies, marks and releases" (
     is_sent[start..range.end].fill(change is :mark)
     unsent = List.filled_by(40, at => is_missing[at] and not is_sent[at])
     (requests, whole) = (planner.plan(), unlimited.plan())
-    helpers.expect_cheapest(requests, unsent, prices, limit)
+    expect_cheapest(requests, unsent, prices, limit)
     expect requests == whole or whole.any(asked => asked.size() > limit)
   }
 }
@@ -173,7 +147,7 @@ test "what's left of a plan is only used again while it's the cheapest" (seed: u
   for _ in 0..30 {
     requests = planner.plan()
     unsent = List.filled_by(120, at => is_missing[at] and not is_sent[at])
-    helpers.expect_cheapest(requests, unsent, prices, limit)
+    expect_cheapest(requests, unsent, prices, limit)
 
     // Take the first request, the last, any, or a part of any. Or release one that was sent.
     change = [Change.supply, :mark, :mark, :release][rng.below(4)]

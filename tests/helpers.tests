@@ -109,33 +109,3 @@ pub fn plan_before(
 pub fn data_plan(edit reader: Reader, object: [u8], numbers: [Int]) -> List<ByteRange> {
   plan_before(edit reader, object, numbers, 20_000_000)
 }
-
-// Compares a plan with the cheapest, which it finds by trying every request that could fetch the
-// last missing byte, and so every plan.
-pub fn expect_cheapest(
-  plan: [ByteRange],
-  is_missing: [Bool],
-  prices: Prices,
-  limit: Int = no_limit,
-) {
-  var left = copy is_missing
-  for i, asked in plan {
-    expect left[asked.start] and left[asked.end - 1] and asked.size() <= limit
-    left[asked.start..asked.end].fill(false)
-    if i > 0 and plan[i - 1].end >= asked.start {
-      expect plan[i - 1].end == asked.start and asked.end - plan[i - 1].start > limit
-    }
-  }
-
-  var lowest: List<Int> = [0]
-  for last, must_fetch in is_missing {
-    costs = List.filled_by(if must_fetch { min(last + 1, limit) } else { 0 }, more => {
-      lowest[last - more] + prices.per_request + (more + 1) * prices.per_byte
-    })
-
-    lowest.push(costs.min() else lowest[last])
-  }
-
-  expect not left.has(true)
-  expect plan.sum(asked => prices.per_request + asked.size() * prices.per_byte) == lowest.last()
-}

@@ -4,9 +4,8 @@
 
 import byteranges { ByteRange, Prices, Reader }
 import random
+import ./cheapest { expect_cheapest }
 import ./helpers { object_of, range }
-
-const no_limit = Int.max_value()
 
 type Model {
   fanout: Int,
@@ -232,17 +231,6 @@ fn Model.supply(edit self, reply: ByteRange, wrong: ByteRange) {
   @check_finished_pieces()
 }
 
-// The lowest cost of the bytes so far, with a request still open and with none.
-fn lowest_cost(must_fetch: [Bool], prices: Prices) -> Int {
-  var open: Int = prices.per_request, closed = 0
-  for is_needed in must_fetch {
-    open = min(open, closed + prices.per_request) + prices.per_byte
-    closed = if is_needed { open } else { min(open, closed) }
-  }
-
-  closed
-}
-
 fn run(
   seed: u32,
   cache_bytes: Size,
@@ -260,7 +248,7 @@ fn run(
   var model = Model.new(records, fanout, cache_bytes, largest_piece)
   expect model.missing.size == object.size
 
-  limit = if is_pooled and rng.chance(0.7) { 1 + rng.below(60) } else { no_limit }
+  limit = if is_pooled and rng.chance(0.7) { 1 + rng.below(60) } else { Int.max_value() }
   var reader = Reader.new(object.size, prices, cache_bytes, limit, largest_piece)
   var asked = List<ByteRange>()
   for _ in 0..150 {
@@ -355,12 +343,7 @@ fn plan_both(
   plan = reader.plan()
   model.advance()
   unsent = List.filled_by(model.missing.size, at => model.missing[at] and not model.is_sent[at])
-  if limit == no_limit {
-    expect_cheapest(plan, unsent, prices)
-  } else {
-    helpers.expect_cheapest(plan, unsent, prices, limit)
-  }
-
+  expect_cheapest(plan, unsent, prices, limit)
   plan
 }
 
@@ -384,18 +367,6 @@ fn expect_answer(edit reader: Reader, edit model: Model, records: [List<u8>]) {
   } else {
     expect model.ready.is_empty()
   }
-}
-
-fn expect_cheapest(plan: [ByteRange], must_fetch: [Bool], prices: Prices) {
-  var left = copy must_fetch
-  for asked in plan {
-    expect left[asked.start] and left[asked.end - 1]
-    left[asked.start..asked.end].fill(false)
-  }
-
-  expect not left.has(true)
-  cost = plan.sum(asked => prices.per_request + asked.size() * prices.per_byte)
-  expect cost == lowest_cost(must_fetch, prices)
 }
 
 test "each round is the cheapest way to get the bytes that were never supplied" (seed: u32) {
