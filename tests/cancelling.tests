@@ -2,14 +2,9 @@
 
 import byteranges { Reader, Unreadable }
 import ./helpers {
-  Transcript, answers, data_plan, fetch, large_object, padded, plan_before, range, supply,
-  usual_prices,
+  Transcript, answers, block_of_70_000, data_plan, fetch, first_block, footer, large_object, padded,
+  plan_reaching, range, root, supply, usual_prices,
 }
-
-const footer = range(20_600_971, 20_601_011)
-const root = range(20_600_379, 20_600_971)
-const first_block = range(20_000_000, 20_006_145)
-const block_of_70_000 = range(20_418_051, 20_424_199)
 
 fn records(numbers: [Int]) -> List<(Int, List<u8>)> { numbers.map(n => (n, padded(n))) }
 
@@ -52,7 +47,7 @@ test "an index block is needed until all the numbers under it are cancelled" {
   object = large_object()
   var reader = Reader.new(object.size, usual_prices)
   others: List<Int> = each([], [70_001, 69_999])
-  expect plan_before(edit reader, object, others + [5, 70_000], 20_000_001)
+  expect plan_reaching(edit reader, object, others + [5, 70_000], first_block)
     == [first_block, block_of_70_000]
   reader.cancel(others)
   expect reader.plan() == [first_block, block_of_70_000]

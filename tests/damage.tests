@@ -2,7 +2,7 @@ import byteranges { Prices, Reader, Reason, footer_size }
 import crc
 import random
 import ./helpers {
-  Transcript, fetch, fetch_anew, free_requests, numbered, object_of, random_records, range,
+  Transcript, fetch, fetch_anew, free_requests, numbered, object_of, random_records, range, series,
 }
 
 const seven = [0, 1, 2, 3, 4, 5, 6]
@@ -98,7 +98,7 @@ test "no mix of good and bad replies delivers wrong bytes, or costs a later read
   expect read.records.all(pair => pair.1 == records[pair.0])
 
   // The server is healthy now, so each record comes at the first try.
-  var numbers = List.filled_by(records.size, number => number)
+  var numbers = series(0, records.size)
   rng.shuffle(edit numbers)
   for batch in numbers.chunks(1 + rng.below(records.size)) {
     later = fetch(edit reader, object, batch)

@@ -3,7 +3,7 @@
 import byteranges { Reader }
 import random
 import ./helpers {
-  fetch, free_requests, large_object, object_of, padded, range, series, usual_prices,
+  fetch, free_requests, large_object, object_of, padded, range, series, supply, usual_prices,
 }
 
 const mib = 1 << 20
@@ -74,7 +74,7 @@ test "a cache holds no more small replies than its memory has room for" {
   object = object_of(List.filled(20_000, List.filled(size, u8(7))), 1024)
   var reader = Reader.new(object.size, free_requests, cache_bytes: mib)
   for number in 0..20_000 {
-    reader.supply(number * size, object[number * size..][..size])
+    supply(edit reader, object, range(number * size, (number + 1) * size))
   }
 
   [.., missing] = fetch(edit reader, object, series(0, 20_000)).rounds else panic("no rounds")

@@ -2,8 +2,8 @@
 
 import byteranges { Reader }
 import ./helpers {
-  Transcript, answers, data_plan, every_byte, fetch, large_object, padded, plan_before, range,
-  supply, usual_prices,
+  Transcript, answers, data_plan, every_byte, fetch, first_block, footer, large_object, padded,
+  plan_reaching, range, second_block, supply, usual_prices,
 }
 
 test "giving up costs only the record that lacks bytes, and a late reply is held" {
@@ -28,12 +28,12 @@ test "giving up costs only the record that lacks bytes, and a late reply is held
 test "giving up on a byte of an index block fails the numbers under it" {
   object = large_object()
   var reader = Reader.new(object.size, usual_prices)
-  expect plan_before(edit reader, object, [5, 1000, 2000], 20_000_001)
-    == [range(20_000_000, 20_012_292)]
+  expect plan_reaching(edit reader, object, [5, 1000, 2000], first_block)
+    == [range(first_block.start, second_block.end)]
   reader.want([7])  // This waits for the next trip down the index.
-  reader.give_up(range(20_000_000, 20_000_001))
+  reader.give_up(range(first_block.start, first_block.start + 1))
   expect answers(edit reader) == Transcript { refusals: [(5, :unavailable), (1000, :unavailable)] }
-  expect reader.plan() == [range(20_006_145, 20_012_292)]
+  expect reader.plan() == [second_block]
   rest = fetch(edit reader, object, [])
   expect rest.records == [(2000, padded(2000)), (7, padded(7))] and rest.refusals == []
 }
@@ -42,8 +42,8 @@ test "giving up on the footer fails every waiting number, and wanting one again 
   object = large_object()
   var reader = Reader.new(object.size, usual_prices)
   reader.want([5, -1])
-  expect reader.plan() == [range(20_600_971, 20_601_011)]
-  reader.give_up(range(20_600_971, 20_601_011))
+  expect reader.plan() == [footer]
+  reader.give_up(footer)
   expect answers(edit reader) == Transcript { refusals: [(5, :unavailable), (-1, :unavailable)] }
   expect reader.is_done() and reader.plan() == []
   expect fetch(edit reader, object, [5]).records == [(5, padded(5))]

@@ -1,5 +1,8 @@
 import byteranges { Prices, Reader }
-import ./helpers { Transcript, fetch, free_requests, numbered, object_of, random_records, range }
+import ./helpers {
+  answers, fetch, free_requests, numbered, object_of, random_records, range, series, supply,
+  supply_rounds,
+}
 
 test "a later read reuses the index" {
   object = object_of(numbered(100), 10)
@@ -35,7 +38,7 @@ test "a cache keeps the index from an end that's too long for it" {
 test "a scan that's longer than the cache pushes the index out" {
   object = object_of(numbered(100), 10)
   var reader = Reader.new(object.size, free_requests, cache_bytes: 1000)
-  _ = fetch(edit reader, object, List.filled_by(100, number => number))
+  _ = fetch(edit reader, object, series(0, 100))
   expect fetch(edit reader, object, [5]).rounds
     == [[range(1518, 1570)], [range(1000, 1051)], [range(50, 60)]]
 }
@@ -54,7 +57,7 @@ test "with no cache, part of a record is still kept, and can be left out of a re
   object = object_of([copy "0123456789".bytes], 2)
   var reader = Reader.new(object.size, Prices { per_request: 5, per_byte: 1 }, cache_bytes: 0)
   reader.want([0])
-  for asked in reader.plan() { reader.supply(asked.start, object[asked.start..asked.end]) }
+  supply_rounds(edit reader, object, 1)
   expect reader.plan() == [range(0, 10)]
 
   reader.supply(0, "01")
@@ -63,8 +66,7 @@ test "with no cache, part of a record is still kept, and can be left out of a re
 
   reader.supply(6, "6789")
   reader.supply(2, "23")
-  var read = Transcript {}
-  read.take_answers(edit reader)
+  read = answers(edit reader)
   expect read.records == [(0, copy "0123456789".bytes)] and reader.is_done()
 }
 
@@ -83,13 +85,12 @@ test "a long record is put together from long parts, in any order" {
   object = object_of(records, 2)
   var reader = Reader.new(object.size, free_requests, cache_bytes: each(0, 100_000, 1 << 20))
   reader.want([0])
-  for asked in reader.plan() { reader.supply(asked.start, object[asked.start..asked.end]) }
+  supply_rounds(edit reader, object, 1)
   expect reader.plan() == [range(0, 500_000)]
 
   var parts = [range(0, 150_000), range(140_000, 300_001), range(300_001, 500_000)]
   parts.rotate_left(each(0..3))
-  for part in parts { reader.supply(part.start, object[part.start..part.end]) }
-  var read = Transcript {}
-  read.take_answers(edit reader)
+  for part in parts { supply(edit reader, object, part) }
+  read = answers(edit reader)
   expect read.refusals == [] and read.records == [(0, records[0])]
 }

@@ -3,12 +3,9 @@
 
 import byteranges { Prices, Reader }
 import ./helpers {
-  Transcript, fetch, large_object, object_of, padded, random_records, range, usual_prices,
+  Transcript, fetch, first_block, footer, large_object, object_of, padded, random_records, range,
+  root, usual_prices,
 }
-
-const footer = range(20_600_971, 20_601_011)
-const root = range(20_600_379, 20_600_971)
-const first_block = range(20_000_000, 20_006_145)
 
 test "an index block that's too long costs only the numbers under it, each time they're wanted" {
   object = large_object()

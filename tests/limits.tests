@@ -3,7 +3,8 @@
 import byteranges { Reader }
 import random
 import ./helpers {
-  answers, data_plan, fetch, large_object, object_of, range, series, supply, usual_prices,
+  answers, fetch, first_block, large_object, object_of, plan_reaching, range, series, supply,
+  usual_prices,
 }
 
 test "the plan is cheaper than the one without a limit would be if it were cut up" {
@@ -11,7 +12,7 @@ test "the plan is cheaper than the one without a limit would be if it were cut u
   var reader = Reader.new(object.size, usual_prices, longest_request: 1000)
   read = fetch(edit reader, object, [0, 3, 4, 5, 6])
   [_, _, block, records] = read.rounds else panic("there are four rounds")
-  expect block.size == 7 and block[0].start == 20_000_000 and block[6].end == 20_006_145
+  expect block.size == 7 and range(block[0].start, block[6].end) == first_block
   expect records == [range(0, 200), range(600, 1400)]
   expect read.numbers() == [0, 3, 4, 5, 6]
 }
@@ -38,8 +39,9 @@ test "a million records are planned under a limit, and again after each reply" {
   object = object_of(List.filled(2_000_000, List.filled(10, u8(7))), 1024)
   limit = each(1_000_000, 1000)
   var reader = Reader.new(object.size, usual_prices, longest_request: limit)
-  var plan = data_plan(edit reader, object, series(0, 1_000_000, step: 2))
-  expect plan == List.filled_by(20_000_000 / limit, i => range(i * limit, (i + 1) * limit - 10))
+  records = range(0, 2_000_000 * 10)
+  var plan = plan_reaching(edit reader, object, series(0, 1_000_000, step: 2), records)
+  expect plan == List.filled_by(records.end / limit, i => range(i * limit, (i + 1) * limit - 10))
   for asked in plan { reader.mark_sent(asked) }
 
   var rng = random.new(1)

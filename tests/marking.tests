@@ -2,7 +2,7 @@
 
 import byteranges { Prices, Reader }
 import ./helpers {
-  answers, data_plan, every_byte, fetch, large_object, range, supply, usual_prices,
+  answers, data_plan, every_byte, fetch, footer, large_object, range, supply, usual_prices,
 }
 
 test "a released range is planned again, without the part that came" {
@@ -50,8 +50,8 @@ test "a mark does nothing to a round that's still to come" {
   var reader = Reader.new(object.size, usual_prices)
   reader.want([5])
   reader.mark_sent(every_byte)
-  expect reader.plan() == [range(20_600_971, 20_601_011)]
+  expect reader.plan() == [footer]
   reader.mark_sent(every_byte)
-  supply(edit reader, object, range(20_600_971, 20_601_011))
+  supply(edit reader, object, footer)
   expect fetch(edit reader, object, []).numbers() == [5]
 }

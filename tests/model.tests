@@ -5,7 +5,7 @@
 import byteranges { ByteRange, Prices, Reader }
 import random
 import ./cheapest { expect_cheapest }
-import ./helpers { object_of, range }
+import ./helpers { object_of, range, supply }
 
 type Model {
   fanout: Int,
@@ -282,7 +282,7 @@ fn run(
   model.is_sent.fill(false)
   while not model.owed.is_empty() {
     for whole in plan_both(edit reader, edit model, prices, limit) {
-      reader.supply(whole.start, object[whole.start..whole.end])
+      supply(edit reader, object, whole)
       model.supply(whole, range(0, 0))
     }
 

@@ -1,11 +1,13 @@
 import byteranges {
   OutsideObject, Prices, Reader, Reason, Unreadable, Writer, footer_size, record_count,
 }
-import ./helpers { fetch, fetch_anew, free_requests, numbered, object_of, range }
+import ./helpers {
+  fetch, fetch_anew, free_requests, numbered, object_of, range, series, supply_rounds,
+}
 
 test "every record reads back, whatever the index's shape" {
   records = numbered(each(0..30))
-  numbers = List.filled_by(records.size, number => number)
+  numbers = series(0, records.size)
   read = fetch_anew(object_of(records, each(2, 3, 5, 1024)), numbers)
   expect read.records.sorted() == numbers.map(number => (number, records[number]))
 }
@@ -68,7 +70,7 @@ test "a steady flow of new wants doesn't hold up an earlier one" {
   var reader = Reader.new(object.size, free_requests)
   for number in [0, 20, 40, 60] {
     reader.want([number])
-    for asked in reader.plan() { reader.supply(asked.start, object[asked.start..asked.end]) }
+    supply_rounds(edit reader, object, 1)
   }
 
   expect reader.next()?.number == 0

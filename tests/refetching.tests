@@ -3,13 +3,14 @@
 import byteranges { Prices, Reader, Reason }
 import random
 import ./helpers {
-  Transcript, fetch, large_object, numbered, object_of, padded, range, series, usual_prices,
+  Transcript, fetch, first_block, footer, large_object, numbered, object_of, padded, range, root,
+  series, usual_prices,
 }
 
 test "one long bad reply doesn't cost the records in its gaps" {
   object = large_object()
   var zeroed = copy object
-  zeroed[..20_000_000].fill(0)
+  zeroed[..first_block.start].fill(0)
 
   var reader = Reader.new(object.size, Prices { per_request: 1_000_000, per_byte: 1 })
   first = fetch(edit reader, zeroed, series(0, 50, step: 2000))
@@ -26,14 +27,9 @@ test "one long bad reply doesn't cost the records in its gaps" {
 test "a bad footer, index and record that were supplied in advance are each fetched again" {
   object = large_object()
   var reader = Reader.new(object.size, usual_prices)
-  reader.supply(0, List.filled(20_601_011, u8(0)))
+  reader.supply(0, List.filled(object.size, u8(0)))
   expect fetch(edit reader, object, [5]) == Transcript {
-    rounds: [
-      [range(20_600_971, 20_601_011)],
-      [range(20_600_379, 20_600_971)],
-      [range(20_000_000, 20_006_145)],
-      [range(1000, 1200)],
-    ],
+    rounds: [[footer], [root], [first_block], [range(1000, 1200)]],
     records: [(5, padded(5))],
   }
 }
@@ -84,8 +80,8 @@ test "a read ends with one answer for each number, even if every reply is bad" (
 test "a held footer is fetched again, whichever way it's wrong" {
   records = numbered(7)
   object = object_of(records, 2)
-  footer = range(object.size - 40, object.size)
-  var changed = copy object[footer.start..]
+  tail = range(object.size - 40, object.size)
+  var changed = copy object[tail.start..]
   changed[0] ^= 1
   shorter = object_of(numbered(6), 2)
   (held, reason) = each(
@@ -95,12 +91,12 @@ test "a held footer is fetched again, whichever way it's wrong" {
   )
 
   var reader = Reader.new(object.size, usual_prices)
-  reader.supply(footer.start, held)
+  reader.supply(tail.start, held)
   var other = copy reader
   read = fetch(edit reader, object, [3])
-  expect read.rounds[0] == [footer] and read.records == [(3, records[3])] and read.refusals == []
+  expect read.rounds[0] == [tail] and read.records == [(3, records[3])] and read.refusals == []
 
   // If the stored one is the same, it's reported after that one request.
-  expect fetch(edit other, concat([object[..footer.start], held]), [3])
-    == Transcript { rounds: [[footer]], refusals: [(3, reason)] }
+  expect fetch(edit other, concat([object[..tail.start], held]), [3])
+    == Transcript { rounds: [[tail]], refusals: [(3, reason)] }
 }

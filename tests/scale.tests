@@ -4,8 +4,8 @@
 import byteranges { ByteRange, Prices, Reader }
 import random
 import ./helpers {
-  Transcript, answers, fetch, free_requests, no_limit, object_of, plan_before, range, series,
-  supply, usual_prices,
+  Transcript, answers, fetch, free_requests, no_limit, object_of, plan_reaching, range, series,
+  supply, supply_rounds, usual_prices,
 }
 
 test "planning again after each short reply doesn't go through every record" {
@@ -13,7 +13,7 @@ test "planning again after each short reply doesn't go through every record" {
   object = object_of(List.filled(count, [7]), 1024)
   var reader = Reader.new(object.size, Prices { per_request: 100, per_byte: 1 })
   var read = Transcript {}
-  reader.want(List.filled_by(count, number => number))
+  reader.want(series(0, count))
   while not reader.is_done() {
     for asked in reader.plan() {
       reader.supply(asked.start, object[asked.start..asked.end].first_items(4))
@@ -35,19 +35,18 @@ test "a short plan is quick, whatever the records, the prices and the order of t
   object = object_of(List.filled(count, List.filled(record_size, u8(7))), 1024)
   var reader = Reader.new(object.size, Prices { per_request: 100, per_byte })
   reader.supply(size, object[size..])
-  reader.want(List.filled_by(count / step, i => i * step))
+  reader.want(series(0, count / step, step))
 
   length = size / streams
   for done in 0..length {
     for stream in 0..streams {
       expect reader.plan().size <= streams
       at = stream * length + if is_backwards { length - 1 - done } else { done }
-      reader.supply(at, object[at..at + 1])
+      supply(edit reader, object, range(at, at + 1))
     }
   }
 
-  var read = Transcript {}
-  read.take_answers(edit reader)
+  read = answers(edit reader)
   expect read.records.size == count / step and reader.is_done()
 }
 
@@ -173,7 +172,7 @@ test "a pool that marks only what it sends doesn't have every record cut up agai
 test "most of a million numbers can be cancelled in any order, with a plan after each call" {
   object = object_of(List.filled_by(2_000_000, number => copy number.zero_pad(10).bytes), 1024)
   var reader = Reader.new(object.size, usual_prices)
-  expect plan_before(edit reader, object, series(0, 1_000_000, step: 2), 20_000_000)
+  expect plan_reaching(edit reader, object, series(0, 1_000_000, step: 2), range(0, 10))
     == [range(0, 19_999_990)]
 
   var cancelled = series(2, 999_998, step: 2), rng = random.new(1)
@@ -267,10 +266,4 @@ test "nor one that cancels one of them" {
 
   numbers = answers(edit reader).records.map(pair => pair.0)
   expect numbers == series(0, count).filter(number => number % 5 != 0) + again
-}
-
-fn supply_rounds(edit reader: Reader, object: [u8], count: Size) {
-  for _ in 0..count {
-    for asked in reader.plan() { supply(edit reader, object, asked) }
-  }
 }
