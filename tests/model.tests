@@ -231,14 +231,22 @@ fn Model.supply(edit self, reply: ByteRange, wrong: ByteRange) {
   @check_finished_pieces()
 }
 
-fn run(
-  seed: u32,
+const large_cache = 1 << 30
+
+// Returns up to 3 KB, which is room for a few replies.
+fn small_cache(room: u8) -> Size { 12 * Int(room) }
+
+// How a run's reader is made, and what its caller does.
+type Setup {
   cache_bytes: Size,
-  bad_chance: F64 = 0.0,
-  is_pooled: Bool = false,
-  cancel_chance: F64 = 0.0,
   largest_piece: Size = 4 << 30,
-) {
+  bad_chance: F64 = 0.0,     // How likely each reply is to be damaged.
+  cancel_chance: F64 = 0.0,  // How likely each step is to cancel some numbers.
+  is_pooled: Bool = false,   // Whether it marks, releases and gives up, mostly under a limit.
+}
+
+fn run(seed: u32, setup: Setup) {
+  Setup { cache_bytes, largest_piece, bad_chance, cancel_chance, is_pooled } = setup
   var rng = random.new(seed)
   records = List.filled_by(1 + rng.below(30), _ => rng.bytes(rng.below(4) * rng.below(8)))
   fanout = 2 + rng.below(4)
@@ -370,27 +378,44 @@ fn expect_answer(edit reader: Reader, edit model: Model, records: [List<u8>]) {
 }
 
 test "each round is the cheapest way to get the bytes that were never supplied" (seed: u32) {
-  run(seed, 1 << 30)
+  run(seed, Setup { cache_bytes: large_cache })
 }
 
 test "with a small cache, records come once, and only forgotten bytes twice" (seed: u32, room: u8) {
-  run(seed, 12 * Int(room))
+  run(seed, Setup { cache_bytes: small_cache(room) })
 }
 
 test "a piece is only reported for bad bytes from its own round" (seed: u32, room: u8) {
-  run(seed, each(12 * Int(room), 1 << 30), bad_chance: 0.4)
+  run(seed, Setup { cache_bytes: each(small_cache(room), large_cache), bad_chance: 0.4 })
 }
 
-test "a caller with a pool gets the model's plans and answers too" (seed: u32, room: u8) {
-  run(seed, each(12 * Int(room), 1 << 30), bad_chance: each(0.0, 0.2), is_pooled: true)
+test "a caller with a pool gets the model's plans and answers" (seed: u32, room: u8) {
+  run(seed, Setup {
+    cache_bytes: each(small_cache(room), large_cache),
+    bad_chance: each(0.0, 0.2),
+    is_pooled: true,
+  })
 }
 
-test "so does a caller who cancels" (seed: u32, room: u8) {
-  cache_bytes = each(12 * Int(room), 1 << 30)
-  run(seed, cache_bytes, each(0.0, 0.3), each(false, true), cancel_chance: each(0.05, 0.3))
+test "a caller who cancels gets the model's plans and answers" (seed: u32, room: u8) {
+  run(seed, Setup {
+    cache_bytes: each(small_cache(room), large_cache),
+    bad_chance: each(0.0, 0.3),
+    cancel_chance: each(0.05, 0.3),
+    is_pooled: each(false, true),
+  })
 }
 
-test "so does one with a small largest piece" (seed: u32, room: u8, largest: u8) {
-  cache_bytes = each(12 * Int(room), 1 << 30)
-  run(seed, cache_bytes, 0.1, each(false, true), each(0.0, 0.1), largest_piece: largest % 30)
+test "a caller with a small largest piece gets the model's plans and answers" (
+  seed: u32,
+  room: u8,
+  largest: u8,
+) {
+  run(seed, Setup {
+    cache_bytes: each(small_cache(room), large_cache),
+    largest_piece: largest % 30,
+    bad_chance: 0.1,
+    cancel_chance: each(0.0, 0.1),
+    is_pooled: each(false, true),
+  })
 }
