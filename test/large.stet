@@ -1,6 +1,6 @@
-// Writes and reads large objects, checks every record, and prints how long each job took. An
-// argument multiplies the sizes. Records are worked out from their offsets, so only the index is
-// stored.
+// Writes and reads large objects, and checks every record. It prints how long each job took, but
+// leaves judging speed to test/speed.stet. An argument multiplies the sizes. Records are worked out
+// from their offsets, so only the index is stored.
 
 import byteranges { ByteRange, Prices, Reader, RequestLimit, Writer }
 import random
@@ -86,34 +86,6 @@ fn Object.read(self, step: Size, per_request: Size, limit: RequestLimit = no_lim
   )
 }
 
-// Wants every other record, and once those are planned, cancels all but the first and the last.
-fn Object.read_and_cancel(self) -> Duration {
-  started = Clock.monotonic()
-  var reader = Reader.new(@data_size() + @tail.size, Prices { per_request: 1000, per_byte: 1 })
-  wanted = List.filled_by(@record_count / 2, i => 2 * i)
-  reader.want(wanted)
-  while reader.plan() is [range] and range.start > 0 { reader.supply(range.start, @get(range)) }
-
-  var cancelled = copy wanted[1..wanted.size - 1], rng = random.new(1)
-  rng.shuffle(edit cancelled)
-  for numbers in cancelled.chunks(10_000) {
-    reader.cancel(numbers)
-    _ = reader.plan()
-  }
-
-  var delivered = List<Int>()
-  for range in reader.plan() {
-    if range.size() != @record_size { panic("a cancelled record was planned") }
-    reader.supply(range.start, @get(range))
-    while reader.next() is some(record) { delivered.push(record.number) }
-  }
-
-  if delivered != [0, @record_count - 2] or not reader.is_done() { panic("the answers are wrong") }
-  took = Clock.monotonic() - started
-  Console.print("  cancelled {cancelled.size} and read 2 in {took}")
-  took
-}
-
 fn main() {
   scale = if Env.args() is [arg] { arg.to_int() else panic("the scale is a number") } else { 1 }
 
@@ -123,9 +95,6 @@ fn main() {
   many.read(step: 100_003, per_request: 10_000)
   many.read(step: 2, per_request: 1_000_000, limit: 1 << 20)
   many.read(step: 10, per_request: 0, limit: 32)
-
-  took = Object.write(scale * 2_000_000, 10).read_and_cancel()
-  if scale == 1 and took >= 10s { panic("cancelling is too slow") }
 
   huge = Object.write(5, scale * 5_000_000)
   huge.read(step: 4, per_request: 10_000)

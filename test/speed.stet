@@ -1,4 +1,4 @@
-// Times some large reads, and fails if one takes too long. tests/scale.tests has more of each kind,
+// Times some large reads, and fails if one takes too long. tests/speed.tests has more of each kind,
 // at smaller sizes.
 
 import byteranges { ByteRange, Prices, Reader, Writer }
@@ -101,6 +101,34 @@ fn read_out_of_order() {
   read.expect_delivered(series(0, 2_000_000))
 }
 
+// Wants every other record, and once those are planned, cancels all but the first and the last.
+fn cancel_most_of_a_million(object: [u8]) {
+  first = ByteRange { start: 0, end: 10 }
+  last = ByteRange { start: 19_999_980, end: 19_999_990 }
+
+  started = Clock.monotonic()
+  var read = Read.new(object, 10)
+  read.reader.want(series(0, 1_000_000, step: 2))
+  read.supply_until([ByteRange { start: first.start, end: last.end }])
+  var cancelled = series(2, 999_998, step: 2), rng = random.new(1)
+  rng.shuffle(edit cancelled)
+  for numbers in cancelled.chunks(10_000) {
+    read.reader.cancel(numbers)
+    plan = read.reader.plan()
+    insist(plan[0].start == first.start and plan.last()?.end == last.end, "a plan keeps its ends")
+  }
+
+  insist(read.reader.plan() == [first, last], "just the two records that are left are planned")
+  for (replies, numbers) in [([first, last], [0, 1_999_998]), ([last, first], [1_999_998, 0])] {
+    var ending = copy read
+    for reply in replies { ending.supply(reply) }
+    ending.take_answers()
+    insist(ending.delivered == numbers and ending.reader.is_done(), "they come as their bytes do")
+  }
+
+  report("cancelling most of a million", started, 10s)
+}
+
 fn cancel_ready_answers(object: [u8]) {
   var read = Read.new(object, 10)
   read.reader.want(series(0, 100_000))
@@ -141,6 +169,7 @@ fn main() {
   read_out_of_order()
 
   object = write(2_000_000, 10)
+  cancel_most_of_a_million(object)
   cancel_ready_answers(object)
   cancel_with_answers_untaken(object)
 }

@@ -1,5 +1,5 @@
 // Each of these reads is quick unless its work grows with the square of its size. In that case it
-// runs into the limit that every test has.
+// runs into the limit that every test has. test/speed.stet times the largest reads by a real clock.
 
 import byteranges { ByteRange, Prices, Reader }
 import random
@@ -169,24 +169,24 @@ test "a pool that marks only what it sends doesn't have every record cut up agai
   expect answers(edit reader).records.size == 500_000
 }
 
-test "most of a million numbers can be cancelled in any order, with a plan after each call" {
-  object = object_of(List.filled_by(2_000_000, number => copy number.zero_pad(10).bytes), 1024)
-  var reader = Reader.new(object.size, usual_prices)
-  expect plan_reaching(edit reader, object, series(0, 1_000_000, step: 2), range(0, 10))
-    == [range(0, 19_999_990)]
+test "a million records are planned under a limit, and again after each reply" {
+  set_time_limit(120s)
+  object = object_of(List.filled(2_000_000, List.filled(10, u8(7))), 1024)
+  limit = each(1_000_000, 1000)
+  var reader = Reader.new(object.size, usual_prices, longest_request: limit)
+  records = range(0, 2_000_000 * 10)
+  var plan = plan_reaching(edit reader, object, series(0, 1_000_000, step: 2), records)
+  expect plan == List.filled_by(records.end / limit, i => range(i * limit, (i + 1) * limit - 10))
+  for asked in plan { reader.mark_sent(asked) }
 
-  var cancelled = series(2, 999_998, step: 2), rng = random.new(1)
-  rng.shuffle(edit cancelled)
-  for numbers in cancelled.chunks(10_000) {
-    reader.cancel(numbers)
-    plan = reader.plan()
-    expect plan[0].start == 0 and plan.last()?.end == 19_999_990
+  var rng = random.new(1)
+  rng.shuffle(edit plan)
+  for asked in plan {
+    supply(edit reader, object, asked)
+    expect reader.plan() == []
   }
 
-  expect fetch(edit reader, object, []) == Transcript {
-    rounds: [[range(0, 10), range(19_999_980, 19_999_990)]],
-    records: [(1_999_998, copy "0001999998".bytes), (0, copy "0000000000".bytes)],
-  }
+  expect answers(edit reader).numbers() == series(0, 1_000_000, step: 2) and reader.is_done()
 }
 
 test "cancelling one number doesn't go through the others, wherever they've got to" {
@@ -251,7 +251,7 @@ test "untaken answers don't slow a query, wherever it's cancelled, and even if i
   expect read.numbers() == series(0, untaken + 1) and read.refusals == []
 }
 
-test "nor one that cancels one of them" {
+test "cancelling one untaken answer and wanting it again doesn't go through the others" {
   count = 200_000
   object = object_of(List.filled(count, [7]), 64)
   var reader = Reader.new(object.size, free_requests)
