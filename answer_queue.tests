@@ -5,7 +5,7 @@ fn record_of(number: Size, size: Size) -> Answer {
 }
 
 // The queue is long enough that most drops are only noted.
-test "it gives the answers that a list would, in the same order" (seed: u32) {
+test "an answer queue gives the answers that a list would, in the same order" (seed: u32) {
   var rng = random.new(seed), queue = AnswerQueue.new(), model = List<Answer>()
   queue.clock = each(0, Int.max_value() - 3)  // The second soon runs out.
   for _ in 0..600 {

@@ -1,4 +1,4 @@
-test "numbers come out in the order that they went in" {
+test "numbers come out of a backlog in the order that they went in" {
   var backlog = Backlog.new()
   for number in [5, -1, 3] { backlog.push(number) }
   expect backlog.take_all() == [5, -1, 3] and backlog.is_empty()
@@ -7,7 +7,7 @@ test "numbers come out in the order that they went in" {
 type Change = push | remove | take_all
 type Small = Int where 0 <= it <= 5
 
-test "it holds what a set would" (changes: List<(Change, Small)>) {
+test "a backlog holds what a set would" (changes: List<(Change, Small)>) {
   var backlog = Backlog.new(), model = Set<Int>()
   for (change, number) in changes {
     match change {

@@ -1,7 +1,7 @@
 type Change = remove | search | compact
 type Small = Int where 0 <= it <= 8
 
-test "it has what a sorted list would, however often a span is searched" (
+test "a batch has what a sorted list would, however often a span is searched" (
   numbers: List<Small>,
   changes: List<(Change, Small, Small)>,
 ) {

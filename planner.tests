@@ -58,7 +58,11 @@ fn runs(is_marked: [Bool], cut: Int) -> List<ByteRange> {
 data Byte { is_target: Bool, is_held: Bool }
 type SmallPrice = Int where 0 <= it <= 12
 
-test "no plan is cheaper" (bytes: List<Byte>, per_request: SmallPrice, per_byte: SmallPrice) {
+test "no plan is cheaper than the planner's, whatever is held" (
+  bytes: List<Byte>,
+  per_request: SmallPrice,
+  per_byte: SmallPrice,
+) {
   prices = Prices { per_request, per_byte }
   is_missing = bytes.map(byte => byte.is_target and not byte.is_held)
   targets = runs(bytes.map(byte => byte.is_target), 5)

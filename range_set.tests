@@ -2,7 +2,7 @@ import ./tests/helpers { range }
 
 type Offset = Int where 0 <= it <= 30
 
-test "it has what was added and not removed, as the fewest ranges" (
+test "a range set has what was added and not removed, as the fewest ranges" (
   changes: List<(Offset, Offset, Bool)>,
   from: Offset,
   size: Offset,
@@ -28,7 +28,7 @@ test "it has what was added and not removed, as the fewest ranges" (
   expect set.surrounds(window) == (from > 0 and not model[from - 1..window.end + 1].has(false))
 }
 
-test "it's cut out of the middle of some ranges" {
+test "a range set is cut out of the middle of some ranges" {
   set = RangeSet.of(List.filled_by(100, i => range(10 * i, 10 * i + 5)))
   expect set.cut_out_of([range(5, 27), range(507, 509)])
     == [range(5, 10), range(15, 20), range(25, 27), range(507, 509)]

@@ -10,7 +10,7 @@ fn flattened(spans: [Span]) -> List<(Int, u8)> {
   spans.flat_map(span => List.filled_by(span.bytes.size, i => (span.offset + i, span.bytes[i])))
 }
 
-test "it keeps the first value that it's given for each byte" (
+test "a sparse store keeps the first value that it's given for each byte" (
   additions: List<(Offset, List<u8>)>,
   start: Offset,
   size: Offset,

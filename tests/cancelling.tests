@@ -8,7 +8,7 @@ import ./helpers {
 
 fn records(numbers: [Int]) -> List<(Int, List<u8>)> { numbers.map(n => (n, padded(n))) }
 
-test "the next plan is the cheapest for the records that are left" {
+test "the next plan is the cheapest for the records that aren't cancelled" {
   object = large_object()
   var reader = Reader.new(object.size, usual_prices)
   expect data_plan(edit reader, object, [0, 4, 8]) == [range(0, 1800)]
@@ -17,7 +17,7 @@ test "the next plan is the cheapest for the records that are left" {
     == Transcript { rounds: [[range(0, 200), range(1600, 1800)]], records: records([8, 0]) }
 }
 
-test "the same under a limit" {
+test "the next plan under a limit is the cheapest for the records that aren't cancelled" {
   object = large_object()
   var reader = Reader.new(object.size, usual_prices, longest_request: 500)
   expect data_plan(edit reader, object, [0, 1, 2, 4]) == [range(0, 500), range(500, 1000)]
@@ -122,7 +122,7 @@ test "a number that's wanted again gets one new answer, and never the one that w
   }
 }
 
-test "the same if the footer fails both wants" {
+test "a number that's wanted again gets only its new failure, if the footer fails both wants" {
   var reader = Reader.new(footer.end, usual_prices)
   reader.want([5])
   expect reader.plan() == [footer]

@@ -1,3 +1,5 @@
+// Damaged bytes are reported and never delivered, and a retry gets the record.
+
 import byteranges { Prices, Reader, Reason, footer_size }
 import crc
 import random

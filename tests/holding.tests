@@ -1,3 +1,5 @@
+// Bytes that a reader holds aren't asked for again.
+
 import byteranges { Prices, Reader }
 import ./helpers {
   answers, fetch, free_requests, numbered, object_of, random_records, range, series, supply,

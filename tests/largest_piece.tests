@@ -1,5 +1,5 @@
 // A record or an index block that's longer than the reader's largest piece is refused. The tests
-// that forge an object are in reader.tests.
+// that forge an object are in ../forging.tests.
 
 import byteranges { Prices, Reader }
 import ./helpers {
@@ -19,14 +19,14 @@ test "an index block that's too long costs only the numbers under it, each time 
   expect fetch(edit reader, object, [2000]) == Transcript { refusals: [(2000, :too_large)] }
 }
 
-test "the footer is exempt" {
+test "the footer is fetched even if it's longer than the largest piece" {
   object = large_object()
   var reader = Reader.new(object.size, usual_prices, largest_piece: 0)
   expect fetch(edit reader, object, [5])
     == Transcript { rounds: [[footer]], refusals: [(5, :too_large)] }
 }
 
-test "a record is refused even if it's held, and its neighbors stay held" {
+test "a record that's too long is refused even if it's held, and its neighbors stay held" {
   object = object_of(random_records([10, 101, 10]), 1024)
   var reader = Reader.new(object.size, usual_prices, largest_piece: 100)
   reader.supply(0, object)

@@ -1,3 +1,5 @@
+// What a plain read asks for and delivers.
+
 import byteranges {
   OutsideObject, Prices, Reader, Reason, Unreadable, Writer, footer_size, record_count,
 }
@@ -12,7 +14,7 @@ test "every record reads back, whatever the index's shape" {
   expect read.records.sorted() == numbers.map(number => (number, records[number]))
 }
 
-test "it asks for the footer, each level of the index and then the data" {
+test "a reader asks for the footer, each level of the index and then the data" {
   object = object_of(numbered(100), 10)
   rounds = fetch_anew(object, [42, 7, 44, 7], Prices { per_request: 11, per_byte: 1 }).rounds
   expect rounds == [
@@ -41,7 +43,7 @@ test "a gap is fetched exactly when it's cheaper than a request, however dear th
   expect equal.rounds.last() == [range(0, 1), range(gap + 1, gap + 2)]
 }
 
-test "it asks for nothing until something is wanted" {
+test "a reader asks for nothing until something is wanted" {
   var reader = Reader.new(1000, free_requests)
   expect reader.plan() == [] and reader.is_done() and reader.next() is none
 }
