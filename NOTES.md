@@ -1,6 +1,6 @@
 # Notes
 
-There are no open questions. README.md says what a piece, a round and a needed byte are.
+There are no open questions. README.md says what a piece, a round, a needed byte and the limit are.
 
 ## Rules that must always hold
 1. Each want that I don't cancel gets exactly one answer, which is its record or the reason that it can't be read. No other number gets any. That holds however my replies are ordered, split, repeated, lost or damaged, and whatever I give up on.
