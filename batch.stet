@@ -29,9 +29,7 @@ pub fn Batch.of(take numbers: List<Size>) -> Batch {
   claim every number: Int { result.has(number) == is_in(old numbers, number) }
   claim result.is_compact()
 
-  spec unsorted = numbers
   numbers.sort_by_int(number => number)
-  prove every number: Int { count_in(numbers, number) == count_in(unsorted, number) }
   prove every j in 0..numbers.size {
     every i in 0..j { numbers[i] < numbers[j] }
   } by {

@@ -343,11 +343,9 @@ fn Lookup.start_batch(edit self, footer: Footer) -> List<Piece> {
     }
   }
 
-  prove every other: Int { count_in(numbers, other) <= (old self).places(other) }
   @batch = Batch.of(numbers)
   @level = footer.root_level()
   prove every number in @batch.listed { footer.piece_over(number, @level) == 0 }
-  prove if @batch.listed.size > 0 { footer.piece_over(@batch.listed[0], @level) == 0 }
   pieces: List<Piece> = if @batch.listed.is_empty() {
     []
   } else {
@@ -355,7 +353,6 @@ fn Lookup.start_batch(edit self, footer: Footer) -> List<Piece> {
   }
 
   @open = proof_only(pieces)
-  prove every other: Int { @places(other) == (old self).places(other) }
   pieces
 }
 
@@ -491,12 +488,7 @@ pub fn Lookup.refuse_numbers_under(edit self, piece: Piece, reason: Reason) {
   }
 
   @open = proof_only(without(@open, piece))
-  prove every other: Int {
-    numbers.count_of(other) == Int((old self).depends_on(other, piece))
-  }
-
   prove every other: Int { @places(other) == (old self).places(other) } by {
-    cases @batch.has(other)
     if @footer is some(footer) { closing_counts_one_fewer(old self, piece, footer, other) }
   }
 }

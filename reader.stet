@@ -150,7 +150,6 @@ pub fn Reader.cancel(edit self, numbers: [Int]) {
 
   @round.drop_pieces(unneeded)
   prove every number: Int { in_order.has(number) == numbers.has(number) }
-  prove every piece: Piece { @lookup.open.count_of(piece) == @round.awaiting(piece) }
   prove every piece: Piece {
     (@round.awaiting(piece) > 0)
       == ((old @round).awaiting(piece) > 0 and any number: Int {
@@ -159,12 +158,6 @@ pub fn Reader.cancel(edit self, numbers: [Int]) {
   } by {
     prove (@round.awaiting(piece) > 0) == @lookup.open.has(piece)
     if @lookup.open.has(piece) { open_piece_is_wanted(@lookup, piece) }
-    prove if (old @lookup).open.has(piece) {
-      every number: Int {
-        (@lookup.open.has(piece) and @lookup.depends_on(number, piece))
-          == ((old @lookup).depends_on(number, piece) and not numbers.has(number))
-      }
-    }
   }
 }
 
@@ -410,8 +403,10 @@ pub proof fn needed_bytes_are_wanted(reader: Reader, at: Int) {
     reader.needs_for(at, number) and reader.owes(number) and not reader.is_answered(number)
   }
 
-  // The byte is in an open piece, and each of those has a number that's still on its way.
+  // The byte is in an open piece.
   prove any piece in reader.lookup.open { reader.round.awaits_byte_of(piece, at) }
+
+  // Each of those has a number that's still on its way.
   prove every piece in reader.lookup.open {
     reader.lookup.is_wanted(piece) and every number: Int {
       if reader.lookup.depends_on(number, piece) {

@@ -61,7 +61,6 @@ fn sort_by_number(edit pieces: List<Piece>) {
   } by {
     number = pieces[j].number
     prove pieces.count(piece => piece.number == number) <= 1
-    count_range(pieces[..j], piece => piece.number == number)
   }
 }
 

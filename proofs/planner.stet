@@ -195,6 +195,7 @@ proof fn joining_takes_the_cheap_gaps(
     }
   }
 
+  // Each gap that joining added is cheap, as the runs' own gaps are.
   prove every at: Int {
     if includes(whole, at) and not includes(runs, at) {
       planner.joins_over(at, cheap_gap_at(at, runs, planner.prices))
